@@ -1,0 +1,107 @@
+// What one thruster can do in one tick. Every command is made here, so whatever the rest of the
+// library proposes, a thruster's limits are kept.
+
+// A thruster that swivels all the way round, and pushes one way.
+pub data Thruster {
+  // Meters ahead of the point that moments are taken about.
+  x: F64,
+  // Meters to starboard of that point.
+  y: F64,
+  // Newtons.
+  max_thrust: F64,
+  // How fast its thrust can rise or fall, in newtons a second.
+  ramp_speed: F64,
+  // Radians a second.
+  swivel_speed: F64,
+}
+
+// A weakened thruster may use only a share of its `max_thrust`, from 0 to 1. `failed` is first so
+// that a reading which C has left zeroed doesn't pass for a healthy one.
+pub type Health = failed | weakened(F64) | healthy
+
+// A thruster's state at the start of a tick.
+pub data Reading {
+  // The way that it pushes the boat, in radians: 0 is ahead, and pi/2 is to starboard.
+  angle: F64,
+  // Newtons.
+  thrust: F64,
+  health: Health,
+}
+
+// Whether a thruster is in use, or why it was dropped.
+pub type Status = failed | unreadable | working
+
+// What a thruster should be doing by the end of a tick.
+pub data Command {
+  // Radians. It's the reading's angle plus the swing, so it isn't wrapped into any one turn.
+  angle: F64,
+  // Newtons.
+  thrust: F64,
+  status: Status,
+}
+
+// These ranges are far wider than any vessel needs, and keep the arithmetic from overflowing.
+pub fn Thruster.is_valid(self) -> Bool {
+  @x.abs() <= 1e4
+    and @y.abs() <= 1e4
+    and 1e-3 <= @max_thrust <= 1e9
+    and 0.0 < @ramp_speed <= 1e12
+    and 0.0 < @swivel_speed <= 1e6
+}
+
+// An angle beyond this has too few digits left to measure a swing by.
+const max_angle = 1e9
+
+pub fn Reading.has_angle(self) -> Bool { @angle.abs() <= max_angle }
+
+pub fn Reading.status(self) -> Status {
+  if @health is :failed { return :failed }
+  if @health is :weakened(share) and not 0.0 <= share <= 1.0 { return :unreadable }
+  if @has_angle() and @thrust.is_finite() { :working } else { :unreadable }
+}
+
+// The commands that a thruster can carry out within one tick.
+pub data Envelope {
+  status: Status,
+  angle: F64,
+  max_swing: F64 = 0.0,
+  low_thrust: F64 = 0.0,
+  high_thrust: F64 = 0.0,
+  // The most that it could give if it had time to ramp up.
+  capacity: F64 = 0.0,
+}
+
+// `last_angle` stands in for an angle that can't be read, so that no command holds a NaN.
+pub fn Thruster.envelope(self, reading: Reading, last_angle: F64, seconds: F64) -> Envelope {
+  status = reading.status()
+  angle = if reading.has_angle() { reading.angle } else { last_angle }
+  if status is not :working { return Envelope { status, angle } }
+
+  capacity = if reading.health is :weakened(share) { share * @max_thrust } else { @max_thrust }
+  thrust = max(reading.thrust, 0.0)
+  ramp = @ramp_speed * seconds
+
+  // A thruster that's above its capacity is cut back at once, however slowly it ramps.
+  Envelope {
+    status,
+    angle,
+    max_swing: @swivel_speed * seconds,
+    low_thrust: limited(thrust - ramp, 0.0, capacity),
+    high_thrust: limited(thrust + ramp, 0.0, capacity),
+    capacity,
+  }
+}
+
+// Returns the command that's nearest to a proposed swing and thrust.
+pub fn Envelope.command(self, swing: F64, thrust: F64) -> Command {
+  Command {
+    angle: limited(@angle + swing, @angle - @max_swing, @angle + @max_swing),
+    thrust: limited(thrust, @low_thrust, @high_thrust),
+    status: @status,
+  }
+}
+
+// Unlike `clamp`, this keeps even a NaN within the limits.
+fn limited(value: F64, low: F64, high: F64) -> F64 {
+  if value > high { high } else if value >= low { value } else { low }
+}
