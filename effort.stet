@@ -1,0 +1,31 @@
+// A force on the boat, and a moment about its reference point.
+
+import vectors { Vec2, vec2 }
+
+pub type Vector = Vec2<F64>
+
+pub data Effort {
+  // Newtons ahead.
+  surge: F64 = 0.0,
+  // Newtons to starboard.
+  sway: F64 = 0.0,
+  // Newton-meters that turn the bow to starboard.
+  moment: F64 = 0.0,
+}
+
+pub fn Effort.of_force(position: Vector, force: Vector) -> Effort {
+  Effort { surge: force.x, sway: force.y, moment: position.x * force.y - position.y * force.x }
+}
+
+pub fn Effort.plus(self, other: Effort) -> Effort {
+  Effort { surge: @surge + other.surge, sway: @sway + other.sway, moment: @moment + other.moment }
+}
+
+pub fn Effort.minus(self, other: Effort) -> Effort {
+  Effort { surge: @surge - other.surge, sway: @sway - other.sway, moment: @moment - other.moment }
+}
+
+// The size of the force.
+pub fn Effort.push(self) -> F64 { @surge.hypot(@sway) }
+
+pub fn direction_of(angle: F64) -> Vector { vec2(angle.cos(), angle.sin()) }

@@ -1,0 +1,194 @@
+// Shares an effort among thrusters. In order of priority, it gives the moment, keeps the force's
+// direction, gives the force's size, and keeps each thruster near the load that's preferred for it.
+//
+// That's a convex problem, in which a miss of the effort is heavily penalized. Its dual has only
+// three unknowns, however many thrusters there are: a price each for surge, sway and moment. At
+// given prices, each thruster's best load has a closed form, and Newton's method finds the prices.
+
+import vectors { Vec3, vec2, vec3 }
+import ./effort { Effort, Vector }
+
+// The loads that a thruster may be given. A load is a force, as a share of the thruster's capacity.
+pub type Reach = any_direction | along(Ray)
+
+pub data Ray { direction: Vector, low: F64 = 0.0, high: F64 = 1.0 }
+
+// One thruster's part in the problem. `solve` sets its `load`.
+pub data Part {
+  position: Vector,
+  capacity: F64 = 0.0,
+  reach: Reach = :any_direction,
+  preferred: Vector = Vector.zero(),
+  load: Vector = Vector.zero(),
+}
+
+// How cheap it is to miss each thing, compared with using thrust. A miss that could have been
+// avoided comes to about this share of the thrusters' capacity.
+const moment_softness = 1e-11
+const direction_softness = 1e-6
+const size_softness = 1e-4
+
+const tolerance = 1e-9
+
+// These bound the time that a tick takes.
+const max_newton_steps = 100
+const max_halvings = 60
+
+// `lever` is a typical distance to a thruster, by which a moment is compared with a force. Returns
+// the effort that the loads add up to.
+pub fn solve(edit parts: [Part], wanted: Effort, lever: F64) -> Effort {
+  problem = Problem.new(parts, wanted, lever)
+  prices = if problem.capacity > 0.0 { problem.find_prices(parts) } else { Triple.zero() }
+
+  var total = Effort {}
+  for edit part in parts {
+    part.load = part.reach.nearest(problem.ideal_load(part, prices))
+    total = total.plus(Effort.of_force(part.position, part.load * part.capacity))
+  }
+
+  total
+}
+
+// Returns the greatest moment that a part can give to starboard if `side` is 1, or to port if
+// it's -1. That's negative if it can't help turning the boat the other way.
+pub fn Part.greatest_moment(self, side: F64) -> F64 {
+  match @reach {
+    :any_direction => @capacity * @position.length()
+    :along(ray) => {
+      arm = side * @position.cross(ray.direction)
+      @capacity * max(arm * ray.low, arm * ray.high)
+    }
+  }
+}
+
+pub fn greatest_moment(parts: [Part], side: F64) -> F64 {
+  parts.sum(part => part.greatest_moment(side))
+}
+
+fn Reach.nearest(self, load: Vector) -> Vector {
+  match self {
+    :any_direction => load * (1.0 / max(load.length(), 1.0))
+    :along(ray) => ray.direction * load.dot(ray.direction).clamp(ray.low, ray.high)
+  }
+}
+
+// Surge, sway and moment, in units in which the parts' capacity and the lever are both 1.
+type Triple = Vec3<F64>
+
+type Problem { capacity: F64, lever: F64, target: Triple, softness: Matrix }
+
+fn Problem.new(parts: [Part], wanted: Effort, lever: F64) -> Problem {
+  capacity = parts.sum(part => part.capacity)
+
+  // Asking for far more than there is would only raise the prices, and cost precision.
+  force_unit = max(capacity, wanted.push())
+  force = vec3(wanted.surge / force_unit, wanted.sway / force_unit, 0.0)
+  margin = 0.01 * capacity * lever
+  (low, high) = (-greatest_moment(parts, -1.0), greatest_moment(parts, 1.0))
+  moment = wanted.moment.clamp(low - margin, high + margin) / capacity / lever
+
+  softness = Matrix.diagonal(vec3(direction_softness, direction_softness, moment_softness))
+    .plus_outer(force, size_softness)
+
+  Problem { capacity, lever, target: vec3(force.x, force.y, moment), softness }
+}
+
+// Returns the load that a part would take at these prices if it had no limits.
+fn Problem.ideal_load(self, part: Part, prices: Triple) -> Vector {
+  part.preferred + prices.xy() + part.position.perpendicular() * (prices.z / @lever)
+}
+
+fn Problem.effect(self, part: Part, load: Vector) -> Triple {
+  vec3(load.x, load.y, part.position.cross(load) / @lever)
+}
+
+// The dual's gradient, which is zero at the right prices.
+fn Problem.excess(self, parts: [Part], prices: Triple) -> Triple {
+  var excess = @softness.times(prices) - @target
+  for part in parts {
+    load = part.reach.nearest(@ideal_load(part, prices))
+    excess += @effect(part, load) * (part.capacity / @capacity)
+  }
+
+  excess
+}
+
+// The derivative of `excess`. A part adds to it for each direction in which its load can move.
+fn Problem.curvature(self, parts: [Part], prices: Triple) -> Matrix {
+  var matrix = @softness
+  for part in parts {
+    ideal = @ideal_load(part, prices)
+    weight = part.capacity / @capacity
+    match part.reach {
+      :any_direction if ideal.length() <= 1.0 => {
+        matrix = matrix.plus_outer(@effect(part, vec2(1.0, 0.0)), weight)
+        matrix = matrix.plus_outer(@effect(part, vec2(0.0, 1.0)), weight)
+      }
+      :any_direction => {
+        tangent = ideal.perpendicular() * (1.0 / ideal.length())
+        matrix = matrix.plus_outer(@effect(part, tangent), weight / ideal.length())
+      }
+      :along(ray) => if ray.low <= ideal.dot(ray.direction) <= ray.high {
+        matrix = matrix.plus_outer(@effect(part, ray.direction), weight)
+      }
+    }
+  }
+
+  matrix
+}
+
+fn Problem.find_prices(self, parts: [Part]) -> Triple {
+  var prices = Triple.zero()
+  for _ in 0..max_newton_steps {
+    excess = @excess(parts, prices)
+    if excess.max_abs_component() <= tolerance { break }
+
+    step = @curvature(parts, prices).solve(-excess)
+    prices += step * @step_share(parts, prices, step, excess.dot(step))
+  }
+
+  prices
+}
+
+// Returns how much of a step to take. Where a thruster meets a limit, a whole step overshoots, so
+// this stops just short of where the dual would begin to rise again.
+fn Problem.step_share(self, parts: [Part], prices: Triple, step: Triple, first_slope: F64) -> F64 {
+  at_end = @excess(parts, prices + step)
+  if at_end.dot(step) <= 0.0 or at_end.max_abs_component() <= tolerance { return 1.0 }
+
+  var short = 0.0, long = 1.0
+  for _ in 0..max_halvings {
+    middle = (short + long) / 2.0
+    slope = @excess(parts, prices + step * middle).dot(step)
+    if slope > 0.0 { long = middle } else { short = middle }
+    if 0.01 * first_slope <= slope <= 0.0 { break }
+  }
+
+  short
+}
+
+// A symmetric, positive definite matrix, by its rows.
+type Matrix { x: Triple, y: Triple, z: Triple }
+
+fn Matrix.diagonal(d: Triple) -> Matrix {
+  Matrix { x: vec3(d.x, 0.0, 0.0), y: vec3(0.0, d.y, 0.0), z: vec3(0.0, 0.0, d.z) }
+}
+
+fn Matrix.plus_outer(self, v: Triple, weight: F64) -> Matrix {
+  scaled = v * weight
+  Matrix { x: @x + v * scaled.x, y: @y + v * scaled.y, z: @z + v * scaled.z }
+}
+
+fn Matrix.times(self, v: Triple) -> Triple { vec3(@x.dot(v), @y.dot(v), @z.dot(v)) }
+
+// Solves by elimination, which needs no pivoting for such a matrix.
+fn Matrix.solve(self, right: Triple) -> Triple {
+  (y_by_x, z_by_x) = (@y.x / @x.x, @z.x / @x.x)
+  (row_y, right_y) = (@y - @x * y_by_x, right.y - right.x * y_by_x)
+  (row_z, right_z) = (@z - @x * z_by_x, right.z - right.x * z_by_x)
+
+  z_by_y = row_z.y / row_y.y
+  z = (right_z - right_y * z_by_y) / (row_z.z - row_y.z * z_by_y)
+  y = (right_y - row_y.z * z) / row_y.y
+  vec3((right.x - @x.y * y - @x.z * z) / @x.x, y, z)
+}

@@ -1,0 +1,105 @@
+import math { tau }
+import random
+import ./effort { direction_of }
+
+fn fore_and_aft(bow: F64, stern: F64) -> List<Part> {
+  [
+    Part { position: vec2(10.0, 0.0), capacity: bow },
+    Part { position: vec2(-10.0, 0.0), capacity: stern },
+  ]
+}
+
+fn is_close(a: Effort, b: Effort, newtons: F64) -> Bool {
+  a.minus(b).push() <= newtons and a.moment.is_near(b.moment, 10.0 * newtons)
+}
+
+test "a push is shared in proportion to capacity" {
+  var parts = fore_and_aft(300.0, 100.0)
+  _ = solve(edit parts, Effort { surge: 200.0 }, 10.0)
+  expect parts.all(part => (part.load - vec2(0.5, 0.0)).length() < 1e-4)
+}
+
+test "the moment comes before the force" {
+  // The bow thruster's 100 N is all that can be set against the stern's.
+  var parts = fore_and_aft(100.0, 100.0)
+  given = solve(edit parts, Effort { sway: 200.0, moment: 500.0 }, 10.0)
+  expect is_close(given, Effort { sway: 150.0, moment: 500.0 }, 0.001)
+}
+
+test "a moment that's out of reach takes all the thrust" {
+  var parts = fore_and_aft(100.0, 100.0)
+  given = solve(edit parts, Effort { surge: 100.0, moment: -1e12 }, 10.0)
+  expect is_close(given, Effort { moment: -2000.0 }, 0.2)
+}
+
+test "a force that's out of reach keeps its direction" {
+  // The nearest force to the one that's wanted would point over 10 degrees further ahead.
+  var parts = fore_and_aft(300.0, 100.0)
+  given = solve(edit parts, Effort { surge: 400.0, sway: 400.0 }, 10.0)
+  expect given.sway > 199.0 and given.sway.atan2(given.surge).to_degrees().is_near(45.0, 1.0)
+}
+
+test "with no capacity, nothing is given" {
+  var parts = fore_and_aft(0.0, 0.0)
+  expect solve(edit parts, Effort { surge: each(0.0, 5.0) }, 10.0) == Effort {}
+  expect parts.all(part => part.load.is_finite())
+}
+
+fn spread(edit rng: random.Rng, size: F64) -> F64 { (2.0 * rng.float() - 1.0) * size }
+
+// Half the angles and positions are round numbers, so that thrusters often line up exactly.
+fn random_parts(edit rng: random.Rng) -> List<Part> {
+  is_round = rng.chance(0.5)
+  ray_chance = F64(rng.below(3)) / 2.0
+  List.filled_by(rng.between(1, 8), _ => {
+    angle = if is_round { F64(rng.below(4)) / 4.0 * tau } else { rng.float() * tau }
+    position = vec2(spread(edit rng, 1.5), spread(edit rng, 1.5))
+    low = if rng.chance(0.5) { 0.0 } else { rng.float() }
+    ray = Ray { direction: direction_of(angle), low, high: min(low + rng.float().powi(3), 1.0) }
+    Part {
+      position: if is_round { position.map(F64.round) * 10.0 } else { position * 10.0 },
+      capacity: 10.0 + 90.0 * rng.float(),
+      reach: if rng.chance(ray_chance) { :along(ray) } else { :any_direction },
+      preferred: direction_of(rng.float() * tau) * 0.25,
+    }
+  })
+}
+
+fn random_load(edit rng: random.Rng, reach: Reach) -> Vector {
+  share = min(1.5 * rng.float(), 1.0)
+  match reach {
+    :any_direction => direction_of(rng.float() * tau) * share
+    :along(ray) => ray.direction * (ray.low + share * (ray.high - ray.low))
+  }
+}
+
+test "an effort that some loads give is found" {
+  var rng = random.new(1)
+  for _ in 0..3000 {
+    var parts = random_parts(edit rng), wanted = Effort {}
+    for part in parts {
+      force = random_load(edit rng, part.reach) * part.capacity
+      wanted = wanted.plus(Effort.of_force(part.position, force))
+    }
+
+    capacity = parts.sum(part => part.capacity)
+    expect is_close(solve(edit parts, wanted, 10.0), wanted, 0.005 * capacity)
+  }
+}
+
+// Zero excess means that no other loads are better, since the problem is convex.
+test "the search for prices converges, however much is asked" {
+  var rng = random.new(2)
+  for _ in 0..20_000 {
+    parts = random_parts(edit rng)
+    size = parts.sum(part => part.capacity) * 2.0 * rng.float().powi(2)
+    wanted = Effort {
+      surge: spread(edit rng, size),
+      sway: spread(edit rng, size),
+      moment: spread(edit rng, 10.0 * size),
+    }
+
+    problem = Problem.new(parts, wanted, 10.0)
+    expect problem.excess(parts, problem.find_prices(parts)).max_abs_component() <= 1e-6
+  }
+}
