@@ -29,3 +29,15 @@ pub fn Effort.minus(self, other: Effort) -> Effort {
 pub fn Effort.push(self) -> F64 { @surge.hypot(@sway) }
 
 pub fn direction_of(angle: F64) -> Vector { vec2(angle.cos(), angle.sin()) }
+
+// What the working thrusters have to give, which small amounts are measured against.
+pub data Scale {
+  // Newtons, from all of them together.
+  capacity: F64,
+  // A typical distance to a thruster, in meters.
+  lever: F64,
+}
+
+pub fn Scale.push_share(self, share: F64) -> F64 { share * @capacity }
+
+pub fn Scale.moment_share(self, share: F64) -> F64 { share * @capacity * @lever }

@@ -1,1 +1,110 @@
 // Turns a captain's requested push and turn into commands for swiveling thrusters.
+//
+// Each tick first decides how far to swing each thruster. With those angles fixed, it then finds
+// the thrusts that come nearest to the request.
+
+import vectors { vec2 }
+import ./effort { Effort, Scale, direction_of }
+import ./report { Report }
+import ./solver { Part, Ray }
+import ./steering
+import ./thruster { Command, Envelope, Reading, Thruster }
+
+// `bad_thruster` has the index of the first one that's out of range. `no_leverage` means that the
+// thrusters are all at the reference point, from where they can't turn the boat.
+pub type SetupProblem = no_thrusters | bad_thruster(Size) | no_leverage | bad_tick_length
+
+// `wrong_count` means that there wasn't one reading and one command for each thruster.
+// `bad_request` means that a part of the request was NaN or beyond 1e18.
+pub type TickProblem = wrong_count | bad_request
+
+pub type Allocator {
+  thrusters: List<Thruster>,
+  tick_seconds: F64,
+  lever: F64,
+
+  // A tick works in these, so that it never allocates.
+  envelopes: List<Envelope>,
+  swings: List<F64>,
+  parts: List<Part>,
+}
+  where envelopes.size == thrusters.size
+    and swings.size == thrusters.size
+    and parts.size == thrusters.size
+
+// `tick_seconds` is the time from one call of `tick` to the next.
+export fn Allocator.new(thrusters: [Thruster], tick_seconds: F64) -> Allocator fails SetupProblem {
+  if thrusters.is_empty() { fail :no_thrusters }
+  if thrusters.find_where(each => not each.is_valid()) is some(i) { fail :bad_thruster(i) }
+  if not 0.0 < tick_seconds <= 3600.0 { fail :bad_tick_length }
+
+  lever = thrusters.sum(each => each.max_thrust * each.x.hypot(each.y))
+    / thrusters.sum(each => each.max_thrust)
+  if lever < 1e-6 { fail :no_leverage }
+
+  Allocator {
+    thrusters,
+    tick_seconds,
+    lever,
+    envelopes: List.filled(thrusters.size, Envelope { status: :unreadable, angle: 0.0 }),
+    swings: List.filled(thrusters.size, 0.0),
+    parts: thrusters.map(each => Part { position: vec2(each.x, each.y) }),
+  }
+}
+
+// Fills `commands` with what each thruster should be doing by the next tick. Readings and commands
+// are in the order that the thrusters had at setup. A call that fails changes nothing.
+export fn Allocator.tick(
+  edit self,
+  request: Effort,
+  readings: [Reading],
+  edit commands: [Command],
+) -> Report fails TickProblem {
+  if readings.size != @thrusters.size or commands.size != @thrusters.size { fail :wrong_count }
+  if not is_in_range(request) { fail :bad_request }
+
+  for i, edit envelope in @envelopes {
+    envelope = @thrusters[i].envelope(readings[i], envelope.angle, @tick_seconds)
+  }
+
+  scale = Scale { capacity: @envelopes.sum(each => each.capacity), lever: @lever }
+  planned = steering.aim(edit @swings, edit @parts, @envelopes, request, scale)
+
+  for i, edit part in @parts { part = after_swing(part, @envelopes[i], @swings[i]) }
+  _ = solver.solve(edit @parts, request, @lever)
+
+  for i, edit command in commands {
+    command = @envelopes[i].command(@swings[i], @parts[i].load.length() * @parts[i].capacity)
+  }
+
+  Report.new(request, produced_by(@thrusters, commands), planned, scale)
+}
+
+fn is_in_range(request: Effort) -> Bool {
+  request.surge.abs() <= 1e18 and request.sway.abs() <= 1e18 and request.moment.abs() <= 1e18
+}
+
+// Returns the part that a thruster can play in this tick, once it has swung as far as it can.
+fn after_swing(part: Part, envelope: Envelope, swing: F64) -> Part {
+  if envelope.capacity == 0.0 { return Part { position: part.position } }
+
+  ray = Ray {
+    direction: direction_of(envelope.command(swing, 0.0).angle),
+    low: envelope.low_thrust / envelope.capacity,
+    high: envelope.high_thrust / envelope.capacity,
+  }
+
+  Part { position: part.position, capacity: envelope.capacity, reach: :along(ray) }
+}
+
+fn produced_by(thrusters: [Thruster], commands: [Command]) -> Effort {
+  require commands.size == thrusters.size
+
+  var total = Effort {}
+  for i, command in commands {
+    force = direction_of(command.angle) * command.thrust
+    total = total.plus(Effort.of_force(vec2(thrusters[i].x, thrusters[i].y), force))
+  }
+
+  total
+}

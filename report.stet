@@ -1,0 +1,43 @@
+// Tells the controller what a tick's commands give, and what was given up.
+
+import ./effort { Effort, Scale }
+
+// How a part of the request stands. `catching_up` means that the thrusters can give it once they've
+// swung and ramped. `given_up` means that waiting won't help.
+pub type Outcome = met | catching_up | given_up
+
+pub data Report {
+  // What the commands produce.
+  delivered: Effort,
+  // The request, less what's delivered.
+  shortfall: Effort,
+  push: Outcome,
+  turn: Outcome,
+}
+
+// A smaller miss than this share of the thrusters' capacity isn't worth an alarm.
+const tolerance = 0.005
+
+// `planned` is what the thrusters will give if the request and their health stay as they are.
+pub fn Report.new(request: Effort, delivered: Effort, planned: Effort, scale: Scale) -> Report {
+  shortfall = request.minus(delivered)
+  lasting = request.minus(planned)
+  Report {
+    delivered,
+    shortfall,
+    push: outcome(shortfall.push(), lasting.push(), scale.push_share(tolerance)),
+    turn: outcome(shortfall.moment.abs(), lasting.moment.abs(), scale.moment_share(tolerance)),
+  }
+}
+
+// The thrusters settle near the plan and not exactly on it, so the plan has to be well within the
+// tolerance before the captain is told to wait.
+fn outcome(miss: F64, lasting_miss: F64, allowed: F64) -> Outcome {
+  if miss <= allowed {
+    :met
+  } else if lasting_miss <= allowed / 2.0 {
+    :catching_up
+  } else {
+    :given_up
+  }
+}

@@ -1,0 +1,110 @@
+import math { pi }
+import ./rig { Rig, blank_commands, ferry, is_close, pod }
+import ./thruster { Health }
+
+test "a setup that makes no sense is refused" {
+  expect Allocator.new([], 0.1) fails :no_thrusters
+  expect Allocator.new([pod(0.0, 0.0)], 0.1) fails :no_leverage
+  expect Allocator.new(ferry(), each(0.0, -0.1, F64.nan(), F64.infinity())) fails :bad_tick_length
+}
+
+test "a thruster that makes no sense is named" {
+  good = pod(1.0, 1.0)
+  number = each(0.0, -1.0, F64.nan(), F64.infinity())
+  bad = each(
+    Thruster { ..good, x: F64.nan() },
+    Thruster { ..good, y: F64.infinity() },
+    Thruster { ..good, max_thrust: number },
+    Thruster { ..good, ramp_speed: number },
+    Thruster { ..good, swivel_speed: number },
+  )
+
+  expect Allocator.new([good, bad], 0.1) fails :bad_thruster(1)
+}
+
+test "a tick that makes no sense is refused, and gives no commands" {
+  var rig = Rig.new(ferry()), commands = blank_commands(4)
+  expect rig.allocator.tick(Effort {}, rig.readings[..3], edit commands) fails :wrong_count
+  expect rig.allocator.tick(Effort {}, rig.readings, edit commands[..3]) fails :wrong_count
+
+  number = each(F64.nan(), -F64.infinity())
+  request = each(Effort { surge: number }, Effort { sway: number }, Effort { moment: number })
+  expect rig.allocator.tick(request, rig.readings, edit commands) fails :bad_request
+  expect commands == blank_commands(4)
+}
+
+test "a request is caught up with, and then met" {
+  var rig = Rig.new(ferry())
+  request = Effort { surge: -50e3, sway: 200e3, moment: 1e6 }
+  first = rig.tick(request)
+  expect first.push == :catching_up and first.turn == :catching_up
+
+  last = rig.hold(request)
+  expect last.push == :met and last.turn == :met and is_close(last.delivered, request, 50.0)
+}
+
+test "full ahead and full astern use all the thrust" {
+  var rig = Rig.new(ferry())
+  way = each(1.0, -1.0)
+  report = rig.hold(Effort { surge: way * 1e9 })
+  expect is_close(report.delivered, Effort { surge: way * 400e3 }, 50.0)
+  expect report.push == :given_up and report.turn == :met
+}
+
+test "a thruster swings the shorter way, however many turns its reading has" {
+  var rig = Rig.new(ferry())
+  start = each(-4.0, 0.0, 6.0) * pi + 0.9 * pi
+  for edit reading in rig.readings { reading.angle = start }
+  _ = rig.hold(Effort { sway: -1e6 })
+  expect rig.readings.all(reading => reading.angle.is_near(start + 0.6 * pi, 0.01))
+}
+
+test "the others take over from a stern thruster that fails" {
+  var rig = Rig.new(ferry())
+  request = Effort { sway: 160e3 }
+  _ = rig.hold(request)
+
+  rig.readings[3].health = :failed
+  expect rig.tick(request).turn == :catching_up and rig.readings[3].thrust == 0.0
+  expect rig.hold(request, seconds: 1).turn == :met
+  expect is_close(rig.hold(request).delivered, request, 50.0)
+
+  rig.readings[3].health = :healthy
+  expect is_close(rig.hold(request).delivered, request, 50.0) and rig.readings[3].thrust > 0.0
+}
+
+test "with too little thrust, the heading is held and the push is given up" {
+  var rig = Rig.new(ferry())
+  rig.readings[3].health = :failed
+  report = rig.hold(Effort { sway: 300e3 })
+  expect report.turn == :met and report.delivered.moment.abs() < 100.0
+  expect report.push == :given_up and 200e3 < report.delivered.sway < 230e3
+  expect report.delivered.surge.abs() < 2e3
+}
+
+test "a turn that's out of reach gets all the thrust, and is reported" {
+  var rig = Rig.new(ferry())
+  report = rig.hold(Effort { sway: 100e3, moment: 20e6 })
+  expect report.turn == :given_up and report.push == :given_up
+  expect report.delivered.moment.is_near(400e3 * 30.0.hypot(5.0), 1e3)
+}
+
+test "with every thruster failed, everything is given up" {
+  var rig = Rig.new(ferry())
+  for edit reading in rig.readings { reading.health = each(Health.failed, Health.weakened(0.0)) }
+  report = rig.tick(Effort { sway: 1.0, moment: 1.0 })
+  expect report.delivered == Effort {} and report.push == :given_up and report.turn == :given_up
+  expect rig.readings.all(reading => reading.angle == 0.0)
+}
+
+test "a thruster with a broken sensor is dropped, and the others carry on" {
+  var rig = Rig.new(ferry()), commands = blank_commands(4)
+  _ = rig.hold(Effort { sway: 100e3 })
+  last_angle = rig.readings[0].angle
+
+  rig.readings[0].angle = F64.nan()
+  report = rig.allocator.tick(Effort { sway: 100e3 }, rig.readings, edit commands)
+  expect commands[0].status == :unreadable and commands[0].thrust == 0.0
+  expect commands[0].angle.is_near(last_angle, 1e-6)
+  expect commands[1..].all(command => command.status == :working) and report.delivered.sway > 50e3
+}
