@@ -5,7 +5,7 @@ import math { tau }
 import random
 import ./effort { Effort }
 import ./report { Report }
-import ./thrust { Allocator }
+import ./thrust { Propulsion }
 import ./thruster { Command, Reading, Thruster }
 
 pub const tick_seconds = 0.1
@@ -20,13 +20,13 @@ pub fn ferry() -> List<Thruster> {
   [pod(30.0, -5.0), pod(30.0, 5.0), pod(-30.0, -5.0), pod(-30.0, 5.0)]
 }
 
-pub data Rig { thrusters: List<Thruster>, allocator: Allocator, readings: List<Reading> }
+pub data Rig { thrusters: List<Thruster>, propulsion: Propulsion, readings: List<Reading> }
 
 // The thrusters begin at rest, pointing ahead.
 pub fn Rig.new(thrusters: [Thruster]) -> Rig {
   Rig {
     thrusters,
-    allocator: Allocator.new(thrusters, tick_seconds),
+    propulsion: Propulsion.new(thrusters, tick_seconds),
     readings: thrusters.map(_ => Reading { angle: 0.0, thrust: 0.0, health: :healthy }),
   }
 }
@@ -51,7 +51,7 @@ pub fn Rig.capacity(self) -> F64 {
 
 pub fn Rig.tick(edit self, request: Effort) -> Report {
   var commands = blank_commands(@thrusters.size), surge = 0.0, sway = 0.0, moment = 0.0
-  report = @allocator.tick(request, @readings, edit commands)
+  report = @propulsion.tick(request, @readings, edit commands)
 
   for i, command in commands {
     (thruster, before, capacity) = (@thrusters[i], @readings[i], @capacity_of(i))

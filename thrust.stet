@@ -18,7 +18,7 @@ pub type SetupProblem = no_thrusters | bad_thruster(Size) | no_leverage | bad_ti
 // `bad_request` means that a part of the request was NaN or beyond 1e18.
 pub type TickProblem = wrong_count | bad_request
 
-pub type Allocator {
+pub type Propulsion {
   thrusters: List<Thruster>,
   tick_seconds: F64,
   lever: F64,
@@ -33,7 +33,8 @@ pub type Allocator {
     and parts.size == thrusters.size
 
 // `tick_seconds` is the time from one call of `tick` to the next.
-export fn Allocator.new(thrusters: [Thruster], tick_seconds: F64) -> Allocator fails SetupProblem {
+export fn Propulsion.new(thrusters: [Thruster], tick_seconds: F64) -> Propulsion
+    fails SetupProblem {
   if thrusters.is_empty() { fail :no_thrusters }
   if thrusters.find_where(each => not each.is_valid()) is some(i) { fail :bad_thruster(i) }
   if not 0.0 < tick_seconds <= 3600.0 { fail :bad_tick_length }
@@ -42,7 +43,7 @@ export fn Allocator.new(thrusters: [Thruster], tick_seconds: F64) -> Allocator f
     / thrusters.sum(each => each.max_thrust)
   if lever < 1e-6 { fail :no_leverage }
 
-  Allocator {
+  Propulsion {
     thrusters,
     tick_seconds,
     lever,
@@ -54,7 +55,7 @@ export fn Allocator.new(thrusters: [Thruster], tick_seconds: F64) -> Allocator f
 
 // Fills `commands` with what each thruster should be doing by the next tick. Readings and commands
 // are in the order that the thrusters had at setup. A call that fails changes nothing.
-export fn Allocator.tick(
+export fn Propulsion.tick(
   edit self,
   request: Effort,
   readings: [Reading],

@@ -3,9 +3,9 @@ import ./rig { Rig, blank_commands, ferry, is_close, pod }
 import ./thruster { Health }
 
 test "a setup that makes no sense is refused" {
-  expect Allocator.new([], 0.1) fails :no_thrusters
-  expect Allocator.new([pod(0.0, 0.0)], 0.1) fails :no_leverage
-  expect Allocator.new(ferry(), each(0.0, -0.1, F64.nan(), F64.infinity())) fails :bad_tick_length
+  expect Propulsion.new([], 0.1) fails :no_thrusters
+  expect Propulsion.new([pod(0.0, 0.0)], 0.1) fails :no_leverage
+  expect Propulsion.new(ferry(), each(0.0, -0.1, F64.nan(), F64.infinity())) fails :bad_tick_length
 }
 
 test "a thruster that makes no sense is named" {
@@ -19,17 +19,17 @@ test "a thruster that makes no sense is named" {
     Thruster { ..good, swivel_speed: number },
   )
 
-  expect Allocator.new([good, bad], 0.1) fails :bad_thruster(1)
+  expect Propulsion.new([good, bad], 0.1) fails :bad_thruster(1)
 }
 
 test "a tick that makes no sense is refused, and gives no commands" {
   var rig = Rig.new(ferry()), commands = blank_commands(4)
-  expect rig.allocator.tick(Effort {}, rig.readings[..3], edit commands) fails :wrong_count
-  expect rig.allocator.tick(Effort {}, rig.readings, edit commands[..3]) fails :wrong_count
+  expect rig.propulsion.tick(Effort {}, rig.readings[..3], edit commands) fails :wrong_count
+  expect rig.propulsion.tick(Effort {}, rig.readings, edit commands[..3]) fails :wrong_count
 
   number = each(F64.nan(), -F64.infinity())
   request = each(Effort { surge: number }, Effort { sway: number }, Effort { moment: number })
-  expect rig.allocator.tick(request, rig.readings, edit commands) fails :bad_request
+  expect rig.propulsion.tick(request, rig.readings, edit commands) fails :bad_request
   expect commands == blank_commands(4)
 }
 
@@ -103,7 +103,7 @@ test "a thruster with a broken sensor is dropped, and the others carry on" {
   last_angle = rig.readings[0].angle
 
   rig.readings[0].angle = F64.nan()
-  report = rig.allocator.tick(Effort { sway: 100e3 }, rig.readings, edit commands)
+  report = rig.propulsion.tick(Effort { sway: 100e3 }, rig.readings, edit commands)
   expect commands[0].status == :unreadable and commands[0].thrust == 0.0
   expect commands[0].angle.is_near(last_angle, 1e-6)
   expect commands[1..].all(command => command.status == :working) and report.delivered.sway > 50e3

@@ -1,0 +1,13 @@
+#!/bin/sh
+# Builds the library for C, and runs its callers. It runs in the project's folder.
+set -eu
+
+stet build --lib c thrust.stet -o dist/c
+
+compile() {
+  cc -O2 -Wall -Wextra -Werror -iquote dist/c "$@" dist/c/libthrust.a -lm
+}
+
+compile hosts/c/example.c -o dist/example
+dist/example > dist/example.txt
+diff test/example.txt dist/example.txt
