@@ -5,8 +5,9 @@
 
 import vectors { vec2 }
 import ./effort { Effort, Scale, direction_of }
+import ./heading
 import ./report { Report }
-import ./solver { Part, Ray }
+import ./solver { Part }
 import ./steering
 import ./thruster { Command, Envelope, Reading, Thruster }
 
@@ -70,8 +71,9 @@ export fn Propulsion.tick(
 
   scale = Scale { capacity: @envelopes.sum(each => each.capacity), lever: @lever }
   planned = steering.aim(edit @swings, edit @parts, @envelopes, request, scale)
+  heading.pace_swings(edit @swings, @parts, @envelopes, request.moment)
 
-  for i, edit part in @parts { part = after_swing(part, @envelopes[i], @swings[i]) }
+  for i, edit part in @parts { part = heading.after_swing(part, @envelopes[i], @swings[i]) }
   _ = solver.solve(edit @parts, request, @lever)
 
   for i, edit command in commands {
@@ -83,19 +85,6 @@ export fn Propulsion.tick(
 
 fn is_in_range(request: Effort) -> Bool {
   request.surge.abs() <= 1e18 and request.sway.abs() <= 1e18 and request.moment.abs() <= 1e18
-}
-
-// Returns the part that a thruster can play in this tick, once it has swung as far as it can.
-fn after_swing(part: Part, envelope: Envelope, swing: F64) -> Part {
-  if envelope.capacity == 0.0 { return Part { position: part.position } }
-
-  ray = Ray {
-    direction: direction_of(envelope.command(swing, 0.0).angle),
-    low: envelope.low_thrust / envelope.capacity,
-    high: envelope.high_thrust / envelope.capacity,
-  }
-
-  Part { position: part.position, capacity: envelope.capacity, reach: :along(ray) }
 }
 
 fn produced_by(thrusters: [Thruster], commands: [Command]) -> Effort {

@@ -1,0 +1,76 @@
+// Keeps a swing from costing the boat her heading.
+//
+// On its way to a new angle, a thruster can lose its leverage faster than the others can ramp up to
+// make up for it. Such a swing is slowed. That can't hold it up for good: over the shorter way
+// round, a thruster's leverage never falls and then rises again, and at the end there's enough.
+
+import ./effort { direction_of }
+import ./solver { Part, Ray }
+import ./thruster { Envelope }
+
+// Finds a swing's speed to one part in a million.
+const halvings = 20
+
+// Cuts each swing down to what its thruster should do in this tick.
+pub fn pace_swings(edit swings: [F64], parts: [Part], envelopes: [Envelope], moment: F64) {
+  require swings.size == parts.size, envelopes.size == parts.size
+
+  for i, edit swing in swings {
+    swing = swing.clamp(-envelopes[i].max_swing, envelopes[i].max_swing)
+  }
+
+  for side in [1.0, -1.0] {
+    needed = side * moment
+    if moment_at_pace(swings, parts, envelopes, side, 1.0) >= needed { continue }
+
+    var slow = 0.0, fast = 1.0
+    for _ in 0..halvings {
+      pace = (slow + fast) / 2.0
+      is_enough = moment_at_pace(swings, parts, envelopes, side, pace) >= needed
+      if is_enough { slow = pace } else { fast = pace }
+    }
+
+    for i, edit swing in swings { swing = paced(parts[i], envelopes[i], swing, side, slow) }
+
+    // The range of moments can't end below the request and also begin above it.
+    return
+  }
+}
+
+// Returns the greatest moment to one side, if the swings that lose some are slowed to `pace`.
+fn moment_at_pace(
+  swings: [F64],
+  parts: [Part],
+  envelopes: [Envelope],
+  side: F64,
+  pace: F64,
+) -> F64 {
+  require swings.size == parts.size, envelopes.size == parts.size
+
+  var total = 0.0
+  for i, part in parts {
+    swing = paced(part, envelopes[i], swings[i], side, pace)
+    total += after_swing(part, envelopes[i], swing).greatest_moment(side)
+  }
+
+  total
+}
+
+fn paced(part: Part, envelope: Envelope, swing: F64, side: F64, pace: F64) -> F64 {
+  before = after_swing(part, envelope, 0.0).greatest_moment(side)
+  after = after_swing(part, envelope, swing).greatest_moment(side)
+  if after < before { swing * pace } else { swing }
+}
+
+// Returns the part that a thruster can play in this tick, once it has swung as far as it can.
+pub fn after_swing(part: Part, envelope: Envelope, swing: F64) -> Part {
+  if envelope.capacity == 0.0 { return Part { position: part.position } }
+
+  ray = Ray {
+    direction: direction_of(envelope.command(swing, 0.0).angle),
+    low: envelope.low_thrust / envelope.capacity,
+    high: envelope.high_thrust / envelope.capacity,
+  }
+
+  Part { position: part.position, capacity: envelope.capacity, reach: :along(ray) }
+}
