@@ -80,8 +80,9 @@ type Problem { capacity: F64, lever: F64, target: Triple, softness: Matrix }
 fn Problem.new(parts: [Part], wanted: Effort, lever: F64) -> Problem {
   capacity = parts.sum(part => part.capacity)
 
-  // Asking for far more than there is would only raise the prices, and cost precision.
-  force_unit = max(capacity, wanted.push())
+  // Asking for far more than there is would only raise the prices, and cost precision. What's left
+  // over is still enough to outweigh any preferred load.
+  force_unit = max(capacity, wanted.push() / 2.0)
   force = vec3(wanted.surge / force_unit, wanted.sway / force_unit, 0.0)
   margin = 0.01 * capacity * lever
   (low, high) = (-greatest_moment(parts, -1.0), greatest_moment(parts, 1.0))

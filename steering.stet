@@ -4,6 +4,7 @@
 
 import math { pi, tau }
 import ./effort { Effort, Scale, Vector }
+import ./ready
 import ./solver { Part }
 import ./thruster { Envelope }
 
@@ -21,6 +22,7 @@ pub fn aim(
     part = Part { position: part.position, capacity: envelopes[i].capacity }
   }
 
+  ready.prefer_pattern(edit parts)
   planned = solver.solve(edit parts, request, scale.lever)
   for i, part in parts { swings[i] = swing_toward(envelopes[i].angle, part.load) }
   planned

@@ -102,9 +102,13 @@ test "a thruster with a broken sensor is dropped, and the others carry on" {
   _ = rig.hold(Effort { sway: 100e3 })
   last_angle = rig.readings[0].angle
 
+  var with_failure = copy rig
+  with_failure.readings[0].health = :failed
+
   rig.readings[0].angle = F64.nan()
   report = rig.propulsion.tick(Effort { sway: 100e3 }, rig.readings, edit commands)
   expect commands[0].status == :unreadable and commands[0].thrust == 0.0
   expect commands[0].angle.is_near(last_angle, 1e-6)
-  expect commands[1..].all(command => command.status == :working) and report.delivered.sway > 50e3
+  expect commands[1..].all(command => command.status == :working and command.thrust > 0.0)
+  expect is_close(report.delivered, with_failure.tick(Effort { sway: 100e3 }).delivered, 1e-6)
 }

@@ -1,4 +1,4 @@
  2.0 s:   2 kN to starboard, push catching up, turn met
 20.0 s: 300 kN to starboard, push met, turn met
-20.1 s: 222 kN to starboard, push given up, turn catching up
+20.1 s: 226 kN to starboard, push given up, turn catching up
 40.0 s: 226 kN to starboard, push given up, turn met
