@@ -25,6 +25,10 @@ pub fn Effort.minus(self, other: Effort) -> Effort {
   Effort { surge: @surge - other.surge, sway: @sway - other.sway, moment: @moment - other.moment }
 }
 
+pub fn Effort.times(self, factor: F64) -> Effort {
+  Effort { surge: @surge * factor, sway: @sway * factor, moment: @moment * factor }
+}
+
 // The size of the force.
 pub fn Effort.push(self) -> F64 { @surge.hypot(@sway) }
 
@@ -41,3 +45,8 @@ pub data Scale {
 pub fn Scale.push_share(self, share: F64) -> F64 { share * @capacity }
 
 pub fn Scale.moment_share(self, share: F64) -> F64 { share * @capacity * @lever }
+
+// The size of a whole effort, as a share of the capacity. The capacity mustn't be zero.
+pub fn Scale.share_of(self, effort: Effort) -> F64 {
+  effort.push().hypot(effort.moment / @lever) / @capacity
+}

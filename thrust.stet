@@ -8,7 +8,7 @@ import ./effort { Effort, Scale, direction_of }
 import ./heading
 import ./report { Report }
 import ./solver { Part }
-import ./steering
+import ./steering { Steering }
 import ./thruster { Command, Envelope, Reading, Thruster }
 
 // `bad_thruster` has the index of the first one that's out of range. `no_leverage` means that the
@@ -23,6 +23,7 @@ pub type Propulsion {
   thrusters: List<Thruster>,
   tick_seconds: F64,
   lever: F64,
+  steering: Steering,
 
   // A tick works in these, so that it never allocates.
   envelopes: List<Envelope>,
@@ -32,6 +33,7 @@ pub type Propulsion {
   where envelopes.size == thrusters.size
     and swings.size == thrusters.size
     and parts.size == thrusters.size
+    and steering.aims.size == thrusters.size
 
 // `tick_seconds` is the time from one call of `tick` to the next.
 export fn Propulsion.new(thrusters: [Thruster], tick_seconds: F64) -> Propulsion
@@ -48,6 +50,7 @@ export fn Propulsion.new(thrusters: [Thruster], tick_seconds: F64) -> Propulsion
     thrusters,
     tick_seconds,
     lever,
+    steering: Steering.new(thrusters.size),
     envelopes: List.filled(thrusters.size, Envelope { status: :unreadable, angle: 0.0 }),
     swings: List.filled(thrusters.size, 0.0),
     parts: thrusters.map(each => Part { position: vec2(each.x, each.y) }),
@@ -70,7 +73,8 @@ export fn Propulsion.tick(
   }
 
   scale = Scale { capacity: @envelopes.sum(each => each.capacity), lever: @lever }
-  planned = steering.aim(edit @swings, edit @parts, @envelopes, request, scale)
+  planned = @steering.aim(edit @parts, @envelopes, request, scale)
+  for i, edit swing in @swings { swing = @steering.aims[i].swing_from(@envelopes[i].angle) }
   heading.pace_swings(edit @swings, @parts, @envelopes, request.moment)
 
   for i, edit part in @parts { part = heading.after_swing(part, @envelopes[i], @swings[i]) }
