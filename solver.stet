@@ -31,8 +31,8 @@ const size_softness = 1e-4
 const tolerance = 1e-9
 
 // These bound the time that a tick takes.
-const max_newton_steps = 100
-const max_halvings = 60
+const max_newton_steps = 40
+const max_halvings = 100
 
 // `lever` is a typical distance to a thruster, by which a moment is compared with a force. Returns
 // the effort that the loads add up to.
@@ -138,8 +138,20 @@ fn Problem.curvature(self, parts: [Part], prices: Triple) -> Matrix {
   matrix
 }
 
+// Newton's method can stall among the sharp corners of a stiff problem, so this begins with softer
+// ones, and starts each from the answer to the last.
 fn Problem.find_prices(self, parts: [Part]) -> Triple {
   var prices = Triple.zero()
+  for extra in [1e-3, 1e-6, 1e-9, 0.0] {
+    softer = Problem { ..self, softness: @softness.plus_diagonal(extra) }
+    prices = softer.improve_prices(parts, prices)
+  }
+
+  prices
+}
+
+fn Problem.improve_prices(self, parts: [Part], start: Triple) -> Triple {
+  var prices = start
   for _ in 0..max_newton_steps {
     excess = @excess(parts, prices)
     if excess.max_abs_component() <= tolerance { break }
@@ -152,20 +164,27 @@ fn Problem.find_prices(self, parts: [Part]) -> Triple {
 }
 
 // Returns how much of a step to take. Where a thruster meets a limit, a whole step overshoots, so
-// this stops just short of where the dual would begin to rise again.
+// this finds where the dual begins to rise again. A rough answer won't do: it can keep landing on
+// either side of a thruster's narrow range, where the curvature doesn't show that thruster at all.
 fn Problem.step_share(self, parts: [Part], prices: Triple, step: Triple, first_slope: F64) -> F64 {
   at_end = @excess(parts, prices + step)
-  if at_end.dot(step) <= 0.0 or at_end.max_abs_component() <= tolerance { return 1.0 }
+  var short = 0.0, short_slope = first_slope, long = 1.0, long_slope = at_end.dot(step)
+  if long_slope <= 0.0 or at_end.max_abs_component() <= tolerance { return 1.0 }
 
-  var short = 0.0, long = 1.0
   for _ in 0..max_halvings {
     middle = (short + long) / 2.0
     slope = @excess(parts, prices + step * middle).dot(step)
-    if slope > 0.0 { long = middle } else { short = middle }
-    if 0.01 * first_slope <= slope <= 0.0 { break }
+    if slope > 0.0 {
+      (long, long_slope) = (middle, slope)
+    } else {
+      (short, short_slope) = (middle, slope)
+    }
+
+    if long - short <= 1e-13 * short { break }
   }
 
-  short
+  if short_slope >= 0.0 { return short }
+  short + (long - short) * short_slope / (short_slope - long_slope)
 }
 
 // A symmetric, positive definite matrix, by its rows.
@@ -173,6 +192,10 @@ type Matrix { x: Triple, y: Triple, z: Triple }
 
 fn Matrix.diagonal(d: Triple) -> Matrix {
   Matrix { x: vec3(d.x, 0.0, 0.0), y: vec3(0.0, d.y, 0.0), z: vec3(0.0, 0.0, d.z) }
+}
+
+fn Matrix.plus_diagonal(self, d: F64) -> Matrix {
+  Matrix { x: @x + vec3(d, 0.0, 0.0), y: @y + vec3(0.0, d, 0.0), z: @z + vec3(0.0, 0.0, d) }
 }
 
 fn Matrix.plus_outer(self, v: Triple, weight: F64) -> Matrix {

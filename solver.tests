@@ -45,6 +45,23 @@ test "with no capacity, nothing is given" {
   expect parts.all(part => part.load.is_finite())
 }
 
+fn ramping(x: F64, y: F64, angle: F64, load: F64) -> Part {
+  ray = Ray { direction: direction_of(angle), low: load - 0.025, high: load + 0.025 }
+  Part { position: vec2(x, y), capacity: 100e3, reach: :along(ray) }
+}
+
+test "a moment that's only just inside a thruster's range is found" {
+  var parts: List<Part> = [
+    ramping(30.0, -5.0, 2.1964637449205613, 0.8459447411934637),
+    ramping(30.0, 5.0, -2.5047642834877317, 0.2176822660543895),
+    ramping(-30.0, -5.0, -1.2042721810321368, 0.38160350785256014),
+    ramping(-30.0, 5.0, -1.3326462841436773, 0.12961838636858098),
+  ]
+
+  wanted = Effort { surge: 249959.478, sway: -107450.154, moment: 2984958.823 }
+  expect solve(edit parts, wanted, 30.0.hypot(5.0)).moment.is_near(wanted.moment, 1e3)
+}
+
 fn spread(edit rng: random.Rng, size: F64) -> F64 { (2.0 * rng.float() - 1.0) * size }
 
 // Half the angles and positions are round numbers, so that thrusters often line up exactly.
@@ -93,10 +110,12 @@ test "the search for prices converges, however much is asked" {
   for _ in 0..20_000 {
     parts = random_parts(edit rng)
     size = parts.sum(part => part.capacity) * 2.0 * rng.float().powi(2)
+    (low, high) = (-greatest_moment(parts, -1.0), greatest_moment(parts, 1.0))
+    in_range = low + rng.float() * (high - low)
     wanted = Effort {
       surge: spread(edit rng, size),
       sway: spread(edit rng, size),
-      moment: spread(edit rng, 10.0 * size),
+      moment: if rng.chance(0.7) { in_range } else { spread(edit rng, 10.0 * size) },
     }
 
     problem = Problem.new(parts, wanted, 10.0)
