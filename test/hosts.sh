@@ -11,3 +11,8 @@ compile() {
 compile hosts/c/example.c -o dist/example
 dist/example > dist/example.txt
 diff test/example.txt dist/example.txt
+
+compile hosts/c/dock.c hosts/c/docking.c hosts/c/ferry.c -o dist/dock
+dist/dock failure > dist/dock.txt
+grep -q 'THRUSTER FAILED$' dist/dock.txt
+grep -q 'alongside$' dist/dock.txt
