@@ -16,3 +16,6 @@ compile hosts/c/dock.c hosts/c/docking.c hosts/c/ferry.c -o dist/dock
 dist/dock failure > dist/dock.txt
 grep -q 'THRUSTER FAILED$' dist/dock.txt
 grep -q 'alongside$' dist/dock.txt
+
+compile hosts/c/docking_test.c hosts/c/docking.c hosts/c/ferry.c -o dist/docking_test
+dist/docking_test

@@ -50,9 +50,10 @@ static double wind_at(const Run *run, double time) {
   return run->wind * (1 + gusts + 0.5 * squall);
 }
 
-// The mark slows down near the berth, and waits for her if she falls behind.
+// The mark slows down well before the berth, so that she doesn't overrun it, and waits for her if
+// she falls behind.
 static void move_mark(Docking *docking) {
-  double wanted_speed = fmin(0.25, -docking->mark / 20);
+  double wanted_speed = fmin(0.25, -docking->mark / 28);
   docking->mark_speed += (wanted_speed - docking->mark_speed) * TICK_SECONDS / 4;
   docking->mark += docking->mark_speed * TICK_SECONDS;
   if (docking->mark > docking->ferry.east + 2) {
