@@ -11,9 +11,8 @@ import ./solver { Part }
 import ./steering { Steering }
 import ./thruster { Command, Envelope, Reading, Thruster }
 
-// `bad_thruster` has the index of the first one that's out of range. `no_leverage` means that the
-// thrusters are all at the reference point, from where they can't turn the boat.
-pub type SetupProblem = no_thrusters | bad_thruster(Size) | no_leverage | bad_tick_length
+// `bad_thruster` has the index of the first one that's out of range.
+pub type SetupProblem = no_thrusters | bad_thruster(Size) | bad_tick_length
 
 // `wrong_count` means that there wasn't one reading and one command for each thruster.
 // `bad_request` means that a part of the request was NaN or beyond 1e18.
@@ -22,7 +21,6 @@ pub type TickProblem = wrong_count | bad_request
 pub type Propulsion {
   thrusters: List<Thruster>,
   tick_seconds: F64,
-  lever: F64,
   steering: Steering,
 
   // A tick works in these, so that it never allocates.
@@ -42,14 +40,9 @@ export fn Propulsion.new(thrusters: [Thruster], tick_seconds: F64) -> Propulsion
   if thrusters.find_where(each => not each.is_valid()) is some(i) { fail :bad_thruster(i) }
   if not 0.0 < tick_seconds <= 3600.0 { fail :bad_tick_length }
 
-  lever = thrusters.sum(each => each.max_thrust * each.x.hypot(each.y))
-    / thrusters.sum(each => each.max_thrust)
-  if lever < 1e-6 { fail :no_leverage }
-
   Propulsion {
     thrusters,
     tick_seconds,
-    lever,
     steering: Steering.new(thrusters.size),
     envelopes: List.filled(thrusters.size, Envelope { status: :unreadable, angle: 0.0 }),
     swings: List.filled(thrusters.size, 0.0),
@@ -72,13 +65,13 @@ export fn Propulsion.tick(
     envelope = @thrusters[i].envelope(readings[i], envelope.angle, @tick_seconds)
   }
 
-  scale = Scale { capacity: @envelopes.sum(each => each.capacity), lever: @lever }
+  scale = scale_of(@thrusters, @envelopes)
   planned = @steering.aim(edit @parts, @envelopes, request, scale)
   for i, edit swing in @swings { swing = @steering.aims[i].swing_from(@envelopes[i].angle) }
   heading.pace_swings(edit @swings, @parts, @envelopes, request.moment)
 
   for i, edit part in @parts { part = heading.after_swing(part, @envelopes[i], @swings[i]) }
-  _ = solver.solve(edit @parts, request, @lever)
+  _ = solver.solve(edit @parts, request, scale.lever)
 
   for i, edit command in commands {
     command = @envelopes[i].command(@swings[i], @parts[i].load.length() * @parts[i].capacity)
@@ -89,6 +82,24 @@ export fn Propulsion.tick(
 
 fn is_in_range(request: Effort) -> Bool {
   request.surge.abs() <= 1e18 and request.sway.abs() <= 1e18 and request.moment.abs() <= 1e18
+}
+
+// Thrusters that are all at the reference point have no lever, and this stands in for one.
+const least_lever = 1e-6
+
+fn scale_of(thrusters: [Thruster], envelopes: [Envelope]) -> Scale {
+  require envelopes.size == thrusters.size
+
+  var capacity = 0.0, moment = 0.0
+  for i, thruster in thrusters {
+    capacity += envelopes[i].capacity
+    moment += envelopes[i].capacity * thruster.x.hypot(thruster.y)
+  }
+
+  Scale {
+    capacity,
+    lever: if moment > least_lever * capacity { moment / capacity } else { least_lever },
+  }
 }
 
 fn produced_by(thrusters: [Thruster], commands: [Command]) -> Effort {

@@ -4,7 +4,6 @@ import ./thruster { Health }
 
 test "a setup that makes no sense is refused" {
   expect Propulsion.new([], 0.1) fails :no_thrusters
-  expect Propulsion.new([pod(0.0, 0.0)], 0.1) fails :no_leverage
   expect Propulsion.new(ferry(), each(0.0, -0.1, F64.nan(), F64.infinity())) fails :bad_tick_length
 }
 
@@ -87,6 +86,20 @@ test "a turn that's out of reach gets all the thrust, and is reported" {
   report = rig.hold(Effort { sway: 100e3, moment: 20e6 })
   expect report.turn == :given_up and report.push == :given_up
   expect report.delivered.moment.is_near(400e3 * 30.0.hypot(5.0), 1e3)
+}
+
+test "the heading still comes first when only a short lever is left" {
+  var rig = Rig.new([pod(0.05, 0.0), pod(40.0, 0.0)])
+  rig.readings[1].health = :failed
+  report = rig.hold(Effort { sway: 100e3, moment: 1e3 })
+  expect report.turn == :met and report.delivered.moment.is_near(1e3, 1.0)
+  expect rig.hold(Effort { moment: 6e3 }).turn == :given_up
+}
+
+test "a thruster with no lever pushes, and gives up any turn" {
+  var rig = Rig.new([pod(0.0, 0.0)])
+  report = rig.hold(Effort { sway: 50e3, moment: 1e3 })
+  expect report.push == :met and report.turn == :given_up
 }
 
 test "with every thruster failed, everything is given up" {
