@@ -7,9 +7,10 @@ import vectors { vec2 }
 import ./effort { Effort, Scale, direction_of }
 import ./heading
 import ./report { Report }
+import ./rules
 import ./solver { Part }
 import ./steering { Steering }
-import ./thruster { Command, Envelope, Reading, Thruster }
+import ./thruster { Command, Envelope, Reading, Thruster, safe_within_envelope }
 
 // `bad_thruster` has the index of the first one that's out of range.
 pub type SetupProblem = no_thrusters | bad_thruster(Size) | bad_tick_length
@@ -32,10 +33,21 @@ pub type Propulsion {
     and swings.size == thrusters.size
     and parts.size == thrusters.size
     and steering.aims.size == thrusters.size
+  claim every thruster in @thrusters { thruster.is_valid() }
+  claim 0.0 < @tick_seconds <= 3600.0
 
 // `tick_seconds` is the time from one call of `tick` to the next.
 export fn Propulsion.new(thrusters: [Thruster], tick_seconds: F64) -> Propulsion
     fails SetupProblem {
+  claim succeeds
+    == (thrusters.size > 0
+      and thrusters.all(each => each.is_valid())
+      and 0.0 < tick_seconds <= 3600.0)
+
+  claim if succeeds {
+    identical(result.thrusters, thrusters) and result.tick_seconds == tick_seconds
+  }
+
   if thrusters.is_empty() { fail :no_thrusters }
   if thrusters.find_where(each => not each.is_valid()) is some(i) { fail :bad_thruster(i) }
   if not 0.0 < tick_seconds <= 3600.0 { fail :bad_tick_length }
@@ -58,13 +70,41 @@ export fn Propulsion.tick(
   readings: [Reading],
   edit commands: [Command],
 ) -> Report fails TickProblem {
+  claim never panics
+  claim never allocates
+  claim never frees
+  claim terminates
+
+  claim succeeds
+    == (readings.size == @thrusters.size
+      and commands.size == @thrusters.size
+      and request.surge.abs() <= 1e18
+      and request.sway.abs() <= 1e18
+      and request.moment.abs() <= 1e18)
+
+  claim if fails {
+    identical(self, old self) and identical(commands, old commands)
+  }
+
+  claim identical(@thrusters, old @thrusters) and @tick_seconds == old @tick_seconds
+
+  claim if succeeds {
+    every i, command in commands {
+      rules.is_safe(@thrusters[i], readings[i], command, @tick_seconds)
+    }
+  }
+
+  claim if succeeds {
+    identical(result.delivered, rules.effort_of(@thrusters, commands, commands.size))
+      and identical(result.shortfall.surge, request.surge - result.delivered.surge)
+      and identical(result.shortfall.sway, request.sway - result.delivered.sway)
+      and identical(result.shortfall.moment, request.moment - result.delivered.moment)
+  }
+
   if readings.size != @thrusters.size or commands.size != @thrusters.size { fail :wrong_count }
   if not is_in_range(request) { fail :bad_request }
 
-  for i, edit envelope in @envelopes {
-    envelope = @thrusters[i].envelope(readings[i], envelope.angle, @tick_seconds)
-  }
-
+  find_envelopes(edit @envelopes, @thrusters, readings, @tick_seconds)
   scale = scale_of(@thrusters, @envelopes)
   planned = @steering.aim(edit @parts, @envelopes, request, scale)
   for i, edit swing in @swings { swing = @steering.aims[i].swing_from(@envelopes[i].angle) }
@@ -73,8 +113,11 @@ export fn Propulsion.tick(
   for i, edit part in @parts { part = heading.after_swing(part, @envelopes[i], @swings[i]) }
   _ = solver.solve(edit @parts, request, scale.lever)
 
-  for i, edit command in commands {
-    command = @envelopes[i].command(@swings[i], @parts[i].load.length() * @parts[i].capacity)
+  write_commands(edit commands, @envelopes, @swings, @parts)
+  prove every i, command in commands {
+    rules.is_safe(@thrusters[i], readings[i], command, @tick_seconds)
+  } by {
+    safe_within_envelope(@thrusters[i], readings[i], @envelopes[i], command, @tick_seconds)
   }
 
   Report.new(request, produced_by(@thrusters, commands), planned, scale)
@@ -82,6 +125,29 @@ export fn Propulsion.tick(
 
 fn is_in_range(request: Effort) -> Bool {
   request.surge.abs() <= 1e18 and request.sway.abs() <= 1e18 and request.moment.abs() <= 1e18
+}
+
+fn find_envelopes(
+  edit envelopes: [Envelope],
+  thrusters: [Thruster],
+  readings: [Reading],
+  seconds: F64,
+) {
+  require thrusters.size == envelopes.size, readings.size == envelopes.size
+  claim every i, envelope in envelopes { envelope.is_for(thrusters[i], readings[i], seconds) }
+
+  for i, edit envelope in envelopes {
+    envelope = thrusters[i].envelope(readings[i], envelope.angle, seconds)
+  }
+}
+
+fn write_commands(edit commands: [Command], envelopes: [Envelope], swings: [F64], parts: [Part]) {
+  require envelopes.size == commands.size, swings.size == commands.size, parts.size == commands.size
+  claim every i, command in commands { envelopes[i].allows(command) }
+
+  for i, edit command in commands {
+    command = envelopes[i].command(swings[i], parts[i].load.length() * parts[i].capacity)
+  }
 }
 
 // Thrusters that are all at the reference point have no lever, and this stands in for one.
@@ -104,9 +170,12 @@ fn scale_of(thrusters: [Thruster], envelopes: [Envelope]) -> Scale {
 
 fn produced_by(thrusters: [Thruster], commands: [Command]) -> Effort {
   require commands.size == thrusters.size
+  claim identical(result, rules.effort_of(thrusters, commands, commands.size))
 
   var total = Effort {}
   for i, command in commands {
+    invariant identical(total, rules.effort_of(thrusters, commands, i))
+
     force = direction_of(command.angle) * command.thrust
     total = total.plus(Effort.of_force(vec2(thrusters[i].x, thrusters[i].y), force))
   }

@@ -1,6 +1,8 @@
 // What one thruster can do in one tick. Every command is made here, so whatever the rest of the
 // library proposes, a thruster's limits are kept.
 
+import ./rules
+
 // A thruster that swivels all the way round, and pushes one way.
 pub data Thruster {
   // Meters ahead of the point that moments are taken about.
@@ -94,11 +96,48 @@ pub fn Thruster.envelope(self, reading: Reading, last_angle: F64, seconds: F64) 
 
 // Returns the command that's nearest to a proposed swing and thrust.
 pub fn Envelope.command(self, swing: F64, thrust: F64) -> Command {
+  claim @allows(result)
+
   Command {
     angle: limited(@angle + swing, @angle - @max_swing, @angle + @max_swing),
     thrust: limited(thrust, @low_thrust, @high_thrust),
     status: @status,
   }
+}
+
+// Says that this is the envelope for a reading, whichever angle stood in for one that can't be
+// read.
+pub spec fn Envelope.is_for(self, thruster: Thruster, reading: Reading, seconds: F64) -> Bool {
+  identical(self, thruster.envelope(reading, @angle, seconds))
+}
+
+pub spec fn Envelope.allows(self, command: Command) -> Bool {
+  (least_angle, most_angle) = (@angle - @max_swing, @angle + @max_swing)
+  command.status == @status
+    and (if least_angle <= most_angle { least_angle <= command.angle <= most_angle })
+    and (if @low_thrust <= @high_thrust { @low_thrust <= command.thrust <= @high_thrust })
+}
+
+pub proof fn safe_within_envelope(
+  thruster: Thruster,
+  reading: Reading,
+  envelope: Envelope,
+  command: Command,
+  seconds: F64,
+) {
+  require thruster.is_valid(), 0.0 < seconds <= 3600.0
+  require envelope.is_for(thruster, reading, seconds), envelope.allows(command)
+  claim rules.is_safe(thruster, reading, command, seconds)
+
+  if reading.health is :weakened(share) and 0.0 <= share <= 1.0 {
+    prove 0.0 <= share * thruster.max_thrust
+    prove share * thruster.max_thrust <= thruster.max_thrust
+  }
+
+  prove 0.0 <= thruster.ramp_speed * seconds <= 1e16
+  prove 0.0 <= thruster.swivel_speed * seconds <= 1e16
+  prove 0.0 <= envelope.low_thrust <= envelope.high_thrust <= envelope.capacity
+  prove envelope.low_thrust <= command.thrust <= envelope.high_thrust
 }
 
 // Unlike `clamp`, this keeps even a NaN within the limits.

@@ -1,0 +1,79 @@
+// The rules that `tick` is proved to keep, in terms of what C passes in and gets back. They share
+// no code with the library, so that one slip can't change both.
+
+import ./effort { Effort }
+import ./thruster { Command, Reading, Thruster }
+
+pub spec fn is_safe(thruster: Thruster, reading: Reading, command: Command, seconds: F64) -> Bool {
+  never_pushes_too_hard(thruster, reading, command)
+    and never_swings_too_fast(thruster, reading, command, seconds)
+    and never_ramps_too_fast(thruster, reading, command, seconds)
+    and is_dropped_only_if_faulty(reading, command)
+}
+
+spec fn never_pushes_too_hard(thruster: Thruster, reading: Reading, command: Command) -> Bool {
+  0.0 <= command.thrust <= thruster.max_thrust
+    and (command.thrust == 0.0 or command.thrust <= thrust_limit(thruster, reading))
+}
+
+spec fn never_swings_too_fast(
+  thruster: Thruster,
+  reading: Reading,
+  command: Command,
+  seconds: F64,
+) -> Bool {
+  most = thruster.swivel_speed * seconds
+  if reading.angle.abs() <= 1e9 {
+    reading.angle - most <= command.angle <= reading.angle + most
+  }
+}
+
+// Only being dropped or weakened cuts a thruster back any faster.
+spec fn never_ramps_too_fast(
+  thruster: Thruster,
+  reading: Reading,
+  command: Command,
+  seconds: F64,
+) -> Bool {
+  (now, most) = (max(reading.thrust, 0.0), thruster.ramp_speed * seconds)
+  if command.status is :working {
+    command.thrust <= now + most
+      and (command.thrust >= now - most or command.thrust == thrust_limit(thruster, reading))
+  }
+}
+
+spec fn is_dropped_only_if_faulty(reading: Reading, command: Command) -> Bool {
+  is_readable = reading.angle.abs() <= 1e9
+    and reading.thrust.is_finite()
+    and (if reading.health is :weakened(share) { 0.0 <= share <= 1.0 })
+
+  if reading.health is :failed {
+    command.status is :failed and command.thrust == 0.0
+  } else if is_readable {
+    command.status is :working
+  } else {
+    command.status is :unreadable and command.thrust == 0.0
+  }
+}
+
+spec fn thrust_limit(thruster: Thruster, reading: Reading) -> F64 {
+  match reading.health {
+    :failed => 0.0
+    :weakened(share) => share * thruster.max_thrust
+    :healthy => thruster.max_thrust
+  }
+}
+
+// What the first `count` commands add up to.
+pub spec fn effort_of(thrusters: [Thruster], commands: [Command], count: Int) -> Effort {
+  if not 0 < count <= min(thrusters.size, commands.size) { return Effort {} }
+
+  (thruster, command) = (thrusters[count - 1], commands[count - 1])
+  (surge, sway) = (command.angle.cos() * command.thrust, command.angle.sin() * command.thrust)
+  before = effort_of(thrusters, commands, count - 1)
+  Effort {
+    surge: before.surge + surge,
+    sway: before.sway + sway,
+    moment: before.moment + (thruster.x * sway - thruster.y * surge),
+  }
+}
