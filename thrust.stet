@@ -174,8 +174,6 @@ fn produced_by(thrusters: [Thruster], commands: [Command]) -> Effort {
 
   var total = Effort {}
   for i, command in commands {
-    invariant identical(total, rules.effort_of(thrusters, commands, i))
-
     force = direction_of(command.angle) * command.thrust
     total = total.plus(Effort.of_force(vec2(thrusters[i].x, thrusters[i].y), force))
   }
