@@ -36,13 +36,6 @@ fn damage(edit rig: Rig, edit rng: random.Rng) {
   }
 }
 
-// Each thruster turns the boat hardest by pushing at right angles to its lever.
-fn greatest_moment(rig: Rig) -> F64 {
-  var total = 0.0
-  for i, thruster in rig.thrusters { total += rig.capacity_of(i) * thruster.x.hypot(thruster.y) }
-  total
-}
-
 fn random_possible_request(rig: Rig, edit rng: random.Rng) -> Effort {
   var total = Effort {}
   (main_angle, scatter) = (rng.float() * tau, rng.float() * tau / 2.0)
@@ -80,7 +73,7 @@ test "whatever the push, the moment settles as near as the thrusters allow" {
     damage(edit rig, edit rng)
     report = rig.hold(request, seconds: 40)
 
-    most = greatest_moment(rig)
+    most = rig.greatest_moment()
     expect report.delivered.moment.is_near(request.moment.clamp(-most, most), 0.005 * most)
     expect report.push != :catching_up and report.turn != :catching_up
   }
@@ -148,7 +141,7 @@ test "on no tick is the moment worse than it could be without swinging" {
 
       (low, high) = moments_without_swinging(rig)
       least_miss = (request.moment - request.moment.clamp(low, high)).abs()
-      expect rig.tick(request).shortfall.moment.abs() <= least_miss + 0.005 * greatest_moment(rig)
+      expect rig.tick(request).shortfall.moment.abs() <= least_miss + 0.005 * rig.greatest_moment()
     }
   }
 }

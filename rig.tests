@@ -49,6 +49,13 @@ pub fn Rig.capacity(self) -> F64 {
   total
 }
 
+// Each thruster turns the boat hardest by pushing at right angles to its lever.
+pub fn Rig.greatest_moment(self) -> F64 {
+  var total = 0.0
+  for i, thruster in @thrusters { total += @capacity_of(i) * thruster.x.hypot(thruster.y) }
+  total
+}
+
 pub fn Rig.tick(edit self, request: Effort) -> Report {
   var commands = blank_commands(@thrusters.size), surge = 0.0, sway = 0.0, moment = 0.0
   report = @propulsion.tick(request, @readings, edit commands)
@@ -68,6 +75,13 @@ pub fn Rig.tick(edit self, request: Effort) -> Report {
 
   expect is_close(report.delivered, Effort { surge, sway, moment }, 1e-6)
   expect is_close(report.delivered.plus(report.shortfall), request, 1e-6 + 1e-12 * request.push())
+
+  // An alarm is raised just when more than half a percent of what they can give is missing.
+  expect (report.push == :met) == (report.shortfall.push() <= 0.005 * @capacity())
+  if @greatest_moment() > 1.0 {
+    expect (report.turn == :met) == (report.shortfall.moment.abs() <= 0.005 * @greatest_moment())
+  }
+
   report
 }
 

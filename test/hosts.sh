@@ -19,3 +19,6 @@ grep -q 'alongside$' dist/dock.txt
 
 compile hosts/c/docking_test.c hosts/c/docking.c hosts/c/ferry.c -o dist/docking_test
 dist/docking_test
+
+compile hosts/c/interface_test.c hosts/c/ferry.c -o dist/interface_test
+dist/interface_test

@@ -1,0 +1,129 @@
+// Tries what the docking runs don't reach from C: refusals, faulty readings, and a tick's speed.
+#include "check.h"
+#include "ferry.h"
+#include <math.h>
+#include <time.h>
+
+typedef struct {
+  size_t count;
+  thrust_Propulsion propulsion;
+  thrust_Reading *readings;
+  thrust_Command *commands;
+} Bench;
+
+static Bench bench_begin(const thrust_Thruster *thrusters, size_t count, double tick_seconds) {
+  thrust_PropulsionOrSetupProblem setup =
+      thrust_Propulsion_new((thrust_ThrusterSlice){thrusters, count}, tick_seconds);
+  CHECK(setup.kind == thrust_PropulsionOrSetupProblem_ok);
+
+  Bench bench = {count, setup.ok, calloc(count, sizeof(thrust_Reading)),
+                 calloc(count, sizeof(thrust_Command))};
+  CHECK(bench.readings && bench.commands);
+  for (size_t i = 0; i < count; i++) bench.readings[i].health.kind = thrust_Health_healthy;
+  return bench;
+}
+
+static void bench_end(Bench *bench) {
+  thrust_drop_Propulsion(&bench->propulsion);
+  free(bench->readings);
+  free(bench->commands);
+}
+
+static thrust_ReportOrTickProblem try_tick(Bench *bench, thrust_Effort request, size_t count) {
+  return thrust_Propulsion_tick(&bench->propulsion, &request,
+                                (thrust_ReadingSlice){bench->readings, count},
+                                (thrust_MutableCommandSlice){bench->commands, count});
+}
+
+// Holds a request for some ticks, with thrusters that do as they're told.
+static thrust_Report hold(Bench *bench, thrust_Effort request, int ticks) {
+  thrust_ReportOrTickProblem result;
+  do {
+    result = try_tick(bench, request, bench->count);
+    CHECK(result.kind == thrust_ReportOrTickProblem_ok);
+    for (size_t i = 0; i < bench->count; i++) {
+      bench->readings[i].angle = bench->commands[i].angle;
+      bench->readings[i].thrust = bench->commands[i].thrust;
+    }
+  } while (--ticks > 0);
+  return result.ok;
+}
+
+static void test_refusals(void) {
+  thrust_Thruster thrusters[] = {ferry_thrusters[0], {.x = 1}};
+  thrust_PropulsionOrSetupProblem setup = thrust_Propulsion_new((thrust_ThrusterSlice){thrusters, 2}, 0.1);
+  CHECK(setup.kind == thrust_PropulsionOrSetupProblem_failed);
+  CHECK(setup.failed.kind == thrust_SetupProblem_bad_thruster && setup.failed.bad_thruster == 1);
+
+  Bench bench = bench_begin(ferry_thrusters, THRUSTER_COUNT, 0.1);
+  thrust_ReportOrTickProblem result = try_tick(&bench, (thrust_Effort){0}, 3);
+  CHECK(result.kind == thrust_ReportOrTickProblem_failed);
+  CHECK(result.failed == thrust_TickProblem_wrong_count);
+
+  result = try_tick(&bench, (thrust_Effort){.moment = NAN}, THRUSTER_COUNT);
+  CHECK(result.kind == thrust_ReportOrTickProblem_failed);
+  CHECK(result.failed == thrust_TickProblem_bad_request);
+  bench_end(&bench);
+}
+
+static void test_faulty_readings(void) {
+  Bench bench = bench_begin(ferry_thrusters, THRUSTER_COUNT, 0.1);
+  thrust_Effort full_ahead = {.surge = 1e6};
+  hold(&bench, full_ahead, 100);
+
+  bench.readings[0] = (thrust_Reading){0};
+  bench.readings[1].thrust = NAN;
+  bench.readings[2].health = (thrust_Health){.kind = thrust_Health_weakened, .weakened = 0.5};
+  hold(&bench, full_ahead, 1);
+  CHECK(bench.commands[0].status == thrust_Status_failed && bench.commands[0].thrust == 0);
+  CHECK(bench.commands[1].status == thrust_Status_unreadable && bench.commands[1].thrust == 0);
+  CHECK(bench.commands[2].status == thrust_Status_working && bench.commands[2].thrust == 50e3);
+  bench_end(&bench);
+}
+
+static void test_tick_lengths(void) {
+  const double lengths[] = {0.001, 0.02, 1, 30};
+  for (int i = 0; i < 4; i++) {
+    Bench bench = bench_begin(ferry_thrusters, THRUSTER_COUNT, lengths[i]);
+    thrust_Effort request = {.surge = -150e3, .sway = 100e3, .moment = 2e6};
+    thrust_Report report = hold(&bench, request, (int)(30 / lengths[i]));
+    CHECK(report.push == thrust_Outcome_met && report.turn == thrust_Outcome_met);
+    bench_end(&bench);
+  }
+}
+
+// Throws the stick about over thrusters in a ring, and then checks that they settle.
+static void test_speed(size_t count, int moves) {
+  thrust_Thruster *thrusters = calloc(count, sizeof *thrusters);
+  CHECK(thrusters);
+  for (size_t i = 0; i < count; i++) {
+    double around = 2 * M_PI * (i + 0.5) / count;
+    thrusters[i] = ferry_thrusters[0];
+    thrusters[i].x = 40 * cos(around);
+    thrusters[i].y = 7 * sin(around);
+  }
+
+  Bench bench = bench_begin(thrusters, count, 0.1);
+  double all = count * 100e3;
+  clock_t start = clock();
+  for (int i = 0; i < moves; i++) {
+    hold(&bench, (thrust_Effort){all * sin(i) / 2, all * sin(i * 1.7), all * 15 * sin(i * 2.3)}, 20);
+  }
+  double seconds = (double)(clock() - start) / CLOCKS_PER_SEC / (moves * 20);
+  printf("%zu thrusters: %.0f microseconds a tick\n", count, seconds * 1e6);
+  CHECK(seconds < count * 250e-6);
+
+  thrust_Report report = hold(&bench, (thrust_Effort){.sway = all / 2}, 250);
+  CHECK(report.push == thrust_Outcome_met && report.turn == thrust_Outcome_met);
+  bench_end(&bench);
+  free(thrusters);
+}
+
+int main(void) {
+  test_refusals();
+  test_faulty_readings();
+  test_tick_lengths();
+  test_speed(4, 1000);
+  test_speed(1000, 10);
+  return 0;
+}
