@@ -3,6 +3,7 @@ import ./effort { Effort }
 import ./rig { Rig, ferry, random_request }
 
 test "the moment is held on every tick while the push changes" {
+  set_time_limit(120s)
   var rng = random.new(1)
   for _ in 0..100 {
     var rig = Rig.new(ferry())

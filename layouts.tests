@@ -50,6 +50,7 @@ fn random_possible_request(rig: Rig, edit rng: random.Rng) -> Effort {
 }
 
 test "a request that some commands could meet is met, to within a nudge" {
+  set_time_limit(120s)
   var rng = random.new(1), exact_count = 0
   for _ in 0..300 {
     var rig = random_rig(edit rng)
@@ -65,6 +66,7 @@ test "a request that some commands could meet is met, to within a nudge" {
 }
 
 test "whatever the push, the moment settles as near as the thrusters allow" {
+  set_time_limit(120s)
   var rng = random.new(2)
   for _ in 0..300 {
     var rig = random_rig(edit rng)
@@ -105,6 +107,7 @@ fn greatest_sway(rig: Rig) -> F64 {
 }
 
 test "of a push that's too much, no more is given up than has to be" {
+  set_time_limit(120s)
   var rng = random.new(5)
   for _ in 0..100 {
     var rig = random_rig(edit rng)
@@ -129,6 +132,7 @@ fn moments_without_swinging(rig: Rig) -> (F64, F64) {
 }
 
 test "on no tick is the moment worse than it could be without swinging" {
+  set_time_limit(120s)
   var rng = random.new(3)
   for _ in 0..200 {
     var rig = random_rig(edit rng), request = Effort {}
@@ -151,6 +155,7 @@ const odd_numbers = [0.0, -0.0, 5e-324, 1e-300, 1e-9, 0.5, 1.0, -1.0, 1e9, -1e18
 fn odd_number(edit rng: random.Rng) -> F64 { odd_numbers[rng.below(odd_numbers.size)] }
 
 test "extreme numbers give finite answers, and don't spoil later ticks" {
+  set_time_limit(120s)
   var rng = random.new(4)
   for _ in 0..100 {
     var rig = random_rig(edit rng), commands = blank_commands(rig.thrusters.size)

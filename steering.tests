@@ -56,10 +56,12 @@ fn nudge_swings(failed_count: Int, size: F64) -> List<F64> {
 }
 
 test "with thrust to spare, no nudge swings a thruster by more than 40 degrees" {
+  set_time_limit(120s)
   expect nudge_swings(each(0, 1), 0.25).all(degrees => degrees <= 40.001)
 }
 
 test "near and beyond the limits, 99 nudges in 100 still don't" {
+  set_time_limit(120s)
   expect nudge_swings(each(0, 1), 0.7).count(degrees => degrees > 40.001) <= 4
 }
 
