@@ -13,5 +13,24 @@
 2. A failed thruster is dropped on the same tick.
 3. The force and moment that I'm told are the ones that the commands produce.
 4. When there's too little thrust, my heading comes first, and I'm told what was given up.
-5. If the thrusters can give what I ask and I hold the stick there, I get it.
+5. If the thrusters can give what I ask and I hold the stick there, I get it, to within a nudge.
 6. A small nudge of the stick doesn't send the thrusters spinning around.
+
+## Other rules that a user would notice
+- Rules 5 and 6 can conflict. Up to a nudge of push is then given up, and reported, to save a large
+  swing. Beyond that, or for the heading, the thrusters swing as far as they need to. That happens
+  mostly near their limits, or with only one or two left.
+- After setup the thrusters stay within 10 degrees of where they were, until the stick moves by more
+  than a nudge or they can't do what's asked. So the first real request may swing them a long way.
+- When a thruster drops out, the others may swing any distance. One that recovers is used again on
+  the same tick, from where it points. Nothing is latched.
+- A dropped thruster is counted as giving no thrust, even if its propeller is still running down.
+- A thruster is unreadable if its thrust isn't finite, its angle is NaN or beyond 1e9 radians, or
+  its weakened share is outside 0 to 1. If the angle is unreadable, its command has the last angle
+  that was read, or 0 if there was none.
+- A thrust that reads below zero counts as zero.
+- Each command starts from the reading and not from the last command, so a sluggish drive moves more
+  slowly than its setup says. Steering that's jammed isn't detected: report that thruster as failed.
+- Setup refuses a position beyond 10 km, a greatest thrust outside 0.001 to 1e9 N, a ramp speed
+  over 1e12 N/s, a swivel speed over 1e6 rad/s, a tick over an hour, and a speed or a tick that
+  isn't above zero. There's no limit on the number of thrusters.

@@ -1,4 +1,83 @@
 # thrust
 
 A library, called from C, that turns a ferry captain's requested push and turn into commands for
-swiveling thrusters. SPEC.md describes it, and NOTES.md has its rules.
+swiveling thrusters. It keeps within each thruster's limits, drops a failed one at once, holds the
+heading first when thrust runs short, and says what it gave up.
+
+## Try it
+```sh
+stet build --lib c thrust.stet -o dist/c
+cc -O2 -iquote dist/c hosts/c/dock.c hosts/c/docking.c hosts/c/ferry.c dist/c/libthrust.a -lm -o dist/dock
+dist/dock squall
+```
+That docks a simulated 80 m ferry in a crosswind. A stern thruster quits, and then a squall blows
+her back. The other runs are `calm`, `crosswind`, `failure`, `onshore` and `worn`. Part of the log:
+```text
+time    gap heading  sideways kN   each thruster's kN, and its angle in degrees
+   s      m degrees  asked given      bow port     bow stbd   stern port   stern stbd
+  50   22.5    -0.4    121   121    58 at  112   26 at  152   53 at   67   21 at   18
+  60   19.6    -0.3    151   132    56 at  109   38 at  138   57 at   69      dropped  THRUSTER FAILED
+  70   16.9    -0.2    137   137    65 at  107   15 at  135   70 at   66      dropped
+ 120   15.1    -0.0    514   253   100 at  127  100 at   47  100 at   94      dropped  PUSH GIVEN UP
+ 160   15.6     0.1    143   143    66 at  106   16 at  131   73 at   67      dropped
+ 226    0.2    -0.0    141   141    66 at  106   16 at  131   71 at   66      dropped  alongside
+```
+
+## Call it
+Start from [hosts/c/example.c](hosts/c/example.c). The header, dist/c/thrust.h, describes each field.
+```sh
+cc -O2 -iquote dist/c hosts/c/example.c dist/c/libthrust.a -lm -o dist/example
+dist/example
+```
+
+| Call | Takes | Gives |
+|-|-|-|
+| `thrust_Propulsion_new` | each thruster's position, greatest thrust, ramp speed and swivel speed, and the length of a tick | a handle, for one thread at a time |
+| `thrust_Propulsion_tick` | the requested force and moment, and each thruster's angle, thrust and health | a command for each thruster, and a report |
+| `thrust_drop_Propulsion` | the handle | |
+
+Units are meters, newtons, seconds and radians. x is ahead and y is to starboard. Angles and moments
+are clockwise, seen from above, and a thruster's angle is the way that it pushes the boat.
+
+The report has what the commands deliver, and the shortfall. It marks the push and the turn each as
+`met` (to within 0.5% of what the working thrusters can give), `catching_up` while they swing and
+ramp, or `given_up` if waiting won't help.
+
+A tick is refused if the request has a NaN or is beyond 1e18, or the arrays are the wrong size. It
+then writes no commands, so call it again with a good request. A bad reading only drops its thruster.
+
+A tick takes about 40 microseconds with four thrusters, and 5 ms with a thousand.
+
+## How it decides
+1. **Plan** (solver.stet). It shares the request out as if the thrusters could turn at once. The
+   moment comes first, then the force's direction, then its size.
+2. **Stay ready** (ready.stet). The plan starts from a pattern in which the thrusters point in
+   toward each other, so a small request only tilts them. That costs some fuel: the demo ferry
+   spends about 180 kN of thrust on a sideways push of 145 kN. It costs none at rest or at full thrust.
+3. **Stay calm** (steering.stet). A nudge, of 2% of what the thrusters can give, swings none by more
+   than 40 degrees, and wobbling the stick doesn't add up. The exception is when holding them back
+   would cost more than a nudge of push, or any reportable moment.
+4. **Swing** (heading.stet), as fast as each can, unless that would cost the heading.
+5. **Push** (thrust.stet). At the new angles, it finds the thrusts that come nearest to the request.
+
+## What's proved
+These hold on every tick, for any layout, request and readings. rules.stet has their exact wording.
+- No thruster is asked for more than its limit, or its weakened limit, or for less than nothing.
+- None is asked to swing from the angle that was read faster than it can. Nor is it asked to ramp
+  faster than it can, except to be cut back when it's dropped or weakened.
+- A thruster that's failed or unreadable gets no thrust on that same tick. No other is marked as dropped.
+- The reported force and moment are the sum of the commands, and the shortfall is the rest of the request.
+- A tick is refused only for the reasons above, and then changes nothing.
+- A tick always ends, never panics and never allocates. C has to pass true sizes and a valid
+  `health.kind`, and keep the commands apart from the other arguments.
+
+## What's only tested
+That the commands are any *good* is only tested: that a possible request is met, that the heading
+comes first, that no more push is given up than has to be, that nudges don't spin the thrusters, and
+that `met`, `catching_up` and `given_up` are right. The tests use hundreds of random vessels and
+failures, and compare with limits that are worked out separately.
+
+test/hosts.sh also plays all six docking runs from C. In each, she comes alongside at under
+0.15 m/s, and after the first 25 seconds her heading stays within half a degree.
+
+Thrust is taken to act as commanded. Wash on the hull or on another thruster isn't modeled.
