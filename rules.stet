@@ -4,11 +4,33 @@
 import ./effort { Effort }
 import ./thruster { Command, Reading, Thruster }
 
-pub spec fn is_safe(thruster: Thruster, reading: Reading, command: Command, seconds: F64) -> Bool {
-  never_pushes_too_hard(thruster, reading, command)
+pub spec fn is_valid(thruster: Thruster) -> Bool {
+  -1e4 <= thruster.x <= 1e4
+    and -1e4 <= thruster.y <= 1e4
+    and 0.001 <= thruster.max_thrust <= 1e9
+    and 0.0 < thruster.ramp_speed <= 1e12
+    and 0.0 < thruster.swivel_speed <= 1e6
+}
+
+// The last angle that was read, once this reading is counted.
+pub spec fn last_angle_after(reading: Reading, last_angle: F64) -> F64 {
+  if reading.angle.abs() <= 1e9 { reading.angle } else { last_angle }
+}
+
+// `last_angle` is the last angle that was read, which is this reading's if it has one.
+pub spec fn is_safe(
+  thruster: Thruster,
+  reading: Reading,
+  last_angle: F64,
+  command: Command,
+  seconds: F64,
+) -> Bool {
+  command.angle.is_finite()
+    and never_pushes_too_hard(thruster, reading, command)
     and never_swings_too_fast(thruster, reading, command, seconds)
     and never_ramps_too_fast(thruster, reading, command, seconds)
     and is_dropped_only_if_faulty(reading, command)
+    and is_never_swung_once_dropped(last_angle, command)
 }
 
 spec fn never_pushes_too_hard(thruster: Thruster, reading: Reading, command: Command) -> Bool {
@@ -54,6 +76,10 @@ spec fn is_dropped_only_if_faulty(reading: Reading, command: Command) -> Bool {
   } else {
     command.status is :unreadable and command.thrust == 0.0
   }
+}
+
+spec fn is_never_swung_once_dropped(last_angle: F64, command: Command) -> Bool {
+  if command.status is not :working { command.angle == last_angle }
 }
 
 spec fn thrust_limit(thruster: Thruster, reading: Reading) -> F64 {

@@ -24,7 +24,8 @@ pub type Propulsion {
   tick_seconds: F64,
   steering: Steering,
 
-  // A tick works in these, so that it never allocates.
+  // A tick works in these, so that it never allocates. Between ticks, each envelope keeps the last
+  // angle that was read.
   envelopes: List<Envelope>,
   swings: List<F64>,
   parts: List<Part>,
@@ -33,19 +34,24 @@ pub type Propulsion {
     and swings.size == thrusters.size
     and parts.size == thrusters.size
     and steering.aims.size == thrusters.size
-  claim every thruster in @thrusters { thruster.is_valid() }
+  claim every thruster in @thrusters { rules.is_valid(thruster) }
   claim 0.0 < @tick_seconds <= 3600.0
+  claim every envelope in @envelopes { envelope.angle.abs() <= 1e9 }
 
 // `tick_seconds` is the time from one call of `tick` to the next.
 export fn Propulsion.new(thrusters: [Thruster], tick_seconds: F64) -> Propulsion
     fails SetupProblem {
   claim succeeds
     == (thrusters.size > 0
-      and thrusters.all(each => each.is_valid())
+      and (every thruster in thrusters { rules.is_valid(thruster) })
       and 0.0 < tick_seconds <= 3600.0)
 
   claim if succeeds {
     identical(result.thrusters, thrusters) and result.tick_seconds == tick_seconds
+  }
+
+  claim if succeeds {
+    every envelope in result.envelopes { envelope.angle == 0.0 }
   }
 
   if thrusters.is_empty() { fail :no_thrusters }
@@ -89,8 +95,14 @@ export fn Propulsion.tick(
   claim identical(@thrusters, old @thrusters) and @tick_seconds == old @tick_seconds
 
   claim if succeeds {
+    every i, envelope in @envelopes {
+      envelope.angle == rules.last_angle_after(readings[i], (old @envelopes)[i].angle)
+    }
+  }
+
+  claim if succeeds {
     every i, command in commands {
-      rules.is_safe(@thrusters[i], readings[i], command, @tick_seconds)
+      rules.is_safe(@thrusters[i], readings[i], @envelopes[i].angle, command, @tick_seconds)
     }
   }
 
@@ -115,7 +127,7 @@ export fn Propulsion.tick(
 
   write_commands(edit commands, @envelopes, @swings, @parts)
   prove every i, command in commands {
-    rules.is_safe(@thrusters[i], readings[i], command, @tick_seconds)
+    rules.is_safe(@thrusters[i], readings[i], @envelopes[i].angle, command, @tick_seconds)
   } by {
     safe_within_envelope(@thrusters[i], readings[i], @envelopes[i], command, @tick_seconds)
   }
@@ -135,6 +147,9 @@ fn find_envelopes(
 ) {
   require thrusters.size == envelopes.size, readings.size == envelopes.size
   claim every i, envelope in envelopes { envelope.is_for(thrusters[i], readings[i], seconds) }
+  claim every i, envelope in envelopes {
+    identical(envelope.angle, rules.last_angle_after(readings[i], (old envelopes)[i].angle))
+  }
 
   for i, edit envelope in envelopes {
     envelope = thrusters[i].envelope(readings[i], envelope.angle, seconds)

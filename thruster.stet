@@ -125,9 +125,9 @@ pub proof fn safe_within_envelope(
   command: Command,
   seconds: F64,
 ) {
-  require thruster.is_valid(), 0.0 < seconds <= 3600.0
+  require rules.is_valid(thruster), 0.0 < seconds <= 3600.0, envelope.angle.abs() <= max_angle
   require envelope.is_for(thruster, reading, seconds), envelope.allows(command)
-  claim rules.is_safe(thruster, reading, command, seconds)
+  claim rules.is_safe(thruster, reading, envelope.angle, command, seconds)
 
   if reading.health is :weakened(share) and 0.0 <= share <= 1.0 {
     prove 0.0 <= share * thruster.max_thrust
