@@ -38,15 +38,20 @@ pub fn direction_of(angle: F64) -> Vector { vec2(angle.cos(), angle.sin()) }
 pub data Scale {
   // Newtons, from all of them together.
   capacity: F64,
-  // A typical distance to a thruster, in meters.
-  lever: F64,
+  // Newton-meters, if each pushes at right angles to its lever.
+  moment: F64,
+}
+
+// A typical distance to a thruster, in meters. With no capacity, any length will do.
+pub fn Scale.lever(self) -> F64 {
+  if @capacity > 0.0 { @moment / @capacity } else { 1.0 }
 }
 
 pub fn Scale.push_share(self, share: F64) -> F64 { share * @capacity }
 
-pub fn Scale.moment_share(self, share: F64) -> F64 { share * @capacity * @lever }
+pub fn Scale.moment_share(self, share: F64) -> F64 { share * @moment }
 
 // The size of a whole effort, as a share of the capacity. The capacity mustn't be zero.
 pub fn Scale.share_of(self, effort: Effort) -> F64 {
-  effort.push().hypot(effort.moment / @lever) / @capacity
+  effort.push().hypot(effort.moment / @lever()) / @capacity
 }

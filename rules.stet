@@ -2,6 +2,7 @@
 // no code with the library, so that one slip can't change both.
 
 import ./effort { Effort }
+import ./report { Report }
 import ./thruster { Command, Reading, Thruster }
 
 pub spec fn is_valid(thruster: Thruster) -> Bool {
@@ -64,14 +65,16 @@ spec fn never_ramps_too_fast(
   }
 }
 
-spec fn is_dropped_only_if_faulty(reading: Reading, command: Command) -> Bool {
-  is_readable = reading.angle.abs() <= 1e9
+spec fn is_readable(reading: Reading) -> Bool {
+  reading.angle.abs() <= 1e9
     and reading.thrust.is_finite()
     and (if reading.health is :weakened(share) { 0.0 <= share <= 1.0 })
+}
 
+spec fn is_dropped_only_if_faulty(reading: Reading, command: Command) -> Bool {
   if reading.health is :failed {
     command.status is :failed and command.thrust == 0.0
-  } else if is_readable {
+  } else if is_readable(reading) {
     command.status is :working
   } else {
     command.status is :unreadable and command.thrust == 0.0
@@ -102,4 +105,42 @@ pub spec fn effort_of(thrusters: [Thruster], commands: [Command], count: Int) ->
     sway: before.sway + sway,
     moment: before.moment + (thruster.x * sway - thruster.y * surge),
   }
+}
+
+// An alarm is raised just when more than half a percent of what they can give is missing.
+pub spec fn is_met_just_if_close(
+  thrusters: [Thruster],
+  readings: [Reading],
+  report: Report,
+) -> Bool {
+  Effort { surge, sway, moment } = report.shortfall
+  (report.push is :met)
+      == (surge.hypot(sway) <= 0.005 * total_thrust(thrusters, readings, thrusters.size))
+    and (report.turn is :met) == (moment.abs() <= 0.005 * moment_scale(thrusters, readings))
+}
+
+// What the first `count` thrusters can give together.
+pub spec fn total_thrust(thrusters: [Thruster], readings: [Reading], count: Int) -> F64 {
+  if not 0 < count <= min(thrusters.size, readings.size) { return 0.0 }
+
+  total_thrust(thrusters, readings, count - 1)
+    + usable_thrust(thrusters[count - 1], readings[count - 1])
+}
+
+// The greatest moment, but with the thrusters' levers counted as at least a micrometer on average.
+pub spec fn moment_scale(thrusters: [Thruster], readings: [Reading]) -> F64 {
+  count = thrusters.size
+  max(total_moment(thrusters, readings, count), 1e-6 * total_thrust(thrusters, readings, count))
+}
+
+spec fn total_moment(thrusters: [Thruster], readings: [Reading], count: Int) -> F64 {
+  if not 0 < count <= min(thrusters.size, readings.size) { return 0.0 }
+
+  (thruster, reading) = (thrusters[count - 1], readings[count - 1])
+  total_moment(thrusters, readings, count - 1)
+    + usable_thrust(thruster, reading) * thruster.x.hypot(thruster.y)
+}
+
+spec fn usable_thrust(thruster: Thruster, reading: Reading) -> F64 {
+  if is_readable(reading) { thrust_limit(thruster, reading) } else { 0.0 }
 }

@@ -57,7 +57,7 @@ pub fn Steering.aim(
   var planned = best
   for _ in 0..parts.size {
     if not @follow_loads(edit parts) { break }
-    planned = solver.solve(edit parts, request, scale.lever)
+    planned = solver.solve(edit parts, request, scale.lever())
   }
 
   if can_spare(best.minus(planned), scale) { return planned }
@@ -141,7 +141,7 @@ fn plan_freely(edit parts: [Part], envelopes: [Envelope], request: Effort, scale
   }
 
   ready.prefer_pattern(edit parts)
-  solver.solve(edit parts, request, scale.lever)
+  solver.solve(edit parts, request, scale.lever())
 }
 
 fn shorter_way(from: F64, to: F64) -> F64 { (to - from + pi).floor_mod(tau) - pi }

@@ -113,17 +113,19 @@ export fn Propulsion.tick(
       and identical(result.shortfall.moment, request.moment - result.delivered.moment)
   }
 
+  claim if succeeds { rules.is_met_just_if_close(@thrusters, readings, result) }
+
   if readings.size != @thrusters.size or commands.size != @thrusters.size { fail :wrong_count }
   if not is_in_range(request) { fail :bad_request }
 
   find_envelopes(edit @envelopes, @thrusters, readings, @tick_seconds)
-  scale = scale_of(@thrusters, @envelopes)
+  scale = scale_of(@thrusters, readings)
   planned = @steering.aim(edit @parts, @envelopes, request, scale)
   for i, edit swing in @swings { swing = @steering.aims[i].swing_from(@envelopes[i].angle) }
   heading.pace_swings(edit @swings, @parts, @envelopes, request.moment)
 
   for i, edit part in @parts { part = heading.after_swing(part, @envelopes[i], @swings[i]) }
-  _ = solver.solve(edit @parts, request, scale.lever)
+  _ = solver.solve(edit @parts, request, scale.lever())
 
   write_commands(edit commands, @envelopes, @swings, @parts)
   prove every i, command in commands {
@@ -168,19 +170,19 @@ fn write_commands(edit commands: [Command], envelopes: [Envelope], swings: [F64]
 // Thrusters that are all at the reference point have no lever, and this stands in for one.
 const least_lever = 1e-6
 
-fn scale_of(thrusters: [Thruster], envelopes: [Envelope]) -> Scale {
-  require envelopes.size == thrusters.size
+fn scale_of(thrusters: [Thruster], readings: [Reading]) -> Scale {
+  require readings.size == thrusters.size
+  claim identical(result.capacity, rules.total_thrust(thrusters, readings, thrusters.size))
+  claim identical(result.moment, rules.moment_scale(thrusters, readings))
 
   var capacity = 0.0, moment = 0.0
   for i, thruster in thrusters {
-    capacity += envelopes[i].capacity
-    moment += envelopes[i].capacity * thruster.x.hypot(thruster.y)
+    thrust = thruster.capacity(readings[i])
+    capacity += thrust
+    moment += thrust * thruster.x.hypot(thruster.y)
   }
 
-  Scale {
-    capacity,
-    lever: if moment > least_lever * capacity { moment / capacity } else { least_lever },
-  }
+  Scale { capacity, moment: max(moment, least_lever * capacity) }
 }
 
 fn produced_by(thrusters: [Thruster], commands: [Command]) -> Effort {

@@ -62,6 +62,12 @@ pub fn Reading.status(self) -> Status {
   if @has_angle() and @thrust.is_finite() { :working } else { :unreadable }
 }
 
+// The most that it could give if it had time to ramp up.
+pub fn Thruster.capacity(self, reading: Reading) -> F64 {
+  if reading.status() is not :working { return 0.0 }
+  if reading.health is :weakened(share) { share * @max_thrust } else { @max_thrust }
+}
+
 // The commands that a thruster can carry out within one tick.
 pub data Envelope {
   status: Status,
@@ -69,7 +75,6 @@ pub data Envelope {
   max_swing: F64 = 0.0,
   low_thrust: F64 = 0.0,
   high_thrust: F64 = 0.0,
-  // The most that it could give if it had time to ramp up.
   capacity: F64 = 0.0,
 }
 
@@ -79,7 +84,7 @@ pub fn Thruster.envelope(self, reading: Reading, last_angle: F64, seconds: F64) 
   angle = if reading.has_angle() { reading.angle } else { last_angle }
   if status is not :working { return Envelope { status, angle } }
 
-  capacity = if reading.health is :weakened(share) { share * @max_thrust } else { @max_thrust }
+  capacity = @capacity(reading)
   thrust = max(reading.thrust, 0.0)
   ramp = @ramp_speed * seconds
 
