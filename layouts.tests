@@ -3,37 +3,26 @@
 import math { tau }
 import random
 import ./effort { Effort }
-import ./rig { Rig, blank_commands, random_request, spread }
-import ./thruster { Reading, Thruster }
+import ./report { Report }
+import ./rig { Drive, Rig, blank_commands, random_drive, random_request, random_rig, spread }
+import ./thruster { Reading }
 
-// Up to eight unequal thrusters, which are sometimes all on the centerline. Some are unhealthy.
-fn random_rig(edit rng: random.Rng) -> Rig {
-  width = if rng.chance(0.25) { 0.0 } else { 10.0 }
-  thrusters = List.filled_by(rng.between(1, 8), _ => {
-    max_thrust = 20e3 + 180e3 * rng.float()
-    Thruster {
-      x: spread(edit rng, 50.0),
-      y: spread(edit rng, width),
-      max_thrust,
-      ramp_speed: max_thrust * (0.15 + rng.float()),
-      swivel_speed: 0.2 + rng.float(),
-    }
-  })
+// Each of these tests runs with drives that do as they're told ten times a second, and again with
+// other ticks, sluggish drives and noisy sensors.
+type Drives = ideal | real
 
-  var rig = Rig.new(thrusters)
-  for edit reading in rig.readings { reading.angle = spread(edit rng, tau) }
-  damage(edit rig, edit rng)
-  rig
+fn Drives.rig(self, edit rng: random.Rng) -> Rig {
+  drive = match self {
+    :ideal => Drive {}
+    :real => Drive { ..random_drive(edit rng), noise: 0.1 * F64(rng.below(2)) }
+  }
+
+  random_rig(edit rng, drive)
 }
 
-fn damage(edit rig: Rig, edit rng: random.Rng) {
-  for edit reading in rig.readings {
-    reading.health = match rng.below(6) {
-      0 => :failed
-      1 => :weakened(rng.float())
-      else => :healthy
-    }
-  }
+// The slowest thruster turns round in 16 seconds, and a swing may be slowed for the heading.
+fn settle(edit rig: Rig, request: Effort) -> Report {
+  rig.hold(request, seconds: if rig.drive == Drive {} { 40 } else { 120 })
 }
 
 fn random_possible_request(rig: Rig, edit rng: random.Rng) -> Effort {
@@ -51,12 +40,13 @@ fn random_possible_request(rig: Rig, edit rng: random.Rng) -> Effort {
 
 test "a request that some commands could meet is met, to within a nudge" {
   set_time_limit(120s)
+  drives = each(Drives.all)
   var rng = random.new(1), exact_count = 0
   for _ in 0..300 {
-    var rig = random_rig(edit rng)
+    var rig = drives.rig(edit rng)
     _ = rig.hold(random_request(edit rng, rig.capacity()), seconds: 5)
     request = random_possible_request(rig, edit rng)
-    report = rig.hold(request, seconds: 40)
+    report = settle(edit rig, request)
 
     expect report.turn == :met and report.shortfall.push() <= 0.025 * rig.capacity()
     if report.push == :met { exact_count += 1 }
@@ -67,13 +57,14 @@ test "a request that some commands could meet is met, to within a nudge" {
 
 test "whatever the push, the moment settles as near as the thrusters allow" {
   set_time_limit(120s)
+  drives = each(Drives.all)
   var rng = random.new(2)
   for _ in 0..300 {
-    var rig = random_rig(edit rng)
+    var rig = drives.rig(edit rng)
     request = random_request(edit rng, 1.5 * rng.float() * rig.capacity())
     _ = rig.hold(request, seconds: 5)
-    damage(edit rig, edit rng)
-    report = rig.hold(request, seconds: 40)
+    rig.damage(edit rng)
+    report = settle(edit rig, request)
 
     most = rig.greatest_moment()
     expect report.delivered.moment.is_near(request.moment.clamp(-most, most), 0.005 * most)
@@ -108,10 +99,11 @@ fn greatest_sway(rig: Rig) -> F64 {
 
 test "of a push that's too much, no more is given up than has to be" {
   set_time_limit(120s)
+  drives = each(Drives.all)
   var rng = random.new(5)
   for _ in 0..100 {
-    var rig = random_rig(edit rng)
-    delivered = rig.hold(Effort { sway: 1.5 * rig.capacity() }, seconds: 40).delivered
+    var rig = drives.rig(edit rng)
+    delivered = settle(edit rig, Effort { sway: 1.5 * rig.capacity() }).delivered
     expect delivered.sway >= greatest_sway(rig) - 0.005 * rig.capacity()
     expect delivered.surge.abs() <= 0.05 * rig.capacity()
   }
@@ -123,8 +115,9 @@ fn moments_without_swinging(rig: Rig) -> (F64, F64) {
   for i, thruster in rig.thrusters {
     Reading { angle, thrust, .. } = rig.readings[i]
     arm = thruster.x * angle.sin() - thruster.y * angle.cos()
-    less = arm * (thrust - 0.1 * thruster.ramp_speed).clamp(0.0, rig.capacity_of(i))
-    more = arm * (thrust + 0.1 * thruster.ramp_speed).clamp(0.0, rig.capacity_of(i))
+    (now, ramp) = (max(thrust, 0.0), thruster.ramp_speed * rig.drive.tick_seconds)
+    less = arm * (now - ramp).clamp(0.0, rig.capacity_of(i))
+    more = arm * (now + ramp).clamp(0.0, rig.capacity_of(i))
     (low, high) = (low + min(less, more), high + max(less, more))
   }
 
@@ -133,15 +126,16 @@ fn moments_without_swinging(rig: Rig) -> (F64, F64) {
 
 test "on no tick is the moment worse than it could be without swinging" {
   set_time_limit(120s)
+  drives = each(Drives.all)
   var rng = random.new(3)
   for _ in 0..200 {
-    var rig = random_rig(edit rng), request = Effort {}
+    var rig = drives.rig(edit rng), request = Effort {}
     for _ in 0..500 {
       if rng.chance(0.03) {
         request = random_request(edit rng, rng.float() * rig.capacity())
       }
 
-      if rng.chance(0.01) { damage(edit rig, edit rng) }
+      if rng.chance(0.01) { rig.damage(edit rng) }
 
       (low, high) = moments_without_swinging(rig)
       least_miss = (request.moment - request.moment.clamp(low, high)).abs()

@@ -1,5 +1,5 @@
-// A test bench whose thrusters do just what they're told. It checks the rules about limits,
-// failures and the report on every tick of every test, with arithmetic of its own.
+// A test bench. It checks the rules about limits, failures and the report on every tick of every
+// test, with arithmetic of its own.
 
 import math { tau }
 import random
@@ -7,8 +7,6 @@ import ./effort { Effort }
 import ./report { Report }
 import ./thrust { Propulsion }
 import ./thruster { Command, Reading, Thruster }
-
-pub const tick_seconds = 0.1
 
 // It takes 4 seconds to reach full thrust, and 12 to turn round.
 pub fn pod(x: F64, y: F64) -> Thruster {
@@ -20,14 +18,76 @@ pub fn ferry() -> List<Thruster> {
   [pod(30.0, -5.0), pod(30.0, 5.0), pod(-30.0, -5.0), pod(-30.0, 5.0)]
 }
 
-pub data Rig { thrusters: List<Thruster>, propulsion: Propulsion, readings: List<Reading> }
+// How the thrusters are driven and read. By default they do just what they're told.
+pub data Drive {
+  tick_seconds: F64 = 0.1,
+  // The share of each commanded change that really happens.
+  response: F64 = 1.0,
+  // The most that a reading is off by, as a share of one tick's swing or ramp.
+  noise: F64 = 0.0,
+  // Whether an angle is read as between -pi and pi, however many turns it has made.
+  wraps: Bool = false,
+}
+
+// A tick of 0.03 to 3 seconds, and drives that may be sluggish.
+pub fn random_drive(edit rng: random.Rng) -> Drive {
+  Drive {
+    tick_seconds: 0.03 * 100.0.pow(rng.float()),
+    response: if rng.chance(0.5) { 1.0 } else { 0.5 + 0.5 * rng.float() },
+    wraps: rng.chance(0.5),
+  }
+}
+
+data SensorError { angle: F64 = 0.0, thrust: F64 = 0.0 }
+
+pub type Rig {
+  pub thrusters: List<Thruster>,
+  pub drive: Drive,
+  pub propulsion: Propulsion,
+  pub readings: List<Reading>,
+  errors: List<SensorError>,
+  rng: random.Rng,
+}
 
 // The thrusters begin at rest, pointing ahead.
-pub fn Rig.new(thrusters: [Thruster]) -> Rig {
+pub fn Rig.new(thrusters: [Thruster], drive: Drive = Drive {}) -> Rig {
   Rig {
     thrusters,
-    propulsion: Propulsion.new(thrusters, tick_seconds),
+    drive,
+    propulsion: Propulsion.new(thrusters, drive.tick_seconds),
     readings: thrusters.map(_ => Reading { angle: 0.0, thrust: 0.0, health: :healthy }),
+    errors: thrusters.map(_ => SensorError {}),
+    rng: random.new(0),
+  }
+}
+
+// Up to eight unequal thrusters, which are sometimes all on the centerline. Some are unhealthy.
+pub fn random_rig(edit rng: random.Rng, drive: Drive = Drive {}) -> Rig {
+  width = if rng.chance(0.25) { 0.0 } else { 10.0 }
+  thrusters = List.filled_by(rng.between(1, 8), _ => {
+    max_thrust = 20e3 + 180e3 * rng.float()
+    Thruster {
+      x: spread(edit rng, 50.0),
+      y: spread(edit rng, width),
+      max_thrust,
+      ramp_speed: max_thrust * (0.15 + rng.float()),
+      swivel_speed: 0.2 + rng.float(),
+    }
+  })
+
+  var rig = Rig.new(thrusters, drive)
+  for edit reading in rig.readings { reading.angle = spread(edit rng, tau) }
+  rig.damage(edit rng)
+  rig
+}
+
+pub fn Rig.damage(edit self, edit rng: random.Rng) {
+  for edit reading in @readings {
+    reading.health = match rng.below(6) {
+      0 => :failed
+      1 => :weakened(rng.float())
+      else => :healthy
+    }
   }
 }
 
@@ -62,15 +122,15 @@ pub fn Rig.tick(edit self, request: Effort) -> Report {
 
   for i, command in commands {
     (thruster, before, capacity) = (@thrusters[i], @readings[i], @capacity_of(i))
-    ramp = thruster.ramp_speed * tick_seconds + 1e-6
-    expect command.angle.is_near(before.angle, thruster.swivel_speed * tick_seconds + 1e-12)
+    (thrust, ramp) = (max(before.thrust, 0.0), thruster.ramp_speed * @drive.tick_seconds + 1e-6)
+    expect command.angle.is_near(before.angle, thruster.swivel_speed * @drive.tick_seconds + 1e-12)
     expect 0.0 <= command.thrust <= capacity
-    expect command.thrust.is_near(before.thrust, ramp) or command.thrust == capacity < before.thrust
+    expect command.thrust.is_near(thrust, ramp) or command.thrust == capacity < thrust
 
     surge += command.thrust * command.angle.cos()
     sway += command.thrust * command.angle.sin()
     moment += command.thrust * (thruster.x * command.angle.sin() - thruster.y * command.angle.cos())
-    @readings[i] = Reading { ..before, angle: command.angle, thrust: command.thrust }
+    @carry_out(i, command)
   }
 
   expect is_close(report.delivered, Effort { surge, sway, moment }, 1e-6)
@@ -85,9 +145,32 @@ pub fn Rig.tick(edit self, request: Effort) -> Report {
   report
 }
 
+// Moves a thruster toward its command, and reads it again.
+fn Rig.carry_out(edit self, i: Size, command: Command) {
+  (thruster, lag) = (@thrusters[i], 1.0 - @drive.response)
+  (reading, error) = (@readings[i], @errors[i])
+  angle = command.angle + lag * (reading.angle - error.angle - command.angle)
+  thrust = command.thrust + lag * (reading.thrust - error.thrust - command.thrust)
+
+  noise = @drive.noise * @drive.tick_seconds
+  @errors[i] = SensorError {
+    angle: spread(edit @rng, noise * thruster.swivel_speed),
+    thrust: spread(edit @rng, noise * thruster.ramp_speed),
+  }
+
+  @readings[i].angle = (if @drive.wraps { wrapped(angle) } else { angle }) + @errors[i].angle
+  @readings[i].thrust = thrust + @errors[i].thrust
+}
+
+pub fn wrapped(angle: F64) -> F64 { angle.sin().atan2(angle.cos()) }
+
+pub fn Rig.ticks_in(self, seconds: Int) -> Int {
+  (F64(seconds) / @drive.tick_seconds).round().to_int() else panic("a tick has a length")
+}
+
 // Holds the stick still, and returns the last report.
 pub fn Rig.hold(edit self, request: Effort, seconds: Int = 30) -> Report {
-  for _ in 1..seconds * 10 { _ = @tick(request) }
+  for _ in 1..@ticks_in(seconds) { _ = @tick(request) }
   @tick(request)
 }
 
