@@ -5,13 +5,24 @@
 // three unknowns, however many thrusters there are: a price each for surge, sway and moment. At
 // given prices, each thruster's best load has a closed form, and Newton's method finds the prices.
 
+import math { pi }
 import vectors { Vec3, vec2, vec3 }
-import ./effort { Effort, Vector }
+import ./effort { Effort, Vector, direction_of }
 
 // The loads that a thruster may be given. A load is a force, as a share of the thruster's capacity.
-pub type Reach = any_direction | along(Ray)
+pub type Reach = any_direction | within(Arc) | along(Ray)
 
 pub data Ray { direction: Vector, low: F64 = 0.0, high: F64 = 1.0 }
+
+// The directions from one edge clockwise to the other.
+pub type Arc { first: Vector, last: Vector }
+
+// The problem is only convex while an arc reaches at most a right angle to each side.
+pub const widest_arc = pi / 2.0
+
+pub fn Arc.around(middle: F64, each_way: F64) -> Arc {
+  Arc { first: direction_of(middle - each_way), last: direction_of(middle + each_way) }
+}
 
 // One thruster's part in the problem. `solve` sets its `load`.
 pub data Part {
@@ -52,24 +63,30 @@ pub fn solve(edit parts: [Part], wanted: Effort, lever: F64) -> Effort {
 // Returns the greatest moment that a part can give to starboard if `side` is 1, or to port if
 // it's -1. That's negative if it can't help turning the boat the other way.
 pub fn Part.greatest_moment(self, side: F64) -> F64 {
-  match @reach {
-    :any_direction => @capacity * @position.length()
-    :along(ray) => {
-      arm = side * @position.cross(ray.direction)
-      @capacity * max(arm * ray.low, arm * ray.high)
-    }
-  }
+  ray = @reach.ray_for(@position.perpendicular() * side) else return @capacity * @position.length()
+  arm = side * @position.cross(ray.direction)
+  @capacity * max(arm * ray.low, arm * ray.high)
 }
 
 pub fn greatest_moment(parts: [Part], side: F64) -> F64 {
   parts.sum(part => part.greatest_moment(side))
 }
 
-fn Reach.nearest(self, load: Vector) -> Vector {
+// Returns the ray that a load is held to, or none if it may keep its own direction.
+fn Reach.ray_for(self, load: Vector) -> Ray? {
   match self {
-    :any_direction => load * (1.0 / max(load.length(), 1.0))
-    :along(ray) => ray.direction * load.dot(ray.direction).clamp(ray.low, ray.high)
+    :any_direction => none
+    :within(arc) if arc.first.cross(load) >= 0.0 and load.cross(arc.last) >= 0.0 => none
+    :within(arc) => Ray {
+      direction: if load.dot(arc.first) > load.dot(arc.last) { arc.first } else { arc.last },
+    }
+    :along(ray) => ray
   }
+}
+
+fn Reach.nearest(self, load: Vector) -> Vector {
+  ray = @ray_for(load) else return load * (1.0 / max(load.length(), 1.0))
+  ray.direction * load.dot(ray.direction).clamp(ray.low, ray.high)
 }
 
 // Surge, sway and moment, in units in which the parts' capacity and the lever are both 1.
@@ -120,16 +137,16 @@ fn Problem.curvature(self, parts: [Part], prices: Triple) -> Matrix {
   for part in parts {
     ideal = @ideal_load(part, prices)
     weight = part.capacity / @capacity
-    match part.reach {
-      :any_direction if ideal.length() <= 1.0 => {
+    match part.reach.ray_for(ideal) {
+      none if ideal.length() <= 1.0 => {
         matrix = matrix.plus_outer(@effect(part, vec2(1.0, 0.0)), weight)
         matrix = matrix.plus_outer(@effect(part, vec2(0.0, 1.0)), weight)
       }
-      :any_direction => {
+      none => {
         tangent = ideal.perpendicular() * (1.0 / ideal.length())
         matrix = matrix.plus_outer(@effect(part, tangent), weight / ideal.length())
       }
-      :along(ray) => if ray.low <= ideal.dot(ray.direction) <= ray.high {
+      some(ray) => if ray.low <= ideal.dot(ray.direction) <= ray.high {
         matrix = matrix.plus_outer(@effect(part, ray.direction), weight)
       }
     }

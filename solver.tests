@@ -1,6 +1,5 @@
 import math { tau }
 import random
-import ./effort { direction_of }
 
 fn fore_and_aft(bow: F64, stern: F64) -> List<Part> {
   [
@@ -64,19 +63,40 @@ test "a moment that's only just inside a thruster's range is found" {
 
 fn spread(edit rng: random.Rng, size: F64) -> F64 { (2.0 * rng.float() - 1.0) * size }
 
+test "a load keeps to its arc, and the other thruster makes up for it" {
+  var parts = fore_and_aft(100.0, 100.0)
+  parts[0].reach = :within(Arc.around(0.0, tau / 8.0))
+  given = solve(edit parts, Effort { sway: 100.0 }, 10.0)
+  expect is_close(given, Effort { sway: 100.0 }, 0.01)
+  expect (parts[0].load - vec2(0.5, 0.5)).length() < 1e-3
+}
+
+test "a thruster whose arc faces the wrong way gives nothing" {
+  arc = Arc.around(0.0, each(0.1, widest_arc))
+  var parts = [Part { position: vec2(0.0, 0.0), capacity: 100.0, reach: :within(arc) }]
+  expect is_close(solve(edit parts, Effort { surge: -50.0 }, 10.0), Effort {}, 1e-6)
+}
+
 // Half the angles and positions are round numbers, so that thrusters often line up exactly.
 fn random_parts(edit rng: random.Rng) -> List<Part> {
   is_round = rng.chance(0.5)
-  ray_chance = F64(rng.below(3)) / 2.0
+  (ray_chance, arc_chance) = (F64(rng.below(3)) / 2.0, F64(rng.below(3)) / 2.0)
   List.filled_by(rng.between(1, 8), _ => {
     angle = if is_round { F64(rng.below(4)) / 4.0 * tau } else { rng.float() * tau }
     position = vec2(spread(edit rng, 1.5), spread(edit rng, 1.5))
     low = if rng.chance(0.5) { 0.0 } else { rng.float() }
     ray = Ray { direction: direction_of(angle), low, high: min(low + rng.float().powi(3), 1.0) }
+    arc = Arc.around(angle, widest_arc * F64(rng.between(1, 9)) / 9.0)
     Part {
       position: if is_round { position.map(F64.round) * 10.0 } else { position * 10.0 },
       capacity: 10.0 + 90.0 * rng.float(),
-      reach: if rng.chance(ray_chance) { :along(ray) } else { :any_direction },
+      reach: if rng.chance(ray_chance) {
+        :along(ray)
+      } else if rng.chance(arc_chance) {
+        :within(arc)
+      } else {
+        :any_direction
+      },
       preferred: direction_of(rng.float() * tau) * 0.25,
     }
   })
@@ -86,13 +106,17 @@ fn random_load(edit rng: random.Rng, reach: Reach) -> Vector {
   share = min(1.5 * rng.float(), 1.0)
   match reach {
     :any_direction => direction_of(rng.float() * tau) * share
+    :within(arc) => {
+      width = arc.first.dot(arc.last).clamp(-1.0, 1.0).acos()
+      direction_of(arc.first.y.atan2(arc.first.x) + rng.float() * width) * share
+    }
     :along(ray) => ray.direction * (ray.low + share * (ray.high - ray.low))
   }
 }
 
 test "an effort that some loads give is found" {
   var rng = random.new(1)
-  for _ in 0..3000 {
+  for _ in 0..6000 {
     var parts = random_parts(edit rng), wanted = Effort {}
     for part in parts {
       force = random_load(edit rng, part.reach) * part.capacity
@@ -106,8 +130,9 @@ test "an effort that some loads give is found" {
 
 // Zero excess means that no other loads are better, since the problem is convex.
 test "the search for prices converges, however much is asked" {
+  set_time_limit(120s)
   var rng = random.new(2)
-  for _ in 0..20_000 {
+  for _ in 0..40_000 {
     parts = random_parts(edit rng)
     size = parts.sum(part => part.capacity) * 2.0 * rng.float().powi(2)
     (low, high) = (-greatest_moment(parts, -1.0), greatest_moment(parts, 1.0))
