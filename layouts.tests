@@ -2,6 +2,7 @@
 
 import math { tau }
 import random
+import ./bounds { greatest_sway }
 import ./effort { Effort }
 import ./report { Report }
 import ./rig { Drive, Rig, blank_commands, random_drive, random_request, random_rig, spread }
@@ -70,31 +71,6 @@ test "whatever the push, the moment settles as near as the thrusters allow" {
     expect report.delivered.moment.is_near(request.moment.clamp(-most, most), 0.005 * most)
     expect report.push != :catching_up and report.turn != :catching_up
   }
-}
-
-// Finds the least value of a convex function.
-fn least_of(limit: F64, f: fn(F64) -> F64) -> F64 {
-  var low = -limit, high = limit
-  for _ in 0..50 {
-    third = (high - low) / 3.0
-    if f(low + third) < f(high - third) { high -= third } else { low += third }
-  }
-
-  f(low)
-}
-
-// Returns the greatest pure push to starboard. If the boat moves to starboard at 1 m/s while she
-// drifts and turns, that push's power can't exceed each thruster's capacity times its speed. The
-// least such bound is exact.
-fn greatest_sway(rig: Rig) -> F64 {
-  least_of(1000.0, drift => least_of(100.0, turn => {
-    var power = 0.0
-    for i, thruster in rig.thrusters {
-      power += rig.capacity_of(i) * (drift - turn * thruster.y).hypot(1.0 + turn * thruster.x)
-    }
-
-    power
-  }))
 }
 
 test "of a push that's too much, no more is given up than has to be" {

@@ -81,6 +81,21 @@ pub fn random_rig(edit rng: random.Rng, drive: Drive = Drive {}) -> Rig {
   rig
 }
 
+// The ferry with up to three thrusters out, or a random vessel. Either has some thrust left.
+pub fn random_working_rig(edit rng: random.Rng) -> Rig {
+  drive = random_drive(edit rng)
+  if rng.chance(0.5) {
+    var rig = Rig.new(ferry(), drive)
+    for _ in 0..rng.below(4) { rig.readings[rng.below(4)].health = :failed }
+    return rig
+  }
+
+  loop {
+    rig = random_rig(edit rng, drive)
+    if rig.capacity() > 0.0 { return rig }
+  }
+}
+
 pub fn Rig.damage(edit self, edit rng: random.Rng) {
   for edit reading in @readings {
     reading.health = match rng.below(6) {
@@ -172,6 +187,33 @@ pub fn Rig.ticks_in(self, seconds: Int) -> Int {
 pub fn Rig.hold(edit self, request: Effort, seconds: Int = 30) -> Report {
   for _ in 1..@ticks_in(seconds) { _ = @tick(request) }
   @tick(request)
+}
+
+// Holds the stick until the thrusters are still, and returns each tick's report. With noisy sensors
+// they never are.
+pub fn Rig.settle(edit self, request: Effort) -> List<Report> {
+  var reports = List<Report>()
+  for _ in 0..@ticks_in(600) {
+    before = copy @readings
+    reports.push(@tick(request))
+    if @is_still_at(before) { return reports }
+  }
+
+  panic("the thrusters never settled")
+}
+
+fn Rig.is_still_at(self, before: [Reading]) -> Bool {
+  for i, reading in @readings {
+    if wrapped(reading.angle - before[i].angle).abs() > 1e-7 { return false }
+    if not reading.thrust.is_near(before[i].thrust, 0.01) { return false }
+  }
+
+  true
+}
+
+// Rescales a moment that's meant for a lever of 30 meters, to suit the thrusters that still work.
+pub fn Rig.fitted(self, request: Effort) -> Effort {
+  Effort { ..request, moment: request.moment / 30.0 * @greatest_moment() / @capacity() }
 }
 
 // A moment is compared as a force at 30 meters.

@@ -5,7 +5,6 @@
 // three unknowns, however many thrusters there are: a price each for surge, sway and moment. At
 // given prices, each thruster's best load has a closed form, and Newton's method finds the prices.
 
-import math { pi }
 import vectors { Vec3, vec2, vec3 }
 import ./effort { Effort, Vector, direction_of }
 
@@ -17,9 +16,7 @@ pub data Ray { direction: Vector, low: F64 = 0.0, high: F64 = 1.0 }
 // The directions from one edge clockwise to the other.
 pub type Arc { first: Vector, last: Vector }
 
-// The problem is only convex while an arc reaches at most a right angle to each side.
-pub const widest_arc = pi / 2.0
-
+// `each_way` is at most a right angle, since a wider arc wouldn't leave the problem convex.
 pub fn Arc.around(middle: F64, each_way: F64) -> Arc {
   Arc { first: direction_of(middle - each_way), last: direction_of(middle + each_way) }
 }

@@ -72,7 +72,7 @@ test "a load keeps to its arc, and the other thruster makes up for it" {
 }
 
 test "a thruster whose arc faces the wrong way gives nothing" {
-  arc = Arc.around(0.0, each(0.1, widest_arc))
+  arc = Arc.around(0.0, each(0.1, tau / 4.0))
   var parts = [Part { position: vec2(0.0, 0.0), capacity: 100.0, reach: :within(arc) }]
   expect is_close(solve(edit parts, Effort { surge: -50.0 }, 10.0), Effort {}, 1e-6)
 }
@@ -86,7 +86,7 @@ fn random_parts(edit rng: random.Rng) -> List<Part> {
     position = vec2(spread(edit rng, 1.5), spread(edit rng, 1.5))
     low = if rng.chance(0.5) { 0.0 } else { rng.float() }
     ray = Ray { direction: direction_of(angle), low, high: min(low + rng.float().powi(3), 1.0) }
-    arc = Arc.around(angle, widest_arc * F64(rng.between(1, 9)) / 9.0)
+    arc = Arc.around(angle, tau / 4.0 * F64(rng.between(1, 9)) / 9.0)
     Part {
       position: if is_round { position.map(F64.round) * 10.0 } else { position * 10.0 },
       capacity: 10.0 + 90.0 * rng.float(),

@@ -5,11 +5,12 @@
 // The best plan can change abruptly, since the smallest nudge can reverse a load that's near zero.
 // So each thruster is kept on a short leash around a home angle, and the others make up for it.
 // Homes move only in proportion to the stick's travel, and wobbling it doesn't count as travel.
+// When that costs too much, the leashes are let out, but only as far as they have to be.
 
 import math { pi, tau }
-import ./effort { Effort, Scale, Vector, direction_of }
+import ./effort { Effort, Scale, Vector }
 import ./ready
-import ./solver { Part, Ray }
+import ./solver { Arc, Part }
 import ./thruster { Envelope }
 
 // The play in the stick, as a share of the thrusters' capacity. It's also the most push that's
@@ -23,6 +24,14 @@ const leash = 10.0.to_radians()
 
 // How far a home may move for each nudge that the stick travels.
 const swing_per_nudge = 20.0.to_radians()
+
+// The most that a nudge swings a thruster: across its leash, and as far again as its home moves.
+const nudge_degrees = 40.0
+
+// The swings that are tried when the leashes cost too much, in degrees, up to the widest that an
+// Arc can be. They begin well short of what a nudge is allowed, since one that's spread over many
+// ticks may take several.
+const long_leashes = [20.0, 30.0, 40.0, 50.0, 60.0, 70.0, 80.0, 90.0]
 
 pub type Steering {
   // This trails the request by up to a nudge.
@@ -51,26 +60,59 @@ pub fn Steering.aim(
 
   best = plan_freely(edit parts, envelopes, request, scale)
   travel = @drag_anchor(request, scale)
-  @move_homes(parts, if has_lost_one { pi } else { travel / nudge * swing_per_nudge })
+  home_swing = if has_lost_one { pi } else { travel / nudge * swing_per_nudge }
+  @move_homes(parts, home_swing)
 
-  // Making up for a leashed thruster may take another to the end of its leash.
   var planned = best
-  for _ in 0..parts.size {
-    if not @follow_loads(edit parts) { break }
-    planned = solver.solve(edit parts, request, scale.lever())
+  if @strains_a_leash(parts) { planned = @plan_within(edit parts, leash, request, scale) }
+  if not can_spare(best.minus(planned), nudge, scale) {
+    planned = @let_out_leashes(edit parts, home_swing, request, best, scale)
   }
 
-  if can_spare(best.minus(planned), scale) { return planned }
+  @follow_loads(parts)
+  planned
+}
 
-  _ = plan_freely(edit parts, envelopes, request, scale)
+// Finds the shortest swing that brings the plan near enough to the `best` one, and moves the homes
+// to suit. It's measured from where each thruster was aimed, and it's longer than the
+// `home_swing` that the stick's travel allows anyway.
+fn Steering.let_out_leashes(
+  edit self,
+  edit parts: [Part],
+  home_swing: F64,
+  request: Effort,
+  best: Effort,
+  scale: Scale,
+) -> Effort {
+  require parts.size == @aims.size
+
   @anchor = request
+  for edit aim in @aims { aim.home = aim.angle }
+
+  for degrees in long_leashes {
+    length = degrees.to_radians()
+    if length <= home_swing { continue }
+
+    // A short swing has to win back much of the push. Otherwise a slow nudge could walk one
+    // thruster right round, a step at a time, when a single swing of the others would have done.
+    spare_push = if degrees < nudge_degrees { nudge / 2.0 } else { nudge }
+    planned = @plan_within(edit parts, length, request, scale)
+    if can_spare(best.minus(planned), spare_push, scale) {
+      // The usual leash then ends where this one did, so the next tick can't swing any further.
+      @move_homes(parts, length - leash)
+      return planned
+    }
+  }
+
+  for edit part in parts { part.reach = :any_direction }
+  _ = solver.solve(edit parts, request, scale.lever())
   @move_homes(parts, pi)
-  _ = @follow_loads(edit parts)
   best
 }
 
-fn can_spare(loss: Effort, scale: Scale) -> Bool {
-  loss.push() <= scale.push_share(nudge) and loss.moment.abs() <= scale.moment_share(spare_moment)
+fn can_spare(loss: Effort, spare_push: F64, scale: Scale) -> Bool {
+  loss.push() <= scale.push_share(spare_push)
+    and loss.moment.abs() <= scale.moment_share(spare_moment)
 }
 
 // A thruster that's out of use, or has just come into use, is at home wherever it points. Returns
@@ -106,24 +148,38 @@ fn Steering.move_homes(edit self, parts: [Part], most: F64) {
   }
 }
 
-// Aims each thruster whose direction is still open along its load. If its leash won't reach, its
-// direction is fixed where the leash ends. Returns whether that happened to any.
-fn Steering.follow_loads(edit self, edit parts: [Part]) -> Bool {
+fn Steering.strains_a_leash(self, parts: [Part]) -> Bool {
   require parts.size == @aims.size
 
-  var has_fixed_one = false
-  for i, edit aim in @aims {
-    if not aim.is_working or parts[i].reach is :along(_) { continue }
-
-    swing = aim.swing_to(parts[i].load)
-    aim.angle = aim.home + swing.clamp(-leash, leash)
-    if swing.abs() > leash {
-      parts[i].reach = :along(Ray { direction: direction_of(aim.angle) })
-      has_fixed_one = true
-    }
+  for i, aim in @aims {
+    if aim.is_working and aim.swing_to(parts[i].load).abs() > leash { return true }
   }
 
-  has_fixed_one
+  false
+}
+
+// Plans again, with each thruster held to within `length` of its home.
+fn Steering.plan_within(
+  self,
+  edit parts: [Part],
+  length: F64,
+  request: Effort,
+  scale: Scale,
+) -> Effort {
+  require parts.size == @aims.size
+
+  for i, edit part in parts { part.reach = :within(Arc.around(@aims[i].home, length)) }
+  solver.solve(edit parts, request, scale.lever())
+}
+
+fn Steering.follow_loads(edit self, parts: [Part]) {
+  require parts.size == @aims.size
+
+  for i, edit aim in @aims {
+    if aim.is_working {
+      aim.angle = aim.home + aim.swing_to(parts[i].load).clamp(-leash, leash)
+    }
+  }
 }
 
 // A load this small is only the solver's rounding, and has no direction to follow.

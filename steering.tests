@@ -1,18 +1,26 @@
 import random
-import ./rig { Rig, ferry, is_close, random_request }
+import ./bounds { could_give }
+import ./effort { direction_of }
+import ./rig { Rig, ferry, is_close, pod, random_request, random_working_rig, wrapped }
+import ./thruster { Thruster }
 
 const nudge_newtons = 0.02 * 400e3
 
 // Follows the requests for `seconds` each, and returns the widest arc that any thruster covered.
 fn degrees_swept(edit rig: Rig, requests: [Effort], seconds: Int) -> F64 {
-  var low = rig.readings.map(reading => reading.angle), high = copy low, widest = 0.0
+  ticks = rig.ticks_in(seconds)
+  degrees_swept_by_ticks(edit rig, requests.flat_map(request => List.filled(ticks, request)))
+}
+
+fn degrees_swept_by_ticks(edit rig: Rig, requests: [Effort]) -> F64 {
+  var angles = rig.readings.map(reading => reading.angle)
+  var low = copy angles, high = copy angles, widest = 0.0
   for request in requests {
-    for _ in 0..seconds * 10 {
-      _ = rig.tick(request)
-      for i, reading in rig.readings {
-        (low[i], high[i]) = (min(low[i], reading.angle), max(high[i], reading.angle))
-        widest = max(widest, high[i] - low[i])
-      }
+    _ = rig.tick(request)
+    for i, reading in rig.readings {
+      angles[i] += wrapped(reading.angle - angles[i])
+      (low[i], high[i]) = (min(low[i], angles[i]), max(high[i], angles[i]))
+      widest = max(widest, high[i] - low[i])
     }
   }
 
@@ -70,6 +78,95 @@ test "just after setup, a nudge leaves the thrusters near where they were" {
   size = each(0.9, -0.9) * nudge_newtons
   request = each(Effort {}, Effort { surge: size }, Effort { sway: size })
   expect degrees_swept(edit rig, [request], 30) <= 10.001
+}
+
+test "just after setup, a small turn is met without a large swing" {
+  var rig = Rig.new(ferry())
+  request = Effort { moment: each(100e3, -100e3) }
+  expect degrees_swept(edit rig, [request], 30) <= 40.001
+
+  report = rig.tick(request)
+  expect report.turn == :met and report.shortfall.push() <= nudge_newtons
+}
+
+// A nudge that's about to be given to thrusters that have settled.
+type Trial { rig: Rig, from: Effort, to: Effort }
+
+// The stick begins at any load up to well past the limits, or hasn't been touched since setup.
+fn random_trial(edit rng: random.Rng) -> Trial {
+  var rig = random_working_rig(edit rng), from = Effort {}
+  if rng.chance(0.8) {
+    from = rig.fitted(random_request(edit rng, 0.7 * rng.float().powi(2) * rig.capacity()))
+    _ = rig.settle(from)
+  }
+
+  Trial { rig, from, to: from.plus(rig.fitted(random_nudge(edit rng, 0.02 * rig.capacity()))) }
+}
+
+// Spreads the nudge over some ticks, holds it, and returns the widest arc that a thruster covered.
+fn Trial.degrees(self, ticks: Int) -> F64 {
+  var rig = copy @rig
+  requests = List.filled_by(ticks + rig.ticks_in(30), tick => {
+    @from.plus(@to.minus(@from).times(min(F64(tick + 1) / F64(ticks), 1.0)))
+  })
+
+  degrees_swept_by_ticks(edit rig, requests)
+}
+
+// Whether some swing of `degrees` would give the whole moment, and the push to just within a nudge.
+fn Trial.could_do_with(self, degrees: F64) -> Bool {
+  could_give(@rig, @to, degrees, 0.019 * @rig.capacity())
+}
+
+test "on any vessel, a nudge swings past 40 degrees only if it has to, and then hardly further" {
+  set_time_limit(120s)
+  var rng = random.new(each(0..2)), excused_count = 0, excused_under_way = 0
+  for _ in 0..400 {
+    trial = random_trial(edit rng)
+    degrees = trial.degrees(1)
+    if degrees <= 40.001 { continue }
+
+    expect not trial.could_do_with((degrees - 10.001).clamp(40.0, 90.0))
+    expect degrees <= 180.001
+    excused_count += 1
+    if trial.from != Effort {} { excused_under_way += 1 }
+  }
+
+  // The bound excuses any swing for a request that's out of reach, so excuses are counted too.
+  expect excused_count >= 20 and excused_under_way <= 25
+}
+
+test "a slow nudge seldom swings past 40 degrees when it needn't, and never past 80" {
+  set_time_limit(120s)
+  var rng = random.new(each(2..4)), needless_count = 0
+  for _ in 0..400 {
+    trial = random_trial(edit rng)
+    degrees = trial.degrees(20)
+    if degrees > 40.001 and trial.could_do_with(40.0) {
+      expect degrees <= 80.001
+      needless_count += 1
+    }
+  }
+
+  expect needless_count <= 12
+}
+
+test "a slow nudge doesn't walk one thruster round when a swing of the others would do" {
+  var rig = Rig.new([
+    Thruster { ..pod(29.8, -0.3), max_thrust: 163e3 },
+    Thruster { ..pod(-43.9, -7.2), max_thrust: 115e3 },
+    Thruster { ..pod(-37.3, 4.3), max_thrust: 91e3 },
+    Thruster { ..pod(-36.1, -7.4), max_thrust: 161e3 },
+  ])
+
+  for i, angle in [6.023, -0.438, -2.487, -2.245] { rig.readings[i].angle = angle }
+  trial = Trial {
+    rig,
+    from: Effort {},
+    to: Effort { surge: -6430.0, sway: 5088.0, moment: -245.2e3 },
+  }
+
+  expect trial.could_do_with(40.0) and trial.degrees(20) <= 80.001
 }
 
 test "a nudge that would take a half turn is reported, and a firmer request gets the turn" {

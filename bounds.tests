@@ -1,0 +1,89 @@
+// Works out what thrusters could do, without the library's solver.
+//
+// If the boat moves in any way, a thruster's power can't exceed its capacity times its speed along
+// the way that it pushes. So an effort that would take more power than they have, for some motion,
+// is out of reach. Their efforts form a convex set, so every other effort is within reach.
+
+import ./effort { Effort }
+import ./rig { Rig, pod, wrapped }
+
+// Finds the least value of a convex function.
+fn least_of(limit: F64, f: fn(F64) -> F64) -> F64 {
+  var low = -limit, high = limit
+  for _ in 0..50 {
+    third = (high - low) / 3.0
+    if f(low + third) < f(high - third) { high -= third } else { low += third }
+  }
+
+  f(low)
+}
+
+// Returns the greatest pure push to starboard, which is the least power that they have while she
+// moves that way at 1 m/s, however she drifts and turns.
+pub fn greatest_sway(rig: Rig) -> F64 {
+  least_of(1000.0, drift => least_of(100.0, turn => {
+    var power = 0.0
+    for i, thruster in rig.thrusters {
+      power += rig.capacity_of(i) * (drift - turn * thruster.y).hypot(1.0 + turn * thruster.x)
+    }
+
+    power
+  }))
+}
+
+// Returns whether the thrusters could give a request if none swung by more than `degrees`, which
+// is at most 90. The moment has to be exact. The push may be off by `slack` newtons, but has to
+// keep its line unless it's smaller than that.
+pub fn could_give(rig: Rig, request: Effort, degrees: F64, slack: F64) -> Bool {
+  // Only a motion's direction matters, so it's enough to search the faces of a cube.
+  for face in 0..6 {
+    least = least_of(1.0, a => least_of(1.0, b => {
+      parts = [if face < 3 { 1.0 } else { -1.0 }, a, b]
+      motion = Motion {
+        ahead: parts[face % 3],
+        abeam: parts[(face + 1) % 3],
+        turn: parts[(face + 2) % 3] / 30.0,
+      }
+
+      motion.greatest_power(rig, degrees.to_radians()) - motion.least_power(request, slack)
+    }))
+
+    if least < -1e-6 { return false }
+  }
+
+  true
+}
+
+type Motion { ahead: F64, abeam: F64, turn: F64 }
+
+fn Motion.greatest_power(self, rig: Rig, swing: F64) -> F64 {
+  var power = 0.0
+  for i, thruster in rig.thrusters {
+    (ahead, abeam) = (@ahead - @turn * thruster.y, @abeam + @turn * thruster.x)
+    off_course = max(wrapped(abeam.atan2(ahead) - rig.readings[i].angle).abs() - swing, 0.0)
+    power += rig.capacity_of(i) * ahead.hypot(abeam) * max(off_course.cos(), 0.0)
+  }
+
+  power
+}
+
+fn Motion.least_power(self, request: Effort, slack: F64) -> F64 {
+  pushing = request.surge * @ahead + request.sway * @abeam
+  speed = if request.push() <= slack {
+    @ahead.hypot(@abeam)
+  } else {
+    pushing.abs() / request.push()
+  }
+
+  pushing + request.moment * @turn - slack * speed
+}
+
+test "the bound knows what one thruster can reach" {
+  // At 30 degrees, full thrust gives 86.6 kN ahead, 50 kN abeam and 500 kN m.
+  rig = Rig.new([pod(10.0, 0.0)])
+  request = Effort { surge: 86.6e3, sway: 50e3, moment: 500e3 }
+  expect could_give(rig, request, 31.0, 10.0) and not could_give(rig, request, 29.0, 10.0)
+  expect not could_give(rig, request.times(1.01), 31.0, 10.0)
+  expect not could_give(rig, Effort { ..request, moment: 490e3 }, 90.0, 10.0)
+  expect could_give(rig, Effort { surge: -5.0 }, 10.0, 10.0)
+}
