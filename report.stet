@@ -30,14 +30,8 @@ pub fn Report.new(request: Effort, delivered: Effort, planned: Effort, scale: Sc
   }
 }
 
-// The thrusters settle near the plan and not exactly on it, so the plan has to be well within the
-// tolerance before the captain is told to wait.
+// The plan is held to the same tolerance as the commands. With a tighter one, the captain would be
+// told to give up on something that's about to be met.
 fn outcome(miss: F64, lasting_miss: F64, allowed: F64) -> Outcome {
-  if miss <= allowed {
-    :met
-  } else if lasting_miss <= allowed / 2.0 {
-    :catching_up
-  } else {
-    :given_up
-  }
+  if miss <= allowed { :met } else if lasting_miss <= allowed { :catching_up } else { :given_up }
 }
