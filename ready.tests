@@ -1,6 +1,7 @@
+import math { tau }
 import random
 import ./effort { Effort }
-import ./rig { Rig, ferry, is_close, random_request, spread }
+import ./rig { Rig, ferry, is_close, random_request, random_working_rig, spread }
 
 test "the pattern adds up to nothing, in any layout" {
   var rng = random.new(1)
@@ -43,5 +44,71 @@ test "from the ready pattern, a nudge any way is met within a second, with hardl
     for i, reading in rig.readings {
       expect reading.angle.is_near(ready[i].angle, 10.0.to_radians())
     }
+  }
+}
+
+fn thrust_spent(edit rig: Rig, request: Effort) -> F64 {
+  _ = rig.settle(request)
+  rig.readings.sum(reading => reading.thrust)
+}
+
+fn ready_ferry(stern_failures: Int) -> Rig {
+  var rig = Rig.new(ferry())
+  for i in 0..stern_failures { rig.readings[3 - i].health = :failed }
+  _ = rig.settle(Effort { sway: 200e3 })
+  _ = rig.settle(Effort {})
+  rig
+}
+
+fn kilonewtons_spent(stern_failures: Int, sway: F64) -> Int {
+  var rig = ready_ferry(stern_failures)
+  (thrust_spent(edit rig, Effort { sway }) / 1e3).round().to_int() else panic("thrust is finite")
+}
+
+// README.md has this table.
+test kilonewtons_spent {
+  0, 0.0   => 0
+  0, 100.0 => 0
+  0, 1e3   => 1
+  0, 8e3   => 11
+  0, 145e3 => 181
+  1, 0.0   => 0
+  1, 100.0 => 50
+  1, 1e3   => 89
+  1, 8e3   => 90
+  1, 145e3 => 157
+  2, 0.0   => 0
+  2, 100.0 => 44
+  2, 1e3   => 60
+  2, 8e3   => 195
+}
+
+test "on any vessel, the pattern adds at most 30% of the capacity to a light load, and none to rest" {
+  set_time_limit(120s)
+  var rng = random.new(3)
+  for _ in 0..300 {
+    var rig = random_working_rig(edit rng), request = Effort {}
+    load = 0.3 * rng.float().powi(4)
+    for i, thruster in rig.thrusters {
+      (angle, thrust) = (rng.float() * tau, load * rig.capacity_of(i))
+      force = vec2(angle.cos(), angle.sin()) * thrust
+      request = request.plus(Effort.of_force(vec2(thruster.x, thruster.y), force))
+    }
+
+    // The stick comes from far away, so that no leash is taut.
+    _ = rig.tick(Effort { surge: 2.0 * rig.capacity() })
+    expect thrust_spent(edit rig, request) <= (load.hypot(0.3) + 0.001) * rig.capacity()
+
+    _ = rig.tick(Effort { surge: 2.0 * rig.capacity() })
+    expect thrust_spent(edit rig, Effort {}) <= 0.001 * rig.capacity()
+  }
+}
+
+test "with at most one thruster out, wobbling the stick spends under a third of the ferry's thrust" {
+  set_time_limit(120s)
+  var rig = ready_ferry(each(0, 1)), rng = random.new(4)
+  for _ in 0..300 {
+    nudge = random_request(edit rng, 0.02 * rng.float() * rig.capacity())
+    expect thrust_spent(edit rig, nudge) < rig.capacity() / 3.0
   }
 }

@@ -162,9 +162,12 @@ pub fn Rig.tick(edit self, request: Effort) -> Report {
 
 // Moves a thruster toward its command, and reads it again.
 fn Rig.carry_out(edit self, i: Size, command: Command) {
+  // As on the simulated ferry, a dropped thruster isn't steered. Its command is its reading, so it
+  // would wander with its sensor's noise.
   (thruster, lag) = (@thrusters[i], 1.0 - @drive.response)
+  steering_lag = if command.status is :working { lag } else { 1.0 }
   (reading, error) = (@readings[i], @errors[i])
-  angle = command.angle + lag * (reading.angle - error.angle - command.angle)
+  angle = command.angle + steering_lag * (reading.angle - error.angle - command.angle)
   thrust = command.thrust + lag * (reading.thrust - error.thrust - command.thrust)
 
   noise = @drive.noise * @drive.tick_seconds

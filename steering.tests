@@ -196,3 +196,21 @@ test "a failure frees the others to take up the best plan" {
     expect shorter_way(rig.readings[i].angle, fresh.readings[i].angle).abs() < 1e-6
   }
 }
+
+test "with the stick held, noisy sensors don't move the thrusters or raise an alarm" {
+  set_time_limit(120s)
+  var rng = random.new(4)
+  for _ in 0..100 {
+    var rig = random_working_rig(edit rng)
+    request = rig.fitted(random_request(edit rng, 0.5 * rng.float() * rig.capacity()))
+    settled = rig.settle(request).last() else panic("it takes at least one tick")
+
+    // No thruster swivels at over 1.2 radians a second, and the noise is in proportion to that.
+    rig.drive.noise = 0.01
+    noise_degrees = (0.01 * 1.2 * rig.drive.tick_seconds).to_degrees()
+    expect degrees_swept(edit rig, [request], 30) <= 2.0 * noise_degrees + 0.001
+
+    report = rig.tick(request)
+    expect report.push == settled.push and report.turn == settled.turn
+  }
+}
