@@ -7,6 +7,9 @@
 - **Are there thrusters that don't swivel, or that reverse?** The spec names only swiveling ones, so
   each turns all the way round and pushes one way. There are no tunnel thrusters.
 - **How small is a nudge?** It's taken to be 2% of what all the thrusters can give.
+- **How much thrust may calm steering cost?** The spec sets no limit, so calm comes first. With a
+  thruster out, the smallest push can spend 30% of the others' thrust, and holding back a swing can
+  spend all of it (README.md has figures). Spending less would mean more swinging.
 
 ## Rules that must always hold
 1. No thruster is asked to push harder, or to swing faster, than it can.
@@ -19,12 +22,15 @@
 ## Other rules that a user would notice
 - Rules 5 and 6 can conflict. Up to a nudge of push is then given up, and reported, to save a large
   swing. Beyond that, or for the heading, the thrusters swing as far as they need to. That happens
-  mostly near their limits, or with only one or two left.
+  mostly just after setup, near their limits, or with only one or two left.
 - After setup the thrusters stay within 10 degrees of where they were, until the stick moves by more
-  than a nudge or they can't do what's asked. So the first real request may swing them a long way.
+  than a nudge or they can't do what's asked. So the first real request may swing them a long way,
+  and if the stick creeps, up to a nudge of push may be given up until they reach the ready pattern.
 - When a thruster drops out, the others may swing any distance. One that recovers is used again on
   the same tick, from where it points. Nothing is latched.
 - A dropped thruster is counted as giving no thrust, even if its propeller is still running down.
+- A dropped thruster's command has the angle that was just read. A drive that went on steering to it
+  would wander with its sensor's error, so steer only the thrusters whose status is `working`.
 - A thruster is unreadable if its thrust isn't finite, its angle is NaN or beyond 1e9 radians, or
   its weakened share is outside 0 to 1. If the angle is unreadable, its command has the last angle
   that was read, or 0 if there was none.

@@ -52,13 +52,29 @@ A tick takes about 40 microseconds with four thrusters, and 5 ms with a thousand
 1. **Plan** (solver.stet). It shares the request out as if the thrusters could turn at once. The
    moment comes first, then the force's direction, then its size.
 2. **Stay ready** (ready.stet). The plan starts from a pattern in which the thrusters point in
-   toward each other, so a small request only tilts them. That costs some fuel: the demo ferry
-   spends about 180 kN of thrust on a sideways push of 145 kN. It costs none at rest or at full thrust.
+   toward each other, so a small request only tilts them.
 3. **Stay calm** (steering.stet). A nudge, of 2% of what the thrusters can give, swings none by more
    than 40 degrees, and wobbling the stick doesn't add up. The exception is when holding them back
-   would cost more than a nudge of push, or any reportable moment.
+   would cost more than a nudge of push, or over 0.2% of the greatest moment. They're then let out
+   10 degrees at a time, up to 90, and only after that are they free to turn round.
 4. **Swing** (heading.stet), as fast as each can, unless that would cost the heading.
 5. **Push** (thrust.stet). At the new angles, it finds the thrusts that come nearest to the request.
+
+## What it costs in thrust
+Staying ready and staying calm both spend thrust, most of all on a small push with thrusters out.
+This is what the demo ferry's thrusters give in all, for a sideways push from rest in the pattern:
+
+| Push | All four | One stern thruster out | Both out |
+|-:|-:|-:|-:|
+| none | 0 kN | 0 kN | 0 kN |
+| 100 N | under 1 kN | 50 kN | 44 kN |
+| 1 kN | 1 kN | 89 kN | 60 kN |
+| 8 kN | 11 kN | 90 kN | 195 kN |
+| 145 kN | 181 kN | 157 kN | out of reach |
+
+On a light load, the pattern adds up to 30% of what the working thrusters can give, however small
+the push is. Holding back a swing has no such limit: the thrusters may work against each other at
+full thrust instead, which is where the 195 kN comes from.
 
 ## What's proved
 These hold on every tick, for any layout, request and readings. rules.stet has their exact wording.
@@ -66,16 +82,37 @@ These hold on every tick, for any layout, request and readings. rules.stet has t
 - None is asked to swing from the angle that was read faster than it can. Nor is it asked to ramp
   faster than it can, except to be cut back when it's dropped or weakened.
 - A thruster that's failed or unreadable gets no thrust on that same tick. No other is marked as dropped.
+- A dropped thruster isn't swung: its command has the last angle that could be read, or 0 if there
+  was none. No command holds a NaN or an infinity.
 - The reported force and moment are the sum of the commands, and the shortfall is the rest of the request.
+- The push is `met` just when its shortfall is within 0.5% of the working thrusters' thrust, and the
+  turn just when its shortfall is within 0.5% of their greatest moment. For that, their levers count
+  as at least a micrometer on average.
+- A setup is refused only if it has no thrusters, or a number outside the ranges in NOTES.md.
 - A tick is refused only for the reasons above, and then changes nothing.
 - A tick always ends, never panics and never allocates. C has to pass true sizes and a valid
   `health.kind`, and keep the commands apart from the other arguments.
 
+The proofs stop at the commands and the report. They say nothing of which commands are chosen within
+those limits, so a library that never pushed, and said so, would pass them. The sums are as floating
+point works them out, and that they're finite is only tested.
+
 ## What's only tested
-That the commands are any *good* is only tested: that a possible request is met, that the heading
-comes first, that no more push is given up than has to be, that nudges don't spin the thrusters, and
-that `met`, `catching_up` and `given_up` are right. The tests use hundreds of random vessels and
-failures, and compare with limits that are worked out separately.
+That the commands are any *good* is only tested, on hundreds of random vessels and failures. The
+tests use ticks of 0.03 to 3 seconds and sluggish drives, as well as ideal ones, and some have noisy
+sensors. They compare with limits that are worked out separately (bounds.tests).
+- **Requests** (layouts.tests, heading.tests). A possible one is met to within a nudge, the heading
+  comes first, and no more push is given up than has to be. The solver converges (solver.tests).
+- **Nudges** (steering.tests). One that comes in a single tick doesn't swing a thruster past 40
+  degrees if 40 could give the moment, and the push in its line to within 1.9%. If it takes up to
+  90, the swing is at most 10 degrees more than it takes. For a request that's out of reach, large
+  swings are only counted. About one nudge in 20 swings past 40 degrees, mostly with few thrusters
+  left or near their limits, and about one in three just after setup.
+- **Slow nudges.** One that's spread over many ticks is judged a tick at a time. So one or two in a
+  hundred swing past 40 degrees when they needn't have, though in the tests never past 80.
+- **Forecasts** (report.tests). With the stick held, what's `catching_up` ends up met, and what's
+  `given_up` doesn't. A miss of almost exactly 0.5% could go either way.
+- **Thrust spent** (ready.tests). The table above, and the pattern's limit of 30%.
 
 test/hosts.sh also plays all six docking runs from C. In each, she comes alongside at under
 0.15 m/s, and after the first 25 seconds her heading stays within half a degree.
