@@ -1,6 +1,7 @@
+import math { pi, tau }
 import random
 import ./effort { Effort }
-import ./rig { Drive, Rig, ferry, pod, random_request }
+import ./rig { Drive, Rig, expect_true_forecasts, ferry, pod, random_request, spread }
 
 test "the moment is held on every tick while the push changes" {
   set_time_limit(120s)
@@ -34,4 +35,45 @@ test "a swing doesn't wait for the last sliver of a moment, from a thruster with
 
   report = rig.hold(Effort { surge: 8.6e3, sway: -4.1e3, moment: 100.0 })
   expect report.push == :met and report.turn == :met
+}
+
+// Up to three thrusters with little leverage: a lever may be short, and a thruster may begin by
+// pointing nearly along its own.
+fn poorly_levered_rig(edit rng: random.Rng, drive: Drive) -> Rig {
+  bearings = List.filled_by(rng.between(1, 3), _ => rng.float() * tau)
+  thrusters = bearings.map(bearing => {
+    lever = if rng.chance(0.7) { 30.0 } else { 30.0 * 0.001.pow(rng.float()) }
+    pod(lever * bearing.cos(), lever * bearing.sin())
+  })
+
+  var rig = Rig.new(thrusters, drive)
+  for i, edit reading in rig.readings {
+    reading.angle = bearings[i] + pi * F64(rng.below(2)) + spread(edit rng, 0.5)
+  }
+
+  rig
+}
+
+// A push of any size, with a moment that's often too small for an alarm.
+fn slight_turn(rig: Rig, edit rng: random.Rng) -> Effort {
+  push = random_request(edit rng, 2.0 * 0.001.pow(rng.float()) * rig.capacity())
+  moment = spread(edit rng, 0.03 * 0.001.pow(rng.float()) * rig.greatest_moment())
+  Effort { ..push, moment }
+}
+
+test "however little leverage there is, thrusters that have stopped have done what was forecast" {
+  set_time_limit(120s)
+  (tick_seconds, count) = each((0.02, 1000), (0.1, 4000))
+  var rng = random.new(2)
+  for _ in 0..count {
+    var rig = poorly_levered_rig(edit rng, Drive { tick_seconds })
+
+    // The stick moves again before the thrusters have settled.
+    first = slight_turn(rig, edit rng)
+    for _ in 0..rng.below(rig.ticks_in(4)) { _ = rig.tick(first) }
+
+    reports = rig.settle(slight_turn(rig, edit rng))
+    expect_true_forecasts(reports.map(each => each.push))
+    expect_true_forecasts(reports.map(each => each.turn))
+  }
 }

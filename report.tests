@@ -1,12 +1,5 @@
 import random
-import ./rig { Rig, ferry, random_request, random_working_rig }
-
-// `outcomes` are what each tick said of a request that was held until the thrusters were still.
-fn expect_true_forecasts(outcomes: [Outcome]) {
-  last = outcomes[outcomes.size - 1]
-  expect last != :catching_up
-  expect not outcomes.has(if last == :met { :given_up } else { :catching_up })
-}
+import ./rig { Rig, expect_true_forecasts, ferry, random_request, random_working_rig }
 
 test "what's given up is never met by waiting, and what's catching up always is" {
   set_time_limit(120s)

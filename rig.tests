@@ -4,7 +4,7 @@
 import math { tau }
 import random
 import ./effort { Effort }
-import ./report { Report }
+import ./report { Outcome, Report }
 import ./thrust { Propulsion }
 import ./thruster { Command, Reading, Thruster }
 
@@ -212,6 +212,13 @@ fn Rig.is_still_at(self, before: [Reading]) -> Bool {
   }
 
   true
+}
+
+// `outcomes` are what each tick said of a request that was held until the thrusters were still.
+pub fn expect_true_forecasts(outcomes: [Outcome]) {
+  last = outcomes[outcomes.size - 1]
+  expect last != :catching_up
+  expect not outcomes.has(if last == :met { :given_up } else { :catching_up })
 }
 
 // Rescales a moment that's meant for a lever of 30 meters, to suit the thrusters that still work.
