@@ -1,18 +1,29 @@
 // Keeps a swing from costing the boat her heading.
 //
 // On its way to a new angle, a thruster can lose its leverage faster than the others can ramp up to
-// make up for it. Such a swing is slowed. That can't hold it up for good: over the shorter way
-// round, a thruster's leverage never falls and then rises again, and at the end there's enough.
+// make up for it. Such a swing is slowed, but it mustn't wait for a moment that will never come. So
+// it waits for the plan's moment, and not the request's. Over the shorter way round, a thruster's
+// leverage never falls and then rises again, and at the end there's enough for the plan.
 
-import ./effort { direction_of }
+import ./effort { Scale, direction_of }
 import ./solver { Part, Ray }
 import ./thruster { Envelope }
 
 // Finds a swing's speed to one part in a million.
 const halvings = 20
 
+// The share of the greatest moment that a swing doesn't wait for. The solver won't spoil the push
+// to win a last sliver of moment with next to no leverage, so that sliver might never come.
+const sliver = 0.0005
+
 // Cuts each swing down to what its thruster should do in this tick.
-pub fn pace_swings(edit swings: [F64], parts: [Part], envelopes: [Envelope], moment: F64) {
+pub fn pace_swings(
+  edit swings: [F64],
+  parts: [Part],
+  envelopes: [Envelope],
+  planned_moment: F64,
+  scale: Scale,
+) {
   require swings.size == parts.size, envelopes.size == parts.size
 
   for i, edit swing in swings {
@@ -20,7 +31,7 @@ pub fn pace_swings(edit swings: [F64], parts: [Part], envelopes: [Envelope], mom
   }
 
   for side in [1.0, -1.0] {
-    needed = side * moment
+    needed = side * planned_moment - scale.moment_share(sliver)
     if moment_at_pace(swings, parts, envelopes, side, 1.0) >= needed { continue }
 
     var slow = 0.0, fast = 1.0
@@ -32,7 +43,7 @@ pub fn pace_swings(edit swings: [F64], parts: [Part], envelopes: [Envelope], mom
 
     for i, edit swing in swings { swing = paced(parts[i], envelopes[i], swing, side, slow) }
 
-    // The range of moments can't end below the request and also begin above it.
+    // The range of moments can't end below the plan's and also begin above it.
     return
   }
 }
