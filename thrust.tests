@@ -102,6 +102,16 @@ test "a thruster with no lever pushes, and gives up any turn" {
   expect report.push == :met and report.turn == :given_up
 }
 
+test "a thruster with no lever comes back after its share has faded to next to nothing" {
+  var rig = Rig.new([pod(0.0, 0.0)])
+  request = Effort { sway: 50e3 }
+  rig.readings[0].health = :weakened(5e-324)
+  _ = rig.tick(request)
+
+  rig.readings[0].health = :healthy
+  expect rig.hold(request).push == :met
+}
+
 test "with every thruster failed, everything is given up" {
   var rig = Rig.new(ferry())
   for edit reading in rig.readings { reading.health = each(Health.failed, Health.weakened(0.0)) }
