@@ -6,7 +6,7 @@ import ./bounds { greatest_sway }
 import ./effort { Effort }
 import ./report { Report }
 import ./rig { Drive, Rig, blank_commands, random_drive, random_request, random_rig, spread }
-import ./thruster { Reading }
+import ./thruster { Reading, Thruster }
 
 // Each of these tests runs with drives that do as they're told ten times a second, and again with
 // other ticks, sluggish drives and noisy sensors.
@@ -149,6 +149,55 @@ test "extreme numbers give finite answers, and don't spoil later ticks" {
 
     request = random_possible_request(rig, edit rng)
     report = rig.hold(request, seconds: 40)
+    expect report.turn == :met and report.shortfall.push() <= 0.025 * rig.capacity()
+  }
+}
+
+// Thrusters from both ends of the ranges that setup accepts.
+fn odd_thrusters(edit rng: random.Rng) -> List<Thruster> {
+  (distances, thrusts) = ([0.0, 1e-9, 1e-3, 1e4], [1e-3, 0.4, 1e5, 1e9])
+  List.filled_by(rng.between(1, 3), _ => {
+    (distance, max_thrust) = (distances[rng.below(4)], thrusts[rng.below(4)])
+    Thruster {
+      x: spread(edit rng, distance),
+      y: spread(edit rng, distance),
+      max_thrust,
+      ramp_speed: max_thrust / 4.0,
+      swivel_speed: 0.5,
+    }
+  })
+}
+
+const odd_shares = [0.0, 5e-324, 1e-320, 1e-310, 1e-300, 1e-160, 1e-9, 1.0]
+
+test "on any setup, thrusters that were weakened however far come back and do what's asked" {
+  set_time_limit(120s)
+  var rng = random.new(6)
+  for _ in 0..500 {
+    var rig = Rig.new(odd_thrusters(edit rng)), commands = blank_commands(rig.thrusters.size)
+    for _ in 0..10 {
+      readings = rig.readings.map(reading => Reading {
+        ..reading,
+        health: :weakened(odd_shares[rng.below(odd_shares.size)]),
+      })
+
+      request = random_possible_request(rig, edit rng).times(F64(rng.below(2)))
+      report = rig.propulsion.tick(request, readings, edit commands)
+      expect report.shortfall.push().is_finite() and report.shortfall.moment.is_finite()
+    }
+
+    request = random_possible_request(rig, edit rng)
+
+    // The bench checks sums to a micronewton, which is less than the rounding on the largest
+    // setups.
+    for _ in 0..rig.ticks_in(40) {
+      _ = rig.propulsion.tick(request, rig.readings, edit commands)
+      for i, edit reading in rig.readings {
+        (reading.angle, reading.thrust) = (commands[i].angle, commands[i].thrust)
+      }
+    }
+
+    report = rig.propulsion.tick(request, rig.readings, edit commands)
     expect report.turn == :met and report.shortfall.push() <= 0.025 * rig.capacity()
   }
 }
