@@ -42,9 +42,16 @@ pub data Scale {
   moment: F64,
 }
 
-// A typical distance to a thruster, in meters. With no capacity, any length will do.
+// Thrusters that are all at the reference point have no lever, and this stands in for one.
+pub const least_lever = 1e-6
+
+// A typical distance to a thruster, in meters. It's divided by, so it's never zero, even when the
+// moment is so small that it has rounded to nothing. With no capacity, any length will do.
 pub fn Scale.lever(self) -> F64 {
-  if @capacity > 0.0 { @moment / @capacity } else { 1.0 }
+  claim result > 0.0
+
+  lever = if @capacity > 0.0 { @moment / @capacity } else { 1.0 }
+  if lever > least_lever { lever } else { least_lever }
 }
 
 pub fn Scale.push_share(self, share: F64) -> F64 { share * @capacity }

@@ -4,7 +4,7 @@
 // the thrusts that come nearest to the request.
 
 import vectors { vec2 }
-import ./effort { Effort, Scale, direction_of }
+import ./effort { Effort, Scale, direction_of, least_lever }
 import ./heading
 import ./report { Report }
 import ./rules
@@ -166,9 +166,6 @@ fn write_commands(edit commands: [Command], envelopes: [Envelope], swings: [F64]
     command = envelopes[i].command(swings[i], parts[i].load.length() * parts[i].capacity)
   }
 }
-
-// Thrusters that are all at the reference point have no lever, and this stands in for one.
-const least_lever = 1e-6
 
 fn scale_of(thrusters: [Thruster], readings: [Reading]) -> Scale {
   require readings.size == thrusters.size
