@@ -37,6 +37,11 @@ test "a swing doesn't wait for the last sliver of a moment, from a thruster with
   expect report.push == :met and report.turn == :met
 }
 
+test "a swing doesn't wait for a moment that's more than a sliver, if the solver won't give it" {
+  var rig = Rig.new([pod(1e-9, -0.75e-9)])
+  expect rig.hold(Effort { surge: 15e3, sway: 95e3, moment: 106.25e-6 }).push == :met
+}
+
 // Up to three thrusters with little leverage: a lever may be short, and a thruster may begin by
 // pointing nearly along its own.
 fn poorly_levered_rig(edit rng: random.Rng, drive: Drive) -> Rig {
