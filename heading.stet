@@ -1,27 +1,27 @@
 // Keeps a swing from costing the boat her heading.
 //
 // On its way to a new angle, a thruster can lose its leverage faster than the others can ramp up to
-// make up for it. Such a swing is slowed, but it mustn't wait for a moment that will never come. So
-// it waits for the plan's moment, and not the request's. Over the shorter way round, a thruster's
-// leverage never falls and then rises again, and at the end there's enough for the plan.
+// make up for it. Such a swing is slowed, but it mustn't wait for a moment that will never come.
+// - It waits for no more than the plan's moment. Over the shorter way round, a thruster's leverage
+//   never falls and then rises again, and at the end there's enough for the plan.
+// - It waits for no more than the solver would give if it didn't swing. The solver won't spoil the
+//   push to ramp up a thruster that has next to no leverage.
 
-import ./effort { Scale, direction_of }
+import ./effort { Effort, Scale, direction_of }
 import ./solver { Part, Ray }
 import ./thruster { Envelope }
 
 // Finds a swing's speed to one part in a million.
 const halvings = 20
 
-// The share of the greatest moment that a swing doesn't wait for. The solver won't spoil the push
-// to win a last sliver of moment with next to no leverage, so that sliver might never come.
-const sliver = 0.0005
-
-// Cuts each swing down to what its thruster should do in this tick.
+// Cuts each swing down to what its thruster should do in this tick. It works in `parts`, and keeps
+// only their positions.
 pub fn pace_swings(
   edit swings: [F64],
-  parts: [Part],
+  edit parts: [Part],
   envelopes: [Envelope],
-  planned_moment: F64,
+  request: Effort,
+  planned: Effort,
   scale: Scale,
 ) {
   require swings.size == parts.size, envelopes.size == parts.size
@@ -31,8 +31,16 @@ pub fn pace_swings(
   }
 
   for side in [1.0, -1.0] {
-    needed = side * planned_moment - scale.moment_share(sliver)
-    if moment_at_pace(swings, parts, envelopes, side, 1.0) >= needed { continue }
+    at_full_pace = moment_at_pace(swings, parts, envelopes, side, 1.0)
+    if at_full_pace >= side * planned.moment { continue }
+
+    for i, edit part in parts {
+      part = after_swing(part, envelopes[i], paced(part, envelopes[i], swings[i], side, 0.0))
+    }
+
+    if_stopped = solver.solve(edit parts, request, scale.lever())
+    needed = min(side * planned.moment, side * if_stopped.moment)
+    if at_full_pace >= needed { return }
 
     var slow = 0.0, fast = 1.0
     for _ in 0..halvings {

@@ -37,7 +37,7 @@ test "a swing doesn't wait for the last sliver of a moment, from a thruster with
   expect report.push == :met and report.turn == :met
 }
 
-test "a swing doesn't wait for a moment that's more than a sliver, if the solver won't give it" {
+test "a swing doesn't wait for a moment from a thruster with next to no lever" {
   var rig = Rig.new([pod(1e-9, -0.75e-9)])
   expect rig.hold(Effort { surge: 15e3, sway: 95e3, moment: 106.25e-6 }).push == :met
 }

@@ -122,7 +122,7 @@ export fn Propulsion.tick(
   scale = scale_of(@thrusters, readings)
   planned = @steering.aim(edit @parts, @envelopes, request, scale)
   for i, edit swing in @swings { swing = @steering.aims[i].swing_from(@envelopes[i].angle) }
-  heading.pace_swings(edit @swings, @parts, @envelopes, planned.moment, scale)
+  heading.pace_swings(edit @swings, edit @parts, @envelopes, request, planned, scale)
 
   for i, edit part in @parts { part = heading.after_swing(part, @envelopes[i], @swings[i]) }
   _ = solver.solve(edit @parts, request, scale.lever())
