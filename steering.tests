@@ -177,6 +177,21 @@ test "a nudge that would take a half turn is reported, and a firmer request gets
   expect is_close(rig.hold(request).delivered, request, 50.0)
 }
 
+test "once the leashes have been let out, the stick has its whole play again" {
+  var rig = Rig.new(ferry())
+  request = Effort { surge: 7e3, moment: -200e3 }
+  expect degrees_swept(edit rig, [request], 30) > 10.001
+
+  // The homes stay put, so only the leashes allow any swing.
+  expect degrees_swept(edit rig, [request.plus(Effort { surge: 7e3 })], 30) <= 20.001
+}
+
+test "a firm move of the stick isn't given up in part, to save less swing than it's allowed" {
+  var rig = Rig.new(ferry())
+  rig.readings[3].health = :failed
+  expect rig.hold(Effort { sway: 30e3 }).push == :met
+}
+
 test "the heading isn't given up to save a swing" {
   var rig = Rig.new(ferry())
   for i in 1..4 { rig.readings[i].health = :failed }
