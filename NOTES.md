@@ -1,12 +1,26 @@
 # Notes
 
 ## Open questions about the spec
+- **How far can the readings be trusted?** They're taken to be the truth, and each command starts
+  from one. So a sensor that's always off by more than one tick's ramp or swing can stall a thruster,
+  or run it up to full thrust, and so can one wild reading of thrust (README.md has figures). The
+  library could start from its last command instead, and drop a thruster whose reading is too far
+  from that. The owner would have to say how far, and the limits would no longer be measured from
+  the readings.
+- **Should a garbled request or health stop the tick?** A request with a NaN is refused, so a
+  thruster that fails on that tick gets no command. A `health.kind` that's out of range aborts the
+  program. They could count as a centered stick and an unreadable thruster instead.
+- **How much unasked push may the heading cost during a swing?** The heading comes first on every
+  tick. With two thrusters left, a nudge can bring a third of their thrust in the wrong direction
+  for several seconds. With one left, wobbling the stick can turn it back and forth through most of
+  a circle. Less of either would mean meeting a small turn later, or not at all.
 - **What is a power limit?** It's taken to be each thruster's greatest thrust, in newtons. There's
   no limit on what they draw together. A controller that's short of power can report thrusters as
   weakened.
 - **Are there thrusters that don't swivel, or that reverse?** The spec names only swiveling ones, so
   each turns all the way round and pushes one way. There are no tunnel thrusters.
-- **How small is a nudge?** It's taken to be 2% of what all the thrusters can give.
+- **How small is a nudge?** It's taken to be 2% of what all the thrusters can give, in one tick.
+  One that creeps in over many can swing them by up to about 80 degrees where 40 would have done.
 - **How much thrust may calm steering cost?** The spec sets no limit, so calm comes first. With a
   thruster out, the smallest push can spend 30% of the others' thrust, and holding back a swing can
   spend all of it (README.md has figures). Spending less would mean more swinging.

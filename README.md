@@ -44,7 +44,21 @@ The report has what the commands deliver, and the shortfall. It marks the push a
 ramp, or `given_up` if waiting won't help.
 
 A tick is refused if the request has a NaN or is beyond 1e18, or the arrays are the wrong size. It
-then writes no commands, so call it again with a good request. A bad reading only drops its thruster.
+then writes no commands, not even for a thruster that has failed, so call it again with a good
+request. A reading that's unreadable only drops its thruster. But a `health.kind` that isn't one of
+the three aborts the program.
+
+**Check your sensors.** Any other reading is believed, and each command starts from it. So a sensor's
+lasting error has to be less than one tick's ramp or swing, which on the demo ferry is 2.5 kN or 1.5
+degrees. A shorter tick allows less. If your sensors aren't that good, pass each thruster's last
+command as its reading, and use the sensors to judge its health. Otherwise, on that ferry:
+
+| If | Then |
+|-|-|
+| thrust reads 3 kN high | the thrusters run up to full thrust with the stick centered, and the report says `met` |
+| thrust reads 5% low | they never pass half thrust, and the report stays at `catching_up` |
+| angles are read in whole degrees, 40 times a second | they never swing, and the report stays at `catching_up` |
+| one reading of thrust is a wild 1,000 kN | that thruster is asked for full thrust |
 
 A tick takes about 40 microseconds with four thrusters, and 5 ms with a thousand.
 
@@ -59,6 +73,10 @@ A tick takes about 40 microseconds with four thrusters, and 5 ms with a thousand
    10 degrees at a time, up to 90, and only after that are they free to turn round.
 4. **Swing** (heading.stet), as fast as each can, unless that would cost the heading.
 5. **Push** (thrust.stet). At the new angles, it finds the thrusts that come nearest to the request.
+
+The heading comes first while the thrusters swing, too, so for a while she can get a push that nobody
+asked for. It shows in the report. The worst that was seen after a nudge under way was about
+10 kN with one of the ferry's thrusters out, and 72 kN for several seconds with two out.
 
 ## What it costs in thrust
 Staying ready and staying calm both spend thrust, most of all on a small push with thrusters out.
@@ -77,10 +95,12 @@ the push is. Holding back a swing has no such limit: the thrusters may work agai
 full thrust instead, which is where the 195 kN comes from.
 
 ## What's proved
-These hold on every tick, for any layout, request and readings. rules.stet has their exact wording.
+These hold for any layout, request and readings, and those about commands and the report hold on
+every tick that isn't refused. rules.stet has their exact wording.
 - No thruster is asked for more than its limit, or its weakened limit, or for less than nothing.
 - None is asked to swing from the angle that was read faster than it can. Nor is it asked to ramp
-  faster than it can, except to be cut back when it's dropped or weakened.
+  from the thrust that was read faster than it can, except to be cut back when it's dropped or over
+  its limit. A thrust that reads below zero counts as zero.
 - A thruster that's failed or unreadable gets no thrust on that same tick. No other is marked as dropped.
 - A dropped thruster isn't swung: its command has the last angle that could be read, or 0 if there
   was none. No command holds a NaN or an infinity.
@@ -109,9 +129,13 @@ sensors. They compare with limits that are worked out separately (bounds.tests).
   swings are only counted. About one nudge in 20 swings past 40 degrees, mostly with few thrusters
   left or near their limits, and about one in three just after setup.
 - **Slow nudges.** One that's spread over many ticks is judged a tick at a time. So one or two in a
-  hundred swing past 40 degrees when they needn't have, though in the tests never past 80.
-- **Forecasts** (report.tests). With the stick held, what's `catching_up` ends up met, and what's
-  `given_up` doesn't. A miss of almost exactly 0.5% could go either way.
+  hundred swing past 40 degrees when they needn't have, though in the tests never past 80. That's
+  over 20 ticks. Over 300, about one in 20 was measured to.
+- **Forecasts** (report.tests, heading.tests). With the stick held, what's `catching_up` ends up met,
+  and what's `given_up` doesn't. A miss of almost exactly 0.5% could go either way. And very rarely,
+  a push that was given up to save a swing is met after all, by a thruster that's held back for the
+  heading.
+- **Recovery** (layouts.tests). Extreme numbers in one tick don't spoil later ones.
 - **Thrust spent** (ready.tests). The table above, and the pattern's limit of 30%.
 
 test/hosts.sh also plays all six docking runs from C. In each, she comes alongside at under

@@ -51,7 +51,7 @@ spec fn never_swings_too_fast(
   }
 }
 
-// Only being dropped or weakened cuts a thruster back any faster.
+// Only being dropped, or reading above its limit, cuts a thruster back any faster.
 spec fn never_ramps_too_fast(
   thruster: Thruster,
   reading: Reading,

@@ -135,3 +135,19 @@ test "a thruster with a broken sensor is dropped, and the others carry on" {
   expect commands[1..].all(command => command.status == :working and command.thrust > 0.0)
   expect is_close(report.delivered, with_failure.tick(Effort { sway: 100e3 }).delivered, 1e-6)
 }
+
+// README.md tells the controller how much error a sensor may have.
+test "a thrust sensor that's always off by less than a tick's ramp does no harm" {
+  var rig = Rig.new(ferry())
+  error = each(2e3, -2e3)
+  for request in [Effort { sway: 200e3 }, Effort {}] {
+    for _ in 0..rig.ticks_in(60) {
+      _ = rig.tick(request)
+      for edit reading in rig.readings { reading.thrust += error }
+    }
+
+    expect is_close(rig.tick(request).delivered, request, 50.0)
+  }
+
+  expect rig.readings.all(reading => reading.thrust < 1.0)
+}
