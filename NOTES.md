@@ -10,20 +10,6 @@
 - **Should a garbled request or health stop the tick?** A request with a NaN is refused, so a
   thruster that fails on that tick gets no command. A `health.kind` that's out of range aborts the
   program. They could count as a centered stick and an unreadable thruster instead.
-- **How much unasked push may the heading cost during a swing?** The heading comes first on every
-  tick. With two thrusters left, a nudge can bring a third of their thrust in the wrong direction
-  for several seconds. With one left, wobbling the stick can turn it back and forth through most of
-  a circle. Less of either would mean meeting a small turn later, or not at all.
-- **What is a power limit?** It's taken to be each thruster's greatest thrust, in newtons. There's
-  no limit on what they draw together. A controller that's short of power can report thrusters as
-  weakened.
-- **Are there thrusters that don't swivel, or that reverse?** The spec names only swiveling ones, so
-  each turns all the way round and pushes one way. There are no tunnel thrusters.
-- **How small is a nudge?** It's taken to be 2% of what all the thrusters can give, in one tick.
-  One that creeps in over many can swing them by up to about 80 degrees where 40 would have done.
-- **How much thrust may calm steering cost?** The spec sets no limit, so calm comes first. With a
-  thruster out, the smallest push can spend 30% of the others' thrust, and holding back a swing can
-  spend all of it (README.md has figures). Spending less would mean more swinging.
 
 ## Rules that must always hold
 1. No thruster is asked to push harder, or to swing faster, than it can.
@@ -34,6 +20,16 @@
 6. A small nudge of the stick doesn't send the thrusters spinning around.
 
 ## Other rules that a user would notice
+The owner has settled these five.
+- The power limit that's given at setup is each thruster's greatest thrust, in newtons. There's no
+  limit on what they draw together.
+- Every thruster swivels all the way round, and pushes one way.
+- A nudge is 2% of what the working thrusters can give. One that creeps in over many ticks may swing
+  them by up to about 80 degrees where 40 would have done.
+- The heading comes first during a swing too, even if that brings unasked push, which is reported.
+- Calm steering comes before saving thrust.
+
+The rest are the library's own choices.
 - Rules 5 and 6 can conflict. Up to a nudge of push is then given up, and reported, to save a large
   swing. Beyond that, or for the heading, the thrusters swing as far as they need to. That happens
   mostly just after setup, near their limits, or with only one or two left.
