@@ -49,4 +49,5 @@ The rest are the library's own choices.
   slowly than its setup says. Steering that's jammed isn't detected: report that thruster as failed.
 - Setup refuses a position beyond 10 km, a greatest thrust outside 0.001 to 1e9 N, a ramp speed
   over 1e12 N/s, a swivel speed over 1e6 rad/s, a tick over an hour, and a speed or a tick that
-  isn't above zero. There's no limit on the number of thrusters.
+  isn't above zero. It also refuses a thrust error outside 0 to that thruster's greatest thrust, and
+  an angle error outside 0 to 0.5 radians. There's no limit on the number of thrusters.

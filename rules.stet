@@ -11,6 +11,8 @@ pub spec fn is_valid(thruster: Thruster) -> Bool {
     and 0.001 <= thruster.max_thrust <= 1e9
     and 0.0 < thruster.ramp_speed <= 1e12
     and 0.0 < thruster.swivel_speed <= 1e6
+    and 0.0 <= thruster.thrust_error <= thruster.max_thrust
+    and 0.0 <= thruster.angle_error <= 0.5
 }
 
 // The last angle that was read, once this reading is counted.

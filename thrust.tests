@@ -21,6 +21,22 @@ test "a thruster that makes no sense is named" {
   expect Propulsion.new([good, bad], 0.1) fails :bad_thruster(1)
 }
 
+test "a thruster whose sensor error is out of range is named" {
+  var thrusters = ferry()
+  thrusters[2] = each(
+    Thruster { ..thrusters[2], thrust_error: each(-1.0, 100_001.0, F64.nan()) },
+    Thruster { ..thrusters[2], angle_error: each(-0.01, 0.51, F64.nan()) },
+  )
+
+  expect Propulsion.new(thrusters, 0.1) fails :bad_thruster(2)
+}
+
+test "the greatest sensor errors are accepted" {
+  var thrusters = ferry()
+  thrusters[2] = Thruster { ..thrusters[2], thrust_error: 100e3, angle_error: 0.5 }
+  expect Propulsion.new(thrusters, 0.1).thrusters == thrusters
+}
+
 test "a tick that makes no sense is refused, and gives no commands" {
   var rig = Rig.new(ferry()), commands = blank_commands(4)
   expect rig.propulsion.tick(Effort {}, rig.readings[..3], edit commands) fails :wrong_count

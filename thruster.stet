@@ -15,6 +15,10 @@ pub data Thruster {
   ramp_speed: F64,
   // Radians a second.
   swivel_speed: F64,
+  // How far its thrust reading may be off, in newtons, from 0 (exact) to `max_thrust`.
+  thrust_error: F64 = 0.0,
+  // How far its angle reading may be off, in radians, from 0 (exact) to 0.5.
+  angle_error: F64 = 0.0,
 }
 
 // A weakened thruster may use only a share of its `max_thrust`, from 0 to 1. `failed` is first so
@@ -49,6 +53,8 @@ pub fn Thruster.is_valid(self) -> Bool {
     and 1e-3 <= @max_thrust <= 1e9
     and 0.0 < @ramp_speed <= 1e12
     and 0.0 < @swivel_speed <= 1e6
+    and 0.0 <= @thrust_error <= @max_thrust
+    and 0.0 <= @angle_error <= 0.5
 }
 
 // An angle beyond this has too few digits left to measure a swing by.
