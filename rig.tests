@@ -45,6 +45,8 @@ pub type Rig {
   pub drive: Drive,
   pub propulsion: Propulsion,
   pub readings: List<Reading>,
+  // What the last tick commanded.
+  pub commands: List<Command>,
   errors: List<SensorError>,
   rng: random.Rng,
 }
@@ -56,6 +58,7 @@ pub fn Rig.new(thrusters: [Thruster], drive: Drive = Drive {}) -> Rig {
     drive,
     propulsion: Propulsion.new(thrusters, drive.tick_seconds),
     readings: thrusters.map(_ => Reading { angle: 0.0, thrust: 0.0, health: :healthy }),
+    commands: blank_commands(thrusters.size),
     errors: thrusters.map(_ => SensorError {}),
     rng: random.new(0),
   }
@@ -157,6 +160,7 @@ pub fn Rig.tick(edit self, request: Effort) -> Report {
     expect (report.turn == :met) == (report.shortfall.moment.abs() <= 0.005 * @greatest_moment())
   }
 
+  @commands = commands
   report
 }
 
