@@ -89,9 +89,9 @@ test "of a push that's too much, no more is given up than has to be" {
 fn moments_without_swinging(rig: Rig) -> (F64, F64) {
   var low = 0.0, high = 0.0
   for i, thruster in rig.thrusters {
-    Reading { angle, thrust, .. } = rig.readings[i]
+    angle = rig.starting_angle(i)
     arm = thruster.x * angle.sin() - thruster.y * angle.cos()
-    (now, ramp) = (max(thrust, 0.0), thruster.ramp_speed * rig.drive.tick_seconds)
+    (now, ramp) = (rig.starting_thrust(i), thruster.ramp_speed * rig.drive.tick_seconds)
     less = arm * (now - ramp).clamp(0.0, rig.capacity_of(i))
     more = arm * (now + ramp).clamp(0.0, rig.capacity_of(i))
     (low, high) = (low + min(less, more), high + max(less, more))
@@ -128,7 +128,7 @@ test "extreme numbers give finite answers, and don't spoil later ticks" {
   set_time_limit(120s)
   var rng = random.new(4)
   for _ in 0..100 {
-    var rig = random_rig(edit rng), commands = blank_commands(rig.thrusters.size)
+    var rig = random_rig(edit rng)
     for _ in 0..100 {
       request = Effort {
         surge: min(odd_number(edit rng), 1e18),
@@ -142,9 +142,9 @@ test "extreme numbers give finite answers, and don't spoil later ticks" {
         health: :weakened(odd_number(edit rng)),
       })
 
-      report = rig.propulsion.tick(request, readings, edit commands)
+      report = rig.propulsion.tick(request, readings, edit rig.commands)
       expect report.shortfall.push().is_finite() and report.shortfall.moment.is_finite()
-      expect commands.all(command => command.angle.is_finite() and command.thrust.is_finite())
+      expect rig.commands.all(command => command.angle.is_finite() and command.thrust.is_finite())
     }
 
     request = random_possible_request(rig, edit rng)

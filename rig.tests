@@ -134,14 +134,33 @@ pub fn Rig.greatest_moment(self) -> F64 {
   total
 }
 
+fn Rig.keeps_working(self, i: Size) -> Bool {
+  @commands[i].status is :working and @readings[i].health is not :failed
+}
+
+// What the next tick's ramp is measured from.
+pub fn Rig.starting_thrust(self, i: Size) -> F64 {
+  thrust = max(@readings[i].thrust, 0.0)
+  if not @keeps_working(i) { return thrust }
+  min(@commands[i].thrust, thrust + @thrusters[i].thrust_error)
+}
+
+// What the next tick's swing is measured from.
+pub fn Rig.starting_angle(self, i: Size) -> F64 {
+  (angle, error) = (@readings[i].angle, @thrusters[i].angle_error)
+  if not @keeps_working(i) { return angle }
+  angle + wrapped(@commands[i].angle - angle).clamp(-error, error)
+}
+
 pub fn Rig.tick(edit self, request: Effort) -> Report {
   var commands = blank_commands(@thrusters.size), surge = 0.0, sway = 0.0, moment = 0.0
   report = @propulsion.tick(request, @readings, edit commands)
 
   for i, command in commands {
-    (thruster, before, capacity) = (@thrusters[i], @readings[i], @capacity_of(i))
-    (thrust, ramp) = (max(before.thrust, 0.0), thruster.ramp_speed * @drive.tick_seconds + 1e-6)
-    expect command.angle.is_near(before.angle, thruster.swivel_speed * @drive.tick_seconds + 1e-12)
+    (thruster, capacity) = (@thrusters[i], @capacity_of(i))
+    (thrust, ramp) = (@starting_thrust(i), thruster.ramp_speed * @drive.tick_seconds + 1e-6)
+    swing = thruster.swivel_speed * @drive.tick_seconds + 1e-12
+    expect command.angle.is_near(@starting_angle(i), swing)
     expect 0.0 <= command.thrust <= capacity
     expect command.thrust.is_near(thrust, ramp) or command.thrust == capacity < thrust
 

@@ -1,9 +1,10 @@
 // The rules that `tick` is proved to keep, in terms of what C passes in and gets back. They share
 // no code with the library, so that one slip can't change both.
 
+import math { pi, tau }
 import ./effort { Effort }
 import ./report { Report }
-import ./thruster { Command, Reading, Thruster }
+import ./thruster { Command, Memory, Reading, Thruster }
 
 pub spec fn is_valid(thruster: Thruster) -> Bool {
   -1e4 <= thruster.x <= 1e4
@@ -15,25 +16,39 @@ pub spec fn is_valid(thruster: Thruster) -> Bool {
     and 0.0 <= thruster.angle_error <= 0.5
 }
 
-// The last angle that was read, once this reading is counted.
-pub spec fn last_angle_after(reading: Reading, last_angle: F64) -> F64 {
-  if reading.angle.abs() <= 1e9 { reading.angle } else { last_angle }
+// No angle has been read yet, and the thruster hasn't been working.
+pub spec fn is_blank(memory: Memory) -> Bool {
+  memory.read_angle == 0.0 and memory.command.status is not :working
 }
 
-// `last_angle` is the last angle that was read, which is this reading's if it has one.
+// A tick keeps the command that it gave, and the last angle that could be read.
+pub spec fn memory_after(last: Memory, reading: Reading, command: Command) -> Memory {
+  Memory { read_angle: last_read_angle(reading, last), command }
+}
+
+spec fn last_read_angle(reading: Reading, last: Memory) -> F64 {
+  if reading.angle.abs() <= 1e9 { reading.angle } else { last.read_angle }
+}
+
+pub spec fn is_in_range(memory: Memory) -> Bool {
+  memory.read_angle.abs() <= 1e9 and 0.0 <= memory.command.thrust <= 1e9
+}
+
 pub spec fn is_safe(
   thruster: Thruster,
   reading: Reading,
-  last_angle: F64,
+  last: Memory,
   command: Command,
   seconds: F64,
 ) -> Bool {
   command.angle.is_finite()
     and never_pushes_too_hard(thruster, reading, command)
-    and never_swings_too_fast(thruster, reading, command, seconds)
-    and never_ramps_too_fast(thruster, reading, command, seconds)
+    and never_swings_too_fast(thruster, reading, last.command, command, seconds)
+    and never_ramps_too_fast(thruster, reading, last.command, command, seconds)
+    and never_jumps_up(thruster, last.command, command, seconds)
+    and never_outruns_its_sensors(thruster, reading, command, seconds)
     and is_dropped_only_if_faulty(reading, command)
-    and is_never_swung_once_dropped(last_angle, command)
+    and is_never_swung_once_dropped(last_read_angle(reading, last), command)
 }
 
 spec fn never_pushes_too_hard(thruster: Thruster, reading: Reading, command: Command) -> Bool {
@@ -44,26 +59,65 @@ spec fn never_pushes_too_hard(thruster: Thruster, reading: Reading, command: Com
 spec fn never_swings_too_fast(
   thruster: Thruster,
   reading: Reading,
+  last: Command,
   command: Command,
   seconds: F64,
 ) -> Bool {
-  most = thruster.swivel_speed * seconds
-  if reading.angle.abs() <= 1e9 {
-    reading.angle - most <= command.angle <= reading.angle + most
+  (start, most) = (starting_angle(thruster, reading, last), thruster.swivel_speed * seconds)
+  if command.status is :working { start - most <= command.angle <= start + most }
+}
+
+// Of the angles within the error of the reading, this is the nearest to the last command.
+spec fn starting_angle(thruster: Thruster, reading: Reading, last: Command) -> F64 {
+  if last.status is not :working { return reading.angle }
+
+  (way, error) = ((last.angle - reading.angle + pi).floor_mod(tau) - pi, thruster.angle_error)
+  reading.angle + (if -error <= way <= error { way } else if way > 0.0 { error } else { -error })
+}
+
+// Only being dropped, or starting above its limit, cuts a thruster back any faster.
+spec fn never_ramps_too_fast(
+  thruster: Thruster,
+  reading: Reading,
+  last: Command,
+  command: Command,
+  seconds: F64,
+) -> Bool {
+  (start, most) = (starting_thrust(thruster, reading, last), thruster.ramp_speed * seconds)
+  limit = thrust_limit(thruster, reading)
+  if command.status is :working {
+    command.thrust <= start + most and (command.thrust >= start - most or command.thrust == limit)
   }
 }
 
-// Only being dropped, or reading above its limit, cuts a thruster back any faster.
-spec fn never_ramps_too_fast(
+spec fn starting_thrust(thruster: Thruster, reading: Reading, last: Command) -> F64 {
+  measured = max(reading.thrust, 0.0)
+  if last.status is :working {
+    min(last.thrust, measured + thruster.thrust_error)
+  } else {
+    measured
+  }
+}
+
+// No reading comes into this, so no sensor can make a thruster that keeps working surge.
+spec fn never_jumps_up(thruster: Thruster, last: Command, command: Command, seconds: F64) -> Bool {
+  if last.status is :working {
+    command.thrust <= last.thrust + thruster.ramp_speed * seconds
+  }
+}
+
+// No earlier command comes into this, so they can't pile up on a drive that isn't following them.
+spec fn never_outruns_its_sensors(
   thruster: Thruster,
   reading: Reading,
   command: Command,
   seconds: F64,
 ) -> Bool {
-  (now, most) = (max(reading.thrust, 0.0), thruster.ramp_speed * seconds)
+  (ramp, swing) = (thruster.ramp_speed * seconds, thruster.swivel_speed * seconds)
   if command.status is :working {
-    command.thrust <= now + most
-      and (command.thrust >= now - most or command.thrust == thrust_limit(thruster, reading))
+    command.thrust <= max(reading.thrust, 0.0) + thruster.thrust_error + ramp
+      and command.angle >= reading.angle - thruster.angle_error - swing
+      and command.angle <= reading.angle + thruster.angle_error + swing
   }
 }
 

@@ -1,8 +1,10 @@
 // Tries sensors that don't tell the truth.
 
+import math { tau }
+import random
 import ./effort { Effort }
-import ./rig { Drive, Rig, ferry }
-import ./thruster { Thruster }
+import ./rig { Drive, Rig, ferry, random_drive, random_request, random_rig, spread, wrapped }
+import ./thruster { Reading, Thruster }
 
 fn ferry_with_errors(thrust_error: F64, degrees: F64) -> List<Thruster> {
   ferry().map(pod => Thruster { ..pod, thrust_error, angle_error: degrees.to_radians() })
@@ -49,6 +51,96 @@ test "thrusters swing when their angles are read in whole degrees, 40 times a se
     if tick >= rig.ticks_in(10) { expect report.push == :met }
     for i, command in rig.commands {
       expect command.angle.is_near(readings[i].angle, 1.375.to_radians() + 1e-12)
+    }
+  }
+}
+
+// A random vessel, with drives that do as they're told, and any errors that setup accepts.
+fn random_rig_with_errors(edit rng: random.Rng) -> Rig {
+  drive = Drive { ..random_drive(edit rng), response: 1.0 }
+  plain = random_rig(edit rng, drive)
+  thrusters = plain.thrusters.map(thruster => Thruster {
+    ..thruster,
+    thrust_error: thruster.max_thrust * random_share(edit rng),
+    angle_error: 0.5 * random_share(edit rng),
+  })
+
+  var rig = Rig.new(thrusters, drive)
+  rig.readings = plain.readings
+  rig
+}
+
+// From 0 to 1. It's mostly small, and often at either end.
+fn random_share(edit rng: random.Rng) -> F64 {
+  (0.5 + spread(edit rng, 0.7)).clamp(0.0, 1.0).powi(2)
+}
+
+// Misreads a thruster within its errors, as a lasting `bias` from -1 to 1 does, or as noise does.
+// The angle may be in any turn, and now and then the thrust is wildly high.
+fn misread(truth: Reading, thruster: Thruster, bias: F64, edit rng: random.Rng) -> Reading {
+  share = if rng.chance(0.8) { bias } else { spread(edit rng, 1.0) }
+  spike = if rng.chance(0.05) { 1e7 * rng.float() } else { 0.0 }
+  Reading {
+    ..truth,
+    angle: truth.angle + share * thruster.angle_error + tau * F64(rng.between(-2, 2)),
+    thrust: truth.thrust + share * thruster.thrust_error + spike,
+  }
+}
+
+test "on any vessel, sensors within their errors, or reading high, get the commands of exact ones" {
+  set_time_limit(120s)
+  var rng = random.new(1)
+  for _ in 0..200 {
+    var exact = random_rig_with_errors(edit rng), request = Effort {}
+    var rough = copy exact
+    biases = exact.thrusters.map(_ => spread(edit rng, 1.5).clamp(-1.0, 1.0))
+    for _ in 0..200 {
+      if rng.chance(0.03) {
+        request = random_request(edit rng, rng.float() * exact.capacity())
+      }
+
+      if rng.chance(0.01) { exact.damage(edit rng) }
+
+      // A first reading is believed, so that one is exact.
+      for i, truth in exact.readings {
+        rough.readings[i] = if exact.commands[i].status is :working {
+          misread(truth, exact.thrusters[i], biases[i], edit rng)
+        } else {
+          truth
+        }
+      }
+
+      _ = exact.tick(request)
+      _ = rough.tick(request)
+      for i, command in rough.commands {
+        expected = exact.commands[i]
+        expect command.status == expected.status and command.thrust.is_near(expected.thrust, 1.0)
+        if command.status is :working {
+          expect wrapped(command.angle - expected.angle).abs() < 1e-5
+        }
+      }
+    }
+  }
+}
+
+test "whatever the sensors say, thrust rises no faster than its ramp" {
+  set_time_limit(120s)
+  var rng = random.new(2)
+  for _ in 0..200 {
+    var rig = random_rig_with_errors(edit rng)
+    request = random_request(edit rng, random_share(edit rng) * rig.capacity())
+    for _ in 0..100 {
+      before = copy rig.commands
+      _ = rig.tick(request)
+      for i, thruster in rig.thrusters {
+        ramp = thruster.ramp_speed * rig.drive.tick_seconds
+        expect rig.commands[i].thrust <= before[i].thrust + ramp
+      }
+
+      for edit reading in rig.readings {
+        reading.angle += spread(edit rng, 10.0 * random_share(edit rng))
+        reading.thrust += spread(edit rng, 1e6 * random_share(edit rng))
+      }
     }
   }
 }

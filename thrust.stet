@@ -10,7 +10,7 @@ import ./report { Report }
 import ./rules
 import ./solver { Part }
 import ./steering { Steering }
-import ./thruster { Command, Envelope, Reading, Thruster, safe_within_envelope }
+import ./thruster { Command, Envelope, Memory, Reading, Thruster, safe_within_envelope }
 
 // `bad_thruster` has the index of the first one that's out of range.
 pub type SetupProblem = no_thrusters | bad_thruster(Size) | bad_tick_length
@@ -23,20 +23,21 @@ pub type Propulsion {
   thrusters: List<Thruster>,
   tick_seconds: F64,
   steering: Steering,
+  memories: List<Memory>,
 
-  // A tick works in these, so that it never allocates. Between ticks, each envelope keeps the last
-  // angle that was read.
+  // A tick works in these, so that it never allocates.
   envelopes: List<Envelope>,
   swings: List<F64>,
   parts: List<Part>,
 }
-  where envelopes.size == thrusters.size
+  where memories.size == thrusters.size
+    and envelopes.size == thrusters.size
     and swings.size == thrusters.size
     and parts.size == thrusters.size
     and steering.aims.size == thrusters.size
   claim every thruster in @thrusters { rules.is_valid(thruster) }
   claim 0.0 < @tick_seconds <= 3600.0
-  claim every envelope in @envelopes { envelope.angle.abs() <= 1e9 }
+  claim every memory in @memories { rules.is_in_range(memory) }
 
 // `tick_seconds` is the time from one call of `tick` to the next.
 export fn Propulsion.new(thrusters: [Thruster], tick_seconds: F64) -> Propulsion
@@ -51,7 +52,7 @@ export fn Propulsion.new(thrusters: [Thruster], tick_seconds: F64) -> Propulsion
   }
 
   claim if succeeds {
-    every envelope in result.envelopes { envelope.angle == 0.0 }
+    every memory in result.memories { rules.is_blank(memory) }
   }
 
   if thrusters.is_empty() { fail :no_thrusters }
@@ -62,6 +63,7 @@ export fn Propulsion.new(thrusters: [Thruster], tick_seconds: F64) -> Propulsion
     thrusters,
     tick_seconds,
     steering: Steering.new(thrusters.size),
+    memories: List.filled(thrusters.size, Memory {}),
     envelopes: List.filled(thrusters.size, Envelope { status: :unreadable, angle: 0.0 }),
     swings: List.filled(thrusters.size, 0.0),
     parts: thrusters.map(each => Part { position: vec2(each.x, each.y) }),
@@ -95,14 +97,14 @@ export fn Propulsion.tick(
   claim identical(@thrusters, old @thrusters) and @tick_seconds == old @tick_seconds
 
   claim if succeeds {
-    every i, envelope in @envelopes {
-      envelope.angle == rules.last_angle_after(readings[i], (old @envelopes)[i].angle)
+    every i, memory in @memories {
+      identical(memory, rules.memory_after((old @memories)[i], readings[i], commands[i]))
     }
   }
 
   claim if succeeds {
     every i, command in commands {
-      rules.is_safe(@thrusters[i], readings[i], @envelopes[i].angle, command, @tick_seconds)
+      rules.is_safe(@thrusters[i], readings[i], (old @memories)[i], command, @tick_seconds)
     }
   }
 
@@ -118,7 +120,7 @@ export fn Propulsion.tick(
   if readings.size != @thrusters.size or commands.size != @thrusters.size { fail :wrong_count }
   if not is_in_range(request) { fail :bad_request }
 
-  find_envelopes(edit @envelopes, @thrusters, readings, @tick_seconds)
+  find_envelopes(edit @envelopes, @thrusters, readings, @memories, @tick_seconds)
   scale = scale_of(@thrusters, readings)
   planned = @steering.aim(edit @parts, @envelopes, request, scale)
   for i, edit swing in @swings { swing = @steering.aims[i].swing_from(@envelopes[i].angle) }
@@ -129,11 +131,12 @@ export fn Propulsion.tick(
 
   write_commands(edit commands, @envelopes, @swings, @parts)
   prove every i, command in commands {
-    rules.is_safe(@thrusters[i], readings[i], @envelopes[i].angle, command, @tick_seconds)
+    rules.is_safe(@thrusters[i], readings[i], @memories[i], command, @tick_seconds)
   } by {
-    safe_within_envelope(@thrusters[i], readings[i], @envelopes[i], command, @tick_seconds)
+    safe_within_envelope(@thrusters[i], readings[i], @memories[i], command, @tick_seconds)
   }
 
+  remember(edit @memories, readings, commands)
   Report.new(request, produced_by(@thrusters, commands), planned, scale)
 }
 
@@ -145,16 +148,17 @@ fn find_envelopes(
   edit envelopes: [Envelope],
   thrusters: [Thruster],
   readings: [Reading],
+  memories: [Memory],
   seconds: F64,
 ) {
   require thrusters.size == envelopes.size, readings.size == envelopes.size
-  claim every i, envelope in envelopes { envelope.is_for(thrusters[i], readings[i], seconds) }
+  require memories.size == envelopes.size
   claim every i, envelope in envelopes {
-    identical(envelope.angle, rules.last_angle_after(readings[i], (old envelopes)[i].angle))
+    identical(envelope, thrusters[i].envelope(readings[i], memories[i], seconds))
   }
 
   for i, edit envelope in envelopes {
-    envelope = thrusters[i].envelope(readings[i], envelope.angle, seconds)
+    envelope = thrusters[i].envelope(readings[i], memories[i], seconds)
   }
 }
 
@@ -164,6 +168,17 @@ fn write_commands(edit commands: [Command], envelopes: [Envelope], swings: [F64]
 
   for i, edit command in commands {
     command = envelopes[i].command(swings[i], parts[i].load.length() * parts[i].capacity)
+  }
+}
+
+fn remember(edit memories: [Memory], readings: [Reading], commands: [Command]) {
+  require readings.size == memories.size, commands.size == memories.size
+  claim every i, memory in memories {
+    identical(memory, rules.memory_after((old memories)[i], readings[i], commands[i]))
+  }
+
+  for i, edit memory in memories {
+    memory = Memory { read_angle: memory.angle_after(readings[i]), command: commands[i] }
   }
 }
 

@@ -74,6 +74,18 @@ pub fn Thruster.capacity(self, reading: Reading) -> F64 {
   if reading.health is :weakened(share) { share * @max_thrust } else { @max_thrust }
 }
 
+// What's kept about a thruster from one tick to the next. At setup, it counts as not working.
+pub data Memory {
+  // The last angle that could be read.
+  read_angle: F64 = 0.0,
+  command: Command = Command { angle: 0.0, thrust: 0.0, status: :unreadable },
+}
+
+// The last angle stands in for one that can't be read, so that no command holds a NaN.
+pub fn Memory.angle_after(self, reading: Reading) -> F64 {
+  if reading.has_angle() { reading.angle } else { @read_angle }
+}
+
 // The commands that a thruster can carry out within one tick.
 pub data Envelope {
   status: Status,
@@ -84,10 +96,9 @@ pub data Envelope {
   capacity: F64 = 0.0,
 }
 
-// `last_angle` stands in for an angle that can't be read, so that no command holds a NaN.
-pub fn Thruster.envelope(self, reading: Reading, last_angle: F64, seconds: F64) -> Envelope {
+pub fn Thruster.envelope(self, reading: Reading, last: Memory, seconds: F64) -> Envelope {
   status = reading.status()
-  angle = if reading.has_angle() { reading.angle } else { last_angle }
+  angle = last.angle_after(reading)
   if status is not :working { return Envelope { status, angle } }
 
   capacity = @capacity(reading)
@@ -116,12 +127,6 @@ pub fn Envelope.command(self, swing: F64, thrust: F64) -> Command {
   }
 }
 
-// Says that this is the envelope for a reading, whichever angle stood in for one that can't be
-// read.
-pub spec fn Envelope.is_for(self, thruster: Thruster, reading: Reading, seconds: F64) -> Bool {
-  identical(self, thruster.envelope(reading, @angle, seconds))
-}
-
 pub spec fn Envelope.allows(self, command: Command) -> Bool {
   (least_angle, most_angle) = (@angle - @max_swing, @angle + @max_swing)
   command.status == @status
@@ -132,14 +137,15 @@ pub spec fn Envelope.allows(self, command: Command) -> Bool {
 pub proof fn safe_within_envelope(
   thruster: Thruster,
   reading: Reading,
-  envelope: Envelope,
+  last: Memory,
   command: Command,
   seconds: F64,
 ) {
-  require rules.is_valid(thruster), 0.0 < seconds <= 3600.0, envelope.angle.abs() <= max_angle
-  require envelope.is_for(thruster, reading, seconds), envelope.allows(command)
-  claim rules.is_safe(thruster, reading, envelope.angle, command, seconds)
+  require rules.is_valid(thruster), rules.is_in_range(last), 0.0 < seconds <= 3600.0
+  require thruster.envelope(reading, last, seconds).allows(command)
+  claim rules.is_safe(thruster, reading, last, command, seconds)
 
+  envelope = thruster.envelope(reading, last, seconds)
   if reading.health is :weakened(share) and 0.0 <= share <= 1.0 {
     prove 0.0 <= share * thruster.max_thrust
     prove share * thruster.max_thrust <= thruster.max_thrust

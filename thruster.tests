@@ -1,8 +1,11 @@
 const pod = Thruster { x: 0.0, y: 0.0, max_thrust: 100.0, ramp_speed: 20.0, swivel_speed: 0.5 }
 
+const was_dropped = Memory { read_angle: 3.0 }
+
 // Runs a tick of half a second, in which `pod` can swing by 0.25 and ramp by 10.
 fn command_for(thrust_now: F64, health: Health, swing: F64, thrust: F64) -> Command {
-  pod.envelope(Reading { angle: 1.0, thrust: thrust_now, health }, 3.0, 0.5).command(swing, thrust)
+  pod.envelope(Reading { angle: 1.0, thrust: thrust_now, health }, was_dropped, 0.5)
+    .command(swing, thrust)
 }
 
 fn working(angle: F64, thrust: F64) -> Command { Command { angle, thrust, status: :working } }
@@ -42,7 +45,7 @@ test "a thruster whose reading makes no sense is dropped" {
 
 test "a thruster whose angle can't be read is left at its last one" {
   reading = Reading { angle: each(F64.nan(), F64.infinity(), 1e300), thrust: 9.0, health: :healthy }
-  expect pod.envelope(reading, 3.0, 0.5).command(1.0, 90.0)
+  expect pod.envelope(reading, was_dropped, 0.5).command(1.0, 90.0)
     == Command { angle: 3.0, thrust: 0.0, status: :unreadable }
 }
 
@@ -51,7 +54,7 @@ test "any reading and any proposal give a command within the limits" (
   swing: F64,
   thrust: F64,
 ) {
-  command = pod.envelope(reading, 3.0, 0.5).command(swing, thrust)
+  command = pod.envelope(reading, was_dropped, 0.5).command(swing, thrust)
   expect 0.0 <= command.thrust <= 100.0 and command.angle.is_finite()
   if command.status is :working {
     expect reading.angle - 0.25 <= command.angle <= reading.angle + 0.25
