@@ -1,23 +1,20 @@
 # Notes
 
 ## Open questions about the spec
-- **How far can the readings be trusted?** They're taken to be the truth, and each command starts
-  from one. So a sensor that's always off by more than one tick's ramp or swing can stall a thruster,
-  or run it up to full thrust, and so can one wild reading of thrust (README.md has figures). The
-  library could start from its last command instead, and drop a thruster whose reading is too far
-  from that. The owner would have to say how far, and the limits would no longer be measured from
-  the readings.
 - **Should a garbled request or health stop the tick?** A request with a NaN is refused, so a
   thruster that fails on that tick gets no command. A `health.kind` that's out of range aborts the
   program. They could count as a centered stick and an unreadable thruster instead.
 
 ## Rules that must always hold
-1. No thruster is asked to push harder, or to swing faster, than it can.
+1. No command is over its thruster's limit, or more than one tick's ramp or swing from its starting
+   point (which README.md defines), except to be dropped or cut back.
 2. A failed thruster is dropped on the same tick.
 3. The force and moment that I'm told are the ones that the commands produce.
 4. When there's too little thrust, my heading comes first, and I'm told what was given up.
 5. If the thrusters can give what I ask and I hold the stick there, I get it, to within a nudge.
 6. A small nudge of the stick doesn't send the thrusters spinning around.
+7. While a thruster keeps working, its commanded thrust never rises by more than one tick's ramp,
+   whatever its sensors say.
 
 ## Other rules that a user would notice
 The owner has settled these five.
@@ -44,9 +41,9 @@ The rest are the library's own choices.
 - A thruster is unreadable if its thrust isn't finite, its angle is NaN or beyond 1e9 radians, or
   its weakened share is outside 0 to 1. If the angle is unreadable, its command has the last angle
   that was read, or 0 if there was none.
-- A thrust that reads below zero counts as zero.
-- Each command starts from the reading and not from the last command, so a sluggish drive moves more
-  slowly than its setup says. Steering that's jammed isn't detected: report that thruster as failed.
+- A thruster that's weakened to a share of 0 still counts as working, so it ramps up from nothing.
+- A command leads its reading by at most its error and one tick's ramp or swing, so a sluggish drive
+  may move more slowly than its setup says. A falling thrust doesn't wait for the drive.
 - Setup refuses a position beyond 10 km, a greatest thrust outside 0.001 to 1e9 N, a ramp speed
   over 1e12 N/s, a swivel speed over 1e6 rad/s, a tick over an hour, and a speed or a tick that
   isn't above zero. It also refuses a thrust error outside 0 to that thruster's greatest thrust, and

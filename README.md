@@ -32,7 +32,7 @@ dist/example
 
 | Call | Takes | Gives |
 |-|-|-|
-| `thrust_Propulsion_new` | each thruster's position, greatest thrust, ramp speed and swivel speed, and the length of a tick | a handle, for one thread at a time |
+| `thrust_Propulsion_new` | each thruster's position, greatest thrust, ramp speed, swivel speed and sensor errors, and the length of a tick | a handle, for one thread at a time |
 | `thrust_Propulsion_tick` | the requested force and moment, and each thruster's angle, thrust and health | a command for each thruster, and a report |
 | `thrust_drop_Propulsion` | the handle | |
 
@@ -48,19 +48,24 @@ then writes no commands, not even for a thruster that has failed, so call it aga
 request. A reading that's unreadable only drops its thruster. But a `health.kind` that isn't one of
 the three aborts the program.
 
-**Check your sensors.** Any other reading is believed, and each command starts from it. So a sensor's
-lasting error has to be less than one tick's ramp or swing, which on the demo ferry is 2.5 kN or 1.5
-degrees. A shorter tick allows less. If your sensors aren't that good, pass each thruster's last
-command as its reading, and use the sensors to judge its health. Otherwise, on that ferry:
-
-| If | Then |
-|-|-|
-| thrust reads 3 kN high | the thrusters run up to full thrust with the stick centered, and the report says `met` |
-| thrust reads 5% low | they never pass half thrust, and the report stays at `catching_up` |
-| angles are read in whole degrees, 40 times a second | they never swing, and the report stays at `catching_up` |
-| one reading of thrust is a wild 1,000 kN | that thruster is asked for full thrust |
-
 A tick takes about 40 microseconds with four thrusters, and 5 ms with a thousand.
+
+## Sensors
+At setup, say how far each thruster's readings may be off: `thrust_error`, from 0 to its greatest
+thrust, and `angle_error`, from 0 to 0.5 radians. Zero means exact. One tick's ramp and swing are
+measured from these starting points:
+- **Thrust:** its last command, or its reading plus its thrust error, whichever is less. A reading
+  below zero counts as zero. So a high reading never forces a command up.
+- **Angle:** of the angles within its angle error of the reading, the one nearest to its last
+  command, the shorter way round. The command stays in the reading's own turn.
+
+**A first reading is believed.** On the first tick, and on the first after it was failed or
+unreadable, a thruster starts from its reading. A wild one then can command full thrust.
+
+**Spotting jammed steering, or a sensor that's worse than its setup says, is the controller's job.**
+Report that thruster as failed. The library doesn't notice, and its report describes the commands,
+whether or not the drives carry them out. Beyond its error, a thrust that reads low pulls the command
+down at once, and an angle that reads wrong can stall a swing or pull it aside.
 
 ## How it decides
 1. **Plan** (solver.stet). It shares the request out as if the thrusters could turn at once. The
@@ -98,9 +103,12 @@ full thrust instead, which is where the 195 kN comes from.
 These hold for any layout, request and readings, and those about commands and the report hold on
 every tick that isn't refused. rules.stet has their exact wording.
 - No thruster is asked for more than its limit, or its weakened limit, or for less than nothing.
-- None is asked to swing from the angle that was read faster than it can. Nor is it asked to ramp
-  from the thrust that was read faster than it can, except to be cut back when it's dropped or over
-  its limit. A thrust that reads below zero counts as zero.
+- None is asked to swing or ramp from its starting point faster than it can, except to be dropped,
+  or cut back to its limit.
+- While a thruster keeps working, its commanded thrust never rises by more than one tick's ramp,
+  whatever its sensors say.
+- No working thruster's command is further from the angle that was read, or further above the thrust
+  that was read, than its error and one tick's swing or ramp.
 - A thruster that's failed or unreadable gets no thrust on that same tick. No other is marked as dropped.
 - A dropped thruster isn't swung: its command has the last angle that could be read, or 0 if there
   was none. No command holds a NaN or an infinity.
@@ -123,6 +131,9 @@ tests use ticks of 0.03 to 3 seconds and sluggish drives, as well as ideal ones,
 sensors. They compare with limits that are worked out separately (bounds.tests).
 - **Requests** (layouts.tests, heading.tests). A possible one is met to within a nudge, the heading
   comes first, and no more push is given up than has to be. The solver converges (solver.tests).
+- **Sensors** (sensors.tests). After a true first reading, and with drives that do as they're told,
+  sensors within their errors get the same commands as exact ones. So does a thrust that reads high.
+  That leaves out ties, in which rounding decides whether a swing waits a tick for the heading.
 - **Nudges** (steering.tests). One that comes in a single tick doesn't swing a thruster past 40
   degrees if 40 could give the moment, and the push in its line to within 1.9%. If it takes up to
   90, the swing is at most 10 degrees more than it takes. For a request that's out of reach, large

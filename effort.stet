@@ -1,5 +1,6 @@
 // A force on the boat, and a moment about its reference point.
 
+import math { pi, tau }
 import vectors { Vec2, vec2 }
 
 pub type Vector = Vec2<F64>
@@ -33,6 +34,9 @@ pub fn Effort.times(self, factor: F64) -> Effort {
 pub fn Effort.push(self) -> F64 { @surge.hypot(@sway) }
 
 pub fn direction_of(angle: F64) -> Vector { vec2(angle.cos(), angle.sin()) }
+
+// The swing from one angle to another, whichever turns they're in.
+pub fn shorter_way(from: F64, to: F64) -> F64 { (to - from + pi).floor_mod(tau) - pi }
 
 // What the working thrusters have to give, which small amounts are measured against.
 pub data Scale {

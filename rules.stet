@@ -68,11 +68,12 @@ spec fn never_swings_too_fast(
 }
 
 // Of the angles within the error of the reading, this is the nearest to the last command.
-spec fn starting_angle(thruster: Thruster, reading: Reading, last: Command) -> F64 {
+pub spec fn starting_angle(thruster: Thruster, reading: Reading, last: Command) -> F64 {
   if last.status is not :working { return reading.angle }
 
-  (way, error) = ((last.angle - reading.angle + pi).floor_mod(tau) - pi, thruster.angle_error)
-  reading.angle + (if -error <= way <= error { way } else if way > 0.0 { error } else { -error })
+  (least, most) = (reading.angle - thruster.angle_error, reading.angle + thruster.angle_error)
+  in_turn = reading.angle + ((last.angle - reading.angle + pi).floor_mod(tau) - pi)
+  if least <= in_turn <= most { in_turn } else if in_turn > most { most } else { least }
 }
 
 // Only being dropped, or starting above its limit, cuts a thruster back any faster.
@@ -90,7 +91,7 @@ spec fn never_ramps_too_fast(
   }
 }
 
-spec fn starting_thrust(thruster: Thruster, reading: Reading, last: Command) -> F64 {
+pub spec fn starting_thrust(thruster: Thruster, reading: Reading, last: Command) -> F64 {
   measured = max(reading.thrust, 0.0)
   if last.status is :working {
     min(last.thrust, measured + thruster.thrust_error)

@@ -4,7 +4,7 @@ import math { tau }
 import random
 import ./effort { Effort }
 import ./rig { Drive, Rig, ferry, random_drive, random_request, random_rig, spread, wrapped }
-import ./thruster { Reading, Thruster }
+import ./thruster { Command, Reading, Thruster }
 
 fn ferry_with_errors(thrust_error: F64, degrees: F64) -> List<Thruster> {
   ferry().map(pod => Thruster { ..pod, thrust_error, angle_error: degrees.to_radians() })
@@ -55,6 +55,17 @@ test "thrusters swing when their angles are read in whole degrees, 40 times a se
   }
 }
 
+test "commands don't run away from drives that do nothing" {
+  var rig = Rig.new(ferry_with_errors(5e3, 1.0), Drive { response: 0.0 })
+  for _ in 0..rig.ticks_in(60) {
+    _ = rig.tick(Effort { sway: 400e3 })
+    expect rig.readings.all(reading => reading.angle == 0.0 and reading.thrust == 0.0)
+    for command in rig.commands {
+      expect command.thrust <= 7.5e3 and command.angle.abs() <= 2.5.to_radians() + 1e-12
+    }
+  }
+}
+
 // A random vessel, with drives that do as they're told, and any errors that setup accepts.
 fn random_rig_with_errors(edit rng: random.Rng) -> Rig {
   drive = Drive { ..random_drive(edit rng), response: 1.0 }
@@ -87,32 +98,48 @@ fn misread(truth: Reading, thruster: Thruster, bias: F64, edit rng: random.Rng) 
   }
 }
 
+// A swing waits for the heading only if it loses some moment. For a thruster that points exactly
+// along its lever, or is exactly one tick's ramp from rest, rounding decides whether it does.
+fn is_a_tie(rig: Rig) -> Bool {
+  for i, thruster in rig.thrusters {
+    Command { angle, thrust, status } = rig.commands[i]
+    arm = thruster.x * angle.sin() - thruster.y * angle.cos()
+    ramp = thruster.ramp_speed * rig.drive.tick_seconds
+    if status is :working and (arm.abs() < 1e-9 or thrust.is_near(ramp, 1e-6)) { return true }
+  }
+
+  false
+}
+
 test "on any vessel, sensors within their errors, or reading high, get the commands of exact ones" {
   set_time_limit(120s)
-  var rng = random.new(1)
+  var rng = random.new(1), tie_count = 0
   for _ in 0..200 {
-    var exact = random_rig_with_errors(edit rng), request = Effort {}
-    var rough = copy exact
-    biases = exact.thrusters.map(_ => spread(edit rng, 1.5).clamp(-1.0, 1.0))
+    var rig = random_rig_with_errors(edit rng), request = Effort {}
+    biases = rig.thrusters.map(_ => spread(edit rng, 1.5).clamp(-1.0, 1.0))
     for _ in 0..200 {
       if rng.chance(0.03) {
-        request = random_request(edit rng, rng.float() * exact.capacity())
+        request = random_request(edit rng, rng.float() * rig.capacity())
       }
 
-      if rng.chance(0.01) { exact.damage(edit rng) }
+      if rng.chance(0.01) { rig.damage(edit rng) }
 
-      // A first reading is believed, so that one is exact.
-      for i, truth in exact.readings {
-        rough.readings[i] = if exact.commands[i].status is :working {
-          misread(truth, exact.thrusters[i], biases[i], edit rng)
-        } else {
-          truth
+      // A first reading is believed, so that one is left exact.
+      var exact = copy rig
+      for i, edit reading in rig.readings {
+        if exact.commands[i].status is :working {
+          reading = misread(reading, exact.thrusters[i], biases[i], edit rng)
         }
       }
 
+      _ = rig.tick(request)
+      if is_a_tie(exact) {
+        tie_count += 1
+        continue
+      }
+
       _ = exact.tick(request)
-      _ = rough.tick(request)
-      for i, command in rough.commands {
+      for i, command in rig.commands {
         expected = exact.commands[i]
         expect command.status == expected.status and command.thrust.is_near(expected.thrust, 1.0)
         if command.status is :working {
@@ -121,6 +148,9 @@ test "on any vessel, sensors within their errors, or reading high, get the comma
       }
     }
   }
+
+  // At least 19 ticks in 20 were compared.
+  expect tie_count <= 2000
 }
 
 test "whatever the sensors say, thrust rises no faster than its ramp" {

@@ -7,8 +7,8 @@
 // Homes move only in proportion to the stick's travel, and wobbling it doesn't count as travel.
 // When that costs too much, the leashes are let out, but only as far as they have to be.
 
-import math { pi, tau }
-import ./effort { Effort, Scale, Vector }
+import math { pi }
+import ./effort { Effort, Scale, Vector, shorter_way }
 import ./ready
 import ./solver { Arc, Part }
 import ./thruster { Envelope }
@@ -199,5 +199,3 @@ fn plan_freely(edit parts: [Part], envelopes: [Envelope], request: Effort, scale
   ready.prefer_pattern(edit parts)
   solver.solve(edit parts, request, scale.lever())
 }
-
-fn shorter_way(from: F64, to: F64) -> F64 { (to - from + pi).floor_mod(tau) - pi }

@@ -1,3 +1,4 @@
+import math { tau }
 import random
 import ./bounds { could_give }
 import ./effort { direction_of }

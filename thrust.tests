@@ -152,7 +152,7 @@ test "a thruster with a broken sensor is dropped, and the others carry on" {
   expect is_close(report.delivered, with_failure.tick(Effort { sway: 100e3 }).delivered, 1e-6)
 }
 
-// README.md tells the controller how much error a sensor may have.
+// This holds even for a setup that gives no errors.
 test "a thrust sensor that's always off by less than a tick's ramp does no harm" {
   var rig = Rig.new(ferry())
   error = each(2e3, -2e3)

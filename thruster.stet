@@ -1,6 +1,7 @@
 // What one thruster can do in one tick. Every command is made here, so whatever the rest of the
 // library proposes, a thruster's limits are kept.
 
+import ./effort { shorter_way }
 import ./rules
 
 // A thruster that swivels all the way round, and pushes one way.
@@ -39,7 +40,7 @@ pub type Status = failed | unreadable | working
 
 // What a thruster should be doing by the end of a tick.
 pub data Command {
-  // Radians. It's the reading's angle plus the swing, so it isn't wrapped into any one turn.
+  // Radians. It's in the same turn as the reading's angle, so it isn't wrapped into any one range.
   angle: F64,
   // Newtons.
   thrust: F64,
@@ -89,6 +90,7 @@ pub fn Memory.angle_after(self, reading: Reading) -> F64 {
 // The commands that a thruster can carry out within one tick.
 pub data Envelope {
   status: Status,
+  // Where the swing starts from.
   angle: F64,
   max_swing: F64 = 0.0,
   low_thrust: F64 = 0.0,
@@ -98,11 +100,10 @@ pub data Envelope {
 
 pub fn Thruster.envelope(self, reading: Reading, last: Memory, seconds: F64) -> Envelope {
   status = reading.status()
-  angle = last.angle_after(reading)
-  if status is not :working { return Envelope { status, angle } }
+  if status is not :working { return Envelope { status, angle: last.angle_after(reading) } }
 
   capacity = @capacity(reading)
-  thrust = max(reading.thrust, 0.0)
+  (angle, thrust) = @starting_point(reading, last.command)
   ramp = @ramp_speed * seconds
 
   // A thruster that's above its capacity is cut back at once, however slowly it ramps.
@@ -114,6 +115,18 @@ pub fn Thruster.envelope(self, reading: Reading, last: Memory, seconds: F64) -> 
     high_thrust: limited(thrust + ramp, 0.0, capacity),
     capacity,
   }
+}
+
+// Returns the angle and the thrust that a tick's swing and ramp are measured from. That's the last
+// command, as far as the reading bears it out. Starting from the reading would add its error again
+// on every tick, and starting from the command alone would run away from a drive that lags.
+fn Thruster.starting_point(self, reading: Reading, last: Command) -> (F64, F64) {
+  thrust = max(reading.thrust, 0.0)
+  if last.status is not :working { return (reading.angle, thrust) }
+
+  commanded = reading.angle + shorter_way(reading.angle, last.angle)
+  angle = limited(commanded, reading.angle - @angle_error, reading.angle + @angle_error)
+  (angle, min(last.thrust, thrust + @thrust_error))
 }
 
 // Returns the command that's nearest to a proposed swing and thrust.
@@ -155,6 +168,25 @@ pub proof fn safe_within_envelope(
   prove 0.0 <= thruster.swivel_speed * seconds <= 1e16
   prove 0.0 <= envelope.low_thrust <= envelope.high_thrust <= envelope.capacity
   prove envelope.low_thrust <= command.thrust <= envelope.high_thrust
+
+  if command.status is :working {
+    (angle, thrust) = thruster.starting_point(reading, last.command)
+    prove reading.angle - thruster.angle_error <= angle <= reading.angle + thruster.angle_error
+    prove angle.abs() <= 2e9
+    prove angle == rules.starting_angle(thruster, reading, last.command)
+    prove thrust == rules.starting_thrust(thruster, reading, last.command)
+    prove 0.0 <= thrust <= max(reading.thrust, 0.0) + thruster.thrust_error
+    prove angle - envelope.max_swing <= command.angle <= angle + envelope.max_swing
+    (ramp, swing) = (thruster.ramp_speed * seconds, thruster.swivel_speed * seconds)
+    prove command.thrust <= thrust + ramp
+    prove thrust + ramp <= max(reading.thrust, 0.0) + thruster.thrust_error + ramp
+    prove reading.angle - thruster.angle_error - swing <= angle - swing
+    prove angle + swing <= reading.angle + thruster.angle_error + swing
+    if last.command.status is :working {
+      prove thrust <= last.command.thrust
+      prove thrust + ramp <= last.command.thrust + ramp
+    }
+  }
 }
 
 // Unlike `clamp`, this keeps even a NaN within the limits.

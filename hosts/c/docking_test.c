@@ -2,6 +2,7 @@
 #include "check.h"
 #include "docking.h"
 #include <math.h>
+#include <string.h>
 
 static const double DEGREE = M_PI / 180;
 
@@ -15,7 +16,8 @@ typedef struct {
   double swing;  // Of all the thrusters together.
 } Summary;
 
-static void check_tick(const Docking *docking) {
+// The ferry's setup gives no sensor errors, so none is allowed for here.
+static void check_tick(const Docking *docking, const thrust_Command last_commands[]) {
   for (int i = 0; i < THRUSTER_COUNT; i++) {
     thrust_Thruster thruster = ferry_thrusters[i];
     thrust_Reading reading = docking->readings[i];
@@ -26,7 +28,9 @@ static void check_tick(const Docking *docking) {
       CHECK(command.status == thrust_Status_failed && command.thrust == 0);
     } else {
       CHECK(command.status == thrust_Status_working);
-      CHECK(fabs(command.thrust - fmax(reading.thrust, 0)) <= thruster.ramp_speed * TICK_SECONDS + 1e-6);
+      double start = fmax(reading.thrust, 0);
+      if (last_commands[i].status == thrust_Status_working) start = fmin(start, last_commands[i].thrust);
+      CHECK(fabs(command.thrust - start) <= thruster.ramp_speed * TICK_SECONDS + 1e-6);
     }
   }
 
@@ -43,8 +47,10 @@ static Summary play(const Run *run) {
   Summary summary = {.furthest_east = -INFINITY};
   Docking docking = docking_begin(run);
   while (docking_time(&docking) < 300) {
+    thrust_Command last_commands[THRUSTER_COUNT];
+    memcpy(last_commands, docking.commands, sizeof last_commands);
     docking_tick(&docking);
-    check_tick(&docking);
+    check_tick(&docking, last_commands);
     if (docking_time(&docking) < SETTLED_AT) continue;
 
     if (summary.docked_at == 0 && docking_is_alongside(&docking)) {

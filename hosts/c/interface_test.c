@@ -81,6 +81,28 @@ static void test_faulty_readings(void) {
   bench_end(&bench);
 }
 
+// Thrust reads 5% low and angles are in whole degrees, 40 times a second.
+static void test_sensor_errors(void) {
+  const double degree = M_PI / 180;
+  thrust_Thruster thrusters[THRUSTER_COUNT];
+  for (int i = 0; i < THRUSTER_COUNT; i++) {
+    thrusters[i] = ferry_thrusters[i];
+    thrusters[i].thrust_error = 5e3;
+    thrusters[i].angle_error = degree;
+  }
+
+  Bench bench = bench_begin(thrusters, THRUSTER_COUNT, 0.025);
+  for (int tick = 1; tick <= 800; tick++) {
+    thrust_Report report = hold(&bench, (thrust_Effort){.sway = -360e3}, 1);
+    CHECK(tick < 400 || report.push == thrust_Outcome_met);
+    for (int i = 0; i < THRUSTER_COUNT; i++) {
+      bench.readings[i].angle = round(bench.readings[i].angle / degree) * degree;
+      bench.readings[i].thrust *= 0.95;
+    }
+  }
+  bench_end(&bench);
+}
+
 static void test_tick_lengths(void) {
   const double lengths[] = {0.001, 0.02, 1, 30};
   for (int i = 0; i < 4; i++) {
@@ -122,6 +144,7 @@ static void test_speed(size_t count, int moves) {
 int main(void) {
   test_refusals();
   test_faulty_readings();
+  test_sensor_errors();
   test_tick_lengths();
   test_speed(4, 1000);
   test_speed(1000, 10);
