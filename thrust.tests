@@ -88,6 +88,22 @@ test "the others take over from a stern thruster that fails" {
   expect is_close(rig.hold(request).delivered, request, 50.0) and rig.readings[3].thrust > 0.0
 }
 
+test "a thruster that fails on a tick with a garbled request is dropped, and the others carry on" {
+  var rig = Rig.new(ferry())
+  request = Effort { sway: 145e3 }
+  _ = rig.hold(request)
+  rig.readings[3].health = :failed
+
+  var centered = copy rig
+  report = rig.tick(Effort { surge: 50e3, sway: F64.nan() })
+  expect rig.commands[3].status == :failed and rig.commands[3].thrust == 0.0
+  expect report == centered.tick(Effort {})
+  expect rig.commands == centered.commands
+
+  last = rig.hold(request, seconds: 10)
+  expect last.push == :met and last.turn == :met
+}
+
 test "with too little thrust, the heading is held and the push is given up" {
   var rig = Rig.new(ferry())
   rig.readings[3].health = :failed
