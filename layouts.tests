@@ -153,6 +153,43 @@ test "extreme numbers give finite answers, and don't spoil later ticks" {
   }
 }
 
+// Spoils one or more of a request's parts.
+fn garbled(request: Effort, edit rng: random.Rng) -> Effort {
+  numbers = [F64.nan(), F64.infinity(), 1e308, 1.000001e18]
+  var parts = [request.surge, request.sway, request.moment]
+  for _ in 0..rng.between(1, 3) {
+    parts[rng.below(3)] = numbers[rng.below(4)] * (if rng.chance(0.5) { 1.0 } else { -1.0 })
+  }
+
+  Effort { surge: parts[0], sway: parts[1], moment: parts[2] }
+}
+
+test "on any vessel, a garbled request does what a centered stick does, then and later" {
+  set_time_limit(120s)
+  drives = each(Drives.all)
+  var rng = random.new(7)
+  for _ in 0..50 {
+    var rig = drives.rig(edit rng), request = Effort {}
+    var twin = copy rig
+    for _ in 0..100 {
+      if rng.chance(0.05) {
+        request = random_request(edit rng, rng.float() * rig.capacity())
+      }
+
+      if rng.chance(0.05) {
+        rig.damage(edit rng)
+        twin.readings = rig.readings
+      }
+
+      is_garbled = rng.chance(0.2)
+      report = rig.tick(if is_garbled { garbled(request, edit rng) } else { request })
+      expected = twin.tick(if is_garbled { Effort {} } else { request })
+      expect report == expected
+      expect rig.commands == twin.commands
+    }
+  }
+}
+
 // Thrusters from both ends of the ranges that setup accepts.
 fn odd_thrusters(edit rng: random.Rng) -> List<Thruster> {
   (distances, thrusts) = ([0.0, 1e-9, 1e-3, 1e4], [1e-3, 0.4, 1e5, 1e9])

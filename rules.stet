@@ -16,6 +16,12 @@ pub spec fn is_valid(thruster: Thruster) -> Bool {
     and 0.0 <= thruster.angle_error <= 0.5
 }
 
+pub spec fn is_readable_request(request: Effort) -> Bool {
+  -1e18 <= request.surge <= 1e18
+    and -1e18 <= request.sway <= 1e18
+    and -1e18 <= request.moment <= 1e18
+}
+
 // No angle has been read yet, and the thruster hasn't been working.
 pub spec fn is_blank(memory: Memory) -> Bool {
   memory.read_angle == 0.0 and memory.command.status is not :working

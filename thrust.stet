@@ -83,12 +83,8 @@ export fn Propulsion.tick(
   claim never frees
   claim terminates
 
-  claim succeeds
-    == (readings.size == @thrusters.size
-      and commands.size == @thrusters.size
-      and request.surge.abs() <= 1e18
-      and request.sway.abs() <= 1e18
-      and request.moment.abs() <= 1e18)
+  // Nothing that a request or a reading holds can keep the thrusters from getting their commands.
+  claim succeeds == (readings.size == @thrusters.size and commands.size == @thrusters.size)
 
   claim if fails {
     identical(self, old self) and identical(commands, old commands)
@@ -108,11 +104,12 @@ export fn Propulsion.tick(
     }
   }
 
+  spec asked = if rules.is_readable_request(request) { request } else { Effort {} }
   claim if succeeds {
     identical(result.delivered, rules.effort_of(@thrusters, commands, commands.size))
-      and identical(result.shortfall.surge, request.surge - result.delivered.surge)
-      and identical(result.shortfall.sway, request.sway - result.delivered.sway)
-      and identical(result.shortfall.moment, request.moment - result.delivered.moment)
+      and identical(result.shortfall.surge, asked.surge - result.delivered.surge)
+      and identical(result.shortfall.sway, asked.sway - result.delivered.sway)
+      and identical(result.shortfall.moment, asked.moment - result.delivered.moment)
   }
 
   claim if succeeds { rules.is_met_just_if_close(@thrusters, readings, result) }
