@@ -1,14 +1,12 @@
 # Notes
 
 ## Open questions about the spec
-- **Should a garbled request or health stop the tick?** A request with a NaN is refused, so a
-  thruster that fails on that tick gets no command. A `health.kind` that's out of range aborts the
-  program. They could count as a centered stick and an unreadable thruster instead.
+None.
 
 ## Rules that must always hold
 1. No command is over its thruster's limit, or more than one tick's ramp or swing from its starting
    point (which README.md defines), except to be dropped or cut back.
-2. A failed thruster is dropped on the same tick.
+2. A failed thruster is dropped on the same tick, whatever the request holds.
 3. The force and moment that I'm told are the ones that the commands produce.
 4. When there's too little thrust, my heading comes first, and I'm told what was given up.
 5. If the thrusters can give what I ask and I hold the stick there, I get it, to within a nudge.

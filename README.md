@@ -43,10 +43,12 @@ The report has what the commands deliver, and the shortfall. It marks the push a
 `met` (to within 0.5% of what the working thrusters can give), `catching_up` while they swing and
 ramp, or `given_up` if waiting won't help.
 
-A tick is refused if the request has a NaN or is beyond 1e18, or the arrays are the wrong size. It
-then writes no commands, not even for a thruster that has failed, so call it again with a good
-request. A reading that's unreadable only drops its thruster. But a `health.kind` that isn't one of
-the three aborts the program.
+A request with any part NaN or beyond 1e18 counts as a centered stick, in all three parts. That
+tick's report has `is_request_unreadable` set. Raise an alarm on it, since the rest of the report is
+about the centered stick, and may say `met`. A reading that's unreadable only drops its thruster.
+
+A tick is refused if the arrays are the wrong size, and then writes no commands. A valid
+`health.kind` is the caller's duty, and one that isn't among the three aborts the program.
 
 A tick takes about 40 microseconds with four thrusters, and 5 ms with a thousand.
 
@@ -109,7 +111,8 @@ every tick that isn't refused. rules.stet has their exact wording.
   whatever its sensors say.
 - No working thruster's command is further from the angle that was read, or further above the thrust
   that was read, than its error and one tick's swing or ramp.
-- A thruster that's failed or unreadable gets no thrust on that same tick. No other is marked as dropped.
+- A thruster that's failed or unreadable gets no thrust on that same tick, whatever the request
+  holds. No other is marked as dropped.
 - A dropped thruster isn't swung: its command has the last angle that could be read, or 0 if there
   was none. No command holds a NaN or an infinity.
 - The reported force and moment are the sum of the commands, and the shortfall is the rest of the request.
@@ -117,7 +120,9 @@ every tick that isn't refused. rules.stet has their exact wording.
   turn just when its shortfall is within 0.5% of their greatest moment. For that, their levers count
   as at least a micrometer on average.
 - A setup is refused only if it has no thrusters, or a number outside the ranges in NOTES.md.
-- A tick is refused only for the reasons above, and then changes nothing.
+- A request is marked unreadable just when a part is NaN or beyond 1e18, and the shortfall is then
+  measured from a centered stick.
+- A tick is refused only if the arrays are the wrong size, and then changes nothing.
 - A tick always ends, never panics and never allocates. C has to pass true sizes and a valid
   `health.kind`, and keep the commands apart from the other arguments.
 
@@ -146,6 +151,7 @@ sensors. They compare with limits that are worked out separately (bounds.tests).
   and what's `given_up` doesn't. A miss of almost exactly 0.5% could go either way. And very rarely,
   a push that was given up to save a swing is met after all, by a thruster that's held back for the
   heading.
+- **Garbled requests** (layouts.tests). One has just the effect of a centered stick, then and later.
 - **Recovery** (layouts.tests). Extreme numbers in one tick don't spoil later ones.
 - **Thrust spent** (ready.tests). The table above, and the pattern's limit of 30%.
 

@@ -184,7 +184,7 @@ test "on any vessel, a garbled request does what a centered stick does, then and
       is_garbled = rng.chance(0.2)
       report = rig.tick(if is_garbled { garbled(request, edit rng) } else { request })
       expected = twin.tick(if is_garbled { Effort {} } else { request })
-      expect report == expected
+      expect report == Report { ..expected, is_request_unreadable: is_garbled }
       expect rig.commands == twin.commands
     }
   }

@@ -13,13 +13,22 @@ pub data Report {
   shortfall: Effort,
   push: Outcome,
   turn: Outcome,
+  // A part of this tick's request was NaN or beyond 1e18. The commands, and the rest of this
+  // report, are those for a centered stick.
+  is_request_unreadable: Bool,
 }
 
 // A smaller miss than this share of the thrusters' capacity isn't worth an alarm.
 const tolerance = 0.005
 
 // `planned` is what the thrusters will give if the request and their health stay as they are.
-pub fn Report.new(request: Effort, delivered: Effort, planned: Effort, scale: Scale) -> Report {
+pub fn Report.new(
+  request: Effort,
+  delivered: Effort,
+  planned: Effort,
+  scale: Scale,
+  is_request_unreadable: Bool,
+) -> Report {
   shortfall = request.minus(delivered)
   lasting = request.minus(planned)
   Report {
@@ -27,6 +36,7 @@ pub fn Report.new(request: Effort, delivered: Effort, planned: Effort, scale: Sc
     shortfall,
     push: outcome(shortfall.push(), lasting.push(), scale.push_share(tolerance)),
     turn: outcome(shortfall.moment.abs(), lasting.moment.abs(), scale.moment_share(tolerance)),
+    is_request_unreadable,
   }
 }
 

@@ -171,7 +171,10 @@ pub fn Rig.tick(edit self, request: Effort) -> Report {
   }
 
   expect is_close(report.delivered, Effort { surge, sway, moment }, 1e-6)
-  expect is_close(report.delivered.plus(report.shortfall), request, 1e-6 + 1e-12 * request.push())
+  is_readable = [request.surge, request.sway, request.moment].all(part => part.abs() <= 1e18)
+  expect report.is_request_unreadable == not is_readable
+  asked = if is_readable { request } else { Effort {} }
+  expect is_close(report.delivered.plus(report.shortfall), asked, 1e-6 + 1e-12 * asked.push())
 
   // An alarm is raised just when more than half a percent of what they can give is missing.
   expect (report.push == :met) == (report.shortfall.push() <= 0.005 * @capacity())

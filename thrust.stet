@@ -16,8 +16,7 @@ import ./thruster { Command, Envelope, Memory, Reading, Thruster, safe_within_en
 pub type SetupProblem = no_thrusters | bad_thruster(Size) | bad_tick_length
 
 // `wrong_count` means that there wasn't one reading and one command for each thruster.
-// `bad_request` means that a part of the request was NaN or beyond 1e18.
-pub type TickProblem = wrong_count | bad_request
+pub type TickProblem = | wrong_count
 
 pub type Propulsion {
   thrusters: List<Thruster>,
@@ -71,7 +70,8 @@ export fn Propulsion.new(thrusters: [Thruster], tick_seconds: F64) -> Propulsion
 }
 
 // Fills `commands` with what each thruster should be doing by the next tick. Readings and commands
-// are in the order that the thrusters had at setup. A call that fails changes nothing.
+// are in the order that the thrusters had at setup. A request with any part NaN or beyond 1e18
+// counts as a centered stick, and the report says so. A call that fails changes nothing.
 export fn Propulsion.tick(
   edit self,
   request: Effort,
@@ -104,6 +104,10 @@ export fn Propulsion.tick(
     }
   }
 
+  claim if succeeds {
+    result.is_request_unreadable == not rules.is_readable_request(request)
+  }
+
   spec asked = if rules.is_readable_request(request) { request } else { Effort {} }
   claim if succeeds {
     identical(result.delivered, rules.effort_of(@thrusters, commands, commands.size))
@@ -115,16 +119,18 @@ export fn Propulsion.tick(
   claim if succeeds { rules.is_met_just_if_close(@thrusters, readings, result) }
 
   if readings.size != @thrusters.size or commands.size != @thrusters.size { fail :wrong_count }
-  if not is_in_range(request) { fail :bad_request }
+
+  is_request_unreadable = not is_in_range(request)
+  wanted = if is_request_unreadable { Effort {} } else { request }
 
   find_envelopes(edit @envelopes, @thrusters, readings, @memories, @tick_seconds)
   scale = scale_of(@thrusters, readings)
-  planned = @steering.aim(edit @parts, @envelopes, request, scale)
+  planned = @steering.aim(edit @parts, @envelopes, wanted, scale)
   for i, edit swing in @swings { swing = @steering.aims[i].swing_from(@envelopes[i].angle) }
-  heading.pace_swings(edit @swings, edit @parts, @envelopes, request, planned, scale)
+  heading.pace_swings(edit @swings, edit @parts, @envelopes, wanted, planned, scale)
 
   for i, edit part in @parts { part = heading.after_swing(part, @envelopes[i], @swings[i]) }
-  _ = solver.solve(edit @parts, request, scale.lever())
+  _ = solver.solve(edit @parts, wanted, scale.lever())
 
   write_commands(edit commands, @envelopes, @swings, @parts)
   prove every i, command in commands {
@@ -134,7 +140,7 @@ export fn Propulsion.tick(
   }
 
   remember(edit @memories, readings, commands)
-  Report.new(request, produced_by(@thrusters, commands), planned, scale)
+  Report.new(wanted, produced_by(@thrusters, commands), planned, scale, is_request_unreadable)
 }
 
 fn is_in_range(request: Effort) -> Bool {

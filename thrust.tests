@@ -37,15 +37,18 @@ test "the greatest sensor errors are accepted" {
   expect Propulsion.new(thrusters, 0.1).thrusters == thrusters
 }
 
-test "a tick that makes no sense is refused, and gives no commands" {
+test "a tick with arrays of the wrong size is refused, and gives no commands" {
   var rig = Rig.new(ferry()), commands = blank_commands(4)
   expect rig.propulsion.tick(Effort {}, rig.readings[..3], edit commands) fails :wrong_count
   expect rig.propulsion.tick(Effort {}, rig.readings, edit commands[..3]) fails :wrong_count
-
-  number = each(F64.nan(), -F64.infinity())
-  request = each(Effort { surge: number }, Effort { sway: number }, Effort { moment: number })
-  expect rig.propulsion.tick(request, rig.readings, edit commands) fails :bad_request
   expect commands == blank_commands(4)
+}
+
+test "a request is unreadable just when a part of it is NaN or beyond 1e18" {
+  var rig = Rig.new(ferry())
+  number = each(F64.nan(), -F64.infinity(), 1.000001e18, 1e18, -1e18)
+  request = each(Effort { surge: number }, Effort { sway: number }, Effort { moment: number })
+  expect rig.tick(request).is_request_unreadable == (number.abs() != 1e18)
 }
 
 test "a request is caught up with, and then met" {
@@ -97,10 +100,12 @@ test "a thruster that fails on a tick with a garbled request is dropped, and the
   var centered = copy rig
   report = rig.tick(Effort { surge: 50e3, sway: F64.nan() })
   expect rig.commands[3].status == :failed and rig.commands[3].thrust == 0.0
-  expect report == centered.tick(Effort {})
+  expect report == Report { ..centered.tick(Effort {}), is_request_unreadable: true }
   expect rig.commands == centered.commands
 
-  last = rig.hold(request, seconds: 10)
+  expect not rig.tick(request).is_request_unreadable
+  for _ in 2..rig.ticks_in(10) { _ = rig.tick(request) }
+  last = rig.tick(request)
   expect last.push == :met and last.turn == :met
 }
 

@@ -22,6 +22,7 @@ static void print_line(const Docking *docking, const char *note) {
 }
 
 static const char *alarm_for(const Docking *docking) {
+  if (docking->report.is_request_unreadable) return "REQUEST UNREADABLE";
   if (docking->report.turn == thrust_Outcome_given_up) return "CAN'T HOLD HEADING";
   if (docking->report.push == thrust_Outcome_given_up) return "PUSH GIVEN UP";
   return "";

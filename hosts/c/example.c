@@ -1,5 +1,7 @@
 // The smallest caller: asks for a sideways push that's too much once a stern thruster has failed.
+// On one tick, the request is garbled.
 #include "thrust.h"
+#include <math.h>
 #include <stdio.h>
 
 enum { COUNT = 4 };
@@ -23,9 +25,9 @@ int main(void) {
       [thrust_Outcome_catching_up] = "catching up",
       [thrust_Outcome_given_up] = "given up",
   };
-  const thrust_Effort request = {.surge = 0, .sway = 300e3, .moment = 0};
 
   for (int tick = 0; tick <= 400; tick++) {
+    const thrust_Effort request = {.surge = 0, .sway = tick == 150 ? NAN : 300e3, .moment = 0};
     if (tick == 201) readings[3].health.kind = thrust_Health_failed;
 
     thrust_Command commands[COUNT] = {0};
@@ -40,6 +42,9 @@ int main(void) {
       readings[i].thrust = commands[i].thrust;
     }
 
+    if (result.ok.is_request_unreadable) {
+      printf("%4.1f s: REQUEST UNREADABLE, taken as a centered stick\n", tick * 0.1);
+    }
     if (tick == 20 || tick == 200 || tick == 201 || tick == 400) {
       printf("%4.1f s: %3.0f kN to starboard, push %s, turn %s\n", tick * 0.1,
              result.ok.delivered.sway / 1e3, outcomes[result.ok.push], outcomes[result.ok.turn]);

@@ -1,4 +1,4 @@
-// Tries what the docking runs don't reach from C: refusals, faulty readings, and a tick's speed.
+// Tries what the docking runs don't reach from C: refusals, faulty inputs, and a tick's speed.
 #include "check.h"
 #include "ferry.h"
 #include <math.h>
@@ -59,10 +59,19 @@ static void test_refusals(void) {
   thrust_ReportOrTickProblem result = try_tick(&bench, (thrust_Effort){0}, 3);
   CHECK(result.kind == thrust_ReportOrTickProblem_failed);
   CHECK(result.failed == thrust_TickProblem_wrong_count);
+  bench_end(&bench);
+}
 
-  result = try_tick(&bench, (thrust_Effort){.moment = NAN}, THRUSTER_COUNT);
-  CHECK(result.kind == thrust_ReportOrTickProblem_failed);
-  CHECK(result.failed == thrust_TickProblem_bad_request);
+static void test_garbled_request(void) {
+  Bench bench = bench_begin(ferry_thrusters, THRUSTER_COUNT, 0.1);
+  thrust_Effort request = {.sway = 145e3};
+  hold(&bench, request, 300);
+
+  bench.readings[STERN_STARBOARD].health.kind = thrust_Health_failed;
+  CHECK(hold(&bench, (thrust_Effort){.surge = 50e3, .sway = NAN}, 1).is_request_unreadable);
+  thrust_Command command = bench.commands[STERN_STARBOARD];
+  CHECK(command.status == thrust_Status_failed && command.thrust == 0);
+  CHECK(!hold(&bench, request, 1).is_request_unreadable);
   bench_end(&bench);
 }
 
@@ -143,6 +152,7 @@ static void test_speed(size_t count, int moves) {
 
 int main(void) {
   test_refusals();
+  test_garbled_request();
   test_faulty_readings();
   test_sensor_errors();
   test_tick_lengths();
