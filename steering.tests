@@ -90,6 +90,15 @@ test "just after setup, a small turn is met without a large swing" {
   expect report.turn == :met and report.shortfall.push() <= nudge_newtons
 }
 
+test "just after setup, a sideways push that creeps up isn't given up from 10 kN on" {
+  var rig = Rig.new(ferry())
+  (step, side) = (each(50, 1000), each(1.0, -1.0))
+  for newtons in 0..=60_000 by step {
+    report = rig.tick(Effort { sway: side * F64(newtons) })
+    if newtons >= 10_000 { expect report.push != :given_up }
+  }
+}
+
 // A nudge that's about to be given to thrusters that have settled.
 type Trial { rig: Rig, from: Effort, to: Effort }
 
