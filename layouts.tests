@@ -1,11 +1,13 @@
 // Tries the rules on vessels and failures that nobody chose.
 
-import math { tau }
 import random
 import ./bounds { greatest_sway }
 import ./effort { Effort }
 import ./report { Report }
-import ./rig { Drive, Rig, blank_commands, random_drive, random_request, random_rig, spread }
+import ./rig {
+  Drive, Rig, blank_commands, random_drive, random_possible_request, random_request, random_rig,
+  spread,
+}
 import ./thruster { Reading, Thruster }
 
 // Each of these tests runs with drives that do as they're told ten times a second, and again with
@@ -24,19 +26,6 @@ fn Drives.rig(self, edit rng: random.Rng) -> Rig {
 // The slowest thruster turns round in 16 seconds, and a swing may be slowed for the heading.
 fn settle(edit rig: Rig, request: Effort) -> Report {
   rig.hold(request, seconds: if rig.drive == Drive {} { 40 } else { 120 })
-}
-
-fn random_possible_request(rig: Rig, edit rng: random.Rng) -> Effort {
-  var total = Effort {}
-  (main_angle, scatter) = (rng.float() * tau, rng.float() * tau / 2.0)
-  for i, thruster in rig.thrusters {
-    angle = main_angle + spread(edit rng, scatter)
-    thrust = rig.capacity_of(i) * min(1.5 * rng.float(), 1.0)
-    (surge, sway) = (thrust * angle.cos(), thrust * angle.sin())
-    total = total.plus(Effort { surge, sway, moment: thruster.x * sway - thruster.y * surge })
-  }
-
-  total
 }
 
 test "a request that some commands could meet is met, to within a nudge" {

@@ -267,3 +267,16 @@ pub fn random_request(edit rng: random.Rng, size: F64) -> Effort {
     moment: spread(edit rng, 30.0 * size),
   }
 }
+
+pub fn random_possible_request(rig: Rig, edit rng: random.Rng) -> Effort {
+  var total = Effort {}
+  (main_angle, scatter) = (rng.float() * tau, rng.float() * tau / 2.0)
+  for i, thruster in rig.thrusters {
+    angle = main_angle + spread(edit rng, scatter)
+    thrust = rig.capacity_of(i) * min(1.5 * rng.float(), 1.0)
+    (surge, sway) = (thrust * angle.cos(), thrust * angle.sin())
+    total = total.plus(Effort { surge, sway, moment: thruster.x * sway - thruster.y * surge })
+  }
+
+  total
+}

@@ -2,7 +2,9 @@ import math { tau }
 import random
 import ./bounds { could_give }
 import ./effort { direction_of }
-import ./rig { Rig, ferry, is_close, pod, random_request, random_working_rig, wrapped }
+import ./rig {
+  Rig, ferry, is_close, pod, random_possible_request, random_request, random_working_rig, wrapped,
+}
 import ./thruster { Thruster }
 
 const nudge_newtons = 0.02 * 400e3
@@ -96,6 +98,40 @@ test "just after setup, a sideways push that creeps up isn't given up from 10 kN
   for newtons in 0..=60_000 by step {
     report = rig.tick(Effort { sway: side * F64(newtons) })
     if newtons >= 10_000 { expect report.push != :given_up }
+  }
+}
+
+// How many nudges a request is from the center.
+fn nudges_in(request: Effort, rig: Rig) -> F64 {
+  (request.push() / rig.capacity()).hypot(request.moment / rig.greatest_moment()) / 0.02
+}
+
+test "on any vessel, the first possible request past a nudge is met, however the stick got there" {
+  set_time_limit(120s)
+  var rng = random.new(5)
+  for _ in 0..300 {
+    var rig = random_working_rig(edit rng), possible = Effort {}
+    nudges = 1.001 + rng.float().powi(3)
+    while nudges_in(possible, rig) < nudges { possible = random_possible_request(rig, edit rng) }
+    request = possible.times(nudges / nudges_in(possible, rig))
+
+    // The stick may wobble within its play, and then it moves out at any speed.
+    for _ in 0..rng.below(4) {
+      _ = rig.tick(rig.fitted(random_nudge(edit rng, 0.019 * rig.capacity())))
+    }
+
+    ticks = rng.between(1, 15).pow(2)
+    for tick in 1..=ticks {
+      stick = request.times(F64(tick) / F64(ticks))
+      if nudges_in(stick, rig) > 1.0 {
+        expect rig.settle(stick).all(each => each.push != :given_up and each.turn != :given_up)
+        report = rig.tick(stick)
+        expect report.push == :met and report.turn == :met
+        break
+      }
+
+      _ = rig.tick(stick)
+    }
   }
 }
 
