@@ -1,7 +1,10 @@
 # Notes
 
 ## Open questions about the spec
-None.
+- **Should thrusters that come into use late be free to swing too?** Only the stick's first move
+  frees them, and one that starts or recovers after that is kept calm where it points. If three of
+  the ferry's four start late, a push that then creeps in can be given up in part, up to 38 kN.
+  Freeing them would mean a large swing under way that the stick didn't ask for.
 
 ## Rules that must always hold
 1. No command is over its thruster's limit, or more than one tick's ramp or swing from its starting
@@ -28,9 +31,10 @@ The rest are the library's own choices.
 - Rules 5 and 6 can conflict. Up to a nudge of push is then given up, and reported, to save a large
   swing. Beyond that, or for the heading, the thrusters swing as far as they need to. That happens
   mostly just after setup, near their limits, or with only one or two left.
-- After setup the thrusters stay within 10 degrees of where they were, until the stick moves by more
-  than a nudge or they can't do what's asked. So the first real request may swing them a long way,
-  and if the stick creeps, up to a nudge of push may be given up until they reach the ready pattern.
+- After setup the thrusters stay within 10 degrees of where they were, unless they can't do what's
+  asked. The first time that the stick is more than a nudge from center, however slowly it got there,
+  they may swing any distance. Push and turn both count toward that, and a tick on which no thruster
+  can push doesn't.
 - When a thruster drops out, the others may swing any distance. One that recovers is used again on
   the same tick, from where it points. Nothing is latched.
 - A dropped thruster is counted as giving no thrust, even if its propeller is still running down.

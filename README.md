@@ -77,7 +77,8 @@ down at once, and an angle that reads wrong can stall a swing or pull it aside.
 3. **Stay calm** (steering.stet). A nudge, of 2% of what the thrusters can give, swings none by more
    than 40 degrees, and wobbling the stick doesn't add up. The exception is when holding them back
    would cost more than a nudge of push, or over 0.2% of the greatest moment. They're then let out
-   10 degrees at a time, up to 90, and only after that are they free to turn round.
+   10 degrees at a time, up to 90, and only after that are they free to turn round. They're also free
+   the first time that the stick is more than a nudge from center, however slowly it got there.
 4. **Swing** (heading.stet), as fast as each can, unless that would cost the heading.
 5. **Push** (thrust.stet). At the new angles, it finds the thrusts that come nearest to the request.
 
@@ -139,6 +140,8 @@ sensors. They compare with limits that are worked out separately (bounds.tests).
 - **Sensors** (sensors.tests). After a true first reading, and with drives that do as they're told,
   sensors within their errors get the same commands as exact ones. So does a thrust that reads high.
   That leaves out ties, in which rounding decides whether a swing waits a tick for the heading.
+- **The first move** (steering.tests). The first request past a nudge is met if it's possible,
+  however the stick got there. The next two points leave that move out.
 - **Nudges** (steering.tests). One that comes in a single tick doesn't swing a thruster past 40
   degrees if 40 could give the moment, and the push in its line to within 1.9%. If it takes up to
   90, the swing is at most 10 degrees more than it takes. For a request that's out of reach, large

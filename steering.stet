@@ -36,6 +36,8 @@ const long_leashes = [20.0, 30.0, 40.0, 50.0, 60.0, 70.0, 80.0, 90.0]
 pub type Steering {
   // This trails the request by up to a nudge.
   anchor: Effort = Effort {},
+  // Whether the stick has been more than a nudge from its center since setup.
+  is_under_way: Bool = false,
   pub readonly aims: List<Aim>,
 }
 
@@ -60,7 +62,8 @@ pub fn Steering.aim(
 
   best = plan_freely(edit parts, envelopes, request, scale)
   travel = @drag_anchor(request, scale)
-  home_swing = if has_lost_one { pi } else { travel / nudge * swing_per_nudge }
+  is_first_move = @note_first_move(request, scale)
+  home_swing = if has_lost_one or is_first_move { pi } else { travel / nudge * swing_per_nudge }
   @move_homes(parts, home_swing)
 
   var planned = best
@@ -128,6 +131,16 @@ fn Steering.note_health(edit self, envelopes: [Envelope]) -> Bool {
   }
 
   has_lost_one
+}
+
+// Returns whether the stick is more than a nudge from its center for the first time. Until then the
+// thrusters point wherever they were left, which may be any distance from the ready pattern.
+fn Steering.note_first_move(edit self, request: Effort, scale: Scale) -> Bool {
+  // The margin keeps rounding from making a first move out of exactly one nudge.
+  if @is_under_way or scale.share_of(request) <= nudge + 1e-12 { return false }
+
+  @is_under_way = true
+  true
 }
 
 // Returns how far the anchor had to move, as a share of the capacity.

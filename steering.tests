@@ -101,6 +101,15 @@ test "just after setup, a sideways push that creeps up isn't given up from 10 kN
   }
 }
 
+test "a move of the stick before any thruster is working doesn't count as its first" {
+  var rig = Rig.new(ferry())
+  for edit reading in rig.readings { reading.health = :failed }
+  _ = rig.tick(Effort { sway: 60e3 })
+
+  for edit reading in rig.readings { reading.health = :healthy }
+  expect rig.hold(Effort { sway: 9e3 }).push == :met
+}
+
 // How many nudges a request is from the center.
 fn nudges_in(request: Effort, rig: Rig) -> F64 {
   (request.push() / rig.capacity()).hypot(request.moment / rig.greatest_moment()) / 0.02
@@ -141,12 +150,19 @@ type Trial { rig: Rig, from: Effort, to: Effort }
 // The stick begins at any load up to well past the limits, or hasn't been touched since setup.
 fn random_trial(edit rng: random.Rng) -> Trial {
   var rig = random_working_rig(edit rng), from = Effort {}
-  if rng.chance(0.8) {
+  is_touched = rng.chance(0.8)
+  if is_touched {
     from = rig.fitted(random_request(edit rng, 0.7 * rng.float().powi(2) * rig.capacity()))
+  }
+
+  to = from.plus(rig.fitted(random_nudge(edit rng, 0.02 * rig.capacity())))
+  if is_touched {
+    // The first move past a nudge may swing them any distance, so this mustn't be the first.
+    if nudges_in(from, rig) <= 1.0 < nudges_in(to, rig) { _ = rig.tick(to) }
     _ = rig.settle(from)
   }
 
-  Trial { rig, from, to: from.plus(rig.fitted(random_nudge(edit rng, 0.02 * rig.capacity()))) }
+  Trial { rig, from, to }
 }
 
 // Spreads the nudge over some ticks, holds it, and returns the widest arc that a thruster covered.
@@ -209,9 +225,10 @@ test "a slow nudge doesn't walk one thruster round when a swing of the others wo
   trial = Trial {
     rig,
     from: Effort {},
-    to: Effort { surge: -6430.0, sway: 5088.0, moment: -245.2e3 },
+    to: Effort { surge: -6430.0, sway: 5088.0, moment: -245.2e3 }.times(0.999),
   }
 
+  expect nudges_in(trial.to, trial.rig) <= 1.0
   expect trial.could_do_with(40.0) and trial.degrees(20) <= 80.001
 }
 
@@ -223,8 +240,19 @@ test "a nudge that would take a half turn is reported, and a firmer request gets
   expect is_close(rig.hold(request).delivered, request, 50.0)
 }
 
-test "once the leashes have been let out, the stick has its whole play again" {
+// Her thrusters are idle and point ahead, as at setup, but the stick has made its first move.
+fn restarted_ferry() -> Rig {
   var rig = Rig.new(ferry())
+  at_setup = copy rig.readings
+  _ = rig.tick(Effort { surge: nudge_newtons + 1.0 })
+  for edit reading in rig.readings { reading.health = :failed }
+  _ = rig.tick(Effort {})
+  rig.readings = at_setup
+  rig
+}
+
+test "once the leashes have been let out, the stick has its whole play again" {
+  var rig = each(Rig.new(ferry()), restarted_ferry())
   request = Effort { surge: 7e3, moment: -200e3 }
   expect degrees_swept(edit rig, [request], 30) > 10.001
 
@@ -233,7 +261,7 @@ test "once the leashes have been let out, the stick has its whole play again" {
 }
 
 test "a firm move of the stick isn't given up in part, to save less swing than it's allowed" {
-  var rig = Rig.new(ferry())
+  var rig = each(Rig.new(ferry()), restarted_ferry())
   rig.readings[3].health = :failed
   expect rig.hold(Effort { sway: 30e3 }).push == :met
 }
