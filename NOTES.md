@@ -32,9 +32,9 @@ The rest are the library's own choices.
   swing. Beyond that, or for the heading, the thrusters swing as far as they need to. That happens
   mostly just after setup, near their limits, or with only one or two left.
 - After setup the thrusters stay within 10 degrees of where they were, unless they can't do what's
-  asked. The first time that the stick is more than a nudge from center, however slowly it got there,
-  they may swing any distance. Push and turn both count toward that, and a tick on which no thruster
-  can push doesn't.
+  asked. The first time that the stick is more than a nudge from center, however slowly it got
+  there, they may swing any distance. Push and turn both count toward that, and a tick on which no
+  thruster can push doesn't.
 - When a thruster drops out, the others may swing any distance. One that recovers is used again on
   the same tick, from where it points. Nothing is latched.
 - A dropped thruster is counted as giving no thrust, even if its propeller is still running down.

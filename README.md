@@ -77,8 +77,8 @@ down at once, and an angle that reads wrong can stall a swing or pull it aside.
 3. **Stay calm** (steering.stet). A nudge, of 2% of what the thrusters can give, swings none by more
    than 40 degrees, and wobbling the stick doesn't add up. The exception is when holding them back
    would cost more than a nudge of push, or over 0.2% of the greatest moment. They're then let out
-   10 degrees at a time, up to 90, and only after that are they free to turn round. They're also free
-   the first time that the stick is more than a nudge from center, however slowly it got there.
+   10 degrees at a time, up to 90, and only after that are they free to turn round. They're also
+   free the first time that the stick is more than a nudge from center, however slowly it got there.
 4. **Swing** (heading.stet), as fast as each can, unless that would cost the heading.
 5. **Push** (thrust.stet). At the new angles, it finds the thrusts that come nearest to the request.
 
@@ -129,7 +129,8 @@ every tick that isn't refused. rules.stet has their exact wording.
 
 The proofs stop at the commands and the report. They say nothing of which commands are chosen within
 those limits, so a library that never pushed, and said so, would pass them. The sums are as floating
-point works them out, and that they're finite is only tested.
+point works them out, and that they're finite is only tested. The claims find the shorter way round
+by the same formula as the code, so that it really is the shorter way is only tested too.
 
 ## What's only tested
 That the commands are any *good* is only tested, on hundreds of random vessels and failures. The
