@@ -1,31 +1,46 @@
 # Notes
 
 ## Open questions about the spec
-- **Should thrusters that come into use late be free to swing too?** Only the stick's first move
-  frees them, and one that starts or recovers after that is kept calm where it points. If three of
-  the ferry's four start late, a push that then creeps in can be given up in part, up to 38 kN.
-  Freeing them would mean a large swing under way that the stick didn't ask for.
+None.
 
 ## Rules that must always hold
 1. No command is over its thruster's limit, or more than one tick's ramp or swing from its starting
-   point (which README.md defines), except to be dropped or cut back.
+   point (which README.md defines), except to be dropped or cut back. It's cut back only to its
+   weakened limit, or when one tick's ramp down can't bring its switchboard within its budget.
 2. A failed thruster is dropped on the same tick, whatever the request holds.
 3. The force and moment that I'm told are the ones that the commands produce.
-4. When there's too little thrust, my heading comes first, and I'm told what was given up.
-5. If the thrusters can give what I ask and I hold the stick there, I get it, to within a nudge.
-6. A small nudge of the stick doesn't send the thrusters spinning around.
+4. When there's too little thrust or power, my heading comes first, and I'm told what was given up.
+5. If the thrusters can give what I ask within the budgets, and I hold the stick there, I get it, to
+   within a nudge.
+6. A small nudge of the stick doesn't send the thrusters spinning around, and nor does a budget that
+   wobbles by a few percent.
 7. While a thruster keeps working, its commanded thrust never rises by more than one tick's ramp,
    whatever its sensors say.
+8. On every tick, the commands on a switchboard draw no more than its budget. The draw that I'm told
+   is theirs, and is never over the budget, even by rounding.
+9. Lack of power never drops a thruster.
+10. If every budget since setup has covered its thrusters' rated powers, the commands are exactly
+    those of thrusters that draw nothing.
 
 ## Other rules that a user would notice
-The owner has settled these five.
-- The power limit that's given at setup is each thruster's greatest thrust, in newtons. There's no
-  limit on what they draw together.
+The owner has settled these.
+- The power limit that's given at setup is each thruster's greatest thrust, in newtons. What they
+  draw together is limited only by their switchboards' budgets.
+- A command draws rated power × (thrust ÷ greatest thrust)^1.5, weakened or not. Steering is free.
+- A budget is infinite after setup, and holds until it's replaced. One that's NaN or negative, or for
+  a switchboard outside 0 to 7, is refused and changes nothing.
+- A switchboard's thrusters share its budget in whatever way serves the request best: the heading,
+  then the push's direction, then its size. Switchboards never lend to each other.
+- Staying ready and staying calm may together cost at most a nudge of push, in power as in thrust.
+- I'm short of power when the best answer within the budgets is worse than the best with unlimited
+  power, in push or in turn, by more than `met` allows. It's judged afresh on each tick, as if the
+  thrusters had already swung and ramped.
 - Every thruster swivels all the way round, and pushes one way.
-- A nudge is 2% of what the working thrusters can give. One that creeps in over many ticks may swing
-  them by up to about 80 degrees where 40 would have done.
+- A nudge is 2% of what the working thrusters can give, whatever the budgets. One that creeps in
+  over many ticks may swing them by up to about 80 degrees where 40 would have done.
 - The heading comes first during a swing too, even if that brings unasked push, which is reported.
 - Calm steering comes before saving thrust.
+- Thrusters that start or recover after the stick's first move stay calm where they point.
 
 The rest are the library's own choices.
 - Rules 5 and 6 can conflict. Up to a nudge of push is then given up, and reported, to save a large
@@ -48,5 +63,6 @@ The rest are the library's own choices.
   may move more slowly than its setup says. A falling thrust doesn't wait for the drive.
 - Setup refuses a position beyond 10 km, a greatest thrust outside 0.001 to 1e9 N, a ramp speed
   over 1e12 N/s, a swivel speed over 1e6 rad/s, a tick over an hour, and a speed or a tick that
-  isn't above zero. It also refuses a thrust error outside 0 to that thruster's greatest thrust, and
-  an angle error outside 0 to 0.5 radians. There's no limit on the number of thrusters.
+  isn't above zero. It also refuses a thrust error outside 0 to that thruster's greatest thrust, an
+  angle error outside 0 to 0.5 radians, a rated power outside 0 to 1e12 W, and a switchboard outside
+  0 to 7. There's no limit on the number of thrusters.
