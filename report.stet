@@ -1,6 +1,7 @@
 // Tells the controller what a tick's commands give, and what was given up.
 
 import ./effort { Effort, Scale }
+import ./power { Watts }
 
 // How a part of the request stands. `catching_up` means that the thrusters can give it once they've
 // swung and ramped. `given_up` means that waiting won't help.
@@ -16,6 +17,8 @@ pub data Report {
   // A part of this tick's request was NaN or beyond 1e18. The commands, and the rest of this
   // report, are those for a centered stick.
   is_request_unreadable: Bool,
+  // The watts that the commands draw from each switchboard.
+  draws: Watts,
 }
 
 // A smaller miss than this share of the thrusters' capacity isn't worth an alarm.
@@ -28,6 +31,7 @@ pub fn Report.new(
   planned: Effort,
   scale: Scale,
   is_request_unreadable: Bool,
+  draws: Watts,
 ) -> Report {
   shortfall = request.minus(delivered)
   lasting = request.minus(planned)
@@ -37,6 +41,7 @@ pub fn Report.new(
     push: outcome(shortfall.push(), lasting.push(), scale.push_share(tolerance)),
     turn: outcome(shortfall.moment.abs(), lasting.moment.abs(), scale.moment_share(tolerance)),
     is_request_unreadable,
+    draws,
   }
 }
 

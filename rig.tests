@@ -18,6 +18,15 @@ pub fn ferry() -> List<Thruster> {
   [pod(30.0, -5.0), pod(30.0, 5.0), pod(-30.0, -5.0), pod(-30.0, 5.0)]
 }
 
+// The ferry with each thruster rated at 600 kW. The bow's are on switchboard 0.
+pub fn electric_ferry(stern_switchboard: Int = 0) -> List<Thruster> {
+  ferry().map(pod => Thruster {
+    ..pod,
+    rated_power: 600e3,
+    switchboard: if pod.x < 0.0 { stern_switchboard } else { 0 },
+  })
+}
+
 // How the thrusters are driven and read. By default they do just what they're told.
 pub data Drive {
   tick_seconds: F64 = 0.1,
@@ -182,8 +191,24 @@ pub fn Rig.tick(edit self, request: Effort) -> Report {
     expect (report.turn == :met) == (report.shortfall.moment.abs() <= 0.005 * @greatest_moment())
   }
 
+  for board, draw in report.draws {
+    expect draw.is_near(@draw_at(board, i => commands[i].thrust), 1e-12 * draw)
+  }
+
   @commands = commands
   report
+}
+
+// What a switchboard's thrusters would draw at some thrusts.
+pub fn Rig.draw_at(self, board: Int, thrust_of: fn(Size) -> F64) -> F64 {
+  var total = 0.0
+  for i, thruster in @thrusters {
+    if thruster.switchboard == board and thruster.rated_power > 0.0 {
+      total += thruster.rated_power * (thrust_of(i) / thruster.max_thrust).pow(1.5)
+    }
+  }
+
+  total
 }
 
 // Moves a thruster toward its command, and reads it again.

@@ -14,6 +14,8 @@ pub spec fn is_valid(thruster: Thruster) -> Bool {
     and 0.0 < thruster.swivel_speed <= 1e6
     and 0.0 <= thruster.thrust_error <= thruster.max_thrust
     and 0.0 <= thruster.angle_error <= 0.5
+    and 0.0 <= thruster.rated_power <= 1e12
+    and 0 <= thruster.switchboard <= 7
 }
 
 pub spec fn is_readable_request(request: Effort) -> Bool {
@@ -168,6 +170,20 @@ pub spec fn effort_of(thrusters: [Thruster], commands: [Command], count: Int) ->
     sway: before.sway + sway,
     moment: before.moment + (thruster.x * sway - thruster.y * surge),
   }
+}
+
+// What those of the first `count` commands that are on one switchboard draw together.
+pub spec fn draw_of(thrusters: [Thruster], commands: [Command], board: Int, count: Int) -> F64 {
+  if not 0 < count <= min(thrusters.size, commands.size) { return 0.0 }
+
+  (thruster, before) = (thrusters[count - 1], draw_of(thrusters, commands, board, count - 1))
+  if thruster.switchboard != board { return before }
+  before + watts(thruster, commands[count - 1].thrust)
+}
+
+// A share to the power of 1.5 is the share times its square root.
+pub spec fn watts(thruster: Thruster, thrust: F64) -> F64 {
+  thruster.rated_power * (thrust / thruster.max_thrust * (thrust / thruster.max_thrust).sqrt())
 }
 
 // An alarm is raised just when more than half a percent of what they can give is missing.

@@ -6,6 +6,7 @@
 import vectors { vec2 }
 import ./effort { Effort, Scale, direction_of, least_lever }
 import ./heading
+import ./power
 import ./report { Report }
 import ./rules
 import ./solver { Part }
@@ -118,6 +119,12 @@ export fn Propulsion.tick(
 
   claim if succeeds { rules.is_met_just_if_close(@thrusters, readings, result) }
 
+  claim if succeeds {
+    every board, draw in result.draws {
+      identical(draw, rules.draw_of(@thrusters, commands, board, commands.size))
+    }
+  }
+
   if readings.size != @thrusters.size or commands.size != @thrusters.size { fail :wrong_count }
 
   is_request_unreadable = not is_in_range(request)
@@ -140,7 +147,8 @@ export fn Propulsion.tick(
   }
 
   remember(edit @memories, readings, commands)
-  Report.new(wanted, produced_by(@thrusters, commands), planned, scale, is_request_unreadable)
+  (delivered, draws) = (produced_by(@thrusters, commands), power.draws_of(@thrusters, commands))
+  Report.new(wanted, delivered, planned, scale, is_request_unreadable, draws)
 }
 
 fn is_in_range(request: Effort) -> Bool {

@@ -20,7 +20,13 @@ pub data Thruster {
   thrust_error: F64 = 0.0,
   // How far its angle reading may be off, in radians, from 0 (exact) to 0.5.
   angle_error: F64 = 0.0,
+  // The watts that it draws at `max_thrust`, from 0 to 1e12.
+  rated_power: F64 = 0.0,
+  // The switchboard that feeds it, from 0 to 7.
+  switchboard: Int = 0,
 }
+
+pub const switchboard_count = 8
 
 // A weakened thruster may use only a share of its `max_thrust`, from 0 to 1. `failed` is first so
 // that a reading which C has left zeroed doesn't pass for a healthy one.
@@ -56,6 +62,14 @@ pub fn Thruster.is_valid(self) -> Bool {
     and 0.0 < @swivel_speed <= 1e6
     and 0.0 <= @thrust_error <= @max_thrust
     and 0.0 <= @angle_error <= 0.5
+    and 0.0 <= @rated_power <= 1e12
+    and 0 <= @switchboard < switchboard_count
+}
+
+// The watts that it draws at a thrust.
+pub fn Thruster.draw(self, thrust: F64) -> F64 {
+  share = thrust / @max_thrust
+  @rated_power * (share * share.sqrt())
 }
 
 // An angle beyond this has too few digits left to measure a swing by.
