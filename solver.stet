@@ -4,9 +4,12 @@
 // That's a convex problem, in which a miss of the effort is heavily penalized. Its dual has only
 // three unknowns, however many thrusters there are: a price each for surge, sway and moment. At
 // given prices, each thruster's best load has a closed form, and Newton's method finds the prices.
+// Where a switchboard's budget binds, its power has a price too, which follows from those three.
 
 import vectors { Vec3, vec2, vec3 }
 import ./effort { Effort, Vector, direction_of }
+import ./ration { Bid, PowerPrices }
+import ./thruster { Switchboard }
 
 // The loads that a thruster may be given. A load is a force, as a share of the thruster's capacity.
 pub type Reach = any_direction | within(Arc) | along(Ray)
@@ -25,6 +28,9 @@ pub fn Arc.around(middle: F64, each_way: F64) -> Arc {
 pub data Part {
   position: Vector,
   capacity: F64 = 0.0,
+  switchboard: Switchboard = 0,
+  // The share of its switchboard's budget that a full load draws, or zero if that can't run short.
+  appetite: F64 = 0.0,
   reach: Reach = :any_direction,
   preferred: Vector = Vector.zero(),
   load: Vector = Vector.zero(),
@@ -47,10 +53,11 @@ const max_halvings = 100
 pub fn solve(edit parts: [Part], wanted: Effort, lever: F64) -> Effort {
   problem = Problem.new(parts, wanted, lever)
   prices = if problem.capacity > 0.0 { problem.find_prices(parts) } else { Triple.zero() }
+  power = problem.power_prices(parts, prices)
 
   var total = Effort {}
   for edit part in parts {
-    part.load = part.reach.nearest(problem.ideal_load(part, prices))
+    part.load = part.load_for(problem.ideal_load(part, prices), power)
     total = total.plus(Effort.of_force(part.position, part.load * part.capacity))
   }
 
@@ -65,8 +72,16 @@ pub fn Part.greatest_moment(self, side: F64) -> F64 {
   @capacity * max(arm * ray.low, arm * ray.high)
 }
 
+// The same for all the parts together, within their budgets.
 pub fn greatest_moment(parts: [Part], side: F64) -> F64 {
-  parts.sum(part => part.greatest_moment(side))
+  if not ration.is_rationed(parts) { return parts.sum(part => part.greatest_moment(side)) }
+  ration.greatest_total(parts, part => part.reach.bid_for(part.position.perpendicular() * side))
+}
+
+// The most thrust that the parts can give together within their budgets, whatever their reach.
+fn greatest_thrust(parts: [Part]) -> F64 {
+  if not ration.is_rationed(parts) { return parts.sum(part => part.capacity) }
+  ration.greatest_total(parts, _ => Bid { pull: 1.0 })
 }
 
 // Returns the ray that a load is held to, or none if it may keep its own direction.
@@ -86,13 +101,28 @@ fn Reach.nearest(self, load: Vector) -> Vector {
   ray.direction * load.dot(ray.direction).clamp(ray.low, ray.high)
 }
 
-// Surge, sway and moment, in units in which the parts' capacity and the lever are both 1.
+fn Reach.bid_for(self, load: Vector) -> Bid {
+  ray = @ray_for(load) else return Bid { pull: load.length() }
+  Bid { pull: load.dot(ray.direction), low: ray.low, high: ray.high }
+}
+
+// Returns the load that a part takes in place of its ideal one. Paying for power only shortens it.
+fn Part.load_for(self, ideal: Vector, power: PowerPrices) -> Vector {
+  toll = ration.toll_on(self, power)
+  if toll == 0.0 { return @reach.nearest(ideal) }
+
+  pull = @reach.bid_for(ideal).pull
+  root = ration.root_load(pull, toll)
+  @reach.nearest(if pull > 0.0 { ideal * (root * root / pull) } else { ideal })
+}
+
+// Surge, sway and moment, in units in which the greatest thrust and the lever are both 1.
 type Triple = Vec3<F64>
 
-type Problem { capacity: F64, lever: F64, target: Triple, softness: Matrix }
+type Problem { capacity: F64, lever: F64, target: Triple, softness: Matrix, is_rationed: Bool }
 
 fn Problem.new(parts: [Part], wanted: Effort, lever: F64) -> Problem {
-  capacity = parts.sum(part => part.capacity)
+  capacity = greatest_thrust(parts)
 
   // Asking for far more than there is would only raise the prices, and cost precision. What's left
   // over is still enough to outweigh any preferred load.
@@ -105,12 +135,18 @@ fn Problem.new(parts: [Part], wanted: Effort, lever: F64) -> Problem {
   softness = Matrix.diagonal(vec3(direction_softness, direction_softness, moment_softness))
     .plus_outer(force, size_softness)
 
-  Problem { capacity, lever, target: vec3(force.x, force.y, moment), softness }
+  target = vec3(force.x, force.y, moment)
+  Problem { capacity, lever, target, softness, is_rationed: ration.is_rationed(parts) }
 }
 
 // Returns the load that a part would take at these prices if it had no limits.
 fn Problem.ideal_load(self, part: Part, prices: Triple) -> Vector {
   part.preferred + prices.xy() + part.position.perpendicular() * (prices.z / @lever)
+}
+
+fn Problem.power_prices(self, parts: [Part], prices: Triple) -> PowerPrices {
+  if not @is_rationed { return ration.free_power }
+  ration.find_prices(parts, part => part.reach.bid_for(@ideal_load(part, prices)))
 }
 
 fn Problem.effect(self, part: Part, load: Vector) -> Triple {
@@ -119,9 +155,10 @@ fn Problem.effect(self, part: Part, load: Vector) -> Triple {
 
 // The dual's gradient, which is zero at the right prices.
 fn Problem.excess(self, parts: [Part], prices: Triple) -> Triple {
+  power = @power_prices(parts, prices)
   var excess = @softness.times(prices) - @target
   for part in parts {
-    load = part.reach.nearest(@ideal_load(part, prices))
+    load = part.load_for(@ideal_load(part, prices), power)
     excess += @effect(part, load) * (part.capacity / @capacity)
   }
 
@@ -130,8 +167,15 @@ fn Problem.excess(self, parts: [Part], prices: Triple) -> Triple {
 
 // The derivative of `excess`. A part adds to it for each direction in which its load can move.
 fn Problem.curvature(self, parts: [Part], prices: Triple) -> Matrix {
+  power = @power_prices(parts, prices)
   var matrix = @softness
+  for board, price in power {
+    if price > 0.0 { matrix = @plus_rationed(matrix, parts, prices, power, board) }
+  }
+
   for part in parts {
+    if part.appetite > 0.0 and power[part.switchboard] > 0.0 { continue }
+
     ideal = @ideal_load(part, prices)
     weight = part.capacity / @capacity
     match part.reach.ray_for(ideal) {
@@ -150,6 +194,44 @@ fn Problem.curvature(self, parts: [Part], prices: Triple) -> Matrix {
   }
 
   matrix
+}
+
+// Adds the curvature of the parts that share a budget which binds. They can trade power, but can't
+// take more between them, so the direction in which they all would is taken out again.
+fn Problem.plus_rationed(
+  self,
+  start: Matrix,
+  parts: [Part],
+  prices: Triple,
+  power: PowerPrices,
+  board: Int,
+) -> Matrix {
+  var matrix = start, together = Triple.zero(), together_weight = 0.0
+  for part in parts {
+    if part.switchboard != board or part.appetite == 0.0 { continue }
+
+    (ideal, toll) = (@ideal_load(part, prices), ration.toll_on(part, power))
+    (bid, held_to) = (part.reach.bid_for(ideal), part.reach.ray_for(ideal))
+    root = ration.root_load(bid.pull, toll)
+    if root == 0.0 { continue }
+
+    direction = held_to?.direction else (ideal * (1.0 / bid.pull))
+    (load, weight) = (root * root, part.capacity / @capacity)
+    if held_to is none {
+      tangent = @effect(part, direction.perpendicular())
+      matrix = matrix.plus_outer(tangent, weight * min(load, 1.0) / bid.pull)
+    }
+
+    if bid.low <= load <= bid.high {
+      (outward, give) = (@effect(part, direction), weight * root / (root + toll))
+      matrix = matrix.plus_outer(outward, give)
+      together += outward * (give * toll * root)
+      together_weight += give * (toll * root).powi(2)
+    }
+  }
+
+  if together_weight == 0.0 { return matrix }
+  matrix.plus_outer(together * (1.0 / together_weight.sqrt()), -1.0)
 }
 
 // Newton's method can stall among the sharp corners of a stiff problem, so this begins with softer

@@ -129,21 +129,95 @@ test "an effort that some loads give is found" {
 }
 
 // Zero excess means that no other loads are better, since the problem is convex.
+fn expect_convergence(parts: [Part], edit rng: random.Rng) {
+  size = parts.sum(part => part.capacity) * 2.0 * rng.float().powi(2)
+  (low, high) = (-greatest_moment(parts, -1.0), greatest_moment(parts, 1.0))
+  in_range = low + rng.float() * (high - low)
+  wanted = Effort {
+    surge: spread(edit rng, size),
+    sway: spread(edit rng, size),
+    moment: if rng.chance(0.7) { in_range } else { spread(edit rng, 10.0 * size) },
+  }
+
+  problem = Problem.new(parts, wanted, 10.0)
+  expect problem.excess(parts, problem.find_prices(parts)).max_abs_component() <= 1e-6
+}
+
 test "the search for prices converges, however much is asked" {
   set_time_limit(120s)
   var rng = random.new(2)
-  for _ in 0..40_000 {
-    parts = random_parts(edit rng)
-    size = parts.sum(part => part.capacity) * 2.0 * rng.float().powi(2)
-    (low, high) = (-greatest_moment(parts, -1.0), greatest_moment(parts, 1.0))
-    in_range = low + rng.float() * (high - low)
-    wanted = Effort {
-      surge: spread(edit rng, size),
-      sway: spread(edit rng, size),
-      moment: if rng.chance(0.7) { in_range } else { spread(edit rng, 10.0 * size) },
+  for _ in 0..40_000 { expect_convergence(random_parts(edit rng), edit rng) }
+}
+
+// The share of a switchboard's budget that the parts would draw at some loads.
+fn share_drawn(parts: [Part], board: Int, load_of: fn(Part) -> F64) -> F64 {
+  parts
+    .filter(part => part.switchboard == board)
+    .sum(part => part.appetite * load_of(part).pow(1.5))
+}
+
+test "a budget goes where it buys the most thrust" {
+  // The bow's power costs twice as much, so it gets a quarter of the stern's load.
+  var parts = fore_and_aft(100.0, 100.0)
+  (parts[0].appetite, parts[1].appetite) = (3.2, 1.6)
+  _ = solve(edit parts, Effort { surge: 200.0 }, 10.0)
+  expect parts[1].load.x.is_near(0.5.pow(2.0 / 3.0), 1e-3)
+  expect parts[0].load.x.is_near(parts[1].load.x / 4.0, 1e-3)
+}
+
+test "a switchboard doesn't lend its power, and the moment comes first" {
+  var parts = fore_and_aft(100.0, 100.0)
+  parts[0].appetite = 8.0
+  parts[1] = Part { ..parts[1], switchboard: 7, appetite: 1.0 }
+  expect is_close(solve(edit parts, Effort { sway: 200.0 }, 10.0), Effort { sway: 50.0 }, 0.01)
+  expect greatest_moment(parts, 1.0).is_near(1250.0, 1e-6)
+}
+
+// Gives the parts budgets that just cover their `load`s, on up to three switchboards. Some draw
+// nothing, and some far more than others.
+fn ration_to_loads(edit parts: [Part], edit rng: random.Rng) {
+  board_count = rng.between(1, 3)
+  for edit part in parts {
+    part.switchboard = rng.below(board_count)
+    part.appetite = if rng.chance(0.1) { 0.0 } else { 0.01.pow(rng.float().powi(2)) }
+  }
+
+  for board in 0..board_count {
+    budget = max(share_drawn(parts, board, part => part.load.length()), 1e-3)
+    for edit part in parts {
+      if part.switchboard == board { part.appetite /= budget }
+    }
+  }
+}
+
+fn random_rationed_parts(edit rng: random.Rng) -> List<Part> {
+  var parts = random_parts(edit rng)
+  for edit part in parts { part.load = random_load(edit rng, part.reach) }
+  ration_to_loads(edit parts, edit rng)
+  parts
+}
+
+test "an effort that some loads give within the budgets is found, within the budgets" {
+  set_time_limit(120s)
+  var rng = random.new(3)
+  for _ in 0..6000 {
+    var parts = random_rationed_parts(edit rng), wanted = Effort {}
+    for part in parts {
+      wanted = wanted.plus(Effort.of_force(part.position, part.load * part.capacity))
     }
 
-    problem = Problem.new(parts, wanted, 10.0)
-    expect problem.excess(parts, problem.find_prices(parts)).max_abs_component() <= 1e-6
+    capacity = parts.sum(part => part.capacity)
+    expect is_close(solve(edit parts, wanted, 10.0), wanted, 0.005 * capacity)
+    for board in 0..3 {
+      expect share_drawn(parts, board, part => part.load.length()) <= 1.0 + 1e-10
+    }
+  }
+}
+
+test "the search for prices converges within budgets too" {
+  set_time_limit(120s)
+  var rng = random.new(4)
+  for _ in 0..20_000 {
+    expect_convergence(random_rationed_parts(edit rng), edit rng)
   }
 }

@@ -28,6 +28,8 @@ pub data Thruster {
 
 pub const switchboard_count = 8
 
+pub type Switchboard = Int where 0 <= it < switchboard_count
+
 // A weakened thruster may use only a share of its `max_thrust`, from 0 to 1. `failed` is first so
 // that a reading which C has left zeroed doesn't pass for a healthy one.
 pub type Health = failed | weakened(F64) | healthy
