@@ -7,15 +7,15 @@
 // - It waits for no more than the solver would give if it didn't swing. The solver won't spoil the
 //   push to ramp up a thruster that has next to no leverage.
 
-import ./effort { Effort, Scale, direction_of }
+import ./effort { Effort, Scale, Vector, direction_of }
 import ./solver { Part, Ray }
 import ./thruster { Envelope }
 
 // Finds a swing's speed to one part in a million.
 const halvings = 20
 
-// Cuts each swing down to what its thruster should do in this tick. It works in `parts`, and keeps
-// only their positions.
+// Cuts each swing down to what its thruster should do in this tick. It works in `parts`, and
+// changes their reach and their loads.
 pub fn pace_swings(
   edit swings: [F64],
   edit parts: [Part],
@@ -31,13 +31,10 @@ pub fn pace_swings(
   }
 
   for side in [1.0, -1.0] {
-    at_full_pace = moment_at_pace(swings, parts, envelopes, side, 1.0)
+    at_full_pace = moment_at_pace(swings, edit parts, envelopes, side, 1.0)
     if at_full_pace >= side * planned.moment { continue }
 
-    for i, edit part in parts {
-      part = after_swing(part, envelopes[i], paced(part, envelopes[i], swings[i], side, 0.0))
-    }
-
+    swing_at_pace(swings, edit parts, envelopes, side, 0.0)
     if_stopped = solver.solve(edit parts, request, scale.lever())
     needed = min(side * planned.moment, side * if_stopped.moment)
     if at_full_pace >= needed { return }
@@ -45,7 +42,7 @@ pub fn pace_swings(
     var slow = 0.0, fast = 1.0
     for _ in 0..halvings {
       pace = (slow + fast) / 2.0
-      is_enough = moment_at_pace(swings, parts, envelopes, side, pace) >= needed
+      is_enough = moment_at_pace(swings, edit parts, envelopes, side, pace) >= needed
       if is_enough { slow = pace } else { fast = pace }
     }
 
@@ -59,20 +56,23 @@ pub fn pace_swings(
 // Returns the greatest moment to one side, if the swings that lose some are slowed to `pace`.
 fn moment_at_pace(
   swings: [F64],
-  parts: [Part],
+  edit parts: [Part],
   envelopes: [Envelope],
   side: F64,
   pace: F64,
 ) -> F64 {
   require swings.size == parts.size, envelopes.size == parts.size
 
-  var total = 0.0
-  for i, part in parts {
-    swing = paced(part, envelopes[i], swings[i], side, pace)
-    total += after_swing(part, envelopes[i], swing).greatest_moment(side)
-  }
+  swing_at_pace(swings, edit parts, envelopes, side, pace)
+  solver.greatest_moment(parts, side)
+}
 
-  total
+fn swing_at_pace(swings: [F64], edit parts: [Part], envelopes: [Envelope], side: F64, pace: F64) {
+  require swings.size == parts.size, envelopes.size == parts.size
+
+  for i, edit part in parts {
+    part = after_swing(part, envelopes[i], paced(part, envelopes[i], swings[i], side, pace))
+  }
 }
 
 fn paced(part: Part, envelope: Envelope, swing: F64, side: F64, pace: F64) -> F64 {
@@ -83,13 +83,13 @@ fn paced(part: Part, envelope: Envelope, swing: F64, side: F64, pace: F64) -> F6
 
 // Returns the part that a thruster can play in this tick, once it has swung as far as it can.
 pub fn after_swing(part: Part, envelope: Envelope, swing: F64) -> Part {
-  if envelope.capacity == 0.0 { return Part { position: part.position } }
+  if part.capacity == 0.0 { return Part { position: part.position } }
 
   ray = Ray {
     direction: direction_of(envelope.command(swing, 0.0).angle),
-    low: envelope.low_thrust / envelope.capacity,
-    high: envelope.high_thrust / envelope.capacity,
+    low: min(envelope.low_thrust / part.capacity, 1.0),
+    high: min(envelope.high_thrust / part.capacity, 1.0),
   }
 
-  Part { position: part.position, capacity: envelope.capacity, reach: :along(ray) }
+  Part { ..part, reach: :along(ray), preferred: Vector.zero() }
 }

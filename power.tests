@@ -1,5 +1,5 @@
 import ./effort { Effort }
-import ./rig { Rig, electric_ferry }
+import ./rig { Rig, electric_ferry, ferry }
 import ./thrust { Propulsion }
 
 test "a thruster whose rated power or switchboard is out of range is named" {
@@ -30,4 +30,111 @@ test "a weakened thruster keeps its curve, and a dropped one draws nothing" {
 
   for edit reading in rig.readings[2..] { reading.health = :failed }
   expect rig.tick(Effort { surge: 1e6 }).draws[1] == 0.0
+}
+
+// The bench checks the draws, the ramps and the statuses on every tick.
+fn ferry_on(watts: F64) -> Rig {
+  var rig = Rig.new(electric_ferry())
+  rig.set_budget(0, watts)
+  rig
+}
+
+test "a budget that makes no sense is refused, and the last one still holds" {
+  var rig = ferry_on(300e3)
+  expect rig.propulsion.set_budget(0, each(F64.nan(), -1.0, -F64.infinity())) fails :bad_budget
+  expect rig.propulsion.set_budget(each(8, -1), 1e6) fails :bad_switchboard
+  expect rig.hold(Effort { sway: 300e3 }).draws[0].is_near(300e3, 1.0)
+}
+
+test "with a stern thruster out, the others share the budget unevenly" {
+  var rig = ferry_on(1228.8e3)
+  request = Effort { sway: 400e3 }
+  before = rig.hold(request)
+  expect 248e3 <= before.delivered.sway <= 256e3
+  expect before.push == :given_up and before.turn == :met
+
+  rig.readings[3].health = :failed
+  after = rig.hold(request, seconds: 20)
+  expect after.turn == :met and 205e3 <= after.delivered.sway <= 211.8e3
+}
+
+test "staying ready gives way to a push that the budget can just cover" {
+  var rig = ferry_on(600e3)
+  report = rig.hold(Effort { sway: 145e3 })
+  expect report.shortfall.push() <= 8e3 and report.turn == :met
+}
+
+test "a cut is obeyed at once with the heading held, and thrust ramps up when power returns" {
+  var rig = Rig.new(electric_ferry())
+  request = Effort { sway: 300e3 }
+  _ = rig.hold(request)
+
+  rig.set_budget(0, 300e3)
+  cut = rig.tick(request)
+  expect cut.turn == :met and cut.push == :given_up and cut.delivered.surge.abs() < 100.0
+  expect rig.commands.all(command => command.status == :working)
+  expect 92e3 <= rig.hold(request, seconds: 20).delivered.sway <= 100e3
+
+  rig.set_budget(0, F64.infinity())
+  expect rig.tick(request).push == :catching_up
+  expect rig.hold(request, seconds: 9).shortfall.push() <= 8e3
+}
+
+test "a cut that one tick's ramp can meet keeps to the ramp" {
+  var rig = Rig.new(electric_ferry())
+  request = Effort { sway: 300e3 }
+  _ = rig.hold(request)
+
+  // The bench would allow a faster cut only below the second of these.
+  ramped_down = rig.draw_at(0, i => rig.commands[i].thrust - 2.5e3)
+  rig.set_budget(0, each(1650e3, ramped_down * (1.0 + 1e-14)))
+  for _ in 0..100 {
+    before = copy rig.commands
+    _ = rig.tick(request)
+    for i, command in rig.commands { expect command.thrust >= before[i].thrust - 2.5e3 }
+  }
+}
+
+test "on a small budget, the turn comes before the push" {
+  var rig = ferry_on(300e3)
+  possible = rig.hold(Effort { sway: 200e3, moment: 2400e3 })
+  expect possible.turn == :met and 71e3 <= possible.delivered.sway <= 79.4e3
+
+  too_much = rig.hold(Effort { sway: 200e3, moment: 5000e3 })
+  expect too_much.turn == :given_up and 2980e3 <= too_much.delivered.moment <= 3042e3
+}
+
+test "a cut on one switchboard leaves the other's thrusters to their ramps" {
+  var rig = Rig.new(electric_ferry(stern_switchboard: 1))
+  rig.set_budget(0, 1200e3)
+  request = Effort { sway: 300e3 }
+  _ = rig.hold(request)
+
+  for (watts, seconds, least) in [(150e3, 20, 122e3), (0.0, 30, 24e3)] {
+    rig.set_budget(1, watts)
+    for tick in 1..=rig.ticks_in(seconds) {
+      before = copy rig.commands
+      report = rig.tick(request)
+      for i in 0..2 {
+        expect rig.commands[i].thrust.is_near(before[i].thrust, 2.5e3 + 1e-6)
+      }
+
+      expect report.draws[2..].all(draw => draw == 0.0)
+      if tick == rig.ticks_in(seconds) {
+        expect report.turn == :met and report.delivered.sway >= least
+      }
+    }
+  }
+
+  expect rig.commands[2..].all(command => command.status == :working and command.thrust == 0.0)
+}
+
+test "thrusters that are rated at zero take no notice of a budget of zero" {
+  var rig = Rig.new(ferry()), plain = Rig.new(ferry())
+  rig.set_budget(0, 0.0)
+  for _ in 0..300 {
+    report = rig.tick(Effort { sway: 145e3 })
+    expect report == plain.tick(Effort { sway: 145e3 }) and rig.commands == plain.commands
+    expect report.draws[0] == 0.0
+  }
 }

@@ -56,6 +56,7 @@ pub type Rig {
   pub readings: List<Reading>,
   // What the last tick commanded.
   pub commands: List<Command>,
+  pub readonly budgets: List<F64> = List.filled(8, F64.infinity()),
   errors: List<SensorError>,
   rng: random.Rng,
 }
@@ -118,6 +119,11 @@ pub fn Rig.damage(edit self, edit rng: random.Rng) {
   }
 }
 
+pub fn Rig.set_budget(edit self, switchboard: Int, watts: F64) {
+  @propulsion.set_budget(switchboard, watts)
+  @budgets[switchboard] = watts
+}
+
 pub fn blank_commands(count: Size) -> List<Command> {
   List.filled(count, Command { angle: 0.0, thrust: 0.0, status: :failed })
 }
@@ -161,9 +167,26 @@ pub fn Rig.starting_angle(self, i: Size) -> F64 {
   angle + wrapped(@commands[i].angle - angle).clamp(-error, error)
 }
 
+// The least thrust that the next tick's ramp down can reach.
+fn Rig.ramped_down(self, i: Size) -> F64 {
+  ramp = @thrusters[i].ramp_speed * @drive.tick_seconds
+  (@starting_thrust(i) - ramp).clamp(0.0, @capacity_of(i))
+}
+
+// The least thrust that the next tick may command, which is none if a ramp down won't be enough.
+pub fn Rig.least_thrust(self, i: Size) -> F64 {
+  board = @thrusters[i].switchboard
+  if @budgets[board].is_finite() and @draw_at(board, j => @ramped_down(j)) > @budgets[board] {
+    return 0.0
+  }
+
+  @ramped_down(i)
+}
+
 pub fn Rig.tick(edit self, request: Effort) -> Report {
   var commands = blank_commands(@thrusters.size), surge = 0.0, sway = 0.0, moment = 0.0
   report = @propulsion.tick(request, @readings, edit commands)
+  for i, command in commands { expect command.thrust >= @least_thrust(i) - 1e-6 }
 
   for i, command in commands {
     (thruster, capacity) = (@thrusters[i], @capacity_of(i))
@@ -171,7 +194,8 @@ pub fn Rig.tick(edit self, request: Effort) -> Report {
     swing = thruster.swivel_speed * @drive.tick_seconds + 1e-12
     expect command.angle.is_near(@starting_angle(i), swing)
     expect 0.0 <= command.thrust <= capacity
-    expect command.thrust.is_near(thrust, ramp) or command.thrust == capacity < thrust
+    expect command.thrust <= thrust + ramp
+    expect (command.status == :working) == (@readings[i].health != :failed)
 
     surge += command.thrust * command.angle.cos()
     sway += command.thrust * command.angle.sin()
@@ -192,7 +216,8 @@ pub fn Rig.tick(edit self, request: Effort) -> Report {
   }
 
   for board, draw in report.draws {
-    expect draw.is_near(@draw_at(board, i => commands[i].thrust), 1e-12 * draw)
+    drawn = @draw_at(board, i => commands[i].thrust)
+    expect draw.is_near(drawn, 1e-12 * draw) and max(draw, drawn) <= @budgets[board]
   }
 
   @commands = commands

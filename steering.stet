@@ -47,7 +47,8 @@ pub fn Steering.new(count: Size) -> Steering { Steering { aims: List.filled(coun
 
 pub fn Aim.swing_from(self, angle: F64) -> F64 { shorter_way(angle, @angle) }
 
-// Aims each thruster, and returns what they'll give once they've swung and ramped.
+// Aims each thruster, and returns what they'll give once they've swung and ramped. The parts come
+// fresh from `power.supply`.
 pub fn Steering.aim(
   edit self,
   edit parts: [Part],
@@ -58,9 +59,9 @@ pub fn Steering.aim(
   require parts.size == @aims.size, envelopes.size == @aims.size
 
   has_lost_one = @note_health(envelopes)
-  if scale.capacity == 0.0 { return Effort {} }
+  if parts.all(part => part.capacity == 0.0) { return Effort {} }
 
-  best = plan_freely(edit parts, envelopes, request, scale)
+  best = plan_freely(edit parts, request, scale)
   travel = @drag_anchor(request, scale)
   is_first_move = @note_first_move(request, scale)
   home_swing = if has_lost_one or is_first_move { pi } else { travel / nudge * swing_per_nudge }
@@ -202,13 +203,7 @@ fn Aim.swing_to(self, load: Vector) -> F64 {
   if load.length() < least_load { 0.0 } else { shorter_way(@home, load.y.atan2(load.x)) }
 }
 
-fn plan_freely(edit parts: [Part], envelopes: [Envelope], request: Effort, scale: Scale) -> Effort {
-  require envelopes.size == parts.size
-
-  for i, edit part in parts {
-    part = Part { position: part.position, capacity: envelopes[i].capacity }
-  }
-
+fn plan_freely(edit parts: [Part], request: Effort, scale: Scale) -> Effort {
   ready.prefer_pattern(edit parts)
   solver.solve(edit parts, request, scale.lever())
 }

@@ -3,7 +3,8 @@ import random
 import ./bounds { could_give }
 import ./effort { direction_of }
 import ./rig {
-  Rig, ferry, is_close, pod, random_possible_request, random_request, random_working_rig, wrapped,
+  Rig, electric_ferry, ferry, is_close, pod, random_possible_request, random_request,
+  random_working_rig, wrapped,
 }
 import ./thruster { Thruster }
 
@@ -16,10 +17,16 @@ fn degrees_swept(edit rig: Rig, requests: [Effort], seconds: Int) -> F64 {
 }
 
 fn degrees_swept_by_ticks(edit rig: Rig, requests: [Effort]) -> F64 {
+  degrees_swept_while(edit rig, requests.size, (edit swept, tick) => {
+    _ = swept.tick(requests[tick])
+  })
+}
+
+fn degrees_swept_while(edit rig: Rig, ticks: Int, run_tick: fn(edit Rig, Int)) -> F64 {
   var angles = rig.readings.map(reading => reading.angle)
   var low = copy angles, high = copy angles, widest = 0.0
-  for request in requests {
-    _ = rig.tick(request)
+  for tick in 0..ticks {
+    run_tick(edit rig, tick)
     for i, reading in rig.readings {
       angles[i] += wrapped(reading.angle - angles[i])
       (low[i], high[i]) = (min(low[i], angles[i]), max(high[i], angles[i]))
@@ -302,4 +309,18 @@ test "with the stick held, noisy sensors don't move the thrusters or raise an al
     report = rig.tick(request)
     expect report.push == settled.push and report.turn == settled.turn
   }
+}
+
+test "a budget that wobbles by a few percent doesn't swing the ferry's thrusters past 40 degrees" {
+  var rig = Rig.new(electric_ferry())
+  request = Effort { sway: 400e3 }
+  rig.set_budget(0, 1200e3)
+  _ = rig.hold(request)
+
+  degrees = degrees_swept_while(edit rig, rig.ticks_in(60), (edit swept, tick) => {
+    swept.set_budget(0, if tick / 10 % 2 == 0 { 1230e3 } else { 1200e3 })
+    expect swept.tick(request).turn == :met
+  })
+
+  expect degrees <= 40.0
 }

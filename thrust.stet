@@ -6,12 +6,14 @@
 import vectors { vec2 }
 import ./effort { Effort, Scale, direction_of, least_lever }
 import ./heading
-import ./power
+import ./power { Watts }
 import ./report { Report }
 import ./rules
 import ./solver { Part }
 import ./steering { Steering }
-import ./thruster { Command, Envelope, Memory, Reading, Thruster, safe_within_envelope }
+import ./thruster {
+  Command, Envelope, Memory, Reading, Thruster, safe_within_envelope, switchboard_count,
+}
 
 // `bad_thruster` has the index of the first one that's out of range.
 pub type SetupProblem = no_thrusters | bad_thruster(Size) | bad_tick_length
@@ -19,9 +21,13 @@ pub type SetupProblem = no_thrusters | bad_thruster(Size) | bad_tick_length
 // `wrong_count` means that there wasn't one reading and one command for each thruster.
 pub type TickProblem = | wrong_count
 
+// `bad_switchboard` is one outside 0 to 7, and `bad_budget` is NaN or negative.
+pub type BudgetProblem = bad_switchboard | bad_budget
+
 pub type Propulsion {
   thrusters: List<Thruster>,
   tick_seconds: F64,
+  budgets: Watts,
   steering: Steering,
   memories: List<Memory>,
 
@@ -38,6 +44,7 @@ pub type Propulsion {
   claim every thruster in @thrusters { rules.is_valid(thruster) }
   claim 0.0 < @tick_seconds <= 3600.0
   claim every memory in @memories { rules.is_in_range(memory) }
+  claim every budget in @budgets { budget >= 0.0 }
 
 // `tick_seconds` is the time from one call of `tick` to the next.
 export fn Propulsion.new(thrusters: [Thruster], tick_seconds: F64) -> Propulsion
@@ -55,6 +62,10 @@ export fn Propulsion.new(thrusters: [Thruster], tick_seconds: F64) -> Propulsion
     every memory in result.memories { rules.is_blank(memory) }
   }
 
+  claim if succeeds {
+    every budget in result.budgets { budget == F64.infinity() }
+  }
+
   if thrusters.is_empty() { fail :no_thrusters }
   if thrusters.find_where(each => not each.is_valid()) is some(i) { fail :bad_thruster(i) }
   if not 0.0 < tick_seconds <= 3600.0 { fail :bad_tick_length }
@@ -62,12 +73,30 @@ export fn Propulsion.new(thrusters: [Thruster], tick_seconds: F64) -> Propulsion
   Propulsion {
     thrusters,
     tick_seconds,
+    budgets: [F64.infinity(); switchboard_count],
     steering: Steering.new(thrusters.size),
     memories: List.filled(thrusters.size, Memory {}),
     envelopes: List.filled(thrusters.size, Envelope { status: :unreadable, angle: 0.0 }),
     swings: List.filled(thrusters.size, 0.0),
     parts: thrusters.map(each => Part { position: vec2(each.x, each.y) }),
   }
+}
+
+// Sets the watts that a switchboard's thrusters may draw together, from zero to infinity. It holds
+// from the next tick until it's replaced, and is infinite after setup. A call that fails changes
+// nothing.
+export fn Propulsion.set_budget(edit self, switchboard: Int, watts: F64) fails BudgetProblem {
+  claim never panics
+  claim never allocates
+  claim succeeds == (0 <= switchboard <= 7 and watts >= 0.0)
+  claim identical(self, Propulsion { ..old self, budgets: @budgets })
+  claim every board, budget in @budgets {
+    identical(budget, if succeeds and board == switchboard { watts } else { (old @budgets)[board] })
+  }
+
+  if not 0 <= switchboard < switchboard_count { fail :bad_switchboard }
+  if not watts >= 0.0 { fail :bad_budget }
+  @budgets[switchboard] = watts
 }
 
 // Fills `commands` with what each thruster should be doing by the next tick. Readings and commands
@@ -92,6 +121,7 @@ export fn Propulsion.tick(
   }
 
   claim identical(@thrusters, old @thrusters) and @tick_seconds == old @tick_seconds
+  claim identical(@budgets, old @budgets)
 
   claim if succeeds {
     every i, memory in @memories {
@@ -122,6 +152,7 @@ export fn Propulsion.tick(
   claim if succeeds {
     every board, draw in result.draws {
       identical(draw, rules.draw_of(@thrusters, commands, board, commands.size))
+        and draw <= @budgets[board]
     }
   }
 
@@ -131,6 +162,8 @@ export fn Propulsion.tick(
   wanted = if is_request_unreadable { Effort {} } else { request }
 
   find_envelopes(edit @envelopes, @thrusters, readings, @memories, @tick_seconds)
+  power.allow_cuts(edit @envelopes, @thrusters, @budgets)
+  power.supply(edit @parts, @thrusters, @envelopes, @budgets)
   scale = scale_of(@thrusters, readings)
   planned = @steering.aim(edit @parts, @envelopes, wanted, scale)
   for i, edit swing in @swings { swing = @steering.aims[i].swing_from(@envelopes[i].angle) }
@@ -140,6 +173,7 @@ export fn Propulsion.tick(
   _ = solver.solve(edit @parts, wanted, scale.lever())
 
   write_commands(edit commands, @envelopes, @swings, @parts)
+  draws = power.keep_within(edit commands, @thrusters, @envelopes, @budgets)
   prove every i, command in commands {
     rules.is_safe(@thrusters[i], readings[i], @memories[i], command, @tick_seconds)
   } by {
@@ -147,7 +181,7 @@ export fn Propulsion.tick(
   }
 
   remember(edit @memories, readings, commands)
-  (delivered, draws) = (produced_by(@thrusters, commands), power.draws_of(@thrusters, commands))
+  delivered = produced_by(@thrusters, commands)
   Report.new(wanted, delivered, planned, scale, is_request_unreadable, draws)
 }
 
