@@ -1,11 +1,15 @@
 // Keeps what the thrusters draw within their switchboards' budgets. The solver proposes how to
 // share a budget, and whatever it proposes, `keep_within` has the last word.
 
+import ./effort { Effort, Scale }
+import ./report
 import ./solver { Part }
 import ./thruster { Command, Envelope, Thruster, switchboard_count }
 
 // Watts, for each switchboard.
 pub type Watts = [F64; switchboard_count]
+
+pub const unlimited: Watts = [F64.infinity(); switchboard_count]
 
 // The solver is given a little less than each budget, which leaves room for its rounding.
 const planned_share = 1.0 - 1e-9
@@ -25,6 +29,36 @@ pub fn supply(edit parts: [Part], thrusters: [Thruster], envelopes: [Envelope], 
     if draw > budget { part.capacity *= (budget / draw).cbrt().powi(2) }
     if draw > 0.0 and part.capacity > 0.0 { part.appetite = min(draw / budget, 1.0) }
   }
+}
+
+// Returns whether more power would give a better answer, if the thrusters had swung and ramped. It
+// works in `parts`, and keeps only their positions.
+pub fn is_short(
+  edit parts: [Part],
+  thrusters: [Thruster],
+  envelopes: [Envelope],
+  budgets: Watts,
+  request: Effort,
+  scale: Scale,
+) -> Bool {
+  require thrusters.size == parts.size, envelopes.size == parts.size
+
+  if covers(budgets, draws_at(thrusters, i => envelopes[i].capacity)) { return false }
+
+  supply(edit parts, thrusters, envelopes, unlimited)
+  ideal = solver.solve(edit parts, request, scale.lever())
+  if covers(budgets, draws_at(thrusters, i => parts[i].thrust())) { return false }
+
+  supply(edit parts, thrusters, envelopes, budgets)
+  report.is_worse(solver.solve(edit parts, request, scale.lever()), ideal, request, scale)
+}
+
+fn covers(budgets: Watts, draws: Watts) -> Bool {
+  for board, draw in draws {
+    if draw > budgets[board] { return false }
+  }
+
+  true
 }
 
 // Where one tick's ramp down can't bring a switchboard within its budget, this lets its thrusters

@@ -51,7 +51,7 @@ test "with a stern thruster out, the others share the budget unevenly" {
   request = Effort { sway: 400e3 }
   before = rig.hold(request)
   expect 248e3 <= before.delivered.sway <= 256e3
-  expect before.push == :given_up and before.turn == :met
+  expect before.push == :given_up and before.turn == :met and before.is_short_of_power
 
   rig.readings[3].health = :failed
   after = rig.hold(request, seconds: 20)
@@ -60,7 +60,9 @@ test "with a stern thruster out, the others share the budget unevenly" {
 
 test "staying ready gives way to a push that the budget can just cover" {
   var rig = ferry_on(600e3)
-  report = rig.hold(Effort { sway: 145e3 })
+  request = Effort { sway: 145e3 }
+  for _ in 1..rig.ticks_in(30) { expect not rig.tick(request).is_short_of_power }
+  report = rig.tick(request)
   expect report.shortfall.push() <= 8e3 and report.turn == :met
 }
 
@@ -72,11 +74,12 @@ test "a cut is obeyed at once with the heading held, and thrust ramps up when po
   rig.set_budget(0, 300e3)
   cut = rig.tick(request)
   expect cut.turn == :met and cut.push == :given_up and cut.delivered.surge.abs() < 100.0
-  expect rig.commands.all(command => command.status == :working)
+  expect cut.is_short_of_power and rig.commands.all(command => command.status == :working)
   expect 92e3 <= rig.hold(request, seconds: 20).delivered.sway <= 100e3
 
   rig.set_budget(0, F64.infinity())
-  expect rig.tick(request).push == :catching_up
+  restored = rig.tick(request)
+  expect restored.push == :catching_up and not restored.is_short_of_power
   expect rig.hold(request, seconds: 9).shortfall.push() <= 8e3
 }
 
@@ -135,6 +138,31 @@ test "thrusters that are rated at zero take no notice of a budget of zero" {
   for _ in 0..300 {
     report = rig.tick(Effort { sway: 145e3 })
     expect report == plain.tick(Effort { sway: 145e3 }) and rig.commands == plain.commands
-    expect report.draws[0] == 0.0
+    expect report.draws[0] == 0.0 and not report.is_short_of_power
   }
+}
+
+test "a push that more power couldn't give isn't a shortage of power" {
+  var rig = ferry_on(each(2400e3, 2399e3))
+  request = Effort { sway: 500e3 }
+  for _ in 0..rig.ticks_in(30) {
+    report = rig.tick(request)
+    expect report.push == :given_up and not report.is_short_of_power
+  }
+}
+
+test "power is short from the first tick, just when it costs more than `met` allows" {
+  // 300 kW gives a quarter of the thrust. The tolerance is 2 kN of push, or 60.8 kN m of moment.
+  share = each(0.0, 0.95, 1.05)
+  request =
+    each(Effort { sway: 100e3 + share * 2e3 }, Effort { moment: -3041.4e3 - share * 60.8e3 })
+  var rig = ferry_on(300e3)
+  expect rig.tick(request).is_short_of_power == (share > 1.0)
+}
+
+test "a shortage is seen however much is asked, and not for a stick that's centered or garbled" {
+  var rig = Rig.new([Thruster { ..electric_ferry()[0], y: 0.0, max_thrust: 1.0 }])
+  rig.set_budget(0, each(0.0, 500e3))
+  expect rig.tick(each(Effort { surge: 1e18 }, Effort { moment: 1e18 })).is_short_of_power
+  expect not rig.tick(Effort { surge: each(0.0, F64.nan()) }).is_short_of_power
 }

@@ -17,14 +17,18 @@ pub data Report {
   // A part of this tick's request was NaN or beyond 1e18. The commands, and the rest of this
   // report, are those for a centered stick.
   is_request_unreadable: Bool,
-  // The watts that the commands draw from each switchboard.
+  // The watts that the commands draw from each switchboard. None is ever over its budget.
   draws: Watts,
+  // Once the thrusters had swung and ramped, unlimited power would give a better push or turn than
+  // the budgets can, by more than `met` allows.
+  is_short_of_power: Bool,
 }
 
 // A smaller miss than this share of the thrusters' capacity isn't worth an alarm.
 const tolerance = 0.005
 
-// `planned` is what the thrusters will give if the request and their health stay as they are.
+// `planned` is what the thrusters will give if the request, their health and the budgets stay as
+// they are.
 pub fn Report.new(
   request: Effort,
   delivered: Effort,
@@ -32,6 +36,7 @@ pub fn Report.new(
   scale: Scale,
   is_request_unreadable: Bool,
   draws: Watts,
+  is_short_of_power: Bool,
 ) -> Report {
   shortfall = request.minus(delivered)
   lasting = request.minus(planned)
@@ -42,6 +47,7 @@ pub fn Report.new(
     turn: outcome(shortfall.moment.abs(), lasting.moment.abs(), scale.moment_share(tolerance)),
     is_request_unreadable,
     draws,
+    is_short_of_power,
   }
 }
 
@@ -49,4 +55,18 @@ pub fn Report.new(
 // told to give up on something that's about to be met.
 fn outcome(miss: F64, lasting_miss: F64, allowed: F64) -> Outcome {
   if miss <= allowed { :met } else if lasting_miss <= allowed { :catching_up } else { :given_up }
+}
+
+// Returns whether one answer to a request falls further short than the best does, in push or in
+// turn, by more than `met` allows.
+pub fn is_worse(answer: Effort, best: Effort, request: Effort, scale: Scale) -> Bool {
+  (miss, least_miss, loss) = (request.minus(answer), request.minus(best), best.minus(answer))
+
+  // This compares the misses by the difference of their squares, since a huge request would leave
+  // too few digits to subtract one from the other.
+  both = miss.plus(least_miss)
+  loss.surge * both.surge + loss.sway * both.sway
+      > scale.push_share(tolerance) * (miss.push() + least_miss.push())
+    or loss.moment * both.moment
+      > scale.moment_share(tolerance) * (miss.moment.abs() + least_miss.moment.abs())
 }

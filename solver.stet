@@ -36,6 +36,8 @@ pub data Part {
   load: Vector = Vector.zero(),
 }
 
+pub fn Part.thrust(self) -> F64 { @load.length() * @capacity }
+
 // How cheap it is to miss each thing, compared with using thrust. A miss that could have been
 // avoided comes to about this share of the thrusters' capacity.
 const moment_softness = 1e-11

@@ -73,7 +73,7 @@ export fn Propulsion.new(thrusters: [Thruster], tick_seconds: F64) -> Propulsion
   Propulsion {
     thrusters,
     tick_seconds,
-    budgets: [F64.infinity(); switchboard_count],
+    budgets: power.unlimited,
     steering: Steering.new(thrusters.size),
     memories: List.filled(thrusters.size, Memory {}),
     envelopes: List.filled(thrusters.size, Envelope { status: :unreadable, angle: 0.0 }),
@@ -163,8 +163,10 @@ export fn Propulsion.tick(
 
   find_envelopes(edit @envelopes, @thrusters, readings, @memories, @tick_seconds)
   power.allow_cuts(edit @envelopes, @thrusters, @budgets)
-  power.supply(edit @parts, @thrusters, @envelopes, @budgets)
   scale = scale_of(@thrusters, readings)
+  is_short_of_power = power.is_short(edit @parts, @thrusters, @envelopes, @budgets, wanted, scale)
+
+  power.supply(edit @parts, @thrusters, @envelopes, @budgets)
   planned = @steering.aim(edit @parts, @envelopes, wanted, scale)
   for i, edit swing in @swings { swing = @steering.aims[i].swing_from(@envelopes[i].angle) }
   heading.pace_swings(edit @swings, edit @parts, @envelopes, wanted, planned, scale)
@@ -182,7 +184,7 @@ export fn Propulsion.tick(
 
   remember(edit @memories, readings, commands)
   delivered = produced_by(@thrusters, commands)
-  Report.new(wanted, delivered, planned, scale, is_request_unreadable, draws)
+  Report.new(wanted, delivered, planned, scale, is_request_unreadable, draws, is_short_of_power)
 }
 
 fn is_in_range(request: Effort) -> Bool {
@@ -211,9 +213,7 @@ fn write_commands(edit commands: [Command], envelopes: [Envelope], swings: [F64]
   require envelopes.size == commands.size, swings.size == commands.size, parts.size == commands.size
   claim every i, command in commands { envelopes[i].allows(command) }
 
-  for i, edit command in commands {
-    command = envelopes[i].command(swings[i], parts[i].load.length() * parts[i].capacity)
-  }
+  for i, edit command in commands { command = envelopes[i].command(swings[i], parts[i].thrust()) }
 }
 
 fn remember(edit memories: [Memory], readings: [Reading], commands: [Command]) {
