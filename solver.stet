@@ -46,6 +46,14 @@ const size_softness = 1e-4
 
 const tolerance = 1e-9
 
+// Rationing makes each trial of the prices several times slower, so a rationed problem makes fewer.
+// Its softer versions, which only lead up to it, are solved to this.
+const rough_tolerance = 1e-3
+
+// And a step may end once the dual's slope is down to this share of what it was. It mustn't end
+// past the lowest point, where the dual could be higher than before, or steps could go in circles.
+const flat_enough = 0.1
+
 // These bound the time that a tick takes.
 const max_newton_steps = 40
 const max_halvings = 100
@@ -242,19 +250,30 @@ fn Problem.find_prices(self, parts: [Part]) -> Triple {
   var prices = Triple.zero()
   for extra in [1e-3, 1e-6, 1e-9, 0.0] {
     softer = Problem { ..self, softness: @softness.plus_diagonal(extra) }
-    prices = softer.improve_prices(parts, prices)
+    allowed = if @is_rationed and extra > 0.0 { rough_tolerance } else { tolerance }
+    prices = softer.improve_prices(parts, prices, allowed)
   }
 
   prices
 }
 
-fn Problem.improve_prices(self, parts: [Part], start: Triple) -> Triple {
-  var prices = start
-  for _ in 0..max_newton_steps {
+fn Problem.improve_prices(self, parts: [Part], start: Triple, allowed: F64) -> Triple {
+  var prices = start, recent = @softness
+  for count in 0..max_newton_steps {
+    // High prices have too few digits left to meet the tolerance, and trying would be slow.
+    rounding = if @is_rationed { F64.epsilon() * prices.max_abs_component() } else { 0.0 }
     excess = @excess(parts, prices)
-    if excess.max_abs_component() <= tolerance { break }
+    if excess.max_abs_component() <= max(allowed, rounding) { break }
 
-    step = @curvature(parts, prices).solve(-excess)
+    // Steps can circle a corner where a budget meets two thrusters' limits, seeing one side of it
+    // at a time. The recent curvatures together show all its sides.
+    var curvature = @curvature(parts, prices)
+    if @is_rationed {
+      recent = recent.mean_with(curvature)
+      if count >= 6 and count % 2 == 0 { curvature = recent }
+    }
+
+    step = curvature.solve(-excess)
     prices += step * @step_share(parts, prices, step, excess.dot(step))
   }
 
@@ -272,6 +291,8 @@ fn Problem.step_share(self, parts: [Part], prices: Triple, step: Triple, first_s
   for _ in 0..max_halvings {
     middle = (short + long) / 2.0
     slope = @excess(parts, prices + step * middle).dot(step)
+    if @is_rationed and flat_enough * first_slope <= slope <= 0.0 { return middle }
+
     if slope > 0.0 {
       (long, long_slope) = (middle, slope)
     } else {
@@ -299,6 +320,10 @@ fn Matrix.plus_diagonal(self, d: F64) -> Matrix {
 fn Matrix.plus_outer(self, v: Triple, weight: F64) -> Matrix {
   scaled = v * weight
   Matrix { x: @x + v * scaled.x, y: @y + v * scaled.y, z: @z + v * scaled.z }
+}
+
+fn Matrix.mean_with(self, other: Matrix) -> Matrix {
+  Matrix { x: (@x + other.x) * 0.5, y: (@y + other.y) * 0.5, z: (@z + other.z) * 0.5 }
 }
 
 fn Matrix.times(self, v: Triple) -> Triple { vec3(@x.dot(v), @y.dot(v), @z.dot(v)) }

@@ -221,3 +221,33 @@ test "the search for prices converges within budgets too" {
     expect_convergence(random_rationed_parts(edit rng), edit rng)
   }
 }
+
+test "the search for prices doesn't go in circles between thrusters that are nearly opposed" {
+  parts = [
+    Part { ..ramping(30.0, -5.0, 4.8, 0.77), appetite: 0.83 },
+    Part { ..ramping(30.0, 5.0, 1.5, 0.65), appetite: 0.83 },
+    Part { ..ramping(-30.0, -5.0, 3.2, 0.7), appetite: 1.63, switchboard: 1 },
+    Part { ..ramping(-30.0, 5.0, 5.6, 0.09), appetite: 1.63, switchboard: 1 },
+  ]
+
+  problem = Problem.new(parts, Effort { surge: -49e3, sway: -12e3, moment: -340e3 }, 30.0)
+  expect problem.excess(parts, problem.find_prices(parts)).max_abs_component() <= 1e-6
+}
+
+fn rationed(x: F64, y: F64, capacity: F64, appetite: F64, angle: F64, low: F64, high: F64) -> Part {
+  ray = Ray { direction: direction_of(angle), low, high }
+  Part { position: vec2(x, y), capacity, appetite, reach: :along(ray) }
+}
+
+test "the search for prices gets out of a corner where a budget meets two thrusters' limits" {
+  parts = [
+    rationed(11.55312, -4.324464, 43684.03, 1.0, -1.099557, 0.2004287, 0.314887),
+    rationed(-6.845264, 1.695255, 70902.67, 0.471501, -0.1047647, 0.02219306, 0.09271227),
+    rationed(-24.6132, -4.024348, 53401.23, 1.0, 1.099557, 0.6169635, 0.7105943),
+    rationed(-27.87, 8.10406, 51840.08, 1.0, 0.1927006, 0.3950922, 0.4915427),
+  ]
+
+  wanted = Effort { surge: 29207.18, sway: 12839.28, moment: -1099869.4 }
+  problem = Problem.new(parts, wanted, 20.04272)
+  expect problem.excess(parts, problem.find_prices(parts)).max_abs_component() <= 1e-6
+}
