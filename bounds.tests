@@ -5,10 +5,10 @@
 // is out of reach. Their efforts form a convex set, so every other effort is within reach.
 
 import ./effort { Effort }
-import ./rig { Rig, pod, wrapped }
+import ./rig { Rig, electric_ferry, pod, wrapped }
 
-// Finds the least value of a convex function.
-fn least_of(limit: F64, f: fn(F64) -> F64) -> F64 {
+// Finds the least value of a function that falls and then rises, as a convex one does.
+pub fn least_of(limit: F64, f: fn(F64) -> F64) -> F64 {
   var low = -limit, high = limit
   for _ in 0..50 {
     third = (high - low) / 3.0
@@ -18,17 +18,57 @@ fn least_of(limit: F64, f: fn(F64) -> F64) -> F64 {
   f(low)
 }
 
+// Returns the greatest power that the thrusters have within their budgets, if each moves at some
+// speed along the way that it pushes.
+fn greatest_power(rig: Rig, speed_of: fn(Size) -> F64) -> F64 {
+  var power = 0.0, rationed = List<Mover>()
+  for i, thruster in rig.thrusters {
+    (speed, capacity, board) = (speed_of(i), rig.capacity_of(i), thruster.switchboard)
+    if thruster.rated_power == 0.0 or not rig.budgets[board].is_finite() {
+      power += capacity * speed
+    } else if capacity * speed > 0.0 {
+      share = capacity / thruster.max_thrust
+      watts = thruster.rated_power * share * share.sqrt()
+      rationed.push(Mover { board, power: capacity * speed, watts })
+    }
+  }
+
+  rationed.sort_by(mover => (mover.board, mover.watts / mover.power))
+  for movers in rationed.chunks_by(mover => mover.board) {
+    power += shared_power(movers, rig.budgets[movers[0].board])
+  }
+
+  power
+}
+
+// What a thruster gives and draws at its capacity.
+type Mover { board: Int, power: F64, watts: F64 }
+
+// The last watt has to buy the same from each thruster that isn't at its capacity, so their loads
+// go as the square of their power for each watt. Those with the most come first.
+fn shared_power(movers: [Mover], budget: F64) -> F64 {
+  var power = 0.0, left = budget
+  for i, mover in movers {
+    weight = movers[i..].sum(each => each.watts * (each.power / each.watts).powi(3))
+    level = (max(left, 0.0) / weight).cbrt()
+    if level * mover.power < mover.watts { return power + level * level * weight }
+    (power, left) = (power + mover.power, left - mover.watts)
+  }
+
+  power
+}
+
 // Returns the greatest pure push to starboard, which is the least power that they have while she
 // moves that way at 1 m/s, however she drifts and turns.
 pub fn greatest_sway(rig: Rig) -> F64 {
-  least_of(1000.0, drift => least_of(100.0, turn => {
-    var power = 0.0
-    for i, thruster in rig.thrusters {
-      power += rig.capacity_of(i) * (drift - turn * thruster.y).hypot(1.0 + turn * thruster.x)
-    }
+  least_of(1000.0, drift => least_of(100.0, turn => greatest_power(rig, i => {
+    (drift - turn * rig.thrusters[i].y).hypot(1.0 + turn * rig.thrusters[i].x)
+  })))
+}
 
-    power
-  }))
+// Returns the greatest moment within the budgets.
+pub fn greatest_turn(rig: Rig) -> F64 {
+  greatest_power(rig, i => rig.thrusters[i].x.hypot(rig.thrusters[i].y))
 }
 
 // Returns whether the thrusters could give a request if none swung by more than `degrees`, which
@@ -57,14 +97,12 @@ pub fn could_give(rig: Rig, request: Effort, degrees: F64, slack: F64) -> Bool {
 type Motion { ahead: F64, abeam: F64, turn: F64 }
 
 fn Motion.greatest_power(self, rig: Rig, swing: F64) -> F64 {
-  var power = 0.0
-  for i, thruster in rig.thrusters {
+  greatest_power(rig, i => {
+    thruster = rig.thrusters[i]
     (ahead, abeam) = (@ahead - @turn * thruster.y, @abeam + @turn * thruster.x)
     off_course = max(wrapped(abeam.atan2(ahead) - rig.readings[i].angle).abs() - swing, 0.0)
-    power += rig.capacity_of(i) * ahead.hypot(abeam) * max(off_course.cos(), 0.0)
-  }
-
-  power
+    ahead.hypot(abeam) * max(off_course.cos(), 0.0)
+  })
 }
 
 fn Motion.least_power(self, request: Effort, slack: F64) -> F64 {
@@ -86,4 +124,20 @@ test "the bound knows what one thruster can reach" {
   expect not could_give(rig, request.times(1.01), 31.0, 10.0)
   expect not could_give(rig, Effort { ..request, moment: 490e3 }, 90.0, 10.0)
   expect could_give(rig, Effort { surge: -5.0 }, 10.0, 10.0)
+}
+
+test "the bound agrees with the figures that the owner worked out for the ferry's budgets" {
+  var rig = Rig.new(electric_ferry())
+  rig.set_budget(0, 300e3)
+  expect greatest_sway(rig).is_near(100e3, 50.0) and greatest_turn(rig).is_near(3041.4e3, 50.0)
+
+  rig.set_budget(0, 1228.8e3)
+  rig.readings[3].health = :failed
+  expect greatest_sway(rig).is_near(211.7e3, 50.0)
+
+  var split = Rig.new(electric_ferry(stern_switchboard: 1))
+  for (watts, sway) in [(150e3, 130.8e3), (0.0, 32.9e3)] {
+    split.set_budget(1, watts)
+    expect greatest_sway(split).is_near(sway, 50.0)
+  }
 }

@@ -109,6 +109,42 @@ pub fn random_working_rig(edit rng: random.Rng) -> Rig {
   }
 }
 
+// The same vessel just after setup, with its thrusters rated and on up to three switchboards. Some
+// need several times the power of others for their thrust, and a few need none.
+pub fn electrified(plain: Rig, edit rng: random.Rng) -> Rig {
+  (first, count, is_even) = (rng.below(6), rng.between(1, 3), rng.chance(0.3))
+  thrusters = plain.thrusters.map(thruster => {
+    watts_a_newton = if is_even {
+      6.0
+    } else if rng.chance(0.1) {
+      0.0
+    } else {
+      2.0 + 10.0 * rng.float()
+    }
+
+    Thruster {
+      ..thruster,
+      rated_power: watts_a_newton * thruster.max_thrust,
+      switchboard: first + rng.below(count),
+    }
+  })
+
+  var rig = Rig.new(thrusters, plain.drive)
+  rig.readings = plain.readings
+  rig
+}
+
+// Most budgets are well below what their thrusters could draw, and some are zero or infinite.
+pub fn Rig.ration(edit self, edit rng: random.Rng) {
+  for board in 0..8 {
+    @set_budget(board, match rng.below(10) {
+      0 => 0.0
+      1 => F64.infinity()
+      else => rng.float().powi(2) * @draw_at(board, i => @capacity_of(i))
+    })
+  }
+}
+
 pub fn Rig.damage(edit self, edit rng: random.Rng) {
   for edit reading in @readings {
     reading.health = match rng.below(6) {

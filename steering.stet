@@ -9,6 +9,7 @@
 
 import math { pi }
 import ./effort { Effort, Scale, Vector, shorter_way }
+import ./ration
 import ./ready
 import ./solver { Arc, Part }
 import ./thruster { Envelope }
@@ -17,7 +18,10 @@ import ./thruster { Envelope }
 // given up for the sake of the leashes.
 const nudge = 0.02
 
-// The most moment that's given up for them, which is too little to be reported.
+// The ready pattern spends power too, and the best plan may already have lost this much push to it.
+const pattern_cost = 0.0005
+
+// The most moment that's given up for the leashes, which is too little to be reported.
 const spare_moment = 0.002
 
 const leash = 10.0.to_radians()
@@ -69,7 +73,7 @@ pub fn Steering.aim(
 
   var planned = best
   if @strains_a_leash(parts) { planned = @plan_within(edit parts, leash, request, scale) }
-  if not can_spare(best.minus(planned), nudge, scale) {
+  if not can_spare(best.minus(planned), spare_push(parts), scale) {
     planned = @let_out_leashes(edit parts, home_swing, request, best, scale)
   }
 
@@ -99,9 +103,9 @@ fn Steering.let_out_leashes(
 
     // A short swing has to win back much of the push. Otherwise a slow nudge could walk one
     // thruster right round, a step at a time, when a single swing of the others would have done.
-    spare_push = if degrees < nudge_degrees { nudge / 2.0 } else { nudge }
+    spare = if degrees < nudge_degrees { nudge / 2.0 } else { spare_push(parts) }
     planned = @plan_within(edit parts, length, request, scale)
-    if can_spare(best.minus(planned), spare_push, scale) {
+    if can_spare(best.minus(planned), spare, scale) {
       // The usual leash then ends where this one did, so the next tick can't swing any further.
       @move_homes(parts, length - leash)
       return planned
@@ -114,9 +118,12 @@ fn Steering.let_out_leashes(
   best
 }
 
-fn can_spare(loss: Effort, spare_push: F64, scale: Scale) -> Bool {
-  loss.push() <= scale.push_share(spare_push)
-    and loss.moment.abs() <= scale.moment_share(spare_moment)
+fn spare_push(parts: [Part]) -> F64 {
+  if ration.is_rationed(parts) { nudge - pattern_cost } else { nudge }
+}
+
+fn can_spare(loss: Effort, push: F64, scale: Scale) -> Bool {
+  loss.push() <= scale.push_share(push) and loss.moment.abs() <= scale.moment_share(spare_moment)
 }
 
 // A thruster that's out of use, or has just come into use, is at home wherever it points. Returns
