@@ -1,9 +1,9 @@
 import math { tau }
 import random
-import ./bounds { could_give }
+import ./bounds { could_give, greatest_sway }
 import ./effort { direction_of }
 import ./rig {
-  Rig, electric_ferry, ferry, is_close, pod, random_possible_request, random_request,
+  Rig, electric_ferry, electrified, ferry, is_close, pod, random_possible_request, random_request,
   random_working_rig, wrapped,
 }
 import ./thruster { Thruster }
@@ -323,4 +323,70 @@ test "a budget that wobbles by a few percent doesn't swing the ferry's thrusters
   })
 
   expect degrees <= 40.0
+}
+
+fn rationed_trial(edit rng: random.Rng) -> Trial {
+  var rig = electrified(random_working_rig(edit rng), edit rng)
+  rig.ration(edit rng)
+  from = rig.fitted(random_request(edit rng, 0.7 * rng.float().powi(2) * rig.capacity()))
+  to = from.plus(rig.fitted(random_nudge(edit rng, 0.02 * rig.capacity())))
+  if nudges_in(from, rig) <= 1.0 < nudges_in(to, rig) { _ = rig.tick(to) }
+  _ = rig.settle(from)
+  Trial { rig, from, to }
+}
+
+test "within any budgets, a nudge swings past 40 degrees only if it has to" {
+  set_time_limit(120s)
+  var rng = random.new(6), excused_count = 0
+  for _ in 0..300 {
+    trial = rationed_trial(edit rng)
+    degrees = trial.degrees(1)
+    if degrees <= 40.001 { continue }
+
+    expect not trial.could_do_with((degrees - 10.001).clamp(40.0, 90.0))
+    expect degrees <= 180.001
+    excused_count += 1
+  }
+
+  expect excused_count <= 12
+}
+
+test "on any vessel, budgets that wobble by 3% either way keep the thrusters on their leashes" {
+  set_time_limit(120s)
+  var rng = random.new(7)
+  for _ in 0..200 {
+    trial = rationed_trial(edit rng)
+    var rig = copy trial.rig
+    degrees = degrees_swept_while(edit rig, rig.ticks_in(20), (edit swept, tick) => {
+      if tick % 5 == 0 {
+        for board, watts in trial.rig.budgets {
+          swept.set_budget(board, watts * (0.97 + 0.06 * rng.float()))
+        }
+      }
+
+      _ = swept.tick(trial.from)
+    })
+
+    expect degrees <= 20.001
+  }
+}
+
+test "as a budget creeps down, staying ready and calm never cost more than a nudge" {
+  var rig = Rig.new(electric_ferry(stern_switchboard: 1))
+  request = Effort { sway: 200e3 }
+  _ = rig.hold(request)
+  for step in reverse 0..100 {
+    rig.set_budget(1, 4e3 * F64(step))
+    _ = rig.settle(request)
+    expect rig.tick(request).delivered.sway >= min(greatest_sway(rig), 200e3) - nudge_newtons
+  }
+}
+
+test "with no power at all the thrusters stay put, and a move of the stick isn't its first" {
+  var rig = Rig.new(electric_ferry())
+  rig.set_budget(0, 0.0)
+  expect degrees_swept(edit rig, [Effort { sway: 60e3 }], 5) == 0.0
+
+  rig.set_budget(0, 300e3)
+  expect rig.hold(Effort { sway: 9e3 }).push == :met
 }
