@@ -17,6 +17,11 @@ dist/dock failure > dist/dock.txt
 grep -q 'THRUSTER FAILED$' dist/dock.txt
 grep -q 'alongside$' dist/dock.txt
 
+# The log has the draw and the budget, with the alarm while the generator is out and not after.
+dist/dock generator > dist/dock.txt
+grep -q ' 400    400  SHORT OF POWER  PUSH GIVEN UP$' dist/dock.txt
+grep -q ' 2400  alongside$' dist/dock.txt
+
 compile hosts/c/docking_test.c hosts/c/docking.c hosts/c/ferry.c -o dist/docking_test
 dist/docking_test
 

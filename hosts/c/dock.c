@@ -18,6 +18,10 @@ static void print_line(const Docking *docking, const char *note) {
       printf("  %11s", "dropped");
     }
   }
+  if (docking->run->trip_at > 0) {
+    printf("  %5.0f %6.0f", docking->report.draws.data[MAIN_SWITCHBOARD] / 1e3, docking->budget / 1e3);
+  }
+  if (docking->report.is_short_of_power) printf("  SHORT OF POWER");
   printf("%s%s\n", *note ? "  " : "", note);
 }
 
@@ -29,19 +33,23 @@ static const char *alarm_for(const Docking *docking) {
 }
 
 static int play(const Run *run) {
-  puts("time    gap heading  sideways kN   each thruster's kN, and its angle in degrees");
-  puts("   s      m degrees  asked given      bow port     bow stbd   stern port   stern stbd");
+  printf("time    gap heading  sideways kN   each thruster's kN, and its angle in degrees%s\n",
+         run->trip_at > 0 ? "         power in kW" : "");
+  printf("   s      m degrees  asked given      bow port     bow stbd   stern port   stern stbd%s\n",
+         run->trip_at > 0 ? "   draw budget" : "");
 
   Docking docking = docking_begin(run);
   while (!docking_is_alongside(&docking) && docking_time(&docking) < 600) {
     const char *last_alarm = alarm_for(&docking);
     thrust_Status last_status = docking.commands[STERN_STARBOARD].status;
+    bool was_short = docking.report.is_short_of_power;
     docking_tick(&docking);
 
     const char *alarm = alarm_for(&docking);
     if (last_status == thrust_Status_working && docking.commands[STERN_STARBOARD].status != last_status) {
       print_line(&docking, "THRUSTER FAILED");
-    } else if (docking.ticks % 100 == 0 || strcmp(alarm, last_alarm) != 0) {
+    } else if (docking.ticks % 100 == 0 || strcmp(alarm, last_alarm) != 0 ||
+               docking.report.is_short_of_power != was_short) {
       print_line(&docking, alarm);
     }
   }

@@ -10,7 +10,11 @@ const Run runs[RUN_COUNT] = {
     [ONSHORE] = {.name = "onshore", .wind = 18, .failure_at = 110},
     [SQUALL] = {.name = "squall", .wind = -18, .failure_at = 60, .squall_at = 80},
     [WORN] = {.name = "worn", .wind = -18, .failure_at = 60, .is_worn = true},
+    [GENERATOR] = {.name = "generator", .wind = -18, .trip_at = 60, .return_at = 100},
 };
+
+// The watts that each generator can spare for the thrusters.
+static const double LARGE_GENERATOR = 2000e3, SMALL_GENERATOR = 400e3;
 
 static void give_up(const char *why) {
   fprintf(stderr, "%s\n", why);
@@ -29,6 +33,7 @@ Docking docking_begin(const Run *run) {
       .ferry = {.north = -4, .east = -30, .heading = 0.03},
       .mark = -30,
       .felt_wind = run->wind,
+      .budget = INFINITY,
   };
   for (int i = 0; i < THRUSTER_COUNT; i++) docking.ferry.thrusters[i].health.kind = thrust_Health_healthy;
   return docking;
@@ -51,11 +56,13 @@ static double wind_at(const Run *run, double time) {
 }
 
 // The mark slows down well before the berth, so that she doesn't overrun it, and waits for her if
-// she falls behind.
+// she falls behind. While she's short of power it keeps to her pace, or the trim would wind up as she
+// made up the ground afterward, and carry her into the fenders.
 static void move_mark(Docking *docking) {
   double wanted_speed = fmin(0.25, -docking->mark / 28);
   docking->mark_speed += (wanted_speed - docking->mark_speed) * TICK_SECONDS / 4;
-  docking->mark += docking->mark_speed * TICK_SECONDS;
+  double pace = docking->report.is_short_of_power ? docking->ferry.sway : docking->mark_speed;
+  docking->mark += pace * TICK_SECONDS;
   if (docking->mark > docking->ferry.east + 2) {
     docking->mark = docking->ferry.east + 2;
     docking->mark_speed = 0;
@@ -104,6 +111,17 @@ static void read_sensors(Docking *docking) {
   }
 }
 
+static void update_budget(Docking *docking) {
+  const Run *run = docking->run;
+  double time = docking_time(docking);
+  bool is_tripped = time >= run->trip_at && (run->return_at == 0 || time < run->return_at);
+  docking->budget = SMALL_GENERATOR + (is_tripped ? 0 : LARGE_GENERATOR);
+
+  thrust_NothingOrBudgetProblem result =
+      thrust_Propulsion_set_budget(&docking->propulsion, MAIN_SWITCHBOARD, docking->budget);
+  if (result.kind != thrust_NothingOrBudgetProblem_ok) give_up("a budget was refused");
+}
+
 void docking_tick(Docking *docking) {
   const Run *run = docking->run;
   double time = docking_time(docking), wind = wind_at(run, time);
@@ -111,6 +129,7 @@ void docking_tick(Docking *docking) {
     docking->ferry.thrusters[STERN_STARBOARD].health.kind = thrust_Health_failed;
   }
 
+  if (run->trip_at > 0) update_budget(docking);
   read_sensors(docking);
   docking->felt_wind += (wind - docking->felt_wind) * TICK_SECONDS / 3;
   move_mark(docking);

@@ -12,10 +12,12 @@ typedef struct {
   double wind;        // Meters a second toward the berth, so a negative one blows her off it.
   double failure_at;  // When the starboard stern thruster quits.
   double squall_at;   // When the wind rises by half, for a minute.
+  double trip_at;     // When the larger of her two generators trips.
+  double return_at;   // When it's back on the switchboard.
   bool is_worn;       // The drives are sluggish, and their sensors are noisy.
 } Run;
 
-enum { CALM, CROSSWIND, FAILURE, ONSHORE, SQUALL, WORN, RUN_COUNT };
+enum { CALM, CROSSWIND, FAILURE, ONSHORE, SQUALL, WORN, GENERATOR, RUN_COUNT };
 extern const Run runs[RUN_COUNT];
 
 typedef struct {
@@ -30,6 +32,7 @@ typedef struct {
   thrust_Effort trim;
 
   // What went into the library on the last tick, and what came out.
+  double budget;
   thrust_Effort request;
   thrust_Reading readings[THRUSTER_COUNT];
   thrust_Command commands[THRUSTER_COUNT];

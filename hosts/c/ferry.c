@@ -1,8 +1,9 @@
 #include "ferry.h"
 #include <math.h>
 
-#define POD(ahead, starboard) \
-  {.x = ahead, .y = starboard, .max_thrust = 100e3, .ramp_speed = 25e3, .swivel_speed = M_PI / 12}
+#define POD(ahead, starboard)                                                                      \
+  {.x = ahead, .y = starboard, .max_thrust = 100e3, .ramp_speed = 25e3, .swivel_speed = M_PI / 12, \
+   .rated_power = 600e3, .switchboard = MAIN_SWITCHBOARD}
 
 const thrust_Thruster ferry_thrusters[THRUSTER_COUNT] = {
     POD(30, -5), POD(30, 5), POD(-30, -5), POD(-30, 5)};

@@ -6,6 +6,9 @@
 
 enum { BOW_PORT, BOW_STARBOARD, STERN_PORT, STERN_STARBOARD, THRUSTER_COUNT };
 
+// It feeds all four thrusters.
+enum { MAIN_SWITCHBOARD };
+
 extern const thrust_Thruster ferry_thrusters[THRUSTER_COUNT];
 
 // Her mass along each axis, with the water that she drags along: kg, kg and kg m^2.

@@ -62,6 +62,30 @@ static void test_refusals(void) {
   bench_end(&bench);
 }
 
+static void set_budget(Bench *bench, int switchboard, double watts) {
+  thrust_NothingOrBudgetProblem result = thrust_Propulsion_set_budget(&bench->propulsion, switchboard, watts);
+  CHECK(result.kind == thrust_NothingOrBudgetProblem_ok);
+}
+
+static thrust_BudgetProblem budget_problem(Bench *bench, int switchboard, double watts) {
+  thrust_NothingOrBudgetProblem result = thrust_Propulsion_set_budget(&bench->propulsion, switchboard, watts);
+  CHECK(result.kind == thrust_NothingOrBudgetProblem_failed);
+  return result.failed;
+}
+
+static void test_refused_budgets(void) {
+  Bench bench = bench_begin(ferry_thrusters, THRUSTER_COUNT, 0.1);
+  set_budget(&bench, 0, 300e3);
+  CHECK(budget_problem(&bench, 0, NAN) == thrust_BudgetProblem_bad_budget);
+  CHECK(budget_problem(&bench, 0, -1) == thrust_BudgetProblem_bad_budget);
+  CHECK(budget_problem(&bench, 8, 1e6) == thrust_BudgetProblem_bad_switchboard);
+  CHECK(budget_problem(&bench, -1, 1e6) == thrust_BudgetProblem_bad_switchboard);
+
+  thrust_Report report = hold(&bench, (thrust_Effort){.sway = 300e3}, 300);
+  CHECK(report.is_short_of_power && 299e3 < report.draws.data[0] && report.draws.data[0] <= 300e3);
+  bench_end(&bench);
+}
+
 static void test_garbled_request(void) {
   Bench bench = bench_begin(ferry_thrusters, THRUSTER_COUNT, 0.1);
   thrust_Effort request = {.sway = 145e3};
@@ -123,8 +147,9 @@ static void test_tick_lengths(void) {
   }
 }
 
-// Throws the stick about over thrusters in a ring, and then checks that they settle.
-static void test_speed(size_t count, int moves) {
+// Throws the stick about over thrusters in a ring, and then checks that they settle. They're on two
+// switchboards, whose budgets are `power_share` of their rated powers.
+static void test_speed(size_t count, int moves, double power_share) {
   thrust_Thruster *thrusters = calloc(count, sizeof *thrusters);
   CHECK(thrusters);
   for (size_t i = 0; i < count; i++) {
@@ -132,16 +157,19 @@ static void test_speed(size_t count, int moves) {
     thrusters[i] = ferry_thrusters[0];
     thrusters[i].x = 40 * cos(around);
     thrusters[i].y = 7 * sin(around);
+    thrusters[i].switchboard = i % 2;
   }
 
   Bench bench = bench_begin(thrusters, count, 0.1);
+  for (int i = 0; i < 2; i++) set_budget(&bench, i, power_share * count / 2 * 600e3);
   double all = count * 100e3;
   clock_t start = clock();
   for (int i = 0; i < moves; i++) {
     hold(&bench, (thrust_Effort){all * sin(i) / 2, all * sin(i * 1.7), all * 15 * sin(i * 2.3)}, 20);
   }
   double seconds = (double)(clock() - start) / CLOCKS_PER_SEC / (moves * 20);
-  printf("%zu thrusters: %.0f microseconds a tick\n", count, seconds * 1e6);
+  printf("%zu thrusters on %.0f%% power: %.0f microseconds a tick\n", count, power_share * 100,
+         seconds * 1e6);
   CHECK(seconds < count * 250e-6);
 
   thrust_Report report = hold(&bench, (thrust_Effort){.sway = all / 2}, 250);
@@ -152,11 +180,14 @@ static void test_speed(size_t count, int moves) {
 
 int main(void) {
   test_refusals();
+  test_refused_budgets();
   test_garbled_request();
   test_faulty_readings();
   test_sensor_errors();
   test_tick_lengths();
-  test_speed(4, 1000);
-  test_speed(1000, 10);
+  test_speed(4, 1000, 1);
+  test_speed(4, 1000, 0.4);
+  test_speed(1000, 10, 1);
+  test_speed(1000, 10, 0.4);
   return 0;
 }
