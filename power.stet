@@ -3,6 +3,7 @@
 
 import ./effort { Effort, Scale }
 import ./report
+import ./rules
 import ./solver { Part }
 import ./thruster { Command, Envelope, Thruster, switchboard_count }
 
@@ -18,7 +19,7 @@ const planned_share = 1.0 - 1e-9
 pub fn supply(edit parts: [Part], thrusters: [Thruster], envelopes: [Envelope], budgets: Watts) {
   require thrusters.size == parts.size, envelopes.size == parts.size
 
-  full_draws = draws_at(thrusters, i => envelopes[i].capacity)
+  full_draws = draws_at(thrusters, envelopes, envelope => envelope.capacity)
   for i, edit part in parts {
     (thruster, capacity) = (thrusters[i], envelopes[i].capacity)
     switchboard = thruster.switchboard
@@ -43,11 +44,11 @@ pub fn is_short(
 ) -> Bool {
   require thrusters.size == parts.size, envelopes.size == parts.size
 
-  if covers(budgets, draws_at(thrusters, i => envelopes[i].capacity)) { return false }
+  if covers(budgets, draws_at(thrusters, envelopes, envelope => envelope.capacity)) { return false }
 
   supply(edit parts, thrusters, envelopes, unlimited)
   ideal = solver.solve(edit parts, request, scale.lever())
-  if covers(budgets, draws_at(thrusters, i => parts[i].thrust())) { return false }
+  if covers(budgets, draws_at(thrusters, parts, part => part.thrust())) { return false }
 
   supply(edit parts, thrusters, envelopes, budgets)
   report.is_worse(solver.solve(edit parts, request, scale.lever()), ideal, request, scale)
@@ -65,13 +66,40 @@ fn covers(budgets: Watts, draws: Watts) -> Bool {
 // be cut back as far as they need to be.
 pub fn allow_cuts(edit envelopes: [Envelope], thrusters: [Thruster], budgets: Watts) {
   require thrusters.size == envelopes.size
+  proved require every thruster in thrusters { rules.is_valid(thruster) }
+  proved require every budget in budgets { budget >= 0.0 }
 
-  least_draws = draws_at(thrusters, i => envelopes[i].low_thrust)
+  claim every i, envelope in envelopes {
+    identical(
+      envelope,
+      (old envelopes)[i].allowing_cut(
+        not rules.covers(budgets, thrusters, lows(old envelopes), thrusters[i].switchboard)
+      ),
+    )
+  }
+
+  claim every board in 0..switchboard_count {
+    rules.covers(budgets, thrusters, lows(envelopes), board)
+  }
+
+  least_draws = draws_at(thrusters, envelopes, envelope => envelope.low_thrust)
   for i, edit envelope in envelopes {
     board = thrusters[i].switchboard
-    if least_draws[board] > budgets[board] { envelope.low_thrust = 0.0 }
+    envelope = envelope.allowing_cut(not least_draws[board] <= budgets[board])
+  }
+
+  prove every board in 0..switchboard_count {
+    rules.covers(budgets, thrusters, lows(envelopes), board)
+  } by {
+    if rules.covers(budgets, thrusters, lows(old envelopes), board) {
+      same_draw(thrusters, lows(envelopes), lows(old envelopes), board, thrusters.size)
+    } else {
+      no_draw(thrusters, lows(envelopes), board, thrusters.size)
+    }
   }
 }
+
+pub spec fn lows(envelopes: [Envelope]) -> [F64] { envelopes.map(envelope => envelope.low_thrust) }
 
 // Gives the least thrust that they may have to the thrusters of any switchboard that's over its
 // budget. Returns the draws.
@@ -82,18 +110,79 @@ pub fn keep_within(
   budgets: Watts,
 ) -> Watts {
   require thrusters.size == commands.size, envelopes.size == commands.size
+  proved require every thruster in thrusters { rules.is_valid(thruster) }
+  proved require every board in 0..switchboard_count {
+    rules.covers(budgets, thrusters, lows(envelopes), board)
+  }
 
-  proposed = draws_at(thrusters, i => commands[i].thrust)
+  proved require every i, command in commands { envelopes[i].allows(command) }
+
+  claim every i, command in commands { envelopes[i].allows(command) }
+  claim every board, draw in result {
+    identical(draw, rules.draw_of(thrusters, rules.thrusts_of(commands), board))
+      and draw <= budgets[board]
+  }
+
+  proposed = draws_at(thrusters, commands, command => command.thrust)
   for i, edit command in commands {
     board = thrusters[i].switchboard
     if not proposed[board] <= budgets[board] { command.thrust = envelopes[i].low_thrust }
   }
 
-  draws_at(thrusters, i => commands[i].thrust)
+  spec thrusts = rules.thrusts_of(commands)
+  prove every board, budget in budgets { rules.draw_of(thrusters, thrusts, board) <= budget } by {
+    kept = if proposed[board] <= budget { rules.thrusts_of(old commands) } else { lows(envelopes) }
+    same_draw(thrusters, thrusts, kept, board, thrusters.size)
+  }
+
+  draws_at(thrusters, commands, command => command.thrust)
 }
 
-fn draws_at(thrusters: [Thruster], thrust_of: fn(Size) -> F64) -> Watts {
+// There's one item for each thruster.
+fn draws_at<T>(thrusters: [Thruster], items: [T], thrust_of: pure fn(T) -> F64) -> Watts {
+  require items.size == thrusters.size
+
+  spec thrusts = items.map(thrust_of)
+  claim every board, draw in result { identical(draw, rules.draw_of(thrusters, thrusts, board)) }
+
   var draws: Watts = [0.0; switchboard_count]
-  for i, thruster in thrusters { draws[thruster.switchboard] += thruster.draw(thrust_of(i)) }
+  for i, thruster in thrusters {
+    invariant every board, draw in draws {
+      identical(draw, rules.draw_of_first(thrusters, thrusts, board, i))
+    }
+
+    draws[thruster.switchboard] += thruster.draw(thrust_of(items[i]))
+  }
+
   draws
+}
+
+// A switchboard's draw depends only on its own thrusters' thrusts.
+pub proof fn same_draw(thrusters: [Thruster], a: [F64], b: [F64], board: Int, count: Int) {
+  require a.size == thrusters.size, b.size == thrusters.size, 0 <= count <= thrusters.size
+  require every i, thruster in thrusters {
+    if thruster.switchboard == board { identical(a[i], b[i]) }
+  }
+
+  claim identical(
+    rules.draw_of_first(thrusters, a, board, count),
+    rules.draw_of_first(thrusters, b, board, count),
+  )
+
+  if count > 0 { same_draw(thrusters, a, b, board, count - 1) }
+}
+
+proof fn no_draw(thrusters: [Thruster], thrusts: [F64], board: Int, count: Int) {
+  require thrusts.size == thrusters.size, 0 <= count <= thrusters.size
+  require every thruster in thrusters { rules.is_valid(thruster) }
+  require every i, thruster in thrusters {
+    if thruster.switchboard == board { identical(thrusts[i], 0.0) }
+  }
+
+  claim rules.draw_of_first(thrusters, thrusts, board, count) == 0.0
+
+  if count > 0 {
+    no_draw(thrusters, thrusts, board, count - 1)
+    prove rules.watts(thrusters[count - 1], 0.0) == 0.0
+  }
 }

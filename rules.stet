@@ -42,17 +42,19 @@ pub spec fn is_in_range(memory: Memory) -> Bool {
   memory.read_angle.abs() <= 1e9 and 0.0 <= memory.command.thrust <= 1e9
 }
 
+// `may_cut` is whether one tick's ramp down would leave its switchboard over its budget.
 pub spec fn is_safe(
   thruster: Thruster,
   reading: Reading,
   last: Memory,
   command: Command,
   seconds: F64,
+  may_cut: Bool,
 ) -> Bool {
   command.angle.is_finite()
     and never_pushes_too_hard(thruster, reading, command)
     and never_swings_too_fast(thruster, reading, last.command, command, seconds)
-    and never_ramps_too_fast(thruster, reading, last.command, command, seconds)
+    and never_ramps_too_fast(thruster, reading, last.command, command, seconds, may_cut)
     and never_jumps_up(thruster, last.command, command, seconds)
     and never_outruns_its_sensors(thruster, reading, command, seconds)
     and is_dropped_only_if_faulty(reading, command)
@@ -84,18 +86,20 @@ pub spec fn starting_angle(thruster: Thruster, reading: Reading, last: Command) 
   if least <= in_turn <= most { in_turn } else if in_turn > most { most } else { least }
 }
 
-// Only being dropped, or starting above its limit, cuts a thruster back any faster.
+// Only being dropped, starting above its limit, or a budget cuts a thruster back any faster.
 spec fn never_ramps_too_fast(
   thruster: Thruster,
   reading: Reading,
   last: Command,
   command: Command,
   seconds: F64,
+  may_cut: Bool,
 ) -> Bool {
   (start, most) = (starting_thrust(thruster, reading, last), thruster.ramp_speed * seconds)
   limit = thrust_limit(thruster, reading)
   if command.status is :working {
-    command.thrust <= start + most and (command.thrust >= start - most or command.thrust == limit)
+    command.thrust <= start + most
+      and (command.thrust >= start - most or command.thrust == limit or may_cut)
   }
 }
 
@@ -172,13 +176,44 @@ pub spec fn effort_of(thrusters: [Thruster], commands: [Command], count: Int) ->
   }
 }
 
-// What those of the first `count` commands that are on one switchboard draw together.
-pub spec fn draw_of(thrusters: [Thruster], commands: [Command], board: Int, count: Int) -> F64 {
-  if not 0 < count <= min(thrusters.size, commands.size) { return 0.0 }
+pub spec fn thrusts_of(commands: [Command]) -> [F64] { commands.map(command => command.thrust) }
 
-  (thruster, before) = (thrusters[count - 1], draw_of(thrusters, commands, board, count - 1))
+// What the thrusters on one switchboard draw together at some thrusts.
+pub spec fn draw_of(thrusters: [Thruster], thrusts: [F64], board: Int) -> F64 {
+  draw_of_first(thrusters, thrusts, board, thrusters.size)
+}
+
+pub spec fn draw_of_first(thrusters: [Thruster], thrusts: [F64], board: Int, count: Int) -> F64 {
+  if not 0 < count <= min(thrusters.size, thrusts.size) { return 0.0 }
+
+  (thruster, before) = (thrusters[count - 1], draw_of_first(thrusters, thrusts, board, count - 1))
   if thruster.switchboard != board { return before }
-  before + watts(thruster, commands[count - 1].thrust)
+  before + watts(thruster, thrusts[count - 1])
+}
+
+// Whether a switchboard's budget covers what its thrusters draw at some thrusts.
+pub spec fn covers(budgets: [F64], thrusters: [Thruster], thrusts: [F64], board: Int) -> Bool {
+  0 <= board < budgets.size and draw_of(thrusters, thrusts, board) <= budgets[board]
+}
+
+pub spec fn all_ramped_down(
+  thrusters: [Thruster],
+  readings: [Reading],
+  memories: [Memory],
+  seconds: F64,
+) -> [F64] {
+  if readings.size != thrusters.size or memories.size != thrusters.size { return [] }
+  range_list(0, thrusters.size)
+    .map(i => ramped_down(thrusters[i], readings[i], memories[i], seconds))
+}
+
+// The least thrust that one tick's ramp down can reach.
+pub spec fn ramped_down(thruster: Thruster, reading: Reading, last: Memory, seconds: F64) -> F64 {
+  if reading.health is :failed or not is_readable(reading) { return 0.0 }
+
+  least = starting_thrust(thruster, reading, last.command) - thruster.ramp_speed * seconds
+  limit = thrust_limit(thruster, reading)
+  if least > limit { limit } else if least >= 0.0 { least } else { 0.0 }
 }
 
 // A share to the power of 1.5 is the share times its square root.

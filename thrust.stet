@@ -12,7 +12,8 @@ import ./rules
 import ./solver { Part }
 import ./steering { Steering }
 import ./thruster {
-  Command, Envelope, Memory, Reading, Thruster, safe_within_envelope, switchboard_count,
+  Command, Envelope, Memory, Reading, Thruster, low_is_ramped_down, safe_within_envelope,
+  switchboard_count,
 }
 
 // `bad_thruster` has the index of the first one that's out of range.
@@ -129,9 +130,11 @@ export fn Propulsion.tick(
     }
   }
 
+  spec least = rules.all_ramped_down(old @thrusters, readings, old @memories, old @tick_seconds)
   claim if succeeds {
     every i, command in commands {
-      rules.is_safe(@thrusters[i], readings[i], (old @memories)[i], command, @tick_seconds)
+      may_cut = not rules.covers(@budgets, @thrusters, least, @thrusters[i].switchboard)
+      rules.is_safe(@thrusters[i], readings[i], (old @memories)[i], command, @tick_seconds, may_cut)
     }
   }
 
@@ -151,7 +154,7 @@ export fn Propulsion.tick(
 
   claim if succeeds {
     every board, draw in result.draws {
-      identical(draw, rules.draw_of(@thrusters, commands, board, commands.size))
+      identical(draw, rules.draw_of(@thrusters, rules.thrusts_of(commands), board))
         and draw <= @budgets[board]
     }
   }
@@ -162,6 +165,13 @@ export fn Propulsion.tick(
   wanted = if is_request_unreadable { Effort {} } else { request }
 
   find_envelopes(edit @envelopes, @thrusters, readings, @memories, @tick_seconds)
+  spec lows = power.lows(@envelopes)
+  prove every i in 0..lows.size { identical(lows[i], least[i]) } by {
+    low_is_ramped_down(@thrusters[i], readings[i], @memories[i], @tick_seconds)
+  }
+
+  prove identical(lows, least)
+
   power.allow_cuts(edit @envelopes, @thrusters, @budgets)
   scale = scale_of(@thrusters, readings)
   is_short_of_power = power.is_short(edit @parts, @thrusters, @envelopes, @budgets, wanted, scale)
@@ -177,9 +187,11 @@ export fn Propulsion.tick(
   write_commands(edit commands, @envelopes, @swings, @parts)
   draws = power.keep_within(edit commands, @thrusters, @envelopes, @budgets)
   prove every i, command in commands {
-    rules.is_safe(@thrusters[i], readings[i], @memories[i], command, @tick_seconds)
+    may_cut = not rules.covers(@budgets, @thrusters, least, @thrusters[i].switchboard)
+    rules.is_safe(@thrusters[i], readings[i], @memories[i], command, @tick_seconds, may_cut)
   } by {
-    safe_within_envelope(@thrusters[i], readings[i], @memories[i], command, @tick_seconds)
+    may_cut = not rules.covers(@budgets, @thrusters, least, @thrusters[i].switchboard)
+    safe_within_envelope(@thrusters[i], readings[i], @memories[i], command, @tick_seconds, may_cut)
   }
 
   remember(edit @memories, readings, commands)

@@ -145,6 +145,11 @@ fn Thruster.starting_point(self, reading: Reading, last: Command) -> (F64, F64) 
   (angle, min(last.thrust, thrust + @thrust_error))
 }
 
+// With `may_cut`, the thrust may fall any distance.
+pub fn Envelope.allowing_cut(self, may_cut: Bool) -> Envelope {
+  Envelope { ..self, low_thrust: if may_cut { 0.0 } else { @low_thrust } }
+}
+
 // Returns the command that's nearest to a proposed swing and thrust.
 pub fn Envelope.command(self, swing: F64, thrust: F64) -> Command {
   claim @allows(result)
@@ -169,10 +174,11 @@ pub proof fn safe_within_envelope(
   last: Memory,
   command: Command,
   seconds: F64,
+  may_cut: Bool,
 ) {
   require rules.is_valid(thruster), rules.is_in_range(last), 0.0 < seconds <= 3600.0
-  require thruster.envelope(reading, last, seconds).allows(command)
-  claim rules.is_safe(thruster, reading, last, command, seconds)
+  require thruster.envelope(reading, last, seconds).allowing_cut(may_cut).allows(command)
+  claim rules.is_safe(thruster, reading, last, command, seconds, may_cut)
 
   envelope = thruster.envelope(reading, last, seconds)
   if reading.health is :weakened(share) and 0.0 <= share <= 1.0 {
@@ -183,7 +189,8 @@ pub proof fn safe_within_envelope(
   prove 0.0 <= thruster.ramp_speed * seconds <= 1e16
   prove 0.0 <= thruster.swivel_speed * seconds <= 1e16
   prove 0.0 <= envelope.low_thrust <= envelope.high_thrust <= envelope.capacity
-  prove envelope.low_thrust <= command.thrust <= envelope.high_thrust
+  prove 0.0 <= command.thrust <= envelope.high_thrust
+  prove may_cut or envelope.low_thrust <= command.thrust
 
   if command.status is :working {
     (angle, thrust) = thruster.starting_point(reading, last.command)
@@ -203,6 +210,13 @@ pub proof fn safe_within_envelope(
       prove thrust + ramp <= last.command.thrust + ramp
     }
   }
+}
+
+pub proof fn low_is_ramped_down(thruster: Thruster, reading: Reading, last: Memory, seconds: F64) {
+  claim identical(
+    thruster.envelope(reading, last, seconds).low_thrust,
+    rules.ramped_down(thruster, reading, last, seconds),
+  )
 }
 
 // Unlike `clamp`, this keeps even a NaN within the limits.
