@@ -6,7 +6,7 @@ import ./bounds { greatest_sway, greatest_turn, least_of }
 import ./effort { Effort }
 import ./report { Report }
 import ./rig {
-  Rig, electrified, expect_true_forecasts, random_possible_request, random_request,
+  Rig, electric_ferry, electrified, expect_true_forecasts, random_possible_request, random_request,
   random_working_rig, spread,
 }
 import ./thruster { Reading, Thruster }
@@ -103,7 +103,9 @@ test "whatever the push, the moment settles as near as the budgets allow, and as
 fn greatest_moment_at(rig: Rig, angles: [F64], side: F64) -> F64 {
   var total = 0.0
   for board, budget in rig.budgets {
-    members = List.filled_by(angles.size, i => i).filter(i => rig.thrusters[i].switchboard == board)
+    members = List
+      .filled_by(angles.size, i => i)
+      .filter(i => rig.thrusters[i].switchboard == board and rig.capacity_of(i) > 0.0)
     if members.is_empty() { continue }
 
     ranges = members.map(i => {
@@ -125,6 +127,12 @@ fn greatest_moment_at(rig: Rig, angles: [F64], side: F64) -> F64 {
   }
 
   total
+}
+
+test "the bound on a tick's moment gives none to thrusters that have all failed" {
+  var rig = Rig.new(electric_ferry())
+  for edit reading in rig.readings { reading.health = :failed }
+  expect greatest_moment_at(rig, [0.0; 4], 1.0) == 0.0
 }
 
 test "on no tick, even of a cut, is the moment worse than it could be with or without its swings" {

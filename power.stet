@@ -158,7 +158,7 @@ fn draws_at<T>(thrusters: [Thruster], items: [T], thrust_of: pure fn(T) -> F64) 
 }
 
 // A switchboard's draw depends only on its own thrusters' thrusts.
-pub proof fn same_draw(thrusters: [Thruster], a: [F64], b: [F64], board: Int, count: Int) {
+proof fn same_draw(thrusters: [Thruster], a: [F64], b: [F64], board: Int, count: Int) {
   require a.size == thrusters.size, b.size == thrusters.size, 0 <= count <= thrusters.size
   require every i, thruster in thrusters {
     if thruster.switchboard == board { identical(a[i], b[i]) }
