@@ -52,6 +52,11 @@ The rest are the library's own choices.
   thruster can push doesn't.
 - When a thruster drops out, the others may swing any distance. One that recovers is used again on
   the same tick, from where it points. Nothing is latched.
+- A change of budget doesn't free the thrusters to swing as a failure does. So up to a nudge of push
+  may be `given_up` for calm while I'm not short of power, even after the power has returned.
+- While no thruster has any power, they don't follow the stick, and only finish any swing under way.
+- When a ramp down can't meet a budget, any thruster on that switchboard may be cut back as far as
+  serves the request, even one that's rated at zero.
 - A dropped thruster is counted as giving no thrust, even if its propeller is still running down.
 - A dropped thruster's command has the angle that was just read. A drive that went on steering to it
   would wander with its sensor's error, so steer only the thrusters whose status is `working`.

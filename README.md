@@ -1,8 +1,8 @@
 # thrust
 
 A library, called from C, that turns a ferry captain's requested push and turn into commands for
-swiveling thrusters. It keeps within each thruster's limits, drops a failed one at once, holds the
-heading first when thrust runs short, and says what it gave up.
+swiveling thrusters. It keeps within each thruster's limits and the generators' power, drops a failed
+one at once, holds the heading first when thrust or power runs short, and says what it gave up.
 
 ## Try it
 ```sh
@@ -11,7 +11,7 @@ cc -O2 -iquote dist/c hosts/c/dock.c hosts/c/docking.c hosts/c/ferry.c dist/c/li
 dist/dock squall
 ```
 That docks a simulated 80 m ferry in a crosswind. A stern thruster quits, and then a squall blows
-her back. The other runs are `calm`, `crosswind`, `failure`, `onshore` and `worn`. Part of the log:
+her back. Part of the log:
 ```text
 time    gap heading  sideways kN   each thruster's kN, and its angle in degrees
    s      m degrees  asked given      bow port     bow stbd   stern port   stern stbd
@@ -21,6 +21,17 @@ time    gap heading  sideways kN   each thruster's kN, and its angle in degrees
  120   15.1    -0.0    514   253   100 at  127  100 at   47  100 at   94      dropped  PUSH GIVEN UP
  160   15.6     0.1    143   143    66 at  106   16 at  131   73 at   67      dropped
  226    0.2    -0.0    141   141    66 at  106   16 at  131   71 at   66      dropped  alongside
+```
+The other runs are `calm`, `crosswind`, `failure`, `onshore`, `worn` and `generator`. In the last, a
+generator trips in the crosswind, and returns 40 seconds later:
+```text
+time    gap heading  sideways kN   each thruster's kN, and its angle in degrees         power in kW
+   s      m degrees  asked given      bow port     bow stbd   stern port   stern stbd   draw budget
+  60   19.6    -0.3    152   152    58 at  109   41 at  138   54 at   69   33 at   34    779   2400
+  60   19.6    -0.3    151    99    46 at  107   19 at  137   34 at   70   18 at   35    400    400  SHORT OF POWER  PUSH GIVEN UP
+  70   17.5    -0.2    202   121    33 at   90   33 at   91   27 at   90   27 at   91    400    400  SHORT OF POWER  PUSH GIVEN UP
+ 100   14.1    -0.0    261   131    36 at   91   36 at   92   30 at   88   30 at   89    450   2400
+ 166    0.2     0.0    123   123    58 at  111   27 at  149   53 at   66   23 at   17    647   2400  alongside
 ```
 
 ## Call it
@@ -32,12 +43,13 @@ dist/example
 
 | Call | Takes | Gives |
 |-|-|-|
-| `thrust_Propulsion_new` | each thruster's position, greatest thrust, ramp speed, swivel speed and sensor errors, and the length of a tick | a handle, for one thread at a time |
+| `thrust_Propulsion_new` | each thruster's position, greatest thrust, ramp speed, swivel speed, sensor errors, rated power and switchboard, and the length of a tick | a handle, for one thread at a time |
+| `thrust_Propulsion_set_budget` | a switchboard, and the power that its thrusters may draw together | nothing, or why it was refused |
 | `thrust_Propulsion_tick` | the requested force and moment, and each thruster's angle, thrust and health | a command for each thruster, and a report |
 | `thrust_drop_Propulsion` | the handle | |
 
-Units are meters, newtons, seconds and radians. x is ahead and y is to starboard. Angles and moments
-are clockwise, seen from above, and a thruster's angle is the way that it pushes the boat.
+Units are meters, newtons, watts, seconds and radians. x is ahead and y is to starboard. Angles and
+moments are clockwise, seen from above, and a thruster's angle is the way that it pushes the boat.
 
 The report has what the commands deliver, and the shortfall. It marks the push and the turn each as
 `met` (to within 0.5% of what the working thrusters can give), `catching_up` while they swing and
@@ -50,7 +62,24 @@ about the centered stick, and may say `met`. A reading that's unreadable only dr
 A tick is refused if the arrays are the wrong size, and then writes no commands. A valid
 `health.kind` is the caller's duty, and one that isn't among the three aborts the program.
 
-A tick takes about 40 microseconds with four thrusters, and 5 ms with a thousand.
+A tick takes about 40 microseconds with four thrusters, and 5 ms with a thousand. Budgets that bind
+make it two or three times slower. The slowest of 600,000 such ticks of four thrusters took 0.7 ms.
+
+## Power
+At setup, give each thruster its `rated_power`, which is what it draws at its greatest thrust (0 to
+1e12 W), and its `switchboard` (0 to 7). Both default to zero. A command draws
+rated power × (thrust ÷ greatest thrust)^1.5.
+
+Before any tick, set a switchboard's budget, from zero to `INFINITY`, which it is after setup. It
+holds until it's replaced. A NaN or negative budget, or a switchboard outside 0 to 7, is refused.
+- **A lower budget is obeyed on the very next tick.** If one tick's ramp down isn't enough, that
+  switchboard's thrusters are cut back faster. When power returns, they ramp up as usual.
+- **`draws.data[n]`,** in the report, is what the commands draw from switchboard n.
+- **`is_short_of_power`** is the cue to start a standby generator. It means that unlimited power
+  would give a better push or turn, by more than `met` allows, once the thrusters had swung and
+  ramped. It's judged afresh on each tick, so a request on the edge can make it flicker.
+
+A controller that sets no budget need only recompile.
 
 ## Sensors
 At setup, say how far each thruster's readings may be off: `thrust_error`, from 0 to its greatest
@@ -71,7 +100,8 @@ down at once, and an angle that reads wrong can stall a swing or pull it aside.
 
 ## How it decides
 1. **Plan** (solver.stet). It shares the request out as if the thrusters could turn at once. The
-   moment comes first, then the force's direction, then its size.
+   moment comes first, then the force's direction, then its size. Where a budget binds, its power
+   gets a price (ration.stet), so that it goes to the thrusters that do the most with it.
 2. **Stay ready** (ready.stet). The plan starts from a pattern in which the thrusters point in
    toward each other, so a small request only tilts them.
 3. **Stay calm** (steering.stet). A nudge, of 2% of what the thrusters can give, swings none by more
@@ -81,6 +111,8 @@ down at once, and an angle that reads wrong can stall a swing or pull it aside.
    free the first time that the stick is more than a nudge from center, however slowly it got there.
 4. **Swing** (heading.stet), as fast as each can, unless that would cost the heading.
 5. **Push** (thrust.stet). At the new angles, it finds the thrusts that come nearest to the request.
+6. **Check the draws** (power.stet). If those thrusts were ever over a budget, that switchboard's
+   thrusters would get the least that they may have instead.
 
 The heading comes first while the thrusters swing, too, so for a while she can get a push that nobody
 asked for. It shows in the report. The worst that was seen after a nudge under way was about
@@ -107,13 +139,17 @@ These hold for any layout, request and readings, and those about commands and th
 every tick that isn't refused. rules.stet has their exact wording.
 - No thruster is asked for more than its limit, or its weakened limit, or for less than nothing.
 - None is asked to swing or ramp from its starting point faster than it can, except to be dropped,
-  or cut back to its limit.
+  or cut back to its limit, or cut back because one tick's ramp down would leave its own switchboard
+  over its budget.
+- The commands on a switchboard never draw more than its budget, and the reported draw is theirs.
+- A budget is infinite after setup, and only setting it changes it. That's refused just when it's
+  NaN or negative, or the switchboard is outside 0 to 7, and then nothing changes.
 - While a thruster keeps working, its commanded thrust never rises by more than one tick's ramp,
   whatever its sensors say.
 - No working thruster's command is further from the angle that was read, or further above the thrust
   that was read, than its error and one tick's swing or ramp.
 - A thruster that's failed or unreadable gets no thrust on that same tick, whatever the request
-  holds. No other is marked as dropped.
+  holds. No other is marked as dropped, whatever the budgets.
 - A dropped thruster isn't swung: its command has the last angle that could be read, or 0 if there
   was none. No command holds a NaN or an infinity.
 - The reported force and moment are the sum of the commands, and the shortfall is the rest of the request.
@@ -155,11 +191,17 @@ sensors. They compare with limits that are worked out separately (bounds.tests).
   and what's `given_up` doesn't. A miss of almost exactly 0.5% could go either way. And very rarely,
   a push that was given up to save a swing is met after all, by a thruster that's held back for the
   heading.
+- **Budgets** (budgets.tests, power.tests). A request that they can cover is met to within a nudge,
+  and at most a nudge more is given up than they call for. The heading comes first, even on the tick
+  of a cut. The forecasts allow for them, and the alarm is raised when more power would help. Budgets
+  that cover the rated powers change no command.
+- **Calm on a budget** (steering.tests). A nudge in a single tick is held to the same swings as
+  above. With the stick held, budgets that wobble by 3% either way swing no thruster past 20 degrees.
 - **Garbled requests** (layouts.tests). One has just the effect of a centered stick, then and later.
 - **Recovery** (layouts.tests). Extreme numbers in one tick don't spoil later ones.
 - **Thrust spent** (ready.tests). The table above, and the pattern's limit of 30%.
 
-test/hosts.sh also plays all six docking runs from C. In each, she comes alongside at under
+test/hosts.sh also plays all seven docking runs from C. In each, she comes alongside at under
 0.15 m/s, and after the first 25 seconds her heading stays within half a degree.
 
 Thrust is taken to act as commanded. Wash on the hull or on another thruster isn't modeled.
