@@ -1,14 +1,24 @@
 # Notes
 
 ## Open questions about the spec
-None.
+1. **May a stepped thruster be cut back a little further than rule 1 says, to land on a whole step?**
+   The ticket on steps doesn't name rule 1, so the rule is kept, and for that tick the command isn't
+   a whole number of steps. That happens in two cases:
+   - A thruster is cut back to a weakened limit that's between steps, or ramps down to just under
+     one. Weakened from 100 kN to 33,300 N, it gets 33,300 N, and 33,000 N from the next tick on.
+   - One tick's ramp down would meet a budget, but not if it stopped at whole steps. That takes a
+     ramp, or a starting point, that isn't a whole number of steps.
+2. **Should the others make up for the rounding when the thrusters are badly weakened?** Below about
+   a quarter of their thrust, their steps can add up to more than a nudge. The ticket says that the
+   others needn't make up for it, so rule 5 is taken not to promise a thrust that's between steps.
+   What the rounding costs is reported as `given_up`.
 
 ## Rules that must always hold
 1. No command is over its thruster's limit, or more than one tick's ramp or swing from its starting
    point (which README.md defines), except to be dropped or cut back. It's cut back only to its
    weakened limit, or when one tick's ramp down can't bring its switchboard within its budget.
 2. A failed thruster is dropped on the same tick, whatever the request holds.
-3. The force and moment that I'm told are the ones that the commands produce.
+3. The force and moment that I'm told are the ones that the commands produce, steps and all.
 4. When there's too little thrust or power, my heading comes first, and I'm told what was given up.
 5. If the thrusters can give what I ask within the budgets, and I hold the stick there, I get it, to
    within a nudge.
@@ -21,6 +31,7 @@ None.
 9. Lack of power never drops a thruster.
 10. If every budget since setup has covered its thrusters' rated powers, the commands are exactly
     those of thrusters that draw nothing.
+11. With no steps set, the commands are exactly as they were before there were steps.
 
 ## Other rules that a user would notice
 The owner has settled these.
@@ -41,6 +52,10 @@ The owner has settled these.
 - The heading comes first during a swing too, even if that brings unasked push, which is reported.
 - Calm steering comes before saving thrust.
 - Thrusters that start or recover after the stick's first move stay calm where they point.
+- On every tick, a thrust is chosen as if there were no steps, and then taken to the nearest whole
+  number of its thruster's steps. A tie may go either way, the others needn't make up for the
+  difference, and angles aren't stepped. The stepped thrust is the command, and `met` keeps its
+  tolerance.
 
 The rest are the library's own choices.
 - Rules 5 and 6 can conflict. Up to a nudge of push is then given up, and reported, to save a large
@@ -57,6 +72,13 @@ The rest are the library's own choices.
 - While no thruster has any power, they don't follow the stick, and only finish any swing under way.
 - When a ramp down can't meet a budget, any thruster on that switchboard may be cut back as far as
   serves the request, even one that's rated at zero.
+- The rules above outrank the nearest step. If it's past a thruster's limit or its ramp, the step on
+  the other side is taken. If the nearest steps are over a budget, that switchboard's thrusters are
+  rounded down, except those rated at zero. If a ramp keeps one from that, the others make room.
+- If calm and rounding would together cost more than a nudge of push, the thrusters swing further.
+- A miss that only comes of the steps is `given_up`, and doesn't make me short of power.
+- A stepped thrust rises only when its starting point is within a ramp of the next step. So if the
+  step is nearly a whole ramp, a lagging drive or a low reading needs a thrust error that covers it.
 - A dropped thruster is counted as giving no thrust, even if its propeller is still running down.
 - A dropped thruster's command has the angle that was just read. A drive that went on steering to it
   would wander with its sensor's error, so steer only the thrusters whose status is `working`.
@@ -70,4 +92,6 @@ The rest are the library's own choices.
   over 1e12 N/s, a swivel speed over 1e6 rad/s, a tick over an hour, and a speed or a tick that
   isn't above zero. It also refuses a thrust error outside 0 to that thruster's greatest thrust, an
   angle error outside 0 to 0.5 radians, a rated power outside 0 to 1e12 W, and a switchboard outside
-  0 to 7. There's no limit on the number of thrusters.
+  0 to 7. A thrust step is either 0, or from a millionth to a 200th of the greatest thrust and at most
+  one tick's ramp. If the tick is bad, a step isn't blamed for being over its ramp. There's no limit
+  on the number of thrusters.
