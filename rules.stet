@@ -16,6 +16,13 @@ pub spec fn is_valid(thruster: Thruster) -> Bool {
     and 0.0 <= thruster.angle_error <= 0.5
     and 0.0 <= thruster.rated_power <= 1e12
     and 0 <= thruster.switchboard <= 7
+    and (if thruster.thrust_step != 0.0 {
+      thruster.max_thrust / 1e6 <= thruster.thrust_step <= thruster.max_thrust / 200.0
+    })
+}
+
+pub spec fn has_step_within_ramp(thruster: Thruster, seconds: F64) -> Bool {
+  if thruster.thrust_step != 0.0 { thruster.thrust_step <= thruster.ramp_speed * seconds }
 }
 
 pub spec fn is_readable_request(request: Effort) -> Bool {

@@ -53,6 +53,7 @@ export fn Propulsion.new(thrusters: [Thruster], tick_seconds: F64) -> Propulsion
   claim succeeds
     == (thrusters.size > 0
       and (every thruster in thrusters { rules.is_valid(thruster) })
+      and (every thruster in thrusters { rules.has_step_within_ramp(thruster, tick_seconds) })
       and 0.0 < tick_seconds <= 3600.0)
 
   claim if succeeds {
@@ -68,8 +69,15 @@ export fn Propulsion.new(thrusters: [Thruster], tick_seconds: F64) -> Propulsion
   }
 
   if thrusters.is_empty() { fail :no_thrusters }
-  if thrusters.find_where(each => not each.is_valid()) is some(i) { fail :bad_thruster(i) }
-  if not 0.0 < tick_seconds <= 3600.0 { fail :bad_tick_length }
+
+  // A bad tick has no ramp to measure a step against.
+  is_bad_tick = not 0.0 < tick_seconds <= 3600.0
+  first_bad = thrusters.find_where(each => {
+    not (each.is_valid() and (is_bad_tick or each.can_step_in(tick_seconds)))
+  })
+
+  if first_bad is some(i) { fail :bad_thruster(i) }
+  if is_bad_tick { fail :bad_tick_length }
 
   Propulsion {
     thrusters,

@@ -37,6 +37,37 @@ test "the greatest sensor errors are accepted" {
   expect Propulsion.new(thrusters, 0.1).thrusters == thrusters
 }
 
+fn ferry_with_third_step(thrust_step: F64) -> List<Thruster> {
+  var thrusters = ferry()
+  thrusters[2].thrust_step = thrust_step
+  thrusters
+}
+
+test "a thruster whose step is out of range is named" {
+  step = each(-1.0, 0.05, 501.0, F64.infinity(), F64.nan())
+  expect Propulsion.new(ferry_with_third_step(step), 0.1) fails :bad_thruster(2)
+}
+
+test "no step, or one from a millionth to a 200th of the greatest thrust, is accepted" {
+  thrusters = ferry_with_third_step(each(0.0, 0.1, 0.2, 500.0))
+  expect Propulsion.new(thrusters, 0.1).thrusters == thrusters
+}
+
+test "a step may be at most one tick's ramp" {
+  thrusters = ferry_with_third_step(each(200.0, 250.0))
+  expect Propulsion.new(thrusters, 0.01).thrusters == thrusters
+
+  // The first bad thruster is the one that's named, whatever is wrong with a later one.
+  var too_coarse = ferry_with_third_step(each(500.0, 250.001))
+  too_coarse[3].x = each(-30.0, F64.nan())
+  expect Propulsion.new(too_coarse, 0.01) fails :bad_thruster(2)
+}
+
+test "a step isn't blamed for a tick that makes no sense" {
+  seconds = each(0.0, -0.1, F64.nan())
+  expect Propulsion.new(ferry_with_third_step(500.0), seconds) fails :bad_tick_length
+}
+
 test "a tick with arrays of the wrong size is refused, and gives no commands" {
   var rig = Rig.new(ferry()), commands = blank_commands(4)
   expect rig.propulsion.tick(Effort {}, rig.readings[..3], edit commands) fails :wrong_count

@@ -24,6 +24,9 @@ pub data Thruster {
   rated_power: F64 = 0.0,
   // The switchboard that feeds it, from 0 to 7.
   switchboard: Int = 0,
+  // The newtons in each step of its drive, or 0 if that takes any thrust. A step is from a
+  // millionth to a 200th of `max_thrust`, and at most one tick's ramp.
+  thrust_step: F64 = 0.0,
 }
 
 pub const switchboard_count = 8
@@ -66,6 +69,12 @@ pub fn Thruster.is_valid(self) -> Bool {
     and 0.0 <= @angle_error <= 0.5
     and 0.0 <= @rated_power <= 1e12
     and 0 <= @switchboard < switchboard_count
+    and (@thrust_step == 0.0 or @max_thrust / 1e6 <= @thrust_step <= @max_thrust / 200.0)
+}
+
+// A thruster that couldn't ramp by a whole step in a tick would never start.
+pub fn Thruster.can_step_in(self, seconds: F64) -> Bool {
+  @thrust_step == 0.0 or @thrust_step <= @ramp_speed * seconds
 }
 
 // The watts that it draws at a thrust.
