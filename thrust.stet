@@ -1,7 +1,7 @@
 // Turns a captain's requested push and turn into commands for swiveling thrusters.
 //
 // Each tick first decides how far to swing each thruster. With those angles fixed, it then finds
-// the thrusts that come nearest to the request.
+// the thrusts that come nearest to the request, and takes them to their drives' steps.
 
 import vectors { vec2 }
 import ./effort { Effort, Scale, direction_of, least_lever }
@@ -11,6 +11,7 @@ import ./report { Report }
 import ./rules
 import ./solver { Part }
 import ./steering { Steering }
+import ./steps
 import ./thruster {
   Command, Envelope, Memory, Reading, Thruster, low_is_ramped_down, safe_within_envelope,
   switchboard_count,
@@ -193,6 +194,7 @@ export fn Propulsion.tick(
   _ = solver.solve(edit @parts, wanted, scale.lever())
 
   write_commands(edit commands, @envelopes, @swings, @parts)
+  steps.round_thrusts(edit commands, @thrusters, @envelopes)
   draws = power.keep_within(edit commands, @thrusters, @envelopes, @budgets)
   prove every i, command in commands {
     may_cut = not rules.covers(@budgets, @thrusters, least, @thrusters[i].switchboard)

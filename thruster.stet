@@ -165,9 +165,13 @@ pub fn Envelope.command(self, swing: F64, thrust: F64) -> Command {
 
   Command {
     angle: limited(@angle + swing, @angle - @max_swing, @angle + @max_swing),
-    thrust: limited(thrust, @low_thrust, @high_thrust),
+    thrust: @nearest_thrust(thrust),
     status: @status,
   }
+}
+
+pub fn Envelope.nearest_thrust(self, thrust: F64) -> F64 {
+  limited(thrust, @low_thrust, @high_thrust)
 }
 
 pub spec fn Envelope.allows(self, command: Command) -> Bool {

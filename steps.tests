@@ -1,0 +1,130 @@
+import ./effort { Effort }
+import ./rig { Drive, Rig, electric_ferry, pod }
+
+// The bench checks the limits, the ramps, the budgets and the report on every tick.
+fn ferry_in_steps(thrust_step: F64 = 500.0) -> List<Thruster> {
+  electric_ferry().map(pod => Thruster { ..pod, thrust_step })
+}
+
+fn lone_rig(thrust_step: F64) -> Rig { Rig.new([Thruster { ..pod(0.0, 0.0), thrust_step }]) }
+
+fn thrusts(rig: Rig) -> List<F64> { rig.commands.map(command => command.thrust) }
+
+fn is_on_steps(rig: Rig, step: F64) -> Bool {
+  rig.commands.all(command => command.thrust == (command.thrust / step).round() * step)
+}
+
+const sideways = Effort { sway: 145e3 }
+
+test "a thrust goes to the nearest step, and the shortfall is measured from there" {
+  var rig = lone_rig(500.0)
+  for (surge, thrust) in [(10_200.0, 10_000.0), (10_300.0, 10_500.0), (200.0, 0.0)] {
+    report = rig.hold(Effort { surge }, seconds: 10)
+    expect thrusts(rig) == [thrust]
+    expect report.shortfall.surge.is_near(surge - thrust, 5.0) and report.push == :met
+  }
+}
+
+test "a sideways push is in whole steps on every tick, and the report describes those" {
+  var rig = Rig.new(ferry_in_steps())
+  for _ in 1..rig.ticks_in(30) {
+    _ = rig.tick(sideways)
+    expect is_on_steps(rig, 500.0)
+  }
+
+  report = rig.tick(sideways)
+  expect thrusts(rig) == [56_000.0, 34_500.0, 56_000.0, 34_500.0]
+  expect report.delivered.sway.is_near(144_915.0, 5.0) and report.draws[0].is_near(746_049.0, 50.0)
+  expect report.push == :met and report.turn == :met
+}
+
+test "the others take over in whole steps from a thruster that fails, and then come to rest" {
+  var rig = Rig.new(ferry_in_steps())
+  _ = rig.hold(sideways)
+  rig.readings[3].health = :failed
+  report = rig.hold(sideways)
+  Effort { surge, sway, moment } = report.delivered
+  expect thrusts(rig) == [64_000.0, 13_500.0, 79_500.0, 0.0]
+  expect surge.is_near(129.0, 5.0) and sway.is_near(145_176.0, 5.0)
+  expect moment.is_near(-6_652.0, 100.0) and report.push == :met and report.turn == :met
+
+  _ = rig.hold(Effort {})
+  expect thrusts(rig) == [0.0, 0.0, 0.0, 0.0]
+}
+
+test "each thruster has its own step, or none" {
+  var thrusters = electric_ferry()
+  for i, step in [500.0, 250.0, 100.0, 0.0] { thrusters[i].thrust_step = step }
+
+  var rig = Rig.new(thrusters)
+  _ = rig.hold(sideways)
+  expect thrusts(rig)[..3] == [56_000.0, 34_750.0, 56_000.0]
+  expect rig.commands[3].thrust.is_near(34_632.0, 1.0)
+}
+
+test "steps that divide the ramp don't slow it" {
+  var rig = Rig.new(ferry_in_steps())
+  for tick in 1..=100 {
+    _ = rig.tick(Effort { surge: 500e3 })
+    expect thrusts(rig) == List.filled(4, 2_500.0 * F64(min(tick, 40)))
+  }
+}
+
+test "a nearest step that's past the ramp or the limit gives way to the one inside" {
+  // A ramp of 2,500 N is 5.56 steps of 450 N, and 100 kN is 333.8 steps of 299.6 N.
+  var rig = lone_rig(450.0)
+  for (surge, thrust) in [(1e6, 2_250.0), (1e6, 4_500.0), (0.0, 2_250.0), (0.0, 0.0)] {
+    _ = rig.tick(Effort { surge })
+    expect thrusts(rig) == [thrust]
+  }
+
+  var full = lone_rig(299.6)
+  expect full.hold(Effort { surge: 100e3 }).push == :met and thrusts(full) == [333.0 * 299.6]
+}
+
+test "a thruster is cut back just to its weakened limit, and is on a step from the next tick" {
+  var rig = lone_rig(500.0)
+  request = Effort { surge: 100e3 }
+  _ = rig.hold(request)
+
+  rig.readings[0].health = :weakened(0.333)
+  _ = rig.tick(request)
+  expect thrusts(rig) == [0.333 * 100e3]
+  for _ in 0..10 {
+    _ = rig.tick(request)
+    expect thrusts(rig) == [33_000.0]
+  }
+}
+
+test "a first reading that's between steps is ramped from, to a whole step" {
+  var rig = lone_rig(500.0)
+  rig.readings[0].thrust = 10_300.0
+  (surge, thrust) = each((1e6, 12_500.0), (0.0, 8_000.0))
+  _ = rig.tick(Effort { surge })
+  expect thrusts(rig) == [thrust]
+}
+
+test "a step that's a whole tick's ramp is taken on every tick, however its sums round" {
+  tick_seconds = each(0.02, 0.0123, 0.01 / 3.0, 0.001001)
+  step = 25e3 * tick_seconds
+  var rig = Rig.new([Thruster { ..pod(0.0, 0.0), thrust_step: step }], Drive { tick_seconds })
+  for count in 1..=200 {
+    _ = rig.tick(Effort { surge: 1e6 })
+    expect rig.commands[0].thrust.is_near(F64(count) * step, 1e-7)
+  }
+
+  for count in reverse 0..200 {
+    _ = rig.tick(Effort {})
+    expect rig.commands[0].thrust.is_near(F64(count) * step, 1e-7)
+  }
+
+  // The ramp is kept to its last digit, which can leave a few piconewtons for one more tick.
+  _ = rig.tick(Effort {})
+  expect thrusts(rig) == [0.0]
+}
+
+test "a lagging drive whose step is a whole ramp keeps its pace, if its error covers the lag" {
+  thruster = Thruster { ..pod(0.0, 0.0), thrust_step: 500.0, thrust_error: 500.0 }
+  var rig = Rig.new([thruster], Drive { tick_seconds: 0.02, response: 0.5 })
+  expect rig.hold(Effort { surge: 100e3 }, seconds: 4).delivered.surge == 100e3
+}
