@@ -54,7 +54,7 @@ pub fn is_short(
   report.is_worse(solver.solve(edit parts, request, scale.lever()), ideal, request, scale)
 }
 
-fn covers(budgets: Watts, draws: Watts) -> Bool {
+pub fn covers(budgets: Watts, draws: Watts) -> Bool {
   for board, draw in draws {
     if draw > budgets[board] { return false }
   }

@@ -134,6 +134,27 @@ pub fn electrified(plain: Rig, edit rng: random.Rng) -> Rig {
   rig
 }
 
+// The same vessel just after setup, with steps that are often as coarse as setup allows. A few
+// thrusters have none.
+pub fn with_steps(plain: Rig, edit rng: random.Rng) -> Rig {
+  thrusters = plain.thrusters.map(thruster => {
+    most = min(thruster.max_thrust / 200.0, thruster.ramp_speed * plain.drive.tick_seconds)
+    Thruster {
+      ..thruster,
+      thrust_step: match rng.below(10) {
+        0 => 0.0
+        1 => thruster.max_thrust / 1e6
+        2..=5 => most
+        else => most * (0.2 + 0.8 * rng.float())
+      },
+    }
+  })
+
+  var rig = Rig.new(thrusters, plain.drive)
+  rig.readings = plain.readings
+  rig
+}
+
 // Most budgets are well below what their thrusters could draw, and some are zero or infinite.
 pub fn Rig.ration(edit self, edit rng: random.Rng) {
   for board in 0..8 {
@@ -219,10 +240,31 @@ pub fn Rig.least_thrust(self, i: Size) -> F64 {
   @ramped_down(i)
 }
 
+// The least whole step that the next tick may command, or its least thrust if there's none.
+pub fn Rig.least_step(self, i: Size) -> F64 {
+  (least, step) = (@least_thrust(i), @thrusters[i].thrust_step)
+  if step == 0.0 { return least }
+
+  whole = ((least - 1e-6) / step).ceil().abs() * step
+  if whole <= @capacity_of(i) + 1e-6 { whole } else { least }
+}
+
+// A command is a whole number of steps, unless its limit or its budget leaves it none.
+fn Rig.expect_whole_steps(self, commands: [Command]) {
+  for i, thruster in @thrusters {
+    (thrust, step, board) = (commands[i].thrust, thruster.thrust_step, thruster.switchboard)
+    if step == 0.0 or thrust.is_near((thrust / step).round() * step, 1e-6) { continue }
+
+    expect (@capacity_of(i) / step).floor() * step < @least_thrust(i)
+      or @draw_at(board, j => @least_step(j)) > @budgets[board]
+  }
+}
+
 pub fn Rig.tick(edit self, request: Effort) -> Report {
   var commands = blank_commands(@thrusters.size), surge = 0.0, sway = 0.0, moment = 0.0
   report = @propulsion.tick(request, @readings, edit commands)
   for i, command in commands { expect command.thrust >= @least_thrust(i) - 1e-6 }
+  @expect_whole_steps(commands)
 
   for i, command in commands {
     (thruster, capacity) = (@thrusters[i], @capacity_of(i))

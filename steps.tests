@@ -128,3 +128,57 @@ test "a lagging drive whose step is a whole ramp keeps its pace, if its error co
   var rig = Rig.new([thruster], Drive { tick_seconds: 0.02, response: 0.5 })
   expect rig.hold(Effort { surge: 100e3 }, seconds: 4).delivered.surge == 100e3
 }
+
+test "thrusts are rounded down just when the nearest steps would be over their budget" {
+  // 10,300 N each would draw 79.3 kW, and 10,500 N would draw 81.7 kW.
+  (watts, thrust) = each((80e3, 10_000.0), (82e3, 10_500.0))
+  var rig = Rig.new(ferry_in_steps())
+  rig.set_budget(0, watts)
+  _ = rig.hold(Effort { surge: 41_200.0 })
+  for _ in 0..10 {
+    report = rig.tick(Effort { surge: 41_200.0 })
+    expect report.push == :met and thrusts(rig).sum().is_near(4.0 * thrust, 1.0)
+  }
+}
+
+test "a thruster that draws nothing, or is on another switchboard, keeps its nearest step" {
+  thruster = Thruster { ..pod(0.0, 0.0), rated_power: 600e3, thrust_step: 500.0 }
+  other = each(Thruster { ..thruster, rated_power: 0.0 }, Thruster { ..thruster, switchboard: 1 })
+  var rig = Rig.new([thruster, other])
+
+  // Without steps, they'd give 20,360 N and 99,800 N.
+  rig.set_budget(0, thruster.draw(20_400.0))
+  _ = rig.hold(Effort { surge: 120_160.0 })
+  expect thrusts(rig) == [20_000.0, 100_000.0]
+}
+
+test "a cut is obeyed at once in whole steps, and then the thrusts hold still" {
+  var rig = Rig.new(ferry_in_steps())
+  request = Effort { sway: 300e3 }
+  _ = rig.hold(request)
+
+  (watts, best) = each((300e3, 100e3), (400e3, 121.1e3), (1e6, 223.1e3))
+  rig.set_budget(0, watts)
+  for _ in 0..rig.ticks_in(30) {
+    report = rig.tick(request)
+    expect is_on_steps(rig, 500.0) and report.turn == :met and report.is_short_of_power
+  }
+
+  settled = thrusts(rig)
+  for _ in 0..10 {
+    expect rig.tick(request).delivered.sway >= best - 8e3 and thrusts(rig) == settled
+  }
+}
+
+test "a budget that a ramp down can meet only between steps is met there, with no faster cut" {
+  thruster = Thruster { ..pod(0.0, 0.0), rated_power: 600e3, thrust_step: 400.0 }
+  var rig = Rig.new([thruster])
+  request = Effort { surge: 100e3 }
+  _ = rig.hold(request)
+
+  // The ramp ends at 97,500 N, and the step above that is 97,600 N.
+  rig.set_budget(0, thruster.draw(97_550.0))
+  expect rig.tick(request).delivered.surge.is_near(97_550.0, 0.01)
+  _ = rig.tick(request)
+  expect thrusts(rig) == [97_200.0]
+}

@@ -190,11 +190,7 @@ export fn Propulsion.tick(
   for i, edit swing in @swings { swing = @steering.aims[i].swing_from(@envelopes[i].angle) }
   heading.pace_swings(edit @swings, edit @parts, @envelopes, wanted, planned, scale)
 
-  for i, edit part in @parts { part = heading.after_swing(part, @envelopes[i], @swings[i]) }
-  _ = solver.solve(edit @parts, wanted, scale.lever())
-
-  write_commands(edit commands, @envelopes, @swings, @parts)
-  steps.round_thrusts(edit commands, @thrusters, @envelopes)
+  push(edit commands, edit @parts, @thrusters, @envelopes, @swings, @budgets, wanted, scale)
   draws = power.keep_within(edit commands, @thrusters, @envelopes, @budgets)
   prove every i, command in commands {
     may_cut = not rules.covers(@budgets, @thrusters, least, @thrusters[i].switchboard)
@@ -229,6 +225,34 @@ fn find_envelopes(
   for i, edit envelope in envelopes {
     envelope = thrusters[i].envelope(readings[i], memories[i], seconds)
   }
+}
+
+// Fills `commands` with these swings, and with the thrusts that then come nearest to the request.
+fn push(
+  edit commands: [Command],
+  edit parts: [Part],
+  thrusters: [Thruster],
+  envelopes: [Envelope],
+  swings: [F64],
+  budgets: Watts,
+  request: Effort,
+  scale: Scale,
+) {
+  require parts.size == commands.size, thrusters.size == commands.size
+  require envelopes.size == commands.size, swings.size == commands.size
+  claim every i, command in commands { envelopes[i].allows(command) }
+
+  for i, edit part in parts { part = heading.after_swing(part, envelopes[i], swings[i]) }
+  _ = solver.solve(edit parts, request, scale.lever())
+  write_commands(edit commands, envelopes, swings, parts)
+  if not steps.are_used(thrusters) { return }
+
+  if steps.make_room(edit parts, commands, thrusters, envelopes, budgets) {
+    _ = solver.solve(edit parts, request, scale.lever())
+    write_commands(edit commands, envelopes, swings, parts)
+  }
+
+  steps.round_thrusts(edit commands, thrusters, envelopes, budgets)
 }
 
 fn write_commands(edit commands: [Command], envelopes: [Envelope], swings: [F64], parts: [Part]) {

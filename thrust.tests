@@ -1,5 +1,9 @@
 import math { pi }
-import ./rig { Rig, blank_commands, ferry, is_close, pod }
+import random
+import ./rig {
+  Rig, blank_commands, electrified, ferry, is_close, pod, random_request, random_working_rig,
+  with_steps,
+}
 import ./thruster { Health }
 
 test "a setup that makes no sense is refused" {
@@ -218,4 +222,66 @@ test "a thrust sensor that's always off by less than a tick's ramp does no harm"
   }
 
   expect rig.readings.all(reading => reading.thrust < 1.0)
+}
+
+// The same vessel in the same state, but with drives that take any thrust.
+fn without_steps(rig: Rig) -> Rig {
+  var plain = copy rig
+  for edit thruster in plain.thrusters { thruster.thrust_step = 0.0 }
+  plain.propulsion.thrusters = plain.thrusters
+  plain
+}
+
+// Returns the steps that are nearest to some commands, if the next tick may command them all.
+fn nearest_steps(rig: Rig, commands: [Command]) -> List<F64>? {
+  var thrusts = List<F64>()
+  for i, thruster in rig.thrusters {
+    (chosen, step) = (commands[i].thrust, thruster.thrust_step)
+    thrust = if step == 0.0 { chosen } else { (chosen / step).round() * step }
+    ramped_up = rig.starting_thrust(i) + thruster.ramp_speed * rig.drive.tick_seconds
+    if not rig.least_thrust(i) <= thrust <= min(ramped_up, rig.capacity_of(i)) { return none }
+    thrusts.push(thrust)
+  }
+
+  for board, budget in rig.budgets {
+    if rig.draw_at(board, i => thrusts[i]) > budget { return none }
+  }
+
+  thrusts
+}
+
+test "on any vessel, each thrust is the step nearest to the plain one, unless a rule forbids it" {
+  set_time_limit(120s)
+  var rng = random.new(1), nearest_count = 0, forbidden_count = 0
+  for _ in 0..150 {
+    var rig = with_steps(electrified(random_working_rig(edit rng), edit rng), edit rng)
+    var request = Effort {}
+    for _ in 0..150 {
+      if rng.chance(0.03) {
+        request = random_request(edit rng, rng.float().powi(2) * rig.capacity())
+      }
+
+      if rng.chance(0.01) { rig.damage(edit rng) }
+      if rng.chance(0.03) { rig.ration(edit rng) }
+
+      var plain = without_steps(rig)
+      plain_miss = plain.tick(request).shortfall.moment.abs()
+      nearest = nearest_steps(rig, plain.commands)
+      miss = rig.tick(request).shortfall.moment.abs()
+      for i, command in rig.commands { expect command.angle == plain.commands[i].angle }
+
+      // Whatever gives way, the heading loses no more than a step from each thruster.
+      steps_worth = rig.thrusters.sum(each => each.thrust_step * each.x.hypot(each.y))
+      expect miss <= plain_miss + steps_worth
+
+      if nearest is some(thrusts) {
+        for i, command in rig.commands { expect command.thrust.is_near(thrusts[i], 1e-6) }
+        nearest_count += 1
+      } else {
+        forbidden_count += 1
+      }
+    }
+  }
+
+  expect nearest_count >= 5000 and forbidden_count >= 5000
 }
