@@ -1,5 +1,10 @@
+import random
 import ./effort { Effort }
-import ./rig { Drive, Rig, electric_ferry, pod }
+import ./report { Outcome }
+import ./rig {
+  Drive, Rig, electric_ferry, electrified, expect_true_forecasts, pod, random_request,
+  random_working_rig, with_steps,
+}
 
 // The bench checks the limits, the ramps, the budgets and the report on every tick.
 fn ferry_in_steps(thrust_step: F64 = 500.0) -> List<Thruster> {
@@ -181,4 +186,39 @@ test "a budget that a ramp down can meet only between steps is met there, with n
   expect rig.tick(request).delivered.surge.is_near(97_550.0, 0.01)
   _ = rig.tick(request)
   expect thrusts(rig) == [97_200.0]
+}
+
+test "a miss that comes of the steps is given up from the first tick, and isn't for lack of power" {
+  // At a fifth of its thrust, the thruster's push is met to within 100 N.
+  (surge, first, last) = each(
+    (10_200.0, Outcome.given_up, Outcome.given_up),
+    (10_050.0, Outcome.catching_up, Outcome.met),
+  )
+  var rig = lone_rig(500.0)
+  rig.readings[0].health = :weakened(0.2)
+  reports = rig.settle(Effort { surge })
+  expect reports[0].push == first and rig.tick(Effort { surge }).push == last
+  expect thrusts(rig) == [10_000.0] and not reports.any(each => each.is_short_of_power)
+}
+
+test "with steps, what's given up is never met by waiting, and what's catching up always is" {
+  set_time_limit(120s)
+  is_rationed = each(false, true)
+  var rng = random.new(1), met_count = 0, given_up_count = 0
+  for _ in 0..200 {
+    var rig = with_steps(electrified(random_working_rig(edit rng), edit rng), edit rng)
+    for _ in 0..3 {
+      if is_rationed { rig.ration(edit rng) }
+
+      size = rng.float().powi(3) * rig.capacity()
+      reports = rig.settle(rig.fitted(random_request(edit rng, size)))
+      for outcomes in [reports.map(each => each.push), reports.map(each => each.turn)] {
+        expect_true_forecasts(outcomes)
+        if outcomes.has(:catching_up) { met_count += 1 }
+        if outcomes.has(:given_up) { given_up_count += 1 }
+      }
+    }
+  }
+
+  expect met_count >= 200 and given_up_count >= 100
 }

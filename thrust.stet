@@ -35,11 +35,13 @@ pub type Propulsion {
 
   // A tick works in these, so that it never allocates.
   envelopes: List<Envelope>,
+  settled_envelopes: List<Envelope>,
   swings: List<F64>,
   parts: List<Part>,
 }
   where memories.size == thrusters.size
     and envelopes.size == thrusters.size
+    and settled_envelopes.size == thrusters.size
     and swings.size == thrusters.size
     and parts.size == thrusters.size
     and steering.aims.size == thrusters.size
@@ -80,13 +82,15 @@ export fn Propulsion.new(thrusters: [Thruster], tick_seconds: F64) -> Propulsion
   if first_bad is some(i) { fail :bad_thruster(i) }
   if is_bad_tick { fail :bad_tick_length }
 
+  envelopes = List.filled(thrusters.size, Envelope { status: :unreadable, angle: 0.0 })
   Propulsion {
     thrusters,
     tick_seconds,
     budgets: power.unlimited,
     steering: Steering.new(thrusters.size),
     memories: List.filled(thrusters.size, Memory {}),
-    envelopes: List.filled(thrusters.size, Envelope { status: :unreadable, angle: 0.0 }),
+    envelopes,
+    settled_envelopes: envelopes,
     swings: List.filled(thrusters.size, 0.0),
     parts: thrusters.map(each => Part { position: vec2(each.x, each.y) }),
   }
@@ -185,9 +189,13 @@ export fn Propulsion.tick(
   scale = scale_of(@thrusters, readings)
   is_short_of_power = power.is_short(edit @parts, @thrusters, @envelopes, @budgets, wanted, scale)
 
-  power.supply(edit @parts, @thrusters, @envelopes, @budgets)
-  planned = @steering.aim(edit @parts, @envelopes, wanted, scale)
-  for i, edit swing in @swings { swing = @steering.aims[i].swing_from(@envelopes[i].angle) }
+  planned = @aim(wanted, scale)
+  forecast = if steps.are_used(@thrusters) {
+    @settled_effort(edit commands, wanted, scale)
+  } else {
+    planned
+  }
+
   heading.pace_swings(edit @swings, edit @parts, @envelopes, wanted, planned, scale)
 
   push(edit commands, edit @parts, @thrusters, @envelopes, @swings, @budgets, wanted, scale)
@@ -202,7 +210,41 @@ export fn Propulsion.tick(
 
   remember(edit @memories, readings, commands)
   delivered = produced_by(@thrusters, commands)
-  Report.new(wanted, delivered, planned, scale, is_request_unreadable, draws, is_short_of_power)
+  Report.new(wanted, delivered, forecast, scale, is_request_unreadable, draws, is_short_of_power)
+}
+
+// Sets each swing to the whole way to its thruster's aim. Returns what they'd give once they had
+// swung and ramped, if their drives took any thrust.
+fn Propulsion.aim(edit self, request: Effort, scale: Scale) -> Effort {
+  power.supply(edit @parts, @thrusters, @envelopes, @budgets)
+  planned = @steering.aim(edit @parts, @envelopes, request, scale)
+  for i, edit swing in @swings { swing = @steering.aims[i].swing_from(@envelopes[i].angle) }
+  planned
+}
+
+// Returns what they'll give in whole steps, once they've swung and ramped. The plan's own loads
+// can't just be rounded, since the thrusts are shared out afresh at their angles. It works in
+// `commands`.
+fn Propulsion.settled_effort(
+  edit self,
+  edit commands: [Command],
+  request: Effort,
+  scale: Scale,
+) -> Effort {
+  require commands.size == @thrusters.size
+
+  for i, edit envelope in @settled_envelopes { envelope = @envelopes[i].given_time() }
+  push(
+    edit commands,
+    edit @parts,
+    @thrusters,
+    @settled_envelopes,
+    @swings,
+    @budgets,
+    request,
+    scale,
+  )
+  produced_by(@thrusters, commands)
 }
 
 fn is_in_range(request: Effort) -> Bool {

@@ -159,6 +159,11 @@ pub fn Envelope.allowing_cut(self, may_cut: Bool) -> Envelope {
   Envelope { ..self, low_thrust: if may_cut { 0.0 } else { @low_thrust } }
 }
 
+// The commands that it could carry out if it had as long as it needed.
+pub fn Envelope.given_time(self) -> Envelope {
+  Envelope { ..self, max_swing: F64.infinity(), low_thrust: 0.0, high_thrust: @capacity }
+}
+
 // Returns the command that's nearest to a proposed swing and thrust.
 pub fn Envelope.command(self, swing: F64, thrust: F64) -> Command {
   claim @allows(result)
