@@ -75,7 +75,8 @@ The rest are the library's own choices.
 - The rules above outrank the nearest step. If it's past a thruster's limit or its ramp, the step on
   the other side is taken. If the nearest steps are over a budget, that switchboard's thrusters are
   rounded down, except those rated at zero. If a ramp keeps one from that, the others make room.
-- If calm and rounding would together cost more than a nudge of push, the thrusters swing further.
+- If rounding would take a push that's within a nudge beyond it, less is given up for calm, so the
+  thrusters may swing further than they would with no steps.
 - A miss that only comes of the steps is `given_up`, and doesn't make me short of power.
 - A stepped thrust rises only when its starting point is within a ramp of the next step. So if the
   step is nearly a whole ramp, a lagging drive or a low reading needs a thrust error that covers it.

@@ -21,6 +21,9 @@ const nudge = 0.02
 // The ready pattern spends power too, and the best plan may already have lost this much push to it.
 const pattern_cost = 0.0005
 
+// However coarse the drives' steps are, this much push may still be given up for the leashes.
+const least_spare_push = nudge / 10.0
+
 // The most moment that's given up for the leashes, which is too little to be reported.
 const spare_moment = 0.002
 
@@ -52,13 +55,15 @@ pub fn Steering.new(count: Size) -> Steering { Steering { aims: List.filled(coun
 pub fn Aim.swing_from(self, angle: F64) -> F64 { shorter_way(angle, @angle) }
 
 // Aims each thruster, and returns what they'll give once they've swung and ramped. The parts come
-// fresh from `power.supply`.
+// fresh from `power.supply`. Of the nudge of push that may be given up, `reserve` newtons are kept
+// back for rounding.
 pub fn Steering.aim(
   edit self,
   edit parts: [Part],
   envelopes: [Envelope],
   request: Effort,
   scale: Scale,
+  reserve: F64,
 ) -> Effort {
   require parts.size == @aims.size, envelopes.size == @aims.size
 
@@ -73,8 +78,9 @@ pub fn Steering.aim(
 
   var planned = best
   if @strains_a_leash(parts) { planned = @plan_within(edit parts, leash, request, scale) }
-  if not can_spare(best.minus(planned), spare_push(parts), scale) {
-    planned = @let_out_leashes(edit parts, home_swing, request, best, scale)
+  spare = spare_push(parts, reserve / scale.capacity)
+  if not can_spare(best.minus(planned), spare, scale) {
+    planned = @let_out_leashes(edit parts, home_swing, request, best, spare, scale)
   }
 
   @follow_loads(parts)
@@ -90,6 +96,7 @@ fn Steering.let_out_leashes(
   home_swing: F64,
   request: Effort,
   best: Effort,
+  most_spare: F64,
   scale: Scale,
 ) -> Effort {
   require parts.size == @aims.size
@@ -103,7 +110,7 @@ fn Steering.let_out_leashes(
 
     // A short swing has to win back much of the push. Otherwise a slow nudge could walk one
     // thruster right round, a step at a time, when a single swing of the others would have done.
-    spare = if degrees < nudge_degrees { nudge / 2.0 } else { spare_push(parts) }
+    spare = if degrees < nudge_degrees { min(nudge / 2.0, most_spare) } else { most_spare }
     planned = @plan_within(edit parts, length, request, scale)
     if can_spare(best.minus(planned), spare, scale) {
       // The usual leash then ends where this one did, so the next tick can't swing any further.
@@ -118,8 +125,13 @@ fn Steering.let_out_leashes(
   best
 }
 
-fn spare_push(parts: [Part]) -> F64 {
-  if ration.is_rationed(parts) { nudge - pattern_cost } else { nudge }
+fn spare_push(parts: [Part], reserve: F64) -> F64 {
+  whole = if ration.is_rationed(parts) { nudge - pattern_cost } else { nudge }
+  max(whole - reserve, least_spare_push)
+}
+
+pub fn is_within_a_nudge(answer: Effort, request: Effort, scale: Scale) -> Bool {
+  request.minus(answer).push() <= scale.push_share(nudge)
 }
 
 fn can_spare(loss: Effort, push: F64, scale: Scale) -> Bool {

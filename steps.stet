@@ -15,6 +15,15 @@ type Rounding = nearest | down | never_up
 
 pub fn are_used(thrusters: [Thruster]) -> Bool { thrusters.any(each => each.thrust_step > 0.0) }
 
+// The most push that rounding can cost, in newtons.
+pub fn greatest_cost(thrusters: [Thruster], envelopes: [Envelope]) -> F64 {
+  require envelopes.size == thrusters.size
+
+  var cost = 0.0
+  for i, thruster in thrusters { cost += min(thruster.thrust_step, envelopes[i].capacity) }
+  cost
+}
+
 // Rounds each switchboard's thrusts in the first way that its budget allows.
 pub fn round_thrusts(
   edit commands: [Command],

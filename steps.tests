@@ -2,8 +2,8 @@ import random
 import ./effort { Effort }
 import ./report { Outcome }
 import ./rig {
-  Drive, Rig, electric_ferry, electrified, expect_true_forecasts, pod, random_request,
-  random_working_rig, with_steps,
+  Drive, Rig, electric_ferry, electrified, expect_true_forecasts, pod, random_possible_request,
+  random_request, random_working_rig, with_steps,
 }
 
 // The bench checks the limits, the ramps, the budgets and the report on every tick.
@@ -221,4 +221,42 @@ test "with steps, what's given up is never met by waiting, and what's catching u
   }
 
   expect met_count >= 200 and given_up_count >= 100
+}
+
+test "calm and rounding together never leave a possible push more than a nudge short" {
+  set_time_limit(120s)
+  var rng = random.new(2), calm_count = 0
+  for _ in 0..1500 {
+    var rig = Rig.new(ferry_in_steps(), Drive { tick_seconds: 3.0 })
+    rig.readings[rng.below(4)].health = :failed
+
+    // Just after setup is when the most is given up for calm.
+    report = rig.hold(random_request(edit rng, 0.02 * rig.capacity()))
+    expect report.shortfall.push() <= 0.02 * rig.capacity() and report.turn == :met
+    if report.shortfall.push() > 0.018 * rig.capacity() { calm_count += 1 }
+  }
+
+  expect calm_count >= 20
+}
+
+test "steps don't swing the thrusters for a push that's still within a nudge" {
+  var rig = Rig.new(ferry_in_steps())
+  expect rig.hold(Effort { surge: -7_900.0 }).push == :given_up
+  expect rig.commands.all(command => command.angle.abs() <= 10.001.to_radians())
+}
+
+test "with steps, a request that's possible is met to within a nudge" {
+  set_time_limit(120s)
+  var rng = random.new(3)
+  for _ in 0..300 {
+    var rig = with_steps(random_working_rig(edit rng), edit rng)
+    _ = rig.hold(rig.fitted(random_request(edit rng, rig.capacity())), seconds: 5)
+    request = random_possible_request(rig, edit rng)
+    _ = rig.settle(request)
+
+    // The steps of badly weakened thrusters can come to more than a nudge by themselves.
+    steps_worth = rig.thrusters.sum(each => each.thrust_step)
+    allowed = max(0.02 * rig.capacity(), steps_worth + 0.002 * rig.capacity())
+    expect rig.tick(request).shortfall.push() <= allowed
+  }
 }

@@ -189,13 +189,7 @@ export fn Propulsion.tick(
   scale = scale_of(@thrusters, readings)
   is_short_of_power = power.is_short(edit @parts, @thrusters, @envelopes, @budgets, wanted, scale)
 
-  planned = @aim(wanted, scale)
-  forecast = if steps.are_used(@thrusters) {
-    @settled_effort(edit commands, wanted, scale)
-  } else {
-    planned
-  }
-
+  (planned, forecast) = @plan(edit commands, wanted, scale)
   heading.pace_swings(edit @swings, edit @parts, @envelopes, wanted, planned, scale)
 
   push(edit commands, edit @parts, @thrusters, @envelopes, @swings, @budgets, wanted, scale)
@@ -213,11 +207,34 @@ export fn Propulsion.tick(
   Report.new(wanted, delivered, forecast, scale, is_request_unreadable, draws, is_short_of_power)
 }
 
+// Aims the thrusters. Returns what they'll give once they've swung and ramped, without their steps
+// and with them. It works in `commands`.
+fn Propulsion.plan(
+  edit self,
+  edit commands: [Command],
+  request: Effort,
+  scale: Scale,
+) -> (Effort, Effort) {
+  require commands.size == @thrusters.size
+
+  planned = @aim(request, scale, 0.0)
+  if not steps.are_used(@thrusters) { return (planned, planned) }
+
+  settled = @settled_effort(edit commands, request, scale)
+  is_lost_to_rounding = steering.is_within_a_nudge(planned, request, scale)
+    and not steering.is_within_a_nudge(settled, request, scale)
+  if not is_lost_to_rounding { return (planned, settled) }
+
+  // Up to a nudge may have been given up for calm, and that has to leave room for the rounding.
+  closer = @aim(request, scale, steps.greatest_cost(@thrusters, @envelopes))
+  (closer, @settled_effort(edit commands, request, scale))
+}
+
 // Sets each swing to the whole way to its thruster's aim. Returns what they'd give once they had
 // swung and ramped, if their drives took any thrust.
-fn Propulsion.aim(edit self, request: Effort, scale: Scale) -> Effort {
+fn Propulsion.aim(edit self, request: Effort, scale: Scale, reserve: F64) -> Effort {
   power.supply(edit @parts, @thrusters, @envelopes, @budgets)
-  planned = @steering.aim(edit @parts, @envelopes, request, scale)
+  planned = @steering.aim(edit @parts, @envelopes, request, scale, reserve)
   for i, edit swing in @swings { swing = @steering.aims[i].swing_from(@envelopes[i].angle) }
   planned
 }

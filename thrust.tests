@@ -268,7 +268,14 @@ test "on any vessel, each thrust is the step nearest to the plain one, unless a 
       plain_miss = plain.tick(request).shortfall.moment.abs()
       nearest = nearest_steps(rig, plain.commands)
       miss = rig.tick(request).shortfall.moment.abs()
-      for i, command in rig.commands { expect command.angle == plain.commands[i].angle }
+
+      // They swing differently only where rounding could take the push to more than a nudge short.
+      if rig.commands.map(each => each.angle) != plain.commands.map(each => each.angle) {
+        _ = plain.settle(request)
+        room = 0.02 * rig.capacity() - plain.tick(request).shortfall.push()
+        expect 0.0 <= room <= rig.thrusters.sum(each => each.thrust_step)
+        continue
+      }
 
       // Whatever gives way, the heading loses no more than a step from each thruster.
       steps_worth = rig.thrusters.sum(each => each.thrust_step * each.x.hypot(each.y))
