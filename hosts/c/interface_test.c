@@ -136,6 +136,26 @@ static void test_sensor_errors(void) {
   bench_end(&bench);
 }
 
+static void test_steps(void) {
+  thrust_Thruster thrusters[THRUSTER_COUNT];
+  for (int i = 0; i < THRUSTER_COUNT; i++) {
+    thrusters[i] = ferry_thrusters[i];
+    thrusters[i].thrust_step = 500;
+  }
+
+  Bench bench = bench_begin(thrusters, THRUSTER_COUNT, 0.1);
+  thrust_Report report = hold(&bench, (thrust_Effort){.sway = 145e3}, 300);
+  for (int i = 0; i < THRUSTER_COUNT; i++) CHECK(bench.commands[i].thrust == (i % 2 ? 34500 : 56000));
+  CHECK(fabs(report.delivered.sway - 144915) <= 5 && fabs(report.draws.data[0] - 746049) <= 50);
+  bench_end(&bench);
+
+  thrusters[2].thrust_step = 501;
+  thrust_PropulsionOrSetupProblem setup =
+      thrust_Propulsion_new((thrust_ThrusterSlice){thrusters, THRUSTER_COUNT}, 0.1);
+  CHECK(setup.kind == thrust_PropulsionOrSetupProblem_failed);
+  CHECK(setup.failed.kind == thrust_SetupProblem_bad_thruster && setup.failed.bad_thruster == 2);
+}
+
 static void test_tick_lengths(void) {
   const double lengths[] = {0.001, 0.02, 1, 30};
   for (int i = 0; i < 4; i++) {
@@ -149,7 +169,7 @@ static void test_tick_lengths(void) {
 
 // Throws the stick about over thrusters in a ring, and then checks that they settle. They're on two
 // switchboards, whose budgets are `power_share` of their rated powers.
-static void test_speed(size_t count, int moves, double power_share) {
+static void test_speed(size_t count, int moves, double power_share, double step) {
   thrust_Thruster *thrusters = calloc(count, sizeof *thrusters);
   CHECK(thrusters);
   for (size_t i = 0; i < count; i++) {
@@ -158,6 +178,7 @@ static void test_speed(size_t count, int moves, double power_share) {
     thrusters[i].x = 40 * cos(around);
     thrusters[i].y = 7 * sin(around);
     thrusters[i].switchboard = i % 2;
+    thrusters[i].thrust_step = step;
   }
 
   Bench bench = bench_begin(thrusters, count, 0.1);
@@ -168,8 +189,8 @@ static void test_speed(size_t count, int moves, double power_share) {
     hold(&bench, (thrust_Effort){all * sin(i) / 2, all * sin(i * 1.7), all * 15 * sin(i * 2.3)}, 20);
   }
   double seconds = (double)(clock() - start) / CLOCKS_PER_SEC / (moves * 20);
-  printf("%zu thrusters on %.0f%% power: %.0f microseconds a tick\n", count, power_share * 100,
-         seconds * 1e6);
+  printf("%zu thrusters on %.0f%% power, in steps of %.0f N: %.0f microseconds a tick\n", count,
+         power_share * 100, step, seconds * 1e6);
   CHECK(seconds < count * 250e-6);
 
   thrust_Report report = hold(&bench, (thrust_Effort){.sway = all / 2}, 250);
@@ -184,10 +205,13 @@ int main(void) {
   test_garbled_request();
   test_faulty_readings();
   test_sensor_errors();
+  test_steps();
   test_tick_lengths();
-  test_speed(4, 1000, 1);
-  test_speed(4, 1000, 0.4);
-  test_speed(1000, 10, 1);
-  test_speed(1000, 10, 0.4);
+  for (int step = 0; step <= 450; step += 450) {
+    test_speed(4, 1000, 1, step);
+    test_speed(4, 1000, 0.4, step);
+    test_speed(1000, 10, 1, step);
+    test_speed(1000, 10, 0.4, step);
+  }
   return 0;
 }
