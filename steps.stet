@@ -2,6 +2,7 @@
 // budget come first, so the step isn't always the nearest, and now and then there's none to be had.
 
 import ./power { Watts }
+import ./rules
 import ./solver { Part, Ray }
 import ./thruster { Command, Envelope, Thruster, switchboard_count }
 
@@ -32,6 +33,16 @@ pub fn round_thrusts(
   budgets: Watts,
 ) {
   require thrusters.size == commands.size, envelopes.size == commands.size
+  proved require every i, command in commands { envelopes[i].allows(command) }
+
+  claim every i, command in commands { envelopes[i].allows(command) }
+
+  // No angle is stepped, and nor is the thrust of a drive that takes any.
+  claim every i, command in commands {
+    before = (old commands)[i]
+    identical(command.angle, before.angle)
+      and (if thrusters[i].thrust_step == 0.0 { identical(command, before) })
+  }
 
   at_nearest = rounded_draws(thrusters, envelopes, :nearest, i => commands[i].thrust)
   rounded_down = rounded_draws(thrusters, envelopes, :down, i => commands[i].thrust)
@@ -96,6 +107,13 @@ fn rounded_draws(
 // `thrust` is within the envelope, so if any step is, one of the two beside it is. If neither is,
 // the thrust is left as it is.
 fn stepped(thrust: F64, thruster: Thruster, envelope: Envelope, rounding: Rounding) -> F64 {
+  // Rounding never moves a thrust by more than a step, apart from the slack.
+  claim if rules.is_valid(thruster)
+      and 0.0 <= thrust <= thruster.max_thrust
+      and 0.0 <= envelope.capacity <= thruster.max_thrust {
+    (result - thrust).abs() <= 1.00001 * thruster.thrust_step
+  }
+
   step = thruster.thrust_step
   if step == 0.0 { return thrust }
 
