@@ -43,7 +43,7 @@ dist/example
 
 | Call | Takes | Gives |
 |-|-|-|
-| `thrust_Propulsion_new` | each thruster's position, greatest thrust, ramp speed, swivel speed, sensor errors, rated power and switchboard, and the length of a tick | a handle, for one thread at a time |
+| `thrust_Propulsion_new` | each thruster's position, greatest thrust, ramp speed, swivel speed, sensor errors, rated power, switchboard and thrust step, and the length of a tick | a handle, for one thread at a time |
 | `thrust_Propulsion_set_budget` | a switchboard, and the power that its thrusters may draw together | nothing, or why it was refused |
 | `thrust_Propulsion_tick` | the requested force and moment, and each thruster's angle, thrust and health | a command for each thruster, and a report |
 | `thrust_drop_Propulsion` | the handle | |
@@ -64,6 +64,7 @@ A tick is refused if the arrays are the wrong size, and then writes no commands.
 
 A tick takes about 40 microseconds with four thrusters, and 5 ms with a thousand. Budgets that bind
 make it two or three times slower. The slowest of 600,000 such ticks of four thrusters took 0.8 ms.
+Steps add about a third, and with them the slowest of a million ticks took 1.3 ms.
 
 ## Power
 At setup, give each thruster its `rated_power`, which is what it draws at its greatest thrust (0 to
@@ -80,6 +81,29 @@ holds until it's replaced. A NaN or negative budget, or a switchboard outside 0 
   ramped. It's judged afresh on each tick, so a request on the edge can make it flicker.
 
 A controller that sets no budget need only recompile.
+
+## Steps
+If a drive takes its thrust in whole steps, set its `thrust_step` at setup, in newtons:
+```c
+{.x = 30, .y = -5, .max_thrust = 100e3, .ramp_speed = 25e3, .swivel_speed = 0.26, .thrust_step = 500}
+```
+It defaults to zero, which means any thrust, so a controller that sets none need only recompile. Any
+other step must be from a millionth to a 200th of `max_thrust`, and no more than one tick's ramp.
+
+On every tick, each thrust is chosen as usual and then taken to the nearest whole number of steps.
+That's the command, and the report describes it. `met` keeps its tolerance, so the steps of a badly
+weakened thruster can leave a push or a turn `given_up`.
+- **Limits, ramps and budgets come first.** If the nearest step is past a limit or a ramp, the one on
+  the other side is taken. So a ramp of 2,500 N a tick moves by 2,250 N in steps of 450 N. If the
+  nearest steps are over a budget, that switchboard's thrusts are rounded down.
+- **A cut can land between steps, for that tick.** A thruster that's weakened from 100 kN to 33,300 N
+  gets 33,300 N, and then 33,000 N. The same can happen when a ramp down only just meets a budget.
+  If such a drive can't take that command, round it down.
+- **If a step is nearly a whole tick's ramp, set a `thrust_error`** that covers the drive's lag as well
+  as its sensor. Otherwise the next step can be out of reach of the reading. The thrust then rises
+  very slowly, or with a reading that stays low not at all, while the report says `catching_up`.
+- To count a command's steps, divide and round to the nearest, since it's only whole to within a
+  trillionth of `max_thrust`.
 
 ## Sensors
 At setup, say how far each thruster's readings may be off: `thrust_error`, from 0 to its greatest
@@ -111,7 +135,9 @@ down at once, and an angle that reads wrong can stall a swing or pull it aside.
    free the first time that the stick is more than a nudge from center, however slowly it got there.
 4. **Swing** (heading.stet), as fast as each can, unless that would cost the heading.
 5. **Push** (thrust.stet). At the new angles, it finds the thrusts that come nearest to the request.
-6. **Check the draws** (power.stet). If those thrusts were ever over a budget, that switchboard's
+6. **Round** (steps.stet) to the drives' steps. The plan is rounded too, for the report's forecast.
+   If that takes its push from within a nudge to beyond one, less is given up for calm.
+7. **Check the draws** (power.stet). If those thrusts were ever over a budget, that switchboard's
    thrusters would get the least that they may have instead.
 
 The heading comes first while the thrusters swing, too, so for a while she can get a push that nobody
@@ -136,7 +162,7 @@ full thrust instead, which is where the 195 kN comes from.
 
 ## What's proved
 These hold for any layout, request and readings, and those about commands and the report hold on
-every tick that isn't refused. rules.stet has their exact wording.
+every tick that isn't refused, with steps or without. rules.stet has their exact wording.
 - No thruster is asked for more than its limit, or its weakened limit, or for less than nothing.
 - None is asked to swing or ramp from its starting point faster than it can, except to be dropped,
   or cut back to its limit, or cut back because one tick's ramp down would leave its own switchboard
@@ -156,6 +182,8 @@ every tick that isn't refused. rules.stet has their exact wording.
 - The push is `met` just when its shortfall is within 0.5% of the working thrusters' thrust, and the
   turn just when its shortfall is within 0.5% of their greatest moment. For that, their levers count
   as at least a micrometer on average.
+- Rounding a thrust within its limit moves it by at most a step, to five digits. It changes no angle,
+  and no thrust of a thruster with no step (steps.stet). That it lands on a step is only tested.
 - A setup is refused only if it has no thrusters, or a number outside the ranges in NOTES.md.
 - A request is marked unreadable just when a part is NaN or beyond 1e18, and the shortfall is then
   measured from a centered stick.
@@ -197,6 +225,10 @@ sensors. They compare with limits that are worked out separately (bounds.tests).
   that cover the rated powers change no command.
 - **Calm on a budget** (steering.tests). A nudge in a single tick is held to the same swings as
   above. With the stick held, budgets that wobble by 3% either way swing no thruster past 20 degrees.
+- **Steps** (steps.tests, thrust.tests). A command is a whole number of steps, except in the cuts
+  above, and it's the nearest wherever the limits, ramps and budgets allow. The forecasts allow for
+  steps. A possible push is met to within a nudge, unless the thrusters are so weakened that their
+  steps come to about that much. The other points in this list are tested without steps.
 - **Garbled requests** (layouts.tests). One has just the effect of a centered stick, then and later.
 - **Recovery** (layouts.tests). Extreme numbers in one tick don't spoil later ones.
 - **Thrust spent** (ready.tests). The table above, and the pattern's limit of 30%.
