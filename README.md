@@ -164,37 +164,41 @@ full thrust instead, which is where the 195 kN comes from.
 These hold for any layout, request and readings, and those about commands and the report hold on
 every tick that isn't refused, with steps or without. rules.stet has their exact wording.
 - No thruster is asked for more than its limit, or its weakened limit, or for less than nothing.
-- None is asked to swing or ramp from its starting point faster than it can, except to be dropped,
-  or cut back to its limit, or cut back because one tick's ramp down would leave its own switchboard
-  over its budget.
+- None is asked to swing or ramp faster than it can, from its starting point (see Sensors). A thrust
+  may fall faster only when it's dropped, when it's cut back to its limit, or when one tick's ramp
+  down would leave its own switchboard over its budget.
 - The commands on a switchboard never draw more than its budget, and the reported draw is theirs.
 - A budget is infinite after setup, and only setting it changes it. That's refused just when it's
   NaN or negative, or the switchboard is outside 0 to 7, and then nothing changes.
 - While a thruster keeps working, its commanded thrust never rises by more than one tick's ramp,
   whatever its sensors say.
-- No working thruster's command is further from the angle that was read, or further above the thrust
-  that was read, than its error and one tick's swing or ramp.
+- A working thruster's command never runs away from its readings. Its angle is within its angle error
+  and one tick's swing of the reading. Its thrust is at most its thrust error and one tick's ramp
+  above the reading.
 - A thruster that's failed or unreadable gets no thrust on that same tick, whatever the request
   holds. No other is marked as dropped, whatever the budgets.
 - A dropped thruster isn't swung: its command has the last angle that could be read, or 0 if there
   was none. No command holds a NaN or an infinity.
 - The reported force and moment are the sum of the commands, and the shortfall is the rest of the request.
 - The push is `met` just when its shortfall is within 0.5% of the working thrusters' thrust, and the
-  turn just when its shortfall is within 0.5% of their greatest moment. For that, their levers count
-  as at least a micrometer on average.
-- Rounding a thrust within its limit moves it by at most a step, to five digits. It changes no angle,
-  and no thrust of a thruster with no step (steps.stet). That it lands on a step is only tested.
-- A setup is refused only if it has no thrusters, or a number outside the ranges in NOTES.md.
+  turn just when its shortfall is within 0.5% of their greatest moment. Whether a miss is
+  `catching_up` or `given_up` is only tested, and so is `is_short_of_power`.
+- A setup is refused just when it has no thrusters, or a number outside the ranges in NOTES.md.
 - A request is marked unreadable just when a part is NaN or beyond 1e18, and the shortfall is then
   measured from a centered stick.
 - A tick is refused only if the arrays are the wrong size, and then changes nothing.
 - A tick always ends, never panics and never allocates. C has to pass true sizes and a valid
   `health.kind`, and keep the commands apart from the other arguments.
 
-The proofs stop at the commands and the report. They say nothing of which commands are chosen within
-those limits, so a library that never pushed, and said so, would pass them. The sums are as floating
-point works them out, and that they're finite is only tested. The claims find the shorter way round
-by the same formula as the code, so that it really is the shorter way is only tested too.
+The proofs are about the commands, and not about what the drives then do. They leave these gaps:
+- **Which commands are chosen** within those limits. A library that never pushed, and said so, would
+  pass them.
+- **Steps.** That a command is a whole number of steps, and the nearest, is only tested. What's proved
+  is that rounding one thrust moves it by at most 1.00001 steps, and that the rounding itself leaves
+  angles, and thrusters with no step, alone (steps.stet). But setting a step can also change the plan
+  that's rounded. So any thruster's angle and thrust may be far from what they'd be with no steps.
+- **Arithmetic.** The sums are as floating point works them out, and that they're finite is only
+  tested. So is the formula for the shorter way round, which is the same in the claims and the code.
 
 ## What's only tested
 That the commands are any *good* is only tested, on hundreds of random vessels and failures. The
