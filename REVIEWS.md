@@ -66,3 +66,74 @@ README.md or NOTES.md names each of these, and each could hurt. Ticks are 0.1 s 
 6. **Should a garbled request be able to say `met`?** A NaN in the moment alone takes a push of 145 kN
    down to nothing, with both parts `met`. Only `is_request_unreadable` shows it.
 7. **Is calm worth this much thrust?** With both stern thrusters out, 8 kN sideways takes 195 kN.
+
+## 2027-01-07, second review, at c6174e2
+Three more bugs were found, of which the first is serious. The code hasn't changed since the review
+above, so its two bugs still stand. This one looked mostly at drives with no steps.
+
+**What was tried,** from C callers that aren't committed:
+- Which way she's pushed when the push is given up, and while the thrusters swing. That found bugs 1
+  and 2.
+- 140,000 held requests, most built from known answers, on the ferry and on vessels with very unequal
+  thrusters, with and without budgets. None stalled, and no forecast was wrong.
+- 6,000 slow sweeps of the stick. The worst miss was 2.003%, where a nudge is 2%.
+- 24,000 wobbling sticks and budgets, on up to four switchboards. None kept a thruster swinging more
+  than 40 degrees.
+- Drives that lag by up to 2 s, readings up to five ticks late, biased sensors and flickering faults.
+- Sticks, budgets and weakened shares that fade toward zero. The slowest of 1.5 million ticks took
+  1.1 ms.
+- The C interface under valgrind: four handles on four threads, null arrays, a setup array that's
+  then freed, and flush-to-zero arithmetic. All were fine.
+
+Each case below begins just after setup, on the demo ferry, with no steps or budgets and ticks of
+0.1 s. Sensors are exact and the drives carry out each command. Requests are (ahead, to starboard,
+moment), in kN and kN m, and each is held for 60 s.
+
+### Bug 1: when a turn forces some push, asking to go ahead can drive her hard astern
+- **Input.** Both bow thrusters are failed. Ask for (100, 50, 3,000).
+- **Right answer.** The whole turn, and a push that's no further from the request than if she hadn't
+  asked for one. After the heading comes the push's direction (NOTES.md, and step 1 in README.md). The
+  turn forces some push to port, but none astern: (0, 0, 3,000) gives 0 ahead and 69 kN to port, and
+  (100, -90, 3,000) is `met`. Both are nearer to the request, in direction and in shortfall.
+- **What it did.** It gives **115 kN astern** and 86 kN to port, which is 170 degrees from the request,
+  and an hour later it's the same. The report's figures are true, with the push `given_up` and the
+  turn `met`. But the captain would be better off asking for no push at all.
+- **With all four healthy.** The same happens if the bow has its own switchboard, with a budget of 0.
+  Steps of 500 N make no difference.
+- **With one stern thruster out,** as in SPEC.md. Stern starboard is failed, and (-100, -50, 8,000)
+  gives 31 kN ahead. The turn alone gives 1 kN ahead, and (-80, 80, 8,000) is `met`.
+- **With only the bow port thruster left.** (20, 0, -300) gives 10 kN ahead, but (100, 0, -300) gives
+  18 kN astern. (96, -26, -300) is `met`, and is only 15 degrees off that request.
+- **How often.** On a grid of round pushes and turns, asking for the push drove her over a nudge the
+  wrong way, beyond what the turn alone does, in 40 of 2,592 requests with one thruster out, 234 of
+  2,016 with both stern ones out, and 373 of 1,440 with one left. It wasn't seen with all four and no
+  budget, or with one left at each end.
+
+### Bug 2: near her limit, a nudge for more push takes a fifth of it away for a while
+- **Input.** All four are healthy. Ask for (16, -256, 4,190), which is `met`, and then for
+  (16, -264, 4,190), which is one nudge more.
+- **Right answer.** A push that stays near 256 to 264 kN to port. The heading doesn't call for less,
+  since the moment is unchanged and the old commands already gave it. README.md's worst case for
+  unasked push after a nudge is about 10 kN, and that's with a thruster out.
+- **What it did.** All four thrusters ramp down, and after 0.7 s she has 205 kN to port and 9 kN
+  astern, which is 64 kN from the request. The push is `catching_up`, and `met` again within 3.5 s.
+- **With stern starboard failed.** (0, -284, -3,400) and then (0, -290, -3,400) dips to 247 kN. With
+  no turn at all, (0, -197, 0) and then (0, -203, 0) dips to 185 kN.
+- **How often.** Above 60% of the push that she can give, about 1 nudge in 400 left her over 5% of her
+  thrust short, with all four. With one out, it was up to 1 in 100.
+
+### Bug 3 (minor): setup refuses some steps that are exactly one tick's ramp
+- **Input.** Ticks are 0.018 s, and a thruster that ramps at 25,000 N/s has a step of 450 N.
+- **Right answer.** It's accepted, since a step may be as much as one tick's ramp, which is 450 N.
+- **What it did.** It's refused as `bad_thruster`. So is 225 N at 0.009 s. This is moot if the owner
+  rules out such steps (the first question in the review above).
+
+### For the owner to decide
+1. **Should a flickering fault be latched?** NOTES.md says that nothing is. At (0, 145, 0), let stern
+   starboard be failed for one tick in every 20, losing its thrust each time. It's loaded up again
+   after each, so the turn isn't `met` on 15% of ticks, and is off by up to 560 kN m. If it stays
+   failed, the other three hold the turn exactly.
+2. **When a turn forces a sideways push, should she still get the push that she asked for?** With both
+   stern thrusters failed, (-100, 0, 2,000) gives only 4 kN astern, with 34 kN to starboard.
+   (-100, 60, 2,000) is `met`. So nearly all her braking is given up to save 26 kN sideways, though
+   that leaves the push 84 degrees off the request instead of 31.
