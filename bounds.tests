@@ -4,18 +4,21 @@
 // the way that it pushes. So an effort that would take more power than they have, for some motion,
 // is out of reach. Their efforts form a convex set, so every other effort is within reach.
 
+import math { pi }
 import ./effort { Effort }
 import ./rig { Rig, electric_ferry, pod, wrapped }
 
 // Finds the least value of a function that falls and then rises, as a convex one does.
-pub fn least_of(limit: F64, f: fn(F64) -> F64) -> F64 {
+pub fn least_of(limit: F64, f: fn(F64) -> F64) -> F64 { f(where_least(limit, f)) }
+
+fn where_least(limit: F64, f: fn(F64) -> F64) -> F64 {
   var low = -limit, high = limit
   for _ in 0..50 {
     third = (high - low) / 3.0
     if f(low + third) < f(high - third) { high -= third } else { low += third }
   }
 
-  f(low)
+  low
 }
 
 // Returns the greatest power that the thrusters have within their budgets, if each moves at some
@@ -69,6 +72,31 @@ pub fn greatest_sway(rig: Rig) -> F64 {
 // Returns the greatest moment within the budgets.
 pub fn greatest_turn(rig: Rig) -> F64 {
   greatest_power(rig, i => rig.thrusters[i].x.hypot(rig.thrusters[i].y))
+}
+
+// Returns the most push along an angle that can come with a moment, whatever comes across it.
+fn most_push_along(rig: Rig, angle: F64, moment: F64) -> F64 {
+  (ahead, abeam) = (angle.cos(), angle.sin())
+  least_of(1000.0, turn => greatest_power(rig, i => {
+    (ahead - turn * rig.thrusters[i].y).hypot(abeam + turn * rig.thrusters[i].x)
+  }) - turn * moment)
+}
+
+// Returns the least push that a moment forces, or that the nearest moment within reach does. It
+// points away from the angle along which the most that they can give is furthest below zero.
+pub fn least_push(rig: Rig, wanted_moment: F64) -> Effort {
+  moment = wanted_moment.clamp(-greatest_turn(rig), greatest_turn(rig))
+  var least = Effort { moment }
+  for quarter in 0..4 {
+    middle = F64(quarter) * pi / 2.0
+    angle = middle + where_least(pi / 4.0, off => most_push_along(rig, middle + off, moment))
+    most = most_push_along(rig, angle, moment)
+    if -most > least.push() {
+      least = Effort { surge: most * angle.cos(), sway: most * angle.sin(), moment }
+    }
+  }
+
+  least
 }
 
 // Returns whether the thrusters could give a request if none swung by more than `degrees`, which
@@ -140,4 +168,17 @@ test "the bound agrees with the figures that the owner worked out for the ferry'
     split.set_budget(1, watts)
     expect greatest_sway(split).is_near(sway, 50.0)
   }
+}
+
+test "the bound knows the least push that a turn forces" {
+  // A lone thruster pushes at right angles to its lever, which is 5 meters long.
+  lone = least_push(Rig.new([pod(4.0, 3.0)]), 50e3)
+  expect lone.surge.is_near(-6e3, 1.0) and lone.sway.is_near(8e3, 1.0)
+
+  var rig = Rig.new(electric_ferry())
+  expect least_push(rig, 3000e3).push() == 0.0
+
+  for edit reading in rig.readings[..2] { reading.health = :failed }
+  at_stern = least_push(rig, 3000e3)
+  expect at_stern.surge.abs() < 1.0 and at_stern.sway.is_near(-69e3, 500.0)
 }

@@ -1,5 +1,10 @@
+import random
+import ./bounds { greatest_turn, least_push }
 import ./effort { Effort }
-import ./rig { Rig, electric_ferry }
+import ./rig {
+  Rig, electric_ferry, electrified, expect_true_forecasts, push_toward, random_request,
+  random_working_rig, spread, with_steps,
+}
 
 fn ferry_without(failed: [Int]) -> Rig {
   var rig = Rig.new(electric_ferry())
@@ -34,4 +39,36 @@ test "with one thruster left, asking to go ahead in a turn doesn't drive her ast
   var rig = ferry_without([1, 2, 3])
   report = rig.hold(Effort { surge: 100e3, moment: -300e3 }, seconds: 60)
   expect report.turn == :met and report.delivered.surge >= -3.7e3
+}
+
+test "on any vessel, no push leaves her over a nudge worse off than the least that her turn forces" {
+  set_time_limit(120s)
+  (is_rationed, has_steps) = (each(false, true), each(false, true))
+  var rng = random.new(1), forced_count = 0
+  for _ in 0..100 {
+    var rig = electrified(random_working_rig(edit rng), edit rng)
+    if has_steps { rig = with_steps(rig, edit rng) }
+    if is_rationed { rig.ration(edit rng) }
+
+    moment = spread(edit rng, 1.1 * greatest_turn(rig))
+    (least, nudge) = (least_push(rig, moment), 0.02 * rig.capacity())
+    if least.push() > nudge { forced_count += 1 }
+
+    // Every other request is only a little way from the last, so that the leashes are taut.
+    var request = Effort {}
+    for count in 0..6 {
+      request = if count % 2 == 0 {
+        Effort { ..random_request(edit rng, 2.0 * rng.float().powi(2) * rig.capacity()), moment }
+      } else {
+        Effort { ..request.plus(random_request(edit rng, 2.0 * nudge)), moment }
+      }
+
+      expect_true_forecasts(rig.settle(request).map(each => each.push))
+      report = rig.tick(request)
+      expect report.shortfall.push() <= request.minus(least).push() + nudge
+      expect push_toward(request, report.delivered) >= push_toward(request, least) - nudge
+    }
+  }
+
+  expect forced_count >= 30
 }

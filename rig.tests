@@ -385,6 +385,11 @@ pub fn is_close(a: Effort, b: Effort, newtons: F64) -> Bool {
   a.minus(b).push() <= newtons and a.moment.is_near(b.moment, 30.0 * newtons)
 }
 
+// How much of an effort's push is in a request's direction.
+pub fn push_toward(request: Effort, given: Effort) -> F64 {
+  (given.surge * request.surge + given.sway * request.sway) / request.push()
+}
+
 pub fn spread(edit rng: random.Rng, size: F64) -> F64 { (2.0 * rng.float() - 1.0) * size }
 
 // `size` is the most that's asked along each axis, in newtons.
