@@ -31,7 +31,10 @@
 9. Lack of power never drops a thruster.
 10. If every budget since setup has covered its thrusters' rated powers, the commands are exactly
     those of thrusters that draw nothing.
-11. With no steps set, the commands are exactly as they were before there were steps.
+11. A step of zero rounds nothing.
+12. Once settled, asking for a push never leaves me over a nudge worse off than the least push that
+    my turn forces within the budgets. It's no further from my request, and has no less in my
+    request's direction.
 
 ## Other rules that a user would notice
 The owner has settled these.
@@ -46,6 +49,8 @@ The owner has settled these.
 - I'm short of power when the best answer within the budgets is worse than the best with unlimited
   power, in push or in turn, by more than `met` allows. It's judged afresh on each tick, as if the
   thrusters had already swung and ramped.
+- When a turn forces some push, any of the push that I asked for may be given up to keep the unasked
+  push small, as far as rule 12 allows.
 - Every thruster swivels all the way round, and pushes one way.
 - A nudge is 2% of what the working thrusters can give, whatever the budgets. One that creeps in
   over many ticks may swing them by up to about 80 degrees where 40 would have done.

@@ -125,7 +125,8 @@ down at once, and an angle that reads wrong can stall a swing or pull it aside.
 ## How it decides
 1. **Plan** (solver.stet). It shares the request out as if the thrusters could turn at once. The
    moment comes first, then the force's direction, then its size. Where a budget binds, its power
-   gets a price (ration.stet), so that it goes to the thrusters that do the most with it.
+   gets a price (ration.stet), so that it goes to the thrusters that do the most with it. Where a
+   turn forces some push, the plan is never worse than the least that it forces (goal.stet).
 2. **Stay ready** (ready.stet). The plan starts from a pattern in which the thrusters point in
    toward each other, so a small request only tilts them.
 3. **Stay calm** (steering.stet). A nudge, of 2% of what the thrusters can give, swings none by more
@@ -206,6 +207,8 @@ tests use ticks of 0.03 to 3 seconds and sluggish drives, as well as ideal ones,
 sensors. They compare with limits that are worked out separately (bounds.tests).
 - **Requests** (layouts.tests, heading.tests). A possible one is met to within a nudge, the heading
   comes first, and no more push is given up than has to be. The solver converges (solver.tests).
+- **Forced pushes** (goal.tests). Once settled, a push is no further from the request than the least
+  push that the turn forces, and has no less in the request's direction, each to within a nudge.
 - **Sensors** (sensors.tests). After a true first reading, and with drives that do as they're told,
   sensors within their errors get the same commands as exact ones. So does a thrust that reads high.
   That leaves out ties, in which rounding decides whether a swing waits a tick for the heading.

@@ -77,9 +77,12 @@ pub fn greatest_turn(rig: Rig) -> F64 {
 // Returns the most push along an angle that can come with a moment, whatever comes across it.
 fn most_push_along(rig: Rig, angle: F64, moment: F64) -> F64 {
   (ahead, abeam) = (angle.cos(), angle.sin())
-  least_of(1000.0, turn => greatest_power(rig, i => {
-    (ahead - turn * rig.thrusters[i].y).hypot(abeam + turn * rig.thrusters[i].x)
-  }) - turn * moment)
+  least_of(
+    1000.0,
+    turn => greatest_power(rig, i => {
+      (ahead - turn * rig.thrusters[i].y).hypot(abeam + turn * rig.thrusters[i].x)
+    }) - turn * moment,
+  )
 }
 
 // Returns the least push that a moment forces, or that the nearest moment within reach does. It

@@ -33,6 +33,12 @@ pub fn Effort.times(self, factor: F64) -> Effort {
 // The size of the force.
 pub fn Effort.push(self) -> F64 { @surge.hypot(@sway) }
 
+// How much of the force is in the direction of another's. That's none if the other has no force.
+pub fn Effort.push_along(self, other: Effort) -> F64 {
+  size = other.push()
+  if size > 0.0 { @surge * (other.surge / size) + @sway * (other.sway / size) } else { 0.0 }
+}
+
 pub fn direction_of(angle: F64) -> Vector { vec2(angle.cos(), angle.sin()) }
 
 // The swing from one angle to another, whichever turns they're in.

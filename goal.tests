@@ -41,6 +41,13 @@ test "with one thruster left, asking to go ahead in a turn doesn't drive her ast
   expect report.turn == :met and report.delivered.surge >= -3.7e3
 }
 
+test "a budget that makes her turn force more push is a shortage of power" {
+  var rig = ferry_without([0, 1])
+  (watts, is_short) = each((600e3, true), (1199e3, false))
+  rig.set_budget(0, watts)
+  expect rig.tick(Effort { surge: 100e3, sway: 50e3, moment: 3000e3 }).is_short_of_power == is_short
+}
+
 test "on any vessel, no push leaves her over a nudge worse off than the least that her turn forces" {
   set_time_limit(120s)
   (is_rationed, has_steps) = (each(false, true), each(false, true))

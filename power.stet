@@ -2,6 +2,7 @@
 // share a budget, and whatever it proposes, `keep_within` has the last word.
 
 import ./effort { Effort, Scale }
+import ./goal
 import ./report
 import ./rules
 import ./solver { Part }
@@ -47,11 +48,11 @@ pub fn is_short(
   if covers(budgets, draws_at(thrusters, envelopes, envelope => envelope.capacity)) { return false }
 
   supply(edit parts, thrusters, envelopes, unlimited)
-  ideal = solver.solve(edit parts, request, scale.lever())
+  ideal = goal.pursue(edit parts, request, scale).effort
   if covers(budgets, draws_at(thrusters, parts, part => part.thrust())) { return false }
 
   supply(edit parts, thrusters, envelopes, budgets)
-  report.is_worse(solver.solve(edit parts, request, scale.lever()), ideal, request, scale)
+  report.is_worse(goal.pursue(edit parts, request, scale).effort, ideal, request, scale)
 }
 
 pub fn covers(budgets: Watts, draws: Watts) -> Bool {

@@ -9,6 +9,7 @@
 
 import math { pi }
 import ./effort { Effort, Scale, Vector, shorter_way }
+import ./goal { Plan }
 import ./ration
 import ./ready
 import ./solver { Arc, Part }
@@ -54,9 +55,8 @@ pub fn Steering.new(count: Size) -> Steering { Steering { aims: List.filled(coun
 
 pub fn Aim.swing_from(self, angle: F64) -> F64 { shorter_way(angle, @angle) }
 
-// Aims each thruster, and returns what they'll give once they've swung and ramped. The parts come
-// fresh from `power.supply`. Of the nudge of push that may be given up, `reserve` newtons are kept
-// back for rounding.
+// Aims each thruster, and returns the plan. The parts come fresh from `power.supply`. Of the nudge
+// of push that may be given up, `reserve` newtons are kept back for rounding.
 pub fn Steering.aim(
   edit self,
   edit parts: [Part],
@@ -64,11 +64,11 @@ pub fn Steering.aim(
   request: Effort,
   scale: Scale,
   reserve: F64,
-) -> Effort {
+) -> Plan {
   require parts.size == @aims.size, envelopes.size == @aims.size
 
   has_lost_one = @note_health(envelopes)
-  if parts.all(part => part.capacity == 0.0) { return Effort {} }
+  if parts.all(part => part.capacity == 0.0) { return Plan { goal: request, effort: Effort {} } }
 
   best = plan_freely(edit parts, request, scale)
   travel = @drag_anchor(request, scale)
@@ -76,15 +76,16 @@ pub fn Steering.aim(
   home_swing = if has_lost_one or is_first_move { pi } else { travel / nudge * swing_per_nudge }
   @move_homes(parts, home_swing)
 
-  var planned = best
-  if @strains_a_leash(parts) { planned = @plan_within(edit parts, leash, request, scale) }
+  var planned = best.effort
+  if @strains_a_leash(parts) { planned = @plan_within(edit parts, leash, best.goal, scale) }
   spare = spare_push(parts, reserve / scale.capacity)
-  if not can_spare(best.minus(planned), spare, scale) {
-    planned = @let_out_leashes(edit parts, home_swing, request, best, spare, scale)
+  if not can_spare(best.effort.minus(planned), spare, scale) {
+    @anchor = request
+    planned = @let_out_leashes(edit parts, home_swing, best, spare, scale)
   }
 
   @follow_loads(parts)
-  planned
+  Plan { ..best, effort: planned }
 }
 
 // Finds the shortest swing that brings the plan near enough to the `best` one, and moves the homes
@@ -94,14 +95,12 @@ fn Steering.let_out_leashes(
   edit self,
   edit parts: [Part],
   home_swing: F64,
-  request: Effort,
-  best: Effort,
+  best: Plan,
   most_spare: F64,
   scale: Scale,
 ) -> Effort {
   require parts.size == @aims.size
 
-  @anchor = request
   for edit aim in @aims { aim.home = aim.angle }
 
   for degrees in long_leashes {
@@ -111,8 +110,8 @@ fn Steering.let_out_leashes(
     // A short swing has to win back much of the push. Otherwise a slow nudge could walk one
     // thruster right round, a step at a time, when a single swing of the others would have done.
     spare = if degrees < nudge_degrees { min(nudge / 2.0, most_spare) } else { most_spare }
-    planned = @plan_within(edit parts, length, request, scale)
-    if can_spare(best.minus(planned), spare, scale) {
+    planned = @plan_within(edit parts, length, best.goal, scale)
+    if can_spare(best.effort.minus(planned), spare, scale) {
       // The usual leash then ends where this one did, so the next tick can't swing any further.
       @move_homes(parts, length - leash)
       return planned
@@ -120,9 +119,9 @@ fn Steering.let_out_leashes(
   }
 
   for edit part in parts { part.reach = :any_direction }
-  _ = solver.solve(edit parts, request, scale.lever())
+  _ = solver.solve(edit parts, best.goal, scale.lever())
   @move_homes(parts, pi)
-  best
+  best.effort
 }
 
 fn spare_push(parts: [Part], reserve: F64) -> F64 {
@@ -196,13 +195,13 @@ fn Steering.plan_within(
   self,
   edit parts: [Part],
   length: F64,
-  request: Effort,
+  wanted: Effort,
   scale: Scale,
 ) -> Effort {
   require parts.size == @aims.size
 
   for i, edit part in parts { part.reach = :within(Arc.around(@aims[i].home, length)) }
-  solver.solve(edit parts, request, scale.lever())
+  solver.solve(edit parts, wanted, scale.lever())
 }
 
 fn Steering.follow_loads(edit self, parts: [Part]) {
@@ -222,7 +221,7 @@ fn Aim.swing_to(self, load: Vector) -> F64 {
   if load.length() < least_load { 0.0 } else { shorter_way(@home, load.y.atan2(load.x)) }
 }
 
-fn plan_freely(edit parts: [Part], request: Effort, scale: Scale) -> Effort {
+fn plan_freely(edit parts: [Part], request: Effort, scale: Scale) -> Plan {
   ready.prefer_pattern(edit parts)
-  solver.solve(edit parts, request, scale.lever())
+  goal.pursue(edit parts, request, scale)
 }

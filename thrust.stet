@@ -5,6 +5,7 @@
 
 import vectors { vec2 }
 import ./effort { Effort, Scale, direction_of, least_lever }
+import ./goal { Plan }
 import ./heading
 import ./power { Watts }
 import ./report { Report }
@@ -189,10 +190,10 @@ export fn Propulsion.tick(
   scale = scale_of(@thrusters, readings)
   is_short_of_power = power.is_short(edit @parts, @thrusters, @envelopes, @budgets, wanted, scale)
 
-  (planned, forecast) = @plan(edit commands, wanted, scale)
-  heading.pace_swings(edit @swings, edit @parts, @envelopes, wanted, planned, scale)
+  (plan, forecast) = @plan(edit commands, wanted, scale)
+  heading.pace_swings(edit @swings, edit @parts, @envelopes, plan.goal, plan.effort, scale)
 
-  push(edit commands, edit @parts, @thrusters, @envelopes, @swings, @budgets, wanted, scale)
+  push(edit commands, edit @parts, @thrusters, @envelopes, @swings, @budgets, plan.goal, scale)
   draws = power.keep_within(edit commands, @thrusters, @envelopes, @budgets)
   prove every i, command in commands {
     may_cut = not rules.covers(@budgets, @thrusters, least, @thrusters[i].switchboard)
@@ -207,36 +208,35 @@ export fn Propulsion.tick(
   Report.new(wanted, delivered, forecast, scale, is_request_unreadable, draws, is_short_of_power)
 }
 
-// Aims the thrusters. Returns what they'll give once they've swung and ramped, without their steps
-// and with them. It works in `commands`.
+// Aims the thrusters. Returns the plan, and what they'll give in whole steps once they've swung and
+// ramped. It works in `commands`.
 fn Propulsion.plan(
   edit self,
   edit commands: [Command],
   request: Effort,
   scale: Scale,
-) -> (Effort, Effort) {
+) -> (Plan, Effort) {
   require commands.size == @thrusters.size
 
-  planned = @aim(request, scale, 0.0)
-  if not steps.are_used(@thrusters) { return (planned, planned) }
+  plan = @aim(request, scale, 0.0)
+  if not steps.are_used(@thrusters) { return (plan, plan.effort) }
 
-  settled = @settled_effort(edit commands, request, scale)
-  is_lost_to_rounding = steering.is_within_a_nudge(planned, request, scale)
-    and not steering.is_within_a_nudge(settled, request, scale)
-  if not is_lost_to_rounding { return (planned, settled) }
+  settled = @settled_effort(edit commands, plan.goal, scale)
+  is_lost_to_rounding = steering.is_within_a_nudge(plan.effort, plan.goal, scale)
+    and not steering.is_within_a_nudge(settled, plan.goal, scale)
+  if not is_lost_to_rounding { return (plan, settled) }
 
   // Up to a nudge may have been given up for calm, and that has to leave room for the rounding.
   closer = @aim(request, scale, steps.greatest_cost(@thrusters, @envelopes))
-  (closer, @settled_effort(edit commands, request, scale))
+  (closer, @settled_effort(edit commands, closer.goal, scale))
 }
 
-// Sets each swing to the whole way to its thruster's aim. Returns what they'd give once they had
-// swung and ramped, if their drives took any thrust.
-fn Propulsion.aim(edit self, request: Effort, scale: Scale, reserve: F64) -> Effort {
+// Sets each swing to the whole way to its thruster's aim.
+fn Propulsion.aim(edit self, request: Effort, scale: Scale, reserve: F64) -> Plan {
   power.supply(edit @parts, @thrusters, @envelopes, @budgets)
-  planned = @steering.aim(edit @parts, @envelopes, request, scale, reserve)
+  plan = @steering.aim(edit @parts, @envelopes, request, scale, reserve)
   for i, edit swing in @swings { swing = @steering.aims[i].swing_from(@envelopes[i].angle) }
-  planned
+  plan
 }
 
 // Returns what they'll give in whole steps, once they've swung and ramped. The plan's own loads
