@@ -5,7 +5,8 @@
 // is out of reach. Their efforts form a convex set, so every other effort is within reach.
 
 import math { pi }
-import ./effort { Effort }
+import vectors { vec2 }
+import ./effort { Effort, Vector }
 import ./rig { Rig, electric_ferry, pod, wrapped }
 
 // Finds the least value of a function that falls and then rises, as a convex one does.
@@ -63,10 +64,23 @@ fn shared_power(movers: [Mover], budget: F64) -> F64 {
 
 // Returns the greatest pure push to starboard, which is the least power that they have while she
 // moves that way at 1 m/s, however she drifts and turns.
-pub fn greatest_sway(rig: Rig) -> F64 {
-  least_of(1000.0, drift => least_of(100.0, turn => greatest_power(rig, i => {
-    (drift - turn * rig.thrusters[i].y).hypot(1.0 + turn * rig.thrusters[i].x)
-  })))
+pub fn greatest_sway(rig: Rig) -> F64 { greatest_push(rig, vec2(0.0, 1.0), 0.0) }
+
+// The same for a push in any direction, together with a moment.
+pub fn greatest_push(rig: Rig, direction: Vector, moment: F64) -> F64 {
+  least_of(1000.0, drift => {
+    motion = direction + direction.perpendicular() * drift
+    least_of(100.0, turn => power_to_push(rig, motion, turn, moment))
+  })
+}
+
+// The power that's left for the push once a moment has had its share, as she moves and turns.
+fn power_to_push(rig: Rig, motion: Vector, turn: F64, moment: F64) -> F64 {
+  power = greatest_power(rig, i => {
+    (motion.x - turn * rig.thrusters[i].y).hypot(motion.y + turn * rig.thrusters[i].x)
+  })
+
+  power - turn * moment
 }
 
 // Returns the greatest moment within the budgets.
@@ -76,13 +90,8 @@ pub fn greatest_turn(rig: Rig) -> F64 {
 
 // Returns the most push along an angle that can come with a moment, whatever comes across it.
 fn most_push_along(rig: Rig, angle: F64, moment: F64) -> F64 {
-  (ahead, abeam) = (angle.cos(), angle.sin())
-  least_of(
-    1000.0,
-    turn => greatest_power(rig, i => {
-      (ahead - turn * rig.thrusters[i].y).hypot(abeam + turn * rig.thrusters[i].x)
-    }) - turn * moment,
-  )
+  motion = vec2(angle.cos(), angle.sin())
+  least_of(1000.0, turn => power_to_push(rig, motion, turn, moment))
 }
 
 // Returns the least push that a moment forces, or that the nearest moment within reach does. It

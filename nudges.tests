@@ -1,5 +1,9 @@
-import ./effort { Effort }
-import ./rig { Rig, ferry }
+import math { tau }
+import random
+import ./bounds { greatest_push, greatest_turn }
+import ./effort { Effort, direction_of }
+import ./rig { Drive, Rig, electric_ferry, ferry, push_toward, spread }
+import ./thruster { Thruster }
 
 test "near her limit, a nudge for more push doesn't take some away" {
   (failed_count, from, sway, least) = each(
@@ -19,4 +23,70 @@ test "near her limit, a nudge for more push doesn't take some away" {
   }
 
   expect rig.tick(to).push == :met
+}
+
+// What a nudge did on its worst tick, in nudges.
+type Upset {
+  // How far the push in the request's direction was below the smaller request.
+  loss: F64 = 0.0,
+  // The push across that direction.
+  unasked: F64 = 0.0,
+}
+
+// Nudges the push to a possible request, above 60% of her greatest. Returns none unless the one
+// before was met, and no thruster swung past 40 degrees.
+fn try_a_nudge(edit rig: Rig, edit rng: random.Rng) -> Upset? {
+  (angle, moment) = (rng.float() * tau, spread(edit rng, 0.7 * greatest_turn(rig)))
+  greatest = greatest_push(rig, direction_of(angle), moment)
+  if greatest <= 0.0 { return none }
+
+  nudge = 0.02 * rig.capacity()
+  push = direction_of(angle) * (greatest * (0.6 + 0.4 * rng.float()))
+  before = push - direction_of(if rng.chance(0.5) { angle } else { rng.float() * tau }) * nudge
+  from = Effort { surge: before.x, sway: before.y, moment }
+  to = Effort { surge: push.x, sway: push.y, moment }
+  _ = rig.settle(from)
+  if rig.tick(from).push != :met { return none }
+
+  start = copy rig.readings
+  reports = rig.settle(to)
+  for i, reading in rig.readings {
+    if (reading.angle - start[i].angle).abs() > 40.001.to_radians() { return none }
+  }
+
+  var upset = Upset {}
+  for report in reports {
+    expect report.turn == :met
+    loss = min(from.push(), to.push()) - push_toward(to, report.delivered)
+    unasked = push_toward(Effort { surge: -to.sway, sway: to.surge }, report.delivered).abs()
+    upset = Upset {
+      loss: max(upset.loss, loss / nudge),
+      unasked: max(upset.unasked, unasked / nudge),
+    }
+  }
+
+  upset
+}
+
+type Ferry = plain | sluggish | stepped | rationed
+
+fn Ferry.rig(self) -> Rig {
+  thrust_step = if self == :stepped { 500.0 } else { 0.0 }
+  drive = Drive { response: if self == :sluggish { 0.5 } else { 1.0 } }
+  var rig = Rig.new(electric_ferry().map(pod => Thruster { ..pod, thrust_step }), drive)
+  if self == :rationed { rig.set_budget(0, 1500e3) }
+  rig
+}
+
+test "near her limit, fewer than 1 nudge in 200 takes away more than a nudge of push" {
+  set_time_limit(120s)
+  (kind, is_one_out) = (each(Ferry.all), each(false, true))
+  var rng = random.new(1), upsets = List<Upset>()
+  while upsets.size < (if kind == :plain { 2000 } else { 400 }) {
+    var rig = kind.rig()
+    if is_one_out { rig.readings[rng.below(4)].health = :failed }
+    if try_a_nudge(edit rig, edit rng) is some(upset) { upsets.push(upset) }
+  }
+
+  expect upsets.count(upset => upset.loss > 1.0) * 200 < upsets.size
 }
