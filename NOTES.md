@@ -55,6 +55,10 @@ The owner has settled these.
 - A nudge is 2% of what the working thrusters can give, whatever the budgets. One that creeps in
   over many ticks may swing them by up to about 80 degrees where 40 would have done.
 - The heading comes first during a swing too, even if that brings unasked push, which is reported.
+- Take a nudge of push from a met request to a possible one, with the same moment, that swings no
+  thruster past 40 degrees. Meanwhile, the push in my direction should stay no more than a nudge
+  below the smaller request. Above 60% of the ferry's greatest push, with all four or one out, fewer
+  than 1 in 200 may fail that.
 - Calm steering comes before saving thrust.
 - Thrusters that start or recover after the stick's first move stay calm where they point.
 - On every tick, a thrust is chosen as if there were no steps, and then taken to the nearest whole

@@ -134,16 +134,28 @@ down at once, and an angle that reads wrong can stall a swing or pull it aside.
    would cost more than a nudge of push, or over 0.2% of the greatest moment. They're then let out
    10 degrees at a time, up to 90, and only after that are they free to turn round. They're also
    free the first time that the stick is more than a nudge from center, however slowly it got there.
-4. **Swing** (heading.stet), as fast as each can, unless that would cost the heading.
+4. **Swing** (heading.stet), as fast as each can, unless that would cost the heading. Within four
+   nudges of the plan, they swing in step with the slowest (nudges.stet).
 5. **Push** (thrust.stet). At the new angles, it finds the thrusts that come nearest to the request.
+   Within four nudges of the plan, the push's size isn't given up to keep its direction.
 6. **Round** (steps.stet) to the drives' steps. The plan is rounded too, for the report's forecast.
    If that takes its push from within a nudge to beyond one, less is given up for calm.
 7. **Check the draws** (power.stet). If those thrusts were ever over a budget, that switchboard's
    thrusters would get the least that they may have instead.
 
 The heading comes first while the thrusters swing, too, so for a while she can get a push that nobody
-asked for. It shows in the report. The worst that was seen after a nudge under way was about
-10 kN with one of the ferry's thrusters out, and 72 kN for several seconds with two out.
+asked for, or less than she asked for. It shows in the report. This is what was measured on the
+ferry, on the way from a met request to a possible one that's a nudge of push away, above 60% of her
+greatest push. There were about 95,000 nudges for each row.
+
+| | A nudge | Lost more than a nudge | Worst loss | Worst unasked push |
+|-|-:|-:|-:|-:|
+| All four | 8 kN | 1 in 2,300 | 15 kN | 32 kN |
+| One out | 6 kN | 1 in 8,500 | 10 kN | 26 kN |
+
+The loss is how far the push in her direction fell below the smaller request. At any load, and with
+nudges of the turn too, the worst unasked push was 33 kN with all four, 26 kN with one out, and
+about 70 kN with two out.
 
 ## What it costs in thrust
 Staying ready and staying calm both spend thrust, most of all on a small push with thrusters out.
@@ -219,6 +231,8 @@ sensors. They compare with limits that are worked out separately (bounds.tests).
   90, the swing is at most 10 degrees more than it takes. For a request that's out of reach, large
   swings are only counted. About one nudge in 20 swings past 40 degrees, mostly with few thrusters
   left or near their limits, and about one in three just after setup.
+- **Push during a nudge** (nudges.tests). Near the ferry's limit, with all four or one out, fewer than
+  1 in 200 lose more than a nudge of push on the way. That's also so with steps or a budget.
 - **Slow nudges.** One that's spread over many ticks is judged a tick at a time. So one or two in a
   hundred swing past 40 degrees when they needn't have, though in the tests never past 80. That's
   over 20 ticks. Over 300, about one in 20 was measured to.

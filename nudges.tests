@@ -40,9 +40,9 @@ fn try_a_nudge(edit rig: Rig, edit rng: random.Rng) -> Upset? {
   greatest = greatest_push(rig, direction_of(angle), moment)
   if greatest <= 0.0 { return none }
 
-  nudge = 0.02 * rig.capacity()
+  newtons = 0.02 * rig.capacity()
   push = direction_of(angle) * (greatest * (0.6 + 0.4 * rng.float()))
-  before = push - direction_of(if rng.chance(0.5) { angle } else { rng.float() * tau }) * nudge
+  before = push - direction_of(if rng.chance(0.5) { angle } else { rng.float() * tau }) * newtons
   from = Effort { surge: before.x, sway: before.y, moment }
   to = Effort { surge: push.x, sway: push.y, moment }
   _ = rig.settle(from)
@@ -60,8 +60,8 @@ fn try_a_nudge(edit rig: Rig, edit rng: random.Rng) -> Upset? {
     loss = min(from.push(), to.push()) - push_toward(to, report.delivered)
     unasked = push_toward(Effort { surge: -to.sway, sway: to.surge }, report.delivered).abs()
     upset = Upset {
-      loss: max(upset.loss, loss / nudge),
-      unasked: max(upset.unasked, unasked / nudge),
+      loss: max(upset.loss, loss / newtons),
+      unasked: max(upset.unasked, unasked / newtons),
     }
   }
 
@@ -89,4 +89,7 @@ test "near her limit, fewer than 1 nudge in 200 takes away more than a nudge of 
   }
 
   expect upsets.count(upset => upset.loss > 1.0) * 200 < upsets.size
+
+  // README.md has the worst that were measured, which are about these.
+  expect upsets.all(upset => upset.loss <= 2.0 and upset.unasked <= 4.5)
 }

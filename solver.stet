@@ -38,6 +38,10 @@ pub data Part {
 
 pub fn Part.thrust(self) -> F64 { @load.length() * @capacity }
 
+// Which force is best when the one that's wanted can't be had: one that keeps its direction, or the
+// nearest.
+pub type Fit = in_line | nearest
+
 // How cheap it is to miss each thing, compared with using thrust. A miss that could have been
 // avoided comes to about this share of the thrusters' capacity.
 const moment_softness = 1e-11
@@ -60,8 +64,8 @@ const max_halvings = 100
 
 // `lever` is a typical distance to a thruster, by which a moment is compared with a force. Returns
 // the effort that the loads add up to.
-pub fn solve(edit parts: [Part], wanted: Effort, lever: F64) -> Effort {
-  problem = Problem.new(parts, wanted, lever)
+pub fn solve(edit parts: [Part], wanted: Effort, lever: F64, fit: Fit = :in_line) -> Effort {
+  problem = Problem.new(parts, wanted, lever, fit)
   prices = if problem.capacity > 0.0 { problem.find_prices(parts) } else { Triple.zero() }
   power = problem.power_prices(parts, prices)
 
@@ -131,7 +135,7 @@ type Triple = Vec3<F64>
 
 type Problem { capacity: F64, lever: F64, target: Triple, softness: Matrix, is_rationed: Bool }
 
-fn Problem.new(parts: [Part], wanted: Effort, lever: F64) -> Problem {
+fn Problem.new(parts: [Part], wanted: Effort, lever: F64, fit: Fit = :in_line) -> Problem {
   capacity = greatest_thrust(parts)
 
   // Asking for far more than there is would only raise the prices, and cost precision. What's left
@@ -143,7 +147,7 @@ fn Problem.new(parts: [Part], wanted: Effort, lever: F64) -> Problem {
   moment = wanted.moment.clamp(low - margin, high + margin) / capacity / lever
 
   softness = Matrix.diagonal(vec3(direction_softness, direction_softness, moment_softness))
-    .plus_outer(force, size_softness)
+    .plus_outer(force, if fit is :in_line { size_softness } else { 0.0 })
 
   target = vec3(force.x, force.y, moment)
   Problem { capacity, lever, target, softness, is_rationed: ration.is_rationed(parts) }

@@ -17,7 +17,7 @@ import ./thruster { Envelope }
 
 // The play in the stick, as a share of the thrusters' capacity. It's also the most push that's
 // given up for the sake of the leashes.
-const nudge = 0.02
+pub const nudge = 0.02
 
 // The ready pattern spends power too, and the best plan may already have lost this much push to it.
 const pattern_cost = 0.0005
@@ -34,7 +34,7 @@ const leash = 10.0.to_radians()
 const swing_per_nudge = 20.0.to_radians()
 
 // The most that a nudge swings a thruster: across its leash, and as far again as its home moves.
-const nudge_degrees = 40.0
+pub const nudge_degrees = 40.0
 
 // The swings that are tried when the leashes cost too much, in degrees, up to the widest that an
 // Arc can be. They begin well short of what a nudge is allowed, since one that's spread over many
@@ -49,7 +49,12 @@ pub type Steering {
   pub readonly aims: List<Aim>,
 }
 
-pub type Aim { is_working: Bool = false, home: F64 = 0.0, angle: F64 = 0.0 }
+pub type Aim {
+  is_working: Bool = false,
+  home: F64 = 0.0,
+  angle: F64 = 0.0,
+  pub readonly thrust: F64 = 0.0,
+}
 
 pub fn Steering.new(count: Size) -> Steering { Steering { aims: List.filled(count, Aim {}) } }
 
@@ -210,6 +215,7 @@ fn Steering.follow_loads(edit self, parts: [Part]) {
   for i, edit aim in @aims {
     if aim.is_working {
       aim.angle = aim.home + aim.swing_to(parts[i].load).clamp(-leash, leash)
+      aim.thrust = parts[i].thrust()
     }
   }
 }

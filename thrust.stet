@@ -7,6 +7,7 @@ import vectors { vec2 }
 import ./effort { Effort, Scale, direction_of, least_lever }
 import ./goal { Plan }
 import ./heading
+import ./nudges
 import ./power { Watts }
 import ./report { Report }
 import ./rules
@@ -191,9 +192,10 @@ export fn Propulsion.tick(
   is_short_of_power = power.is_short(edit @parts, @thrusters, @envelopes, @budgets, wanted, scale)
 
   (plan, forecast) = @plan(edit commands, wanted, scale)
+  is_near = @ease_toward(edit commands, plan, scale)
   heading.pace_swings(edit @swings, edit @parts, @envelopes, plan.goal, plan.effort, scale)
 
-  push(edit commands, edit @parts, @thrusters, @envelopes, @swings, @budgets, plan.goal, scale)
+  push(edit commands, edit @parts, @thrusters, @envelopes, @swings, @budgets, plan, is_near, scale)
   draws = power.keep_within(edit commands, @thrusters, @envelopes, @budgets)
   prove every i, command in commands {
     may_cut = not rules.covers(@budgets, @thrusters, least, @thrusters[i].switchboard)
@@ -221,14 +223,14 @@ fn Propulsion.plan(
   plan = @aim(request, scale, 0.0)
   if not steps.are_used(@thrusters) { return (plan, plan.effort) }
 
-  settled = @settled_effort(edit commands, plan.goal, scale)
+  settled = @settled_effort(edit commands, plan, scale)
   is_lost_to_rounding = steering.is_within_a_nudge(plan.effort, plan.goal, scale)
     and not steering.is_within_a_nudge(settled, plan.goal, scale)
   if not is_lost_to_rounding { return (plan, settled) }
 
   // Up to a nudge may have been given up for calm, and that has to leave room for the rounding.
   closer = @aim(request, scale, steps.greatest_cost(@thrusters, @envelopes))
-  (closer, @settled_effort(edit commands, closer.goal, scale))
+  (closer, @settled_effort(edit commands, closer, scale))
 }
 
 // Sets each swing to the whole way to its thruster's aim.
@@ -245,7 +247,7 @@ fn Propulsion.aim(edit self, request: Effort, scale: Scale, reserve: F64) -> Pla
 fn Propulsion.settled_effort(
   edit self,
   edit commands: [Command],
-  request: Effort,
+  plan: Plan,
   scale: Scale,
 ) -> Effort {
   require commands.size == @thrusters.size
@@ -258,10 +260,26 @@ fn Propulsion.settled_effort(
     @settled_envelopes,
     @swings,
     @budgets,
-    request,
+    plan,
+    false,
     scale,
   )
   produced_by(@thrusters, commands)
+}
+
+// If the plan is near to what the thrusters give now, this has them swing in step, and returns
+// true. It works in `commands`.
+fn Propulsion.ease_toward(edit self, edit commands: [Command], plan: Plan, scale: Scale) -> Bool {
+  require commands.size == @thrusters.size
+
+  for i, edit command in commands {
+    command = @envelopes[i].command(0.0, @memories[i].command.thrust)
+  }
+
+  if not nudges.is_near(produced_by(@thrusters, commands), plan, scale) { return false }
+
+  nudges.swing_in_step(edit @swings, @envelopes, commands, @steering.aims)
+  true
 }
 
 fn is_in_range(request: Effort) -> Bool {
@@ -294,7 +312,8 @@ fn push(
   envelopes: [Envelope],
   swings: [F64],
   budgets: Watts,
-  request: Effort,
+  plan: Plan,
+  is_plan_near: Bool,
   scale: Scale,
 ) {
   require parts.size == commands.size, thrusters.size == commands.size
@@ -302,12 +321,12 @@ fn push(
   claim every i, command in commands { envelopes[i].allows(command) }
 
   for i, edit part in parts { part = heading.after_swing(part, envelopes[i], swings[i]) }
-  _ = solver.solve(edit parts, request, scale.lever())
+  nudges.share_out(edit parts, plan, is_plan_near, scale)
   write_commands(edit commands, envelopes, swings, parts)
   if not steps.are_used(thrusters) { return }
 
   if steps.make_room(edit parts, commands, thrusters, envelopes, budgets) {
-    _ = solver.solve(edit parts, request, scale.lever())
+    nudges.share_out(edit parts, plan, is_plan_near, scale)
     write_commands(edit commands, envelopes, swings, parts)
   }
 
