@@ -260,3 +260,22 @@ test "with steps, a request that's possible is met to within a nudge" {
     expect rig.tick(request).shortfall.push() <= allowed
   }
 }
+
+// The bow starboard thruster is failed, and all four share 1,100 kW.
+fn hard_pressed_rig(tick_seconds: F64) -> Rig {
+  var rig = Rig.new(ferry_in_steps(), Drive { tick_seconds })
+  rig.readings[1].health = :failed
+  rig.set_budget(0, 1100e3)
+  rig
+}
+
+test "a step of a whole tick's ramp is refused, and one of half a ramp doesn't stall her" {
+  expect hard_pressed_rig(0.02) fails :bad_thruster(0)
+
+  var rig = hard_pressed_rig(0.04)
+  report = rig.hold(Effort { surge: -160e3, moment: -4200e3 }, seconds: 60)
+  expect report.push == :met and report.turn == :met
+
+  var lagging = Rig.new(ferry_in_steps(), Drive { tick_seconds: 0.04, response: 0.1 })
+  expect lagging.hold(Effort { surge: 200e3 }, seconds: 60).push == :met
+}

@@ -67,6 +67,13 @@ test "a step may be at most one tick's ramp" {
   expect Propulsion.new(too_coarse, 0.01) fails :bad_thruster(2)
 }
 
+test "a step of over half a tick's ramp is refused, and exactly half isn't, however that rounds" {
+  (seconds, half, too_much) = each((0.02, 250.0, each(500.0, 251.0)), (0.018, 225.0, 450.0))
+  expect Propulsion.new(ferry_with_third_step(too_much), seconds) fails :bad_thruster(2)
+  expect Propulsion.new(ferry_with_third_step(half), seconds).thrusters[2].thrust_step == half
+  expect Propulsion.new(ferry_with_third_step(200.0), 0.01) fails :bad_thruster(2)
+}
+
 test "a step isn't blamed for a tick that makes no sense" {
   seconds = each(0.0, -0.1, F64.nan())
   expect Propulsion.new(ferry_with_third_step(500.0), seconds) fails :bad_tick_length
