@@ -6,9 +6,10 @@ import ./bounds { greatest_sway, greatest_turn, least_of }
 import ./effort { Effort }
 import ./report { Report }
 import ./rig {
-  Rig, electric_ferry, electrified, expect_true_forecasts, random_possible_request, random_request,
-  random_working_rig, spread,
+  Drive, Rig, electric_ferry, electrified, expect_true_forecasts, random_possible_request,
+  random_request, random_working_rig, spread,
 }
+import ./thrust { Propulsion }
 import ./thruster { Reading, Thruster }
 
 // A vessel that has been under way for a while, on other budgets than it has now.
@@ -53,6 +54,34 @@ test "a request that the budgets can just cover is met to within a nudge, with n
   }
 
   expect exact_count >= 290
+}
+
+// The ferry just after setup, with the shortest tick at which setup accepts steps of 500 N.
+fn coarsely_stepped_ferry(stern_switchboard: Int, response: F64) -> Rig {
+  thrusters = electric_ferry(stern_switchboard).map(pod => Thruster { ..pod, thrust_step: 500.0 })
+  for milliseconds in 1..1000 {
+    tick_seconds = F64(milliseconds) / 1e3
+    _ = Propulsion.new(thrusters, tick_seconds) catch _ { continue }
+    return Rig.new(thrusters, Drive { tick_seconds, response })
+  }
+
+  panic("setup refuses these steps at any tick")
+}
+
+test "with the coarsest steps that setup accepts, a push that the budgets can cover is reached" {
+  set_time_limit(120s)
+  (response, count) = each((1.0, 200), (0.5, 20), (0.1, 5))
+  var rng = random.new(7)
+  for _ in 0..count {
+    var rig = coarsely_stepped_ferry(rng.below(2), response)
+    for _ in 0..rng.below(3) { rig.readings[rng.below(4)].health = :failed }
+
+    request = just_possible_request(edit rig, edit rng)
+    reports = rig.settle(request)
+    expect_true_forecasts(reports.map(each => each.push))
+    expect_true_forecasts(reports.map(each => each.turn))
+    expect rig.tick(request).shortfall.push() <= 0.02 * rig.capacity()
+  }
 }
 
 test "at most a nudge more is given up than the budgets call for, and a real loss raises the alarm" {

@@ -21,8 +21,11 @@ pub spec fn is_valid(thruster: Thruster) -> Bool {
     })
 }
 
-pub spec fn has_step_within_ramp(thruster: Thruster, seconds: F64) -> Bool {
-  if thruster.thrust_step != 0.0 { thruster.thrust_step <= thruster.ramp_speed * seconds }
+// A trillionth is allowed for rounding, so that exactly half a ramp always passes.
+pub spec fn has_step_within_half_a_ramp(thruster: Thruster, seconds: F64) -> Bool {
+  if thruster.thrust_step != 0.0 {
+    thruster.thrust_step <= thruster.ramp_speed * seconds * 0.5000000000005
+  }
 }
 
 pub spec fn is_readable_request(request: Effort) -> Bool {
