@@ -87,8 +87,8 @@ The rest are the library's own choices.
 - If rounding would take a push that's within a nudge beyond it, less is given up for calm, so the
   thrusters may swing further than they would with no steps.
 - A miss that only comes of the steps is `given_up`, and doesn't make me short of power.
-- A stepped thrust rises only when its starting point is within a ramp of the next step. So if the
-  step is nearly a whole ramp, a lagging drive or a low reading needs a thrust error that covers it.
+- A stepped thrust rises only to a step that's within a ramp of its starting point. So a lagging drive
+  or a low reading can lose up to a step of each tick's ramp, unless its thrust error covers that.
 - A dropped thruster is counted as giving no thrust, even if its propeller is still running down.
 - A dropped thruster's command has the angle that was just read. A drive that went on steering to it
   would wander with its sensor's error, so steer only the thrusters whose status is `working`.
@@ -103,5 +103,5 @@ The rest are the library's own choices.
   isn't above zero. It also refuses a thrust error outside 0 to that thruster's greatest thrust, an
   angle error outside 0 to 0.5 radians, a rated power outside 0 to 1e12 W, and a switchboard outside
   0 to 7. A thrust step is either 0, or from a millionth to a 200th of the greatest thrust and at most
-  one tick's ramp. If the tick is bad, a step isn't blamed for being over its ramp. There's no limit
-  on the number of thrusters.
+  half of one tick's ramp, with a trillionth allowed for rounding. If the tick is bad, a step isn't
+  blamed for being over that. There's no limit on the number of thrusters.

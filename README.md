@@ -88,7 +88,10 @@ If a drive takes its thrust in whole steps, set its `thrust_step` at setup, in n
 {.x = 30, .y = -5, .max_thrust = 100e3, .ramp_speed = 25e3, .swivel_speed = 0.26, .thrust_step = 500}
 ```
 It defaults to zero, which means any thrust, so a controller that sets none need only recompile. Any
-other step must be from a millionth to a 200th of `max_thrust`, and no more than one tick's ramp.
+other step must be from a millionth to a 200th of `max_thrust`, and no more than **half of one tick's
+ramp**, which is `ramp_speed` × the tick ÷ 2. Setup refuses a larger one as a bad thruster, since it
+could stall her. A controller that's too fast for its steps can tick less often: steps of 500 N at
+25 kN/s need a tick of at least 0.04 s.
 
 On every tick, each thrust is chosen as usual and then taken to the nearest whole number of steps.
 That's the command, and the report describes it. `met` keeps its tolerance, so the steps of a badly
@@ -99,9 +102,8 @@ weakened thruster can leave a push or a turn `given_up`.
 - **A cut can land between steps, for that tick.** A thruster that's weakened from 100 kN to 33,300 N
   gets 33,300 N, and then 33,000 N. The same can happen when a ramp down only just meets a budget.
   If such a drive can't take that command, round it down.
-- **If a step is nearly a whole tick's ramp, set a `thrust_error`** that covers the drive's lag as well
-  as its sensor. Otherwise the next step can be out of reach of the reading. The thrust then rises
-  very slowly, or with a reading that stays low not at all, while the report says `catching_up`.
+- **Set a `thrust_error`** that covers the drive's lag as well as its sensor, or the thrust rises more
+  slowly than it could. With a reading that stays low by most of a tick's ramp, it may not rise at all.
 - To count a command's steps, divide and round to the nearest, since it's only whole to within a
   trillionth of `max_thrust`.
 
@@ -249,7 +251,9 @@ sensors. They compare with limits that are worked out separately (bounds.tests).
 - **Steps** (steps.tests, thrust.tests). A command is a whole number of steps, except in the cuts
   above, and it's the nearest wherever the limits, ramps and budgets allow. The forecasts allow for
   steps. A possible push is met to within a nudge, unless the thrusters are so weakened that their
-  steps come to about that much. The other points in this list are tested without steps.
+  steps come to about that much. On the ferry, that's also tested on budgets, with the coarsest steps
+  that setup accepts and with lagging drives (budgets.tests). Forced pushes are tested with steps
+  too, and the other points in this list without, unless they say so.
 - **Garbled requests** (layouts.tests). One has just the effect of a centered stick, then and later.
 - **Recovery** (layouts.tests). Extreme numbers in one tick don't spoil later ones.
 - **Thrust spent** (ready.tests). The table above, and the pattern's limit of 30%.

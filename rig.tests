@@ -138,7 +138,7 @@ pub fn electrified(plain: Rig, edit rng: random.Rng) -> Rig {
 // thrusters have none.
 pub fn with_steps(plain: Rig, edit rng: random.Rng) -> Rig {
   thrusters = plain.thrusters.map(thruster => {
-    most = min(thruster.max_thrust / 200.0, thruster.ramp_speed * plain.drive.tick_seconds)
+    most = min(thruster.max_thrust / 200.0, thruster.ramp_speed * plain.drive.tick_seconds / 2.0)
     Thruster {
       ..thruster,
       thrust_step: match rng.below(10) {

@@ -7,7 +7,7 @@ import ./solver { Part, Ray }
 import ./thruster { Command, Envelope, Thruster, switchboard_count }
 
 // A thrust counts as on a step that it misses by this share of its capacity. Otherwise floating
-// point could keep the next step out of reach for good, when a step is a whole tick's ramp.
+// point could keep a step out of reach, when a ramp or a limit is a whole number of them.
 const slack = 1e-12
 
 // Each draws no more than the one before. `down` goes up if the step below is past the ramp, and

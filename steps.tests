@@ -109,18 +109,19 @@ test "a first reading that's between steps is ramped from, to a whole step" {
   expect thrusts(rig) == [thrust]
 }
 
-test "a step that's a whole tick's ramp is taken on every tick, however its sums round" {
-  tick_seconds = each(0.02, 0.0123, 0.01 / 3.0, 0.001001)
-  step = 25e3 * tick_seconds
-  var rig = Rig.new([Thruster { ..pod(0.0, 0.0), thrust_step: step }], Drive { tick_seconds })
+test "two steps that make a tick's ramp are taken on every tick, however their sums round" {
+  tick_seconds = each(0.02, 0.018, 0.0123, 0.01 / 3.0, 0.001001)
+  ramp = 25e3 * tick_seconds
+  thruster = Thruster { ..pod(0.0, 0.0), thrust_step: ramp / 2.0 }
+  var rig = Rig.new([thruster], Drive { tick_seconds })
   for count in 1..=200 {
     _ = rig.tick(Effort { surge: 1e6 })
-    expect rig.commands[0].thrust.is_near(F64(count) * step, 1e-7)
+    expect rig.commands[0].thrust.is_near(F64(count) * ramp, 1e-7)
   }
 
   for count in reverse 0..200 {
     _ = rig.tick(Effort {})
-    expect rig.commands[0].thrust.is_near(F64(count) * step, 1e-7)
+    expect rig.commands[0].thrust.is_near(F64(count) * ramp, 1e-7)
   }
 
   // The ramp is kept to its last digit, which can leave a few piconewtons for one more tick.
@@ -128,8 +129,8 @@ test "a step that's a whole tick's ramp is taken on every tick, however its sums
   expect thrusts(rig) == [0.0]
 }
 
-test "a lagging drive whose step is a whole ramp keeps its pace, if its error covers the lag" {
-  thruster = Thruster { ..pod(0.0, 0.0), thrust_step: 500.0, thrust_error: 500.0 }
+test "a lagging drive whose step is half a ramp keeps its pace, if its error covers the lag" {
+  thruster = Thruster { ..pod(0.0, 0.0), thrust_step: 250.0, thrust_error: 500.0 }
   var rig = Rig.new([thruster], Drive { tick_seconds: 0.02, response: 0.5 })
   expect rig.hold(Effort { surge: 100e3 }, seconds: 4).delivered.surge == 100e3
 }

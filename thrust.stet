@@ -58,7 +58,9 @@ export fn Propulsion.new(thrusters: [Thruster], tick_seconds: F64) -> Propulsion
   claim succeeds
     == (thrusters.size > 0
       and (every thruster in thrusters { rules.is_valid(thruster) })
-      and (every thruster in thrusters { rules.has_step_within_half_a_ramp(thruster, tick_seconds) })
+      and (every thruster in thrusters {
+        rules.has_step_within_half_a_ramp(thruster, tick_seconds)
+      })
       and 0.0 < tick_seconds <= 3600.0)
 
   claim if succeeds {

@@ -57,17 +57,17 @@ test "no step, or one from a millionth to a 200th of the greatest thrust, is acc
   expect Propulsion.new(thrusters, 0.1).thrusters == thrusters
 }
 
-test "a step may be at most one tick's ramp" {
-  thrusters = ferry_with_third_step(each(200.0, 250.0))
+test "a step may be at most half of one tick's ramp" {
+  thrusters = ferry_with_third_step(each(100.0, 125.0))
   expect Propulsion.new(thrusters, 0.01).thrusters == thrusters
 
   // The first bad thruster is the one that's named, whatever is wrong with a later one.
-  var too_coarse = ferry_with_third_step(each(500.0, 250.001))
+  var too_coarse = ferry_with_third_step(each(500.0, 125.001))
   too_coarse[3].x = each(-30.0, F64.nan())
   expect Propulsion.new(too_coarse, 0.01) fails :bad_thruster(2)
 }
 
-test "a step of over half a tick's ramp is refused, and exactly half isn't, however that rounds" {
+test "exactly half a tick's ramp is accepted, however that rounds, and more isn't" {
   (seconds, half, too_much) = each((0.02, 250.0, each(500.0, 251.0)), (0.018, 225.0, 450.0))
   expect Propulsion.new(ferry_with_third_step(too_much), seconds) fails :bad_thruster(2)
   expect Propulsion.new(ferry_with_third_step(half), seconds).thrusters[2].thrust_step == half

@@ -25,7 +25,7 @@ pub data Thruster {
   // The switchboard that feeds it, from 0 to 7.
   switchboard: Int = 0,
   // The newtons in each step of its drive, or 0 if that takes any thrust. A step is from a
-  // millionth to a 200th of `max_thrust`, and at most one tick's ramp.
+  // millionth to a 200th of `max_thrust`, and at most half of one tick's ramp.
   thrust_step: F64 = 0.0,
 }
 
@@ -72,9 +72,10 @@ pub fn Thruster.is_valid(self) -> Bool {
     and (@thrust_step == 0.0 or @max_thrust / 1e6 <= @thrust_step <= @max_thrust / 200.0)
 }
 
-// A thruster that couldn't ramp by a whole step in a tick would never start.
+// Rounding can take back almost a step of each tick's ramp, so it takes a ramp of two steps to be
+// sure of getting anywhere. The odd digits let exactly two pass, however the product rounds.
 pub fn Thruster.can_step_in(self, seconds: F64) -> Bool {
-  @thrust_step == 0.0 or @thrust_step <= @ramp_speed * seconds
+  @thrust_step == 0.0 or @thrust_step <= @ramp_speed * seconds * 0.5000000000005
 }
 
 // The watts that it draws at a thrust.
