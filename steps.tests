@@ -87,17 +87,26 @@ test "a nearest step that's past the ramp or the limit gives way to the one insi
   expect full.hold(Effort { surge: 100e3 }).push == :met and thrusts(full) == [333.0 * 299.6]
 }
 
-test "a thruster is cut back just to its weakened limit, and is on a step from the next tick" {
+test "a thruster whose weakened limit is between steps is cut back to the step below" {
   var rig = lone_rig(500.0)
   request = Effort { surge: 100e3 }
   _ = rig.hold(request)
 
   rig.readings[0].health = :weakened(0.333)
-  _ = rig.tick(request)
-  expect thrusts(rig) == [0.333 * 100e3]
   for _ in 0..10 {
+    expect rig.tick(request).delivered.surge == 33_000.0 and thrusts(rig) == [33_000.0]
+  }
+}
+
+test "a limit that falls faster than the ramp is followed in whole steps" {
+  var rig = lone_rig(500.0)
+  request = Effort { surge: 100e3 }
+  _ = rig.hold(request)
+
+  for i, thrust in [97_000.0, 94_500.0, 92_000.0, 89_500.0] {
+    rig.readings[0].health = :weakened(1.0 - 0.0261 * F64(i + 1))
     _ = rig.tick(request)
-    expect thrusts(rig) == [33_000.0]
+    expect thrusts(rig) == [thrust]
   }
 }
 
@@ -176,17 +185,29 @@ test "a cut is obeyed at once in whole steps, and then the thrusts hold still" {
   }
 }
 
-test "a budget that a ramp down can meet only between steps is met there, with no faster cut" {
+test "a budget that a ramp down can meet only between steps gets the step below" {
   thruster = Thruster { ..pod(0.0, 0.0), rated_power: 600e3, thrust_step: 400.0 }
   var rig = Rig.new([thruster])
   request = Effort { surge: 100e3 }
   _ = rig.hold(request)
 
-  // The ramp ends at 97,500 N, and the step above that is 97,600 N.
-  rig.set_budget(0, thruster.draw(97_550.0))
-  expect rig.tick(request).delivered.surge.is_near(97_550.0, 0.01)
+  // The ramp ends at 97,500 N, and the step above that is 97,600 N, which would draw 578.5 kW.
+  rig.set_budget(0, 578e3)
+  for _ in 0..2 {
+    _ = rig.tick(request)
+    expect thrusts(rig) == [97_200.0]
+  }
+}
+
+test "no more thrusters fall past their ramps than their budget calls for" {
+  var rig = Rig.new(ferry_in_steps(400.0))
+  request = Effort { surge: 400e3 }
+  _ = rig.hold(request)
+
+  // 97,600 N draws 578.5 kW, and 97,200 N draws 575.0 kW.
+  rig.set_budget(0, 2312e3)
   _ = rig.tick(request)
-  expect thrusts(rig) == [97_200.0]
+  expect thrusts(rig).sorted() == [97_200.0, 97_600.0, 97_600.0, 97_600.0]
 }
 
 test "a miss that comes of the steps is given up from the first tick, and isn't for lack of power" {
