@@ -240,30 +240,33 @@ pub fn Rig.least_thrust(self, i: Size) -> F64 {
   @ramped_down(i)
 }
 
-// The least whole step that the next tick may command, or its least thrust if there's none.
-pub fn Rig.least_step(self, i: Size) -> F64 {
-  (least, step) = (@least_thrust(i), @thrusters[i].thrust_step)
-  if step == 0.0 { return least }
-
-  whole = ((least - 1e-6) / step).ceil().abs() * step
-  if whole <= @capacity_of(i) + 1e-6 { whole } else { least }
-}
-
-// A command is a whole number of steps, unless its limit or its budget leaves it none.
+// A command is a whole number of steps. It's below its least thrust only where no step fits its
+// limit, its ramp and its budget, and then by less than a step.
 fn Rig.expect_whole_steps(self, commands: [Command]) {
   for i, thruster in @thrusters {
     (thrust, step, board) = (commands[i].thrust, thruster.thrust_step, thruster.switchboard)
-    if step == 0.0 or thrust.is_near((thrust / step).round() * step, 1e-6) { continue }
+    if step > 0.0 { expect thrust.is_near((thrust / step).round() * step, 1e-6) }
+    if thrust >= @least_thrust(i) - 1e-6 { continue }
 
-    expect (@capacity_of(i) / step).floor() * step < @least_thrust(i)
-      or @draw_at(board, j => @least_step(j)) > @budgets[board]
+    expect thrust + step > @least_thrust(i)
+    if thrust + step > @capacity_of(i) { continue }
+
+    expect @draw_at(board, j => @lowest_step(j)) > @budgets[board]
+    expect @draw_at(board, j => if j == i { thrust + step } else { commands[j].thrust })
+      > @budgets[board]
   }
+}
+
+// The least whole step that a ramp down can reach, or the last one within the thruster's limit.
+fn Rig.lowest_step(self, i: Size) -> F64 {
+  (least, step) = (@least_thrust(i), @thrusters[i].thrust_step)
+  if step == 0.0 { return least }
+  min(((least - 1e-6) / step).ceil().abs(), ((@capacity_of(i) + 1e-6) / step).floor()) * step
 }
 
 pub fn Rig.tick(edit self, request: Effort) -> Report {
   var commands = blank_commands(@thrusters.size), surge = 0.0, sway = 0.0, moment = 0.0
   report = @propulsion.tick(request, @readings, edit commands)
-  for i, command in commands { expect command.thrust >= @least_thrust(i) - 1e-6 }
   @expect_whole_steps(commands)
 
   for i, command in commands {

@@ -52,6 +52,12 @@ pub spec fn is_in_range(memory: Memory) -> Bool {
   memory.read_angle.abs() <= 1e9 and 0.0 <= memory.command.thrust <= 1e9
 }
 
+// A trillionth of its greatest thrust is allowed for floating point.
+pub spec fn is_whole_steps(thruster: Thruster, thrust: F64) -> Bool {
+  step = thruster.thrust_step
+  if step != 0.0 { (thrust - (thrust / step).round() * step).abs() <= 1e-12 * thruster.max_thrust }
+}
+
 // `may_cut` is whether one tick's ramp down would leave its switchboard over its budget.
 pub spec fn is_safe(
   thruster: Thruster,

@@ -301,3 +301,37 @@ test "a step of a whole tick's ramp is refused, and one of half a ramp doesn't s
   var lagging = Rig.new(ferry_in_steps(), Drive { tick_seconds: 0.04, response: 0.1 })
   expect lagging.hold(Effort { surge: 200e3 }, seconds: 60).push == :met
 }
+
+test "on any vessel, commands are whole steps while limits and budgets fall at about a ramp's pace" {
+  set_time_limit(120s)
+  var rng = random.new(4), past_ramp_count = 0
+  for _ in 0..1000 {
+    var rig = with_steps(electrified(random_working_rig(edit rng), edit rng), edit rng)
+    request = rig.fitted(random_request(edit rng, 2.0 * rig.capacity()))
+    for i, edit reading in rig.readings {
+      reading.thrust = rng.float() * rig.thrusters[i].max_thrust
+    }
+
+    for _ in 0..8 {
+      for board in 0..8 { rig.set_budget(board, F64.infinity()) }
+      edges = List.filled_by(rig.thrusters.size, i => {
+        rig.least_thrust(i) + rng.float() * rig.thrusters[i].thrust_step
+      })
+
+      (i, is_weakened) = (rng.below(rig.thrusters.size), rng.chance(0.3))
+      if is_weakened {
+        rig.readings[i].health = :weakened(min(edges[i] / rig.thrusters[i].max_thrust, 1.0))
+      } else {
+        for board in 0..8 { rig.set_budget(board, rig.draw_at(board, j => edges[j])) }
+      }
+
+      least = List.filled_by(rig.thrusters.size, j => rig.least_thrust(j))
+      _ = rig.tick(request)
+      for j, thrust in thrusts(rig) {
+        if thrust < least[j] - 1e-6 { past_ramp_count += 1 }
+      }
+    }
+  }
+
+  expect past_ramp_count >= 1000
+}

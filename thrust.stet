@@ -156,6 +156,10 @@ export fn Propulsion.tick(
   }
 
   claim if succeeds {
+    every i, command in commands { rules.is_whole_steps(@thrusters[i], command.thrust) }
+  }
+
+  claim if succeeds {
     result.is_request_unreadable == not rules.is_readable_request(request)
   }
 
