@@ -1,27 +1,21 @@
 # Notes
 
 ## Open questions about the spec
-1. **May a stepped thruster be cut back a little further than rule 1 says, to land on a whole step?**
-   The ticket on steps doesn't name rule 1, so the rule is kept, and for that tick the command isn't
-   a whole number of steps. That happens in two cases:
-   - A thruster is cut back to a weakened limit that's between steps, or ramps down to just under
-     one. Weakened from 100 kN to 33,300 N, it gets 33,300 N, and 33,000 N from the next tick on.
-   - One tick's ramp down would meet a budget, but not if it stopped at whole steps. That takes a
-     ramp, or a starting point, that isn't a whole number of steps.
-2. **Should the others make up for the rounding when the thrusters are badly weakened?** Below about
-   a quarter of their thrust, their steps can add up to more than a nudge. The ticket says that the
-   others needn't make up for it, so rule 5 is taken not to promise a thrust that's between steps.
-   What the rounding costs is reported as `given_up`.
+1. **Does rule 12 allow for the steps, as rule 5 does?** The ticket says so only of rule 5. Below about
+   a quarter of their thrust, the thrusters' steps can add up to more than a nudge, and the others
+   needn't make up for rounding. So rule 12 is taken to allow for them too.
 
 ## Rules that must always hold
 1. No command is over its thruster's limit, or more than one tick's ramp or swing from its starting
    point (which README.md defines), except to be dropped or cut back. It's cut back only to its
    weakened limit, or when one tick's ramp down can't bring its switchboard within its budget.
+   Where no step fits its limit, its ramp and its budget, a stepped thruster gets the step below. So
+   it may then fall further, by less than one step.
 2. A failed thruster is dropped on the same tick, whatever the request holds.
 3. The force and moment that I'm told are the ones that the commands produce, steps and all.
 4. When there's too little thrust or power, my heading comes first, and I'm told what was given up.
 5. If the thrusters can give what I ask within the budgets, and I hold the stick there, I get it, to
-   within a nudge.
+   within a nudge, or about the sum of their steps if that's more.
 6. A small nudge of the stick doesn't send the thrusters spinning around, and nor does a budget that
    wobbles by a few percent.
 7. While a thruster keeps working, its commanded thrust never rises by more than one tick's ramp,
@@ -35,6 +29,7 @@
 12. Once settled, asking for a push never leaves me over a nudge worse off than the least push that
     my turn forces within the budgets. It's no further from my request, and has no less in my
     request's direction.
+13. A stepped drive is only ever sent whole steps, within its limit and its budget.
 
 ## Other rules that a user would notice
 The owner has settled these.
@@ -84,6 +79,8 @@ The rest are the library's own choices.
 - The rules above outrank the nearest step. If it's past a thruster's limit or its ramp, the step on
   the other side is taken. If the nearest steps are over a budget, that switchboard's thrusters are
   rounded down, except those rated at zero. If a ramp keeps one from that, the others make room.
+  If even their lowest steps are over the budget, each gets the step below unless the budget can
+  spare it, in the order of setup.
 - If rounding would take a push that's within a nudge beyond it, less is given up for calm, so the
   thrusters may swing further than they would with no steps.
 - A miss that only comes of the steps is `given_up`, and doesn't make me short of power.

@@ -99,9 +99,9 @@ weakened thruster can leave a push or a turn `given_up`.
 - **Limits, ramps and budgets come first.** If the nearest step is past a limit or a ramp, the one on
   the other side is taken. So a ramp of 2,500 N a tick moves by 2,250 N in steps of 450 N. If the
   nearest steps are over a budget, that switchboard's thrusts are rounded down.
-- **A cut can land between steps, for that tick.** A thruster that's weakened from 100 kN to 33,300 N
-  gets 33,300 N, and then 33,000 N. The same can happen when a ramp down only just meets a budget.
-  If such a drive can't take that command, round it down.
+- **Every command is a whole number of steps.** Where none fits its limit, its ramp and its budget, it
+  gets the step below, and so falls further than its ramp by less than a step. A thruster that's
+  weakened from 100 kN to 33,300 N gets 33,000 N.
 - **Set a `thrust_error`** that covers the drive's lag as well as its sensor, or the thrust rises more
   slowly than it could. With a reading that stays low by most of a tick's ramp, it may not rise at all.
 - To count a command's steps, divide and round to the nearest, since it's only whole to within a
@@ -142,8 +142,8 @@ down at once, and an angle that reads wrong can stall a swing or pull it aside.
    Within four nudges of the plan, the push's size isn't given up to keep its direction.
 6. **Round** (steps.stet) to the drives' steps. The plan is rounded too, for the report's forecast.
    If that takes its push from within a nudge to beyond one, less is given up for calm.
-7. **Check the draws** (power.stet). If those thrusts were ever over a budget, that switchboard's
-   thrusters would get the least that they may have instead.
+7. **Check the steps and the draws** (steps.stet, power.stet). If those thrusts were ever over a
+   budget, that switchboard's thrusters would get the least whole steps that they may have instead.
 
 The heading comes first while the thrusters swing, too, so for a while she can get a push that nobody
 asked for, or less than she asked for. It shows in the report. This is what was measured on the
@@ -181,7 +181,10 @@ every tick that isn't refused, with steps or without. rules.stet has their exact
 - No thruster is asked for more than its limit, or its weakened limit, or for less than nothing.
 - None is asked to swing or ramp faster than it can, from its starting point (see Sensors). A thrust
   may fall faster only when it's dropped, when it's cut back to its limit, or when one tick's ramp
-  down would leave its own switchboard over its budget.
+  down would leave its own switchboard over its budget. A stepped one may also fall further by less
+  than a step, but only if no step is within its limit and its ramp, or if the lowest steps that its
+  switchboard's thrusters can ramp down to are over their budget.
+- A stepped thruster's command is a whole number of steps, to within a trillionth of `max_thrust`.
 - The commands on a switchboard never draw more than its budget, and the reported draw is theirs.
 - A budget is infinite after setup, and only setting it changes it. That's refused just when it's
   NaN or negative, or the switchboard is outside 0 to 7, and then nothing changes.
@@ -208,10 +211,10 @@ every tick that isn't refused, with steps or without. rules.stet has their exact
 The proofs are about the commands, and not about what the drives then do. They leave these gaps:
 - **Which commands are chosen** within those limits. A library that never pushed, and said so, would
   pass them.
-- **Steps.** That a command is a whole number of steps, and the nearest, is only tested. What's proved
-  is that rounding one thrust moves it by at most 1.00001 steps, and that the rounding itself leaves
-  angles, and thrusters with no step, alone (steps.stet). But setting a step can also change the plan
-  that's rounded. So any thruster's angle and thrust may be far from what they'd be with no steps.
+- **Steps.** That a command is the nearest step is only tested. What's proved is that rounding one
+  thrust moves it by at most 1.00001 steps, and that the rounding itself leaves angles, and thrusts
+  with no step, alone (steps.stet). But setting a step can also change the plan that's rounded. So
+  any thruster's angle and thrust may be far from what they'd be with no steps.
 - **Arithmetic.** The sums are as floating point works them out, and that they're finite is only
   tested. So is the formula for the shorter way round, which is the same in the claims and the code.
 
@@ -248,8 +251,8 @@ sensors. They compare with limits that are worked out separately (bounds.tests).
   that cover the rated powers change no command.
 - **Calm on a budget** (steering.tests). A nudge in a single tick is held to the same swings as
   above. With the stick held, budgets that wobble by 3% either way swing no thruster past 20 degrees.
-- **Steps** (steps.tests, thrust.tests). A command is a whole number of steps, except in the cuts
-  above, and it's the nearest wherever the limits, ramps and budgets allow. The forecasts allow for
+- **Steps** (steps.tests, thrust.tests). A command is the nearest step wherever the limits, ramps and
+  budgets allow. None falls past its ramp if its budget could spare it. The forecasts allow for
   steps. A possible push is met to within a nudge, unless the thrusters are so weakened that their
   steps come to about that much. On the ferry, that's also tested on budgets, with the coarsest steps
   that setup accepts and with lagging drives (budgets.tests). Forced pushes are tested with steps

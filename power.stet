@@ -1,6 +1,8 @@
 // Keeps what the thrusters draw within their switchboards' budgets. The solver proposes how to
 // share a budget, and whatever it proposes, `keep_within` has the last word.
 
+part proofs/power
+
 import ./effort { Effort, Scale }
 import ./goal
 import ./report
@@ -119,6 +121,11 @@ pub fn keep_within(
   proved require every i, command in commands { envelopes[i].allows(command) }
 
   claim every i, command in commands { envelopes[i].allows(command) }
+  claim every i, command in commands {
+    identical(command.thrust, (old commands)[i].thrust)
+      or identical(command.thrust, envelopes[i].low_thrust)
+  }
+
   claim every board, draw in result {
     identical(draw, rules.draw_of(thrusters, rules.thrusts_of(commands), board))
       and draw <= budgets[board]
@@ -156,34 +163,4 @@ fn draws_at<T>(thrusters: [Thruster], items: [T], thrust_of: pure fn(T) -> F64) 
   }
 
   draws
-}
-
-// A switchboard's draw depends only on its own thrusters' thrusts.
-proof fn same_draw(thrusters: [Thruster], a: [F64], b: [F64], board: Int, count: Int) {
-  require a.size == thrusters.size, b.size == thrusters.size, 0 <= count <= thrusters.size
-  require every i, thruster in thrusters {
-    if thruster.switchboard == board { identical(a[i], b[i]) }
-  }
-
-  claim identical(
-    rules.draw_of_first(thrusters, a, board, count),
-    rules.draw_of_first(thrusters, b, board, count),
-  )
-
-  if count > 0 { same_draw(thrusters, a, b, board, count - 1) }
-}
-
-proof fn no_draw(thrusters: [Thruster], thrusts: [F64], board: Int, count: Int) {
-  require thrusts.size == thrusters.size, 0 <= count <= thrusters.size
-  require every thruster in thrusters { rules.is_valid(thruster) }
-  require every i, thruster in thrusters {
-    if thruster.switchboard == board { identical(thrusts[i], 0.0) }
-  }
-
-  claim rules.draw_of_first(thrusters, thrusts, board, count) == 0.0
-
-  if count > 0 {
-    no_draw(thrusters, thrusts, board, count - 1)
-    prove rules.watts(thrusters[count - 1], 0.0) == 0.0
-  }
 }

@@ -55,10 +55,13 @@ pub spec fn is_in_range(memory: Memory) -> Bool {
 // A trillionth of its greatest thrust is allowed for floating point.
 pub spec fn is_whole_steps(thruster: Thruster, thrust: F64) -> Bool {
   step = thruster.thrust_step
-  if step != 0.0 { (thrust - (thrust / step).round() * step).abs() <= 1e-12 * thruster.max_thrust }
+  if step != 0.0 {
+    (thrust - (thrust / step).round() * step).abs() <= 1e-12 * thruster.max_thrust
+  }
 }
 
-// `may_cut` is whether one tick's ramp down would leave its switchboard over its budget.
+// `may_cut` is whether one tick's ramp down would leave its switchboard over its budget, and
+// `is_tight` is whether it would if it had to stop at whole steps.
 pub spec fn is_safe(
   thruster: Thruster,
   reading: Reading,
@@ -66,11 +69,12 @@ pub spec fn is_safe(
   command: Command,
   seconds: F64,
   may_cut: Bool,
+  is_tight: Bool,
 ) -> Bool {
   command.angle.is_finite()
     and never_pushes_too_hard(thruster, reading, command)
     and never_swings_too_fast(thruster, reading, last.command, command, seconds)
-    and never_ramps_too_fast(thruster, reading, last.command, command, seconds, may_cut)
+    and never_ramps_too_fast(thruster, reading, last, command, seconds, may_cut, is_tight)
     and never_jumps_up(thruster, last.command, command, seconds)
     and never_outruns_its_sensors(thruster, reading, command, seconds)
     and is_dropped_only_if_faulty(reading, command)
@@ -102,20 +106,26 @@ pub spec fn starting_angle(thruster: Thruster, reading: Reading, last: Command) 
   if least <= in_turn <= most { in_turn } else if in_turn > most { most } else { least }
 }
 
-// Only being dropped, starting above its limit, or a budget cuts a thruster back any faster.
+// Only being dropped, starting above its limit, or a budget cuts a thruster back any faster. Where
+// no step fits, it may fall further by less than a step.
 spec fn never_ramps_too_fast(
   thruster: Thruster,
   reading: Reading,
-  last: Command,
+  last: Memory,
   command: Command,
   seconds: F64,
   may_cut: Bool,
+  is_tight: Bool,
 ) -> Bool {
-  (start, most) = (starting_thrust(thruster, reading, last), thruster.ramp_speed * seconds)
+  (start, most) = (starting_thrust(thruster, reading, last.command), thruster.ramp_speed * seconds)
   limit = thrust_limit(thruster, reading)
+  least = ramped_down(thruster, reading, last, seconds)
+  is_step_below = thruster.thrust_step > 0.0
+    and (is_tight or rounded_up(thruster, least) > ramped_up(thruster, reading, last, seconds))
+    and command.thrust > least - thruster.thrust_step
   if command.status is :working {
     command.thrust <= start + most
-      and (command.thrust >= start - most or command.thrust == limit or may_cut)
+      and (command.thrust >= start - most or command.thrust == limit or may_cut or is_step_below)
   }
 }
 
@@ -230,6 +240,58 @@ pub spec fn ramped_down(thruster: Thruster, reading: Reading, last: Memory, seco
   least = starting_thrust(thruster, reading, last.command) - thruster.ramp_speed * seconds
   limit = thrust_limit(thruster, reading)
   if least > limit { limit } else if least >= 0.0 { least } else { 0.0 }
+}
+
+// The most thrust that its ramp and its limit allow.
+pub spec fn ramped_up(thruster: Thruster, reading: Reading, last: Memory, seconds: F64) -> F64 {
+  if reading.health is :failed or not is_readable(reading) { return 0.0 }
+
+  most = starting_thrust(thruster, reading, last.command) + thruster.ramp_speed * seconds
+  limit = thrust_limit(thruster, reading)
+  if most > limit { limit } else if most >= 0.0 { most } else { 0.0 }
+}
+
+pub spec fn all_lowest_steps(
+  thrusters: [Thruster],
+  readings: [Reading],
+  memories: [Memory],
+  seconds: F64,
+) -> [F64] {
+  if readings.size != thrusters.size or memories.size != thrusters.size { return [] }
+  range_list(0, thrusters.size).map(
+    i => lowest_step(
+      thrusters[i],
+      ramped_down(thrusters[i], readings[i], memories[i], seconds),
+      ramped_up(thrusters[i], readings[i], memories[i], seconds),
+    )
+  )
+}
+
+// The least whole step between two thrusts, or if there's none, the step below.
+pub spec fn lowest_step(thruster: Thruster, least: F64, most: F64) -> F64 {
+  if rounded_up(thruster, least) <= most {
+    rounded_up(thruster, least)
+  } else {
+    rounded_down(thruster, least)
+  }
+}
+
+// These two leave a thrust as it is if it's within half a trillionth of the greatest thrust of a
+// step, as it may be after rounding.
+pub spec fn rounded_up(thruster: Thruster, thrust: F64) -> F64 {
+  step = thruster.thrust_step
+  if step == 0.0 { return thrust }
+
+  whole = ((thrust - 5e-13 * thruster.max_thrust) / step).ceil() * step
+  if whole > thrust { whole } else { thrust }
+}
+
+spec fn rounded_down(thruster: Thruster, thrust: F64) -> F64 {
+  step = thruster.thrust_step
+  if step == 0.0 { return thrust }
+
+  whole = ((thrust + 5e-13 * thruster.max_thrust) / step).floor() * step
+  if thrust - whole > 5e-13 * thruster.max_thrust { whole } else { thrust }
 }
 
 // A share to the power of 1.5 is the share times its square root.

@@ -1,18 +1,18 @@
 // Takes each thrust to a whole number of its drive's steps. A thruster's limit, its ramp and its
-// budget come first, so the step isn't always the nearest, and now and then there's none to be had.
+// budget come first, so the step isn't always the nearest. If none fits all three, the ramp gives
+// way. Whatever the rounding proposes, `keep_whole` has the last word.
 
 import ./power { Watts }
 import ./rules
 import ./solver { Part, Ray }
-import ./thruster { Command, Envelope, Thruster, switchboard_count }
-
-// A thrust counts as on a step that it misses by this share of its capacity. Otherwise floating
-// point could keep a step out of reach, when a ramp or a limit is a whole number of them.
-const slack = 1e-12
+import ./thruster {
+  Command, Envelope, Thruster, narrowed_a_little, steps_are_beside, switchboard_count,
+  whole_within_envelope,
+}
 
 // Each draws no more than the one before. `down` goes up if the step below is past the ramp, and
-// `never_up` stays between steps instead.
-type Rounding = nearest | down | never_up
+// `past_ramp` takes it anyway.
+type Rounding = nearest | down | past_ramp
 
 pub fn are_used(thrusters: [Thruster]) -> Bool { thrusters.any(each => each.thrust_step > 0.0) }
 
@@ -25,7 +25,8 @@ pub fn greatest_cost(thrusters: [Thruster], envelopes: [Envelope]) -> F64 {
   cost
 }
 
-// Rounds each switchboard's thrusts in the first way that its budget allows.
+// Rounds each switchboard's thrusts in the first way that its budget allows. Where that's past the
+// ramps, it spares each thruster that it can.
 pub fn round_thrusts(
   edit commands: [Command],
   thrusters: [Thruster],
@@ -33,9 +34,6 @@ pub fn round_thrusts(
   budgets: Watts,
 ) {
   require thrusters.size == commands.size, envelopes.size == commands.size
-  proved require every i, command in commands { envelopes[i].allows(command) }
-
-  claim every i, command in commands { envelopes[i].allows(command) }
 
   // No angle is stepped, and nor is the thrust of a drive that takes any.
   claim every i, command in commands {
@@ -46,17 +44,24 @@ pub fn round_thrusts(
 
   at_nearest = rounded_draws(thrusters, envelopes, :nearest, i => commands[i].thrust)
   rounded_down = rounded_draws(thrusters, envelopes, :down, i => commands[i].thrust)
+  var past_ramps = rounded_draws(thrusters, envelopes, :past_ramp, i => commands[i].thrust)
   for i, edit command in commands {
-    board = thrusters[i].switchboard
+    (thruster, board) = (thrusters[i], thrusters[i].switchboard)
+    sparing = thruster.draw(stepped(command.thrust, thruster, envelopes[i], :down))
+      - thruster.draw(stepped(command.thrust, thruster, envelopes[i], :past_ramp))
+
     rounding: Rounding = if at_nearest[board] <= budgets[board] {
       :nearest
     } else if rounded_down[board] <= budgets[board] {
       :down
+    } else if past_ramps[board] + sparing <= budgets[board] {
+      past_ramps[board] += sparing
+      :down
     } else {
-      :never_up
+      :past_ramp
     }
 
-    command.thrust = stepped(command.thrust, thrusters[i], envelopes[i], rounding)
+    command.thrust = stepped(command.thrust, thruster, envelopes[i], rounding)
   }
 }
 
@@ -104,33 +109,141 @@ fn rounded_draws(
   draws
 }
 
-// `thrust` is within the envelope, so if any step is, one of the two beside it is. If neither is,
-// the thrust is left as it is.
 fn stepped(thrust: F64, thruster: Thruster, envelope: Envelope, rounding: Rounding) -> F64 {
   // Rounding never moves a thrust by more than a step, apart from the slack.
   claim if rules.is_valid(thruster)
-      and 0.0 <= thrust <= thruster.max_thrust
-      and 0.0 <= envelope.capacity <= thruster.max_thrust {
+      and 0.0 <= envelope.low_thrust <= thrust <= envelope.high_thrust <= thruster.max_thrust {
     (result - thrust).abs() <= 1.00001 * thruster.thrust_step
   }
 
-  step = thruster.thrust_step
-  if step == 0.0 { return thrust }
+  claim if thruster.thrust_step == 0.0 { identical(result, thrust) }
 
-  count = (thrust / step * (1.0 + slack)).floor()
-  (below, above) = (count * step, (count + 1.0) * step)
+  if thruster.thrust_step == 0.0 { return thrust }
 
-  // There's no power to be saved on a thruster that draws none.
-  (first, second) = match if thruster.rated_power > 0.0 { rounding } else { Rounding.nearest } {
-    :nearest if above - thrust < thrust - below => (above, below)
-    :nearest | :down => (below, above)
-    :never_up => (below, thrust)
+  prove if rules.is_valid(thruster)
+      and 0.0 <= envelope.low_thrust <= thrust <= envelope.high_thrust <= thruster.max_thrust {
+    (thruster.step_below(thrust) - thrust).abs() <= 1.00001 * thruster.thrust_step
+      and (thruster.step_above(thrust) - thrust).abs() <= 1.00001 * thruster.thrust_step
+      and thruster.step_above(envelope.low_thrust) - thrust <= 1.00001 * thruster.thrust_step
+      and thrust - thruster.step_below(envelope.high_thrust) <= 1.00001 * thruster.thrust_step
+  } by {
+    steps_are_beside(thruster, thrust)
+    steps_are_beside(thruster, envelope.low_thrust)
+    steps_are_beside(thruster, envelope.high_thrust)
   }
 
-  within(first, envelope) else within(second, envelope) else thrust
+  // There's no power to be saved on a thruster that draws none.
+  way: Rounding = if thruster.rated_power > 0.0 { rounding } else { :nearest }
+  (below, above) = (thruster.step_below(thrust), thruster.step_above(thrust))
+  step = if way is :nearest and above - thrust < thrust - below { above } else { below }
+  envelope.in_steps(thruster, way is :past_ramp).nearest_thrust(step)
 }
 
-fn within(thrust: F64, envelope: Envelope) -> F64? {
-  allowed = envelope.nearest_thrust(thrust)
-  if (allowed - thrust).abs() <= slack * envelope.capacity { allowed } else { none }
+// Holds the commands to whole steps within their envelopes and their budgets, and returns the
+// draws. It narrows the envelopes.
+pub fn keep_whole(
+  edit commands: [Command],
+  edit envelopes: [Envelope],
+  thrusters: [Thruster],
+  swings: [F64],
+  budgets: Watts,
+) -> Watts {
+  require thrusters.size == commands.size, envelopes.size == commands.size
+  require swings.size == commands.size
+  proved require every thruster in thrusters { rules.is_valid(thruster) }
+  proved require every i, envelope in envelopes { envelope.is_in_range(thrusters[i]) }
+  proved require every board in 0..switchboard_count {
+    rules.covers(budgets, thrusters, power.lows(envelopes), board)
+  }
+
+  spec lowest = lowest_steps(old envelopes, thrusters)
+  claim every i, command in commands {
+    is_tight = not rules.covers(budgets, thrusters, lowest, thrusters[i].switchboard)
+    (old envelopes)[i].in_steps(thrusters[i], is_tight).allows(command)
+  }
+
+  claim every i, command in commands { rules.is_whole_steps(thrusters[i], command.thrust) } by {
+    is_tight = not rules.covers(budgets, thrusters, lowest, thrusters[i].switchboard)
+    whole_within_envelope((old envelopes)[i], thrusters[i], is_tight, (old commands)[i].thrust)
+  }
+
+  claim every board, draw in result {
+    identical(draw, rules.draw_of(thrusters, rules.thrusts_of(commands), board))
+      and draw <= budgets[board]
+  }
+
+  narrow(edit envelopes, thrusters, budgets)
+  for i, edit command in commands {
+    command = envelopes[i].command(
+      swings[i],
+      thrusters[i].step_below(envelopes[i].nearest_thrust(command.thrust)),
+    )
+  }
+
+  power.keep_within(edit commands, thrusters, envelopes, budgets)
+}
+
+// Narrows the envelopes so that they end on whole steps, and the budgets still cover their low
+// ends.
+fn narrow(edit envelopes: [Envelope], thrusters: [Thruster], budgets: Watts) {
+  require thrusters.size == envelopes.size
+  proved require every thruster in thrusters { rules.is_valid(thruster) }
+  proved require every i, envelope in envelopes { envelope.is_in_range(thrusters[i]) }
+  proved require every board in 0..switchboard_count {
+    rules.covers(budgets, thrusters, power.lows(envelopes), board)
+  }
+
+  spec lowest = lowest_steps(old envelopes, thrusters)
+  claim every i, envelope in envelopes {
+    is_tight = not rules.covers(budgets, thrusters, lowest, thrusters[i].switchboard)
+    identical(envelope, (old envelopes)[i].in_steps(thrusters[i], is_tight))
+  }
+
+  claim every board in 0..switchboard_count {
+    rules.covers(budgets, thrusters, power.lows(envelopes), board)
+  }
+
+  var at_lowest: Watts = [0.0; switchboard_count]
+  for i, thruster in thrusters {
+    invariant every board, draw in at_lowest {
+      identical(draw, rules.draw_of_first(thrusters, lowest, board, i))
+    }
+
+    step = envelopes[i].in_steps(thruster, false).low_thrust
+    at_lowest[thruster.switchboard] += thruster.draw(step)
+  }
+
+  for i, edit envelope in envelopes {
+    board = thrusters[i].switchboard
+    envelope = envelope.in_steps(thrusters[i], not at_lowest[board] <= budgets[board])
+  }
+
+  prove every i, envelope in envelopes {
+    is_tight = not rules.covers(budgets, thrusters, lowest, thrusters[i].switchboard)
+    identical(envelope, (old envelopes)[i].in_steps(thrusters[i], is_tight))
+  }
+
+  spec (before, after) = (power.lows(old envelopes), power.lows(envelopes))
+  prove every board in 0..switchboard_count { rules.covers(budgets, thrusters, after, board) } by {
+    if rules.covers(budgets, thrusters, lowest, board) {
+      prove every i, thruster in thrusters {
+        if thruster.switchboard == board { identical(after[i], lowest[i]) }
+      }
+
+      power.same_draw(thrusters, after, lowest, board, thrusters.size)
+    } else {
+      prove every i, thruster in thrusters {
+        if thruster.switchboard == board { power.is_same_or_less(thruster, after[i], before[i]) }
+      } by {
+        narrowed_a_little((old envelopes)[i], thruster, true)
+      }
+
+      power.less_draw(thrusters, after, before, board, thrusters.size)
+    }
+  }
+}
+
+pub spec fn lowest_steps(envelopes: [Envelope], thrusters: [Thruster]) -> [F64] {
+  if envelopes.size != thrusters.size { return [] }
+  range_list(0, thrusters.size).map(i => envelopes[i].in_steps(thrusters[i], false).low_thrust)
 }

@@ -322,7 +322,10 @@ test "on any vessel, commands are whole steps while limits and budgets fall at a
       if is_weakened {
         rig.readings[i].health = :weakened(min(edges[i] / rig.thrusters[i].max_thrust, 1.0))
       } else {
-        for board in 0..8 { rig.set_budget(board, rig.draw_at(board, j => edges[j])) }
+        // At an exact tie, the bench's sums and the library's could disagree on whether it's a cut.
+        for board in 0..8 {
+          rig.set_budget(board, rig.draw_at(board, j => edges[j]) * (1.0 + 1e-14))
+        }
       }
 
       least = List.filled_by(rig.thrusters.size, j => rig.least_thrust(j))

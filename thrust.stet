@@ -3,6 +3,8 @@
 // Each tick first decides how far to swing each thruster. With those angles fixed, it then finds
 // the thrusts that come nearest to the request, and takes them to their drives' steps.
 
+part proofs/thrust
+
 import vectors { vec2 }
 import ./effort { Effort, Scale, direction_of, least_lever }
 import ./goal { Plan }
@@ -15,8 +17,8 @@ import ./solver { Part }
 import ./steering { Steering }
 import ./steps
 import ./thruster {
-  Command, Envelope, Memory, Reading, Thruster, low_is_ramped_down, safe_within_envelope,
-  switchboard_count,
+  Command, Envelope, Memory, Reading, Thruster, ends_are_ramped, envelope_is_in_range,
+  safe_within_envelope, switchboard_count,
 }
 
 // `bad_thruster` has the index of the first one that's out of range.
@@ -148,10 +150,20 @@ export fn Propulsion.tick(
   }
 
   spec least = rules.all_ramped_down(old @thrusters, readings, old @memories, old @tick_seconds)
+  spec lowest = rules.all_lowest_steps(old @thrusters, readings, old @memories, old @tick_seconds)
   claim if succeeds {
     every i, command in commands {
       may_cut = not rules.covers(@budgets, @thrusters, least, @thrusters[i].switchboard)
-      rules.is_safe(@thrusters[i], readings[i], (old @memories)[i], command, @tick_seconds, may_cut)
+      is_tight = not rules.covers(@budgets, @thrusters, lowest, @thrusters[i].switchboard)
+      rules.is_safe(
+        @thrusters[i],
+        readings[i],
+        (old @memories)[i],
+        command,
+        @tick_seconds,
+        may_cut,
+        is_tight,
+      )
     }
   }
 
@@ -188,7 +200,7 @@ export fn Propulsion.tick(
   find_envelopes(edit @envelopes, @thrusters, readings, @memories, @tick_seconds)
   spec lows = power.lows(@envelopes)
   prove every i in 0..lows.size { identical(lows[i], least[i]) } by {
-    low_is_ramped_down(@thrusters[i], readings[i], @memories[i], @tick_seconds)
+    ends_are_ramped(@thrusters[i], readings[i], @memories[i], @tick_seconds)
   }
 
   prove identical(lows, least)
@@ -202,14 +214,15 @@ export fn Propulsion.tick(
   heading.pace_swings(edit @swings, edit @parts, @envelopes, plan.goal, plan.effort, scale)
 
   push(edit commands, edit @parts, @thrusters, @envelopes, @swings, @budgets, plan, is_near, scale)
-  draws = power.keep_within(edit commands, @thrusters, @envelopes, @budgets)
-  prove every i, command in commands {
-    may_cut = not rules.covers(@budgets, @thrusters, least, @thrusters[i].switchboard)
-    rules.is_safe(@thrusters[i], readings[i], @memories[i], command, @tick_seconds, may_cut)
-  } by {
-    may_cut = not rules.covers(@budgets, @thrusters, least, @thrusters[i].switchboard)
-    safe_within_envelope(@thrusters[i], readings[i], @memories[i], command, @tick_seconds, may_cut)
+  spec wide = @envelopes
+  prove every i, envelope in wide { envelope.is_in_range(@thrusters[i]) } by {
+    envelope_is_in_range(@thrusters[i], readings[i], @memories[i], @tick_seconds)
   }
+
+  draws = steps.keep_whole(edit commands, edit @envelopes, @thrusters, @swings, @budgets)
+  proof safe_within_envelopes(
+    @thrusters, readings, @memories, @tick_seconds, @budgets, wide, commands,
+  )
 
   remember(edit @memories, readings, commands)
   delivered = produced_by(@thrusters, commands)
@@ -324,7 +337,6 @@ fn push(
 ) {
   require parts.size == commands.size, thrusters.size == commands.size
   require envelopes.size == commands.size, swings.size == commands.size
-  claim every i, command in commands { envelopes[i].allows(command) }
 
   for i, edit part in parts { part = heading.after_swing(part, envelopes[i], swings[i]) }
   nudges.share_out(edit parts, plan, is_plan_near, scale)
@@ -341,7 +353,6 @@ fn push(
 
 fn write_commands(edit commands: [Command], envelopes: [Envelope], swings: [F64], parts: [Part]) {
   require envelopes.size == commands.size, swings.size == commands.size, parts.size == commands.size
-  claim every i, command in commands { envelopes[i].allows(command) }
 
   for i, edit command in commands { command = envelopes[i].command(swings[i], parts[i].thrust()) }
 }

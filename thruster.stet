@@ -1,7 +1,10 @@
 // What one thruster can do in one tick. Every command is made here, so whatever the rest of the
 // library proposes, a thruster's limits are kept.
 
+part proofs/thruster
+
 import ./effort { shorter_way }
+import ./power
 import ./rules
 
 // A thruster that swivels all the way round, and pushes one way.
@@ -84,6 +87,20 @@ pub fn Thruster.draw(self, thrust: F64) -> F64 {
   @rated_power * (share * share.sqrt())
 }
 
+// A thrust counts as on a step that it misses by this share of the greatest thrust. Otherwise
+// floating point could keep a step out of reach, when a ramp or a limit is a whole number of them.
+const slack = 5e-13
+
+pub fn Thruster.step_below(self, thrust: F64) -> F64 {
+  if @thrust_step == 0.0 { return thrust }
+  ((thrust + slack * @max_thrust) / @thrust_step).floor() * @thrust_step
+}
+
+pub fn Thruster.step_above(self, thrust: F64) -> F64 {
+  if @thrust_step == 0.0 { return thrust }
+  ((thrust - slack * @max_thrust) / @thrust_step).ceil() * @thrust_step
+}
+
 // An angle beyond this has too few digits left to measure a swing by.
 const max_angle = 1e9
 
@@ -160,6 +177,17 @@ pub fn Envelope.allowing_cut(self, may_cut: Bool) -> Envelope {
   Envelope { ..self, low_thrust: if may_cut { 0.0 } else { @low_thrust } }
 }
 
+// Moves its ends in to whole steps. If it holds none, or its switchboard `is_tight`, the low end
+// goes out to the step below.
+pub fn Envelope.in_steps(self, thruster: Thruster, is_tight: Bool) -> Envelope {
+  inside = at_least(thruster.step_above(@low_thrust), @low_thrust)
+  below = thruster.step_below(@low_thrust)
+  outside = if @low_thrust - below > slack * thruster.max_thrust { below } else { @low_thrust }
+  low_thrust = if inside <= @high_thrust and not is_tight { inside } else { outside }
+  high_thrust = at_least(at_most(thruster.step_below(@high_thrust), @high_thrust), low_thrust)
+  Envelope { ..self, low_thrust, high_thrust }
+}
+
 // The commands that it could carry out if it had as long as it needed.
 pub fn Envelope.given_time(self) -> Envelope {
   Envelope { ..self, max_swing: F64.infinity(), low_thrust: 0.0, high_thrust: @capacity }
@@ -187,58 +215,20 @@ pub spec fn Envelope.allows(self, command: Command) -> Bool {
     and (if @low_thrust <= @high_thrust { @low_thrust <= command.thrust <= @high_thrust })
 }
 
-pub proof fn safe_within_envelope(
-  thruster: Thruster,
-  reading: Reading,
-  last: Memory,
-  command: Command,
-  seconds: F64,
-  may_cut: Bool,
-) {
-  require rules.is_valid(thruster), rules.is_in_range(last), 0.0 < seconds <= 3600.0
-  require thruster.envelope(reading, last, seconds).allowing_cut(may_cut).allows(command)
-  claim rules.is_safe(thruster, reading, last, command, seconds, may_cut)
-
-  envelope = thruster.envelope(reading, last, seconds)
-  if reading.health is :weakened(share) and 0.0 <= share <= 1.0 {
-    prove 0.0 <= share * thruster.max_thrust
-    prove share * thruster.max_thrust <= thruster.max_thrust
-  }
-
-  prove 0.0 <= thruster.ramp_speed * seconds <= 1e16
-  prove 0.0 <= thruster.swivel_speed * seconds <= 1e16
-  prove 0.0 <= envelope.low_thrust <= envelope.high_thrust <= envelope.capacity
-  prove 0.0 <= command.thrust <= envelope.high_thrust
-  prove may_cut or envelope.low_thrust <= command.thrust
-
-  if command.status is :working {
-    (angle, thrust) = thruster.starting_point(reading, last.command)
-    prove reading.angle - thruster.angle_error <= angle <= reading.angle + thruster.angle_error
-    prove angle.abs() <= 2e9
-    prove angle == rules.starting_angle(thruster, reading, last.command)
-    prove thrust == rules.starting_thrust(thruster, reading, last.command)
-    prove 0.0 <= thrust <= max(reading.thrust, 0.0) + thruster.thrust_error
-    prove angle - envelope.max_swing <= command.angle <= angle + envelope.max_swing
-    (ramp, swing) = (thruster.ramp_speed * seconds, thruster.swivel_speed * seconds)
-    prove command.thrust <= thrust + ramp
-    prove thrust + ramp <= max(reading.thrust, 0.0) + thruster.thrust_error + ramp
-    prove reading.angle - thruster.angle_error - swing <= angle - swing
-    prove angle + swing <= reading.angle + thruster.angle_error + swing
-    if last.command.status is :working {
-      prove thrust <= last.command.thrust
-      prove thrust + ramp <= last.command.thrust + ramp
-    }
-  }
-}
-
-pub proof fn low_is_ramped_down(thruster: Thruster, reading: Reading, last: Memory, seconds: F64) {
-  claim identical(
-    thruster.envelope(reading, last, seconds).low_thrust,
-    rules.ramped_down(thruster, reading, last, seconds),
-  )
+pub spec fn Envelope.is_in_range(self, thruster: Thruster) -> Bool {
+  0.0 <= @low_thrust <= @high_thrust <= thruster.max_thrust
 }
 
 // Unlike `clamp`, this keeps even a NaN within the limits.
 fn limited(value: F64, low: F64, high: F64) -> F64 {
   if value > high { high } else if value >= low { value } else { low }
+}
+
+// Unlike `max` and `min`, these never trade a zero for a negative zero.
+fn at_least(value: F64, least: F64) -> F64 {
+  if value > least { value } else { least }
+}
+
+fn at_most(value: F64, most: F64) -> F64 {
+  if value < most { value } else { most }
 }

@@ -1,0 +1,106 @@
+// How a switchboard's draw depends on its thrusts.
+
+part of power
+
+// A switchboard's draw depends only on its own thrusters' thrusts.
+pub proof fn same_draw(thrusters: [Thruster], a: [F64], b: [F64], board: Int, count: Int) {
+  require a.size == thrusters.size, b.size == thrusters.size, 0 <= count <= thrusters.size
+  require every i, thruster in thrusters {
+    if thruster.switchboard == board { identical(a[i], b[i]) }
+  }
+
+  claim identical(
+    rules.draw_of_first(thrusters, a, board, count),
+    rules.draw_of_first(thrusters, b, board, count),
+  )
+
+  if count > 0 { same_draw(thrusters, a, b, board, count - 1) }
+}
+
+// And less thrust never draws more.
+pub proof fn less_draw(thrusters: [Thruster], a: [F64], b: [F64], board: Int, count: Int) {
+  require a.size == thrusters.size, b.size == thrusters.size, 0 <= count <= thrusters.size
+  require every thruster in thrusters { rules.is_valid(thruster) }
+  require every i, thruster in thrusters {
+    if thruster.switchboard == board { is_same_or_less(thruster, a[i], b[i]) }
+  }
+
+  claim 0.0
+    <= rules.draw_of_first(thrusters, a, board, count)
+    <= rules.draw_of_first(thrusters, b, board, count)
+
+  if count > 0 {
+    last = count - 1
+    less_draw(thrusters, a, b, board, last)
+    if thrusters[last].switchboard != board { return }
+
+    less_watts(thrusters[last], a[last], b[last])
+    less_sum(
+      rules.draw_of_first(thrusters, a, board, last),
+      rules.draw_of_first(thrusters, b, board, last),
+      rules.watts(thrusters[last], a[last]),
+      rules.watts(thrusters[last], b[last]),
+    )
+  }
+}
+
+// The prover can't compare two square roots that are only a rounding apart.
+pub spec fn is_same_or_less(thruster: Thruster, a: F64, b: F64) -> Bool {
+  0.0 <= a <= b <= thruster.max_thrust and (identical(a, b) or b - a > 4e-13 * thruster.max_thrust)
+}
+
+proof fn less_watts(thruster: Thruster, a: F64, b: F64) {
+  require rules.is_valid(thruster), is_same_or_less(thruster, a, b)
+  claim 0.0 <= rules.watts(thruster, a) <= rules.watts(thruster, b)
+
+  (x, y) = (a / thruster.max_thrust, b / thruster.max_thrust)
+  prove 0.0 <= x <= y <= 2.0
+  if not identical(a, b) {
+    prove y - x >= 3e-13
+    less_root(x, y)
+  }
+
+  prove 0.0 <= x.sqrt() <= y.sqrt() <= 2.0
+  prove x * x.sqrt() <= y * x.sqrt()
+  prove y * x.sqrt() <= y * y.sqrt()
+  prove 0.0 <= x * x.sqrt()
+  prove y * y.sqrt() <= 5.0
+  prove thruster.rated_power * (x * x.sqrt()) <= thruster.rated_power * (y * y.sqrt())
+}
+
+proof fn less_root(x: F64, y: F64) {
+  require 0.0 <= x <= y <= 2.0, y - x >= 3e-13
+  claim x.sqrt() <= y.sqrt()
+
+  (u, v) = (x.sqrt(), y.sqrt())
+  prove 0.0 <= u <= 2.0 and 0.0 <= v <= 2.0
+  prove u * u <= x + 1e-14
+  prove v * v >= y - 1e-14
+  if u > v {
+    prove u * u >= u * v
+    prove u * v >= v * v
+  }
+}
+
+proof fn less_sum(a: F64, b: F64, c: F64, d: F64) {
+  require 0.0 <= a <= b, 0.0 <= c <= d
+  claim 0.0 <= a + c <= b + d
+
+  prove a + c <= b + c
+  prove b + c <= b + d
+}
+
+proof fn no_draw(thrusters: [Thruster], thrusts: [F64], board: Int, count: Int) {
+  require thrusts.size == thrusters.size, 0 <= count <= thrusters.size
+  require every thruster in thrusters { rules.is_valid(thruster) }
+  require every i, thruster in thrusters {
+    if thruster.switchboard == board { identical(thrusts[i], 0.0) }
+  }
+
+  claim rules.draw_of_first(thrusters, thrusts, board, count) == 0.0
+
+  if count > 0 {
+    no_draw(thrusters, thrusts, board, count - 1)
+    prove rules.watts(thrusters[count - 1], 0.0) == 0.0
+  }
+}
