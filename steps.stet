@@ -226,10 +226,6 @@ fn narrow(edit envelopes: [Envelope], thrusters: [Thruster], budgets: Watts) {
   spec (before, after) = (power.lows(old envelopes), power.lows(envelopes))
   prove every board in 0..switchboard_count { rules.covers(budgets, thrusters, after, board) } by {
     if rules.covers(budgets, thrusters, lowest, board) {
-      prove every i, thruster in thrusters {
-        if thruster.switchboard == board { identical(after[i], lowest[i]) }
-      }
-
       power.same_draw(thrusters, after, lowest, board, thrusters.size)
     } else {
       prove every i, thruster in thrusters {

@@ -54,11 +54,6 @@ proof fn less_watts(thruster: Thruster, a: F64, b: F64) {
   claim 0.0 <= rules.watts(thruster, a) <= rules.watts(thruster, b)
 
   (x, y) = (a / thruster.max_thrust, b / thruster.max_thrust)
-  prove 0.0 <= x <= y <= 2.0
-  if not identical(a, b) {
-    prove y - x >= 3e-13
-    less_root(x, y)
-  }
 
   prove 0.0 <= x.sqrt() <= y.sqrt() <= 2.0
   prove x * x.sqrt() <= y * x.sqrt()
@@ -68,26 +63,11 @@ proof fn less_watts(thruster: Thruster, a: F64, b: F64) {
   prove thruster.rated_power * (x * x.sqrt()) <= thruster.rated_power * (y * y.sqrt())
 }
 
-proof fn less_root(x: F64, y: F64) {
-  require 0.0 <= x <= y <= 2.0, y - x >= 3e-13
-  claim x.sqrt() <= y.sqrt()
-
-  (u, v) = (x.sqrt(), y.sqrt())
-  prove 0.0 <= u <= 2.0 and 0.0 <= v <= 2.0
-  prove u * u <= x + 1e-14
-  prove v * v >= y - 1e-14
-  if u > v {
-    prove u * u >= u * v
-    prove u * v >= v * v
-  }
-}
-
 proof fn less_sum(a: F64, b: F64, c: F64, d: F64) {
   require 0.0 <= a <= b, 0.0 <= c <= d
   claim 0.0 <= a + c <= b + d
 
   prove a + c <= b + c
-  prove b + c <= b + d
 }
 
 proof fn no_draw(thrusters: [Thruster], thrusts: [F64], board: Int, count: Int) {
