@@ -338,3 +338,15 @@ test "on any vessel, commands are whole steps while limits and budgets fall at a
 
   expect past_ramp_count >= 1000
 }
+
+test "a miss that's a whole number of steps, and exactly a nudge or just `met`, gets one forecast" {
+  // One thruster gives the turn. With both stern ones out that takes 4 kN, which is a nudge. With
+  // one out it takes 1.5 kN, which is what `met` allows.
+  (failed_count, moment) = each((2, 100e3), (1, each(14e3, 15e3, 16e3, 17e3)))
+  var rig = Rig.new(ferry_in_steps())
+  for i in 0..failed_count { rig.readings[3 - i].health = :failed }
+
+  reports = List.filled_by(rig.ticks_in(60), _ => rig.tick(Effort { moment }))
+  expect_true_forecasts(reports.map(each => each.push))
+  expect reports[reports.size - 1].turn == :met
+}
