@@ -350,3 +350,22 @@ test "a miss that's a whole number of steps, and exactly a nudge or just `met`, 
   expect_true_forecasts(reports.map(each => each.push))
   expect reports[reports.size - 1].turn == :met
 }
+
+// Round numbers put a miss exactly on a limit, where the last digit of a sum could decide it.
+test "in round steps, what's said of a round request comes true, and never changes" {
+  set_time_limit(120s)
+  (step, failed) = (each(500.0, 250.0), each(List<Int>(), [3], [2, 3], [1, 2], [1, 2, 3]))
+  var start = Rig.new(ferry_in_steps(step), Drive { tick_seconds: 0.25 })
+  for i in failed { start.readings[i].health = :failed }
+
+  for count in -60..=60 {
+    size = F64(count)
+    turns = [1e3, 5e3].map(unit => Effort { moment: unit * size })
+    for request in turns + [Effort { surge: 250.0 * size }, Effort { sway: 250.0 * size }] {
+      var rig = copy start
+      reports = rig.settle(request) + List.filled_by(5, _ => rig.tick(request))
+      expect_true_forecasts(reports.map(each => each.push))
+      expect_true_forecasts(reports.map(each => each.turn))
+    }
+  }
+}
