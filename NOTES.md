@@ -49,6 +49,7 @@ The owner has settled these.
 - Every thruster swivels all the way round, and pushes one way.
 - A nudge is 2% of what the working thrusters can give, whatever the budgets. One that creeps in
   over many ticks may swing them by up to about 80 degrees where 40 would have done.
+- While nothing changes, I get one forecast, and it comes true.
 - The heading comes first during a swing too, even if that brings unasked push, which is reported.
 - Take a nudge of push from a met request to a possible one, with the same moment, that swings no
   thruster past 40 degrees. Meanwhile, the push in my direction should stay no more than a nudge
@@ -83,6 +84,8 @@ The rest are the library's own choices.
   spare it, in the order of setup.
 - If rounding would take a push that's within a nudge beyond it, less is given up for calm, so the
   thrusters may swing further than they would with no steps.
+- Whole steps that miss by exactly a nudge are within a nudge, and those that miss by exactly what
+  `met` allows are `met`. For the second, an angle may be moved by a few trillionths of a radian.
 - A miss that only comes of the steps is `given_up`, and doesn't make me short of power.
 - A stepped thrust rises only to a step that's within a ramp of its starting point. So a lagging drive
   or a low reading can lose up to a step of each tick's ramp, unless its thrust error covers that.

@@ -253,10 +253,11 @@ sensors. They compare with limits that are worked out separately (bounds.tests).
   above. With the stick held, budgets that wobble by 3% either way swing no thruster past 20 degrees.
 - **Steps** (steps.tests, thrust.tests). A command is the nearest step wherever the limits, ramps and
   budgets allow. None falls past its ramp if its budget could spare it. The forecasts allow for
-  steps. A possible push is met to within a nudge, unless the thrusters are so weakened that their
-  steps come to about that much. On the ferry, that's also tested on budgets, with the coarsest steps
-  that setup accepts and with lagging drives (budgets.tests). Forced pushes are tested with steps
-  too, and the other points in this list without, unless they say so.
+  steps, even on round requests whose miss is exactly a nudge or exactly what `met` allows.
+  A possible or a forced push holds to within a nudge, unless the thrusters are so weakened that their
+  steps come to about that much. On the ferry, a possible one is also tested on budgets, with the
+  coarsest steps that setup accepts and with lagging drives (budgets.tests). The other points in this
+  list are tested without steps, unless they say so.
 - **Garbled requests** (layouts.tests). One has just the effect of a centered stick, then and later.
 - **Recovery** (layouts.tests). Extreme numbers in one tick don't spoil later ones.
 - **Thrust spent** (ready.tests). The table above, and the pattern's limit of 30%.

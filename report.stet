@@ -57,6 +57,12 @@ fn outcome(miss: F64, lasting_miss: F64, allowed: F64) -> Outcome {
   if miss <= allowed { :met } else if lasting_miss <= allowed { :catching_up } else { :given_up }
 }
 
+// Returns whether a push misses being `met` only in the last digits of its sum.
+pub fn is_barely_unmet(request: Effort, delivered: Effort, scale: Scale) -> Bool {
+  allowed = scale.push_share(tolerance)
+  allowed < request.minus(delivered).push() <= allowed * (1.0 + 1e-14)
+}
+
 // Returns whether one answer to a request falls further short than the best does, in push or in
 // turn, by more than `met` allows.
 pub fn is_worse(answer: Effort, best: Effort, request: Effort, scale: Scale) -> Bool {

@@ -135,7 +135,8 @@ fn spare_push(parts: [Part], reserve: F64) -> F64 {
 }
 
 pub fn is_within_a_nudge(answer: Effort, request: Effort, scale: Scale) -> Bool {
-  request.minus(answer).push() <= scale.push_share(nudge)
+  // Whole steps can come to exactly a nudge, and the margin has that judged alike on every tick.
+  request.minus(answer).push() <= scale.push_share(nudge + 1e-12)
 }
 
 fn can_spare(loss: Effort, push: F64, scale: Scale) -> Bool {

@@ -213,7 +213,17 @@ export fn Propulsion.tick(
   is_near = @ease_toward(edit commands, plan, scale)
   heading.pace_swings(edit @swings, edit @parts, @envelopes, plan.goal, plan.effort, scale)
 
-  push(edit commands, edit @parts, @thrusters, @envelopes, @swings, @budgets, plan, is_near, scale)
+  push(
+    edit commands,
+    edit @parts,
+    @thrusters,
+    @envelopes,
+    edit @swings,
+    @budgets,
+    plan,
+    is_near,
+    scale,
+  )
   spec wide = @envelopes
   prove every i, envelope in wide { envelope.is_in_range(@thrusters[i]) } by {
     envelope_is_in_range(@thrusters[i], readings[i], @memories[i], @tick_seconds)
@@ -277,7 +287,7 @@ fn Propulsion.settled_effort(
     edit @parts,
     @thrusters,
     @settled_envelopes,
-    @swings,
+    edit @swings,
     @budgets,
     plan,
     false,
@@ -323,13 +333,15 @@ fn find_envelopes(
   }
 }
 
+const max_tie_breaks = 20
+
 // Fills `commands` with these swings, and with the thrusts that then come nearest to the request.
 fn push(
   edit commands: [Command],
   edit parts: [Part],
   thrusters: [Thruster],
   envelopes: [Envelope],
-  swings: [F64],
+  edit swings: [F64],
   budgets: Watts,
   plan: Plan,
   is_plan_near: Bool,
@@ -349,6 +361,17 @@ fn push(
   }
 
   steps.round_thrusts(edit commands, thrusters, envelopes, budgets)
+
+  // Whole steps can miss by exactly what `met` allows, and then a sine's last digit would raise the
+  // alarm on some ticks and not others. A trillionth of a radian more gives it another digit.
+  for _ in 0..max_tie_breaks {
+    if not report.is_barely_unmet(plan.goal, produced_by(thrusters, commands), scale) { break }
+
+    for i, edit command in commands {
+      if command.thrust > 0.0 { swings[i] += 1e-12 }
+      command.angle = envelopes[i].command(swings[i], 0.0).angle
+    }
+  }
 }
 
 fn write_commands(edit commands: [Command], envelopes: [Envelope], swings: [F64], parts: [Part]) {
