@@ -63,8 +63,8 @@ A tick is refused if the arrays are the wrong size, and then writes no commands.
 `health.kind` is the caller's duty, and one that isn't among the three aborts the program.
 
 A tick takes about 40 microseconds with four thrusters, and 5 ms with a thousand. Budgets that bind
-make it two or three times slower. The slowest of 600,000 such ticks of four thrusters took 0.8 ms.
-Steps add about a third, and with them the slowest of a million ticks took 1.3 ms.
+make it two or three times slower. Steps add about a third, and a turn that forces some push up to
+two thirds. With all of those, the slowest of a million ticks of four thrusters took about 1 ms.
 
 ## Power
 At setup, give each thruster its `rated_power`, which is what it draws at its greatest thrust (0 to

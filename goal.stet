@@ -21,19 +21,22 @@ pub data Plan {
 // Gives the parts the loads that serve a request best.
 pub fn pursue(edit parts: [Part], request: Effort, scale: Scale) -> Plan {
   answer = solver.solve(edit parts, request, scale.lever())
+  goal = better_goal(parts, request, answer, scale)
+    else return Plan { goal: request, effort: answer }
+  Plan { goal, effort: solver.solve(edit parts, goal, scale.lever()) }
+}
 
+// Returns none if the solver's answer to the request is as near as any on the way to the least
+// push.
+fn better_goal(parts: [Part], request: Effort, answer: Effort, scale: Scale) -> Effort? {
   // The least push is no larger than the answer's, so it can't beat one on the way to the request.
   detour = answer.push() + request.minus(answer).push() - request.push()
-  if detour <= scale.push_share(least_gain) { return Plan { goal: request, effort: answer } }
+  if detour <= scale.push_share(least_gain) { return none }
 
-  least = solver.solve(edit parts, Effort { moment: request.moment }, scale.lever())
+  least = solver.would_give(parts, Effort { moment: request.moment }, scale.lever())
   way_back = least.minus(answer)
   overshoot = min(request.minus(answer).push_along(way_back), way_back.push())
-  goal = if overshoot > scale.push_share(least_gain) {
-    Effort { ..answer.plus(way_back.times(overshoot / way_back.push())), moment: request.moment }
-  } else {
-    request
-  }
+  if not overshoot > scale.push_share(least_gain) { return none }
 
-  Plan { goal, effort: solver.solve(edit parts, goal, scale.lever()) }
+  Effort { ..answer.plus(way_back.times(overshoot / way_back.push())), moment: request.moment }
 }

@@ -66,13 +66,28 @@ const max_halvings = 100
 // the effort that the loads add up to.
 pub fn solve(edit parts: [Part], wanted: Effort, lever: F64, fit: Fit = :in_line) -> Effort {
   problem = Problem.new(parts, wanted, lever, fit)
-  prices = if problem.capacity > 0.0 { problem.find_prices(parts) } else { Triple.zero() }
+  prices = problem.find_prices(parts)
   power = problem.power_prices(parts, prices)
 
   var total = Effort {}
   for edit part in parts {
     part.load = part.load_for(problem.ideal_load(part, prices), power)
     total = total.plus(Effort.of_force(part.position, part.load * part.capacity))
+  }
+
+  total
+}
+
+// Returns what `solve` would, and leaves the loads as they are.
+pub fn would_give(parts: [Part], wanted: Effort, lever: F64) -> Effort {
+  problem = Problem.new(parts, wanted, lever)
+  prices = problem.find_prices(parts)
+  power = problem.power_prices(parts, prices)
+
+  var total = Effort {}
+  for part in parts {
+    load = part.load_for(problem.ideal_load(part, prices), power)
+    total = total.plus(Effort.of_force(part.position, load * part.capacity))
   }
 
   total
@@ -252,6 +267,8 @@ fn Problem.plus_rationed(
 // ones, and starts each from the answer to the last.
 fn Problem.find_prices(self, parts: [Part]) -> Triple {
   var prices = Triple.zero()
+  if not @capacity > 0.0 { return prices }
+
   for extra in [1e-3, 1e-6, 1e-9, 0.0] {
     softer = Problem { ..self, softness: @softness.plus_diagonal(extra) }
     allowed = if @is_rationed and extra > 0.0 { rough_tolerance } else { tolerance }
