@@ -15,23 +15,23 @@ her back. Part of the log:
 ```text
 time    gap heading  sideways kN   each thruster's kN, and its angle in degrees
    s      m degrees  asked given      bow port     bow stbd   stern port   stern stbd
-  50   22.5    -0.4    121   121    58 at  112   26 at  152   53 at   67   21 at   18
-  60   19.6    -0.3    151   132    56 at  109   38 at  138   57 at   69      dropped  THRUSTER FAILED
-  70   16.9    -0.2    137   137    65 at  107   15 at  135   70 at   66      dropped
- 120   15.1    -0.0    514   253   100 at  127  100 at   47  100 at   94      dropped  PUSH GIVEN UP
- 160   15.6     0.1    143   143    66 at  106   16 at  131   73 at   67      dropped
- 226    0.2    -0.0    141   141    66 at  106   16 at  131   71 at   66      dropped  alongside
+  50   21.8    -0.4    120   120    58 at  112   25 at  153   53 at   66   21 at   17
+  60   18.9    -0.3    151   132    56 at  109   38 at  138   57 at   69      dropped  THRUSTER FAILED
+  70   16.2    -0.2    137   137    65 at  107   15 at  135   70 at   66      dropped
+ 120   14.3    -0.0    514   253   100 at  127  100 at   47  100 at   94      dropped  PUSH GIVEN UP
+ 160   14.9     0.1    144   144    67 at  107   17 at  131   74 at   68      dropped
+ 223    0.2    -0.0    126   126    62 at  107   14 at  143   65 at   63      dropped  alongside
 ```
 The other runs are `calm`, `crosswind`, `failure`, `onshore`, `worn` and `generator`. In the last, a
 generator trips in the crosswind, and returns 40 seconds later:
 ```text
 time    gap heading  sideways kN   each thruster's kN, and its angle in degrees         power in kW
    s      m degrees  asked given      bow port     bow stbd   stern port   stern stbd   draw budget
-  60   19.6    -0.3    152   152    58 at  109   41 at  138   54 at   69   33 at   34    779   2400
-  60   19.6    -0.3    151    99    46 at  107   19 at  137   34 at   70   18 at   35    400    400  SHORT OF POWER  PUSH GIVEN UP
-  70   17.5    -0.2    202   121    33 at   90   33 at   91   27 at   90   27 at   91    400    400  SHORT OF POWER  PUSH GIVEN UP
- 100   14.1    -0.0    261   131    36 at   91   36 at   92   30 at   88   30 at   89    450   2400
- 166    0.2     0.0    123   123    58 at  111   27 at  149   53 at   66   23 at   17    647   2400  alongside
+  60   18.9    -0.3    151   151    58 at  109   41 at  138   54 at   69   33 at   34    778   2400
+  60   18.9    -0.3    151    99    46 at  108   19 at  137   34 at   70   18 at   35    400    400  SHORT OF POWER  PUSH GIVEN UP
+  70   16.9    -0.2    202   121    33 at   90   33 at   91   27 at   90   27 at   91    400    400  SHORT OF POWER  PUSH GIVEN UP
+ 100   13.4    -0.0    260   131    36 at   91   36 at   92   30 at   88   30 at   89    450   2400
+ 163    0.2     0.0    120   120    58 at  111   25 at  151   53 at   65   22 at   15    631   2400  alongside
 ```
 
 ## Call it
