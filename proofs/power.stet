@@ -55,6 +55,7 @@ proof fn less_watts(thruster: Thruster, a: F64, b: F64) {
 
   (x, y) = (a / thruster.max_thrust, b / thruster.max_thrust)
 
+  // The roots are in order, and then so is each product.
   prove 0.0 <= x.sqrt() <= y.sqrt() <= 2.0
   prove x * x.sqrt() <= y * x.sqrt()
   prove y * x.sqrt() <= y * y.sqrt()
