@@ -201,7 +201,7 @@ every tick that isn't refused, with steps or without. rules.stet has their exact
 - The push is `met` just when its shortfall is within 0.5% of the working thrusters' thrust, and the
   turn just when its shortfall is within 0.5% of their greatest moment. Whether a miss is
   `catching_up` or `given_up` is only tested, and so is `is_short_of_power`.
-- A setup is refused just when it has no thrusters, or a number outside the ranges in NOTES.md.
+- A setup is refused just when it has no thrusters, or a number outside the ranges here and in NOTES.md.
 - A request is marked unreadable just when a part is NaN or beyond 1e18, and the shortfall is then
   measured from a centered stick.
 - A tick is refused only if the arrays are the wrong size, and then changes nothing.
