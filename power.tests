@@ -1,5 +1,5 @@
 import ./effort { Effort }
-import ./rig { Rig, electric_ferry, ferry }
+import ./rig { Rig, electric_ferry, ferry, pod }
 import ./thrust { Propulsion }
 
 test "a thruster whose rated power or switchboard is out of range is named" {
@@ -130,6 +130,18 @@ test "a cut on one switchboard leaves the other's thrusters to their ramps" {
   }
 
   expect rig.commands[2..].all(command => command.status == :working and command.thrust == 0.0)
+}
+
+test "each of the eight switchboards keeps to its own budget" {
+  thruster = Thruster { ..pod(0.0, 0.0), rated_power: 600e3 }
+  var rig = Rig.new(List.filled_by(8, switchboard => Thruster { ..thruster, switchboard }))
+  for board in 0..8 {
+    rig.set_budget(board, 600e3 * (F64(board + 1) / 10.0).pow(1.5))
+  }
+
+  report = rig.hold(Effort { surge: 800e3 }, seconds: 10)
+  for board, command in rig.commands { expect command.thrust.is_near(10e3 * F64(board + 1), 1.0) }
+  expect report.push == :given_up and report.is_short_of_power
 }
 
 test "thrusters that are rated at zero take no notice of a budget of zero" {

@@ -3,7 +3,7 @@
 import math { tau }
 import random
 import ./effort { Effort }
-import ./rig { Drive, Rig, ferry, random_drive, random_request, random_rig, spread, wrapped }
+import ./rig { Drive, Rig, ferry, pod, random_drive, random_request, random_rig, spread, wrapped }
 import ./thruster { Command, Reading, Thruster }
 
 fn ferry_with_errors(thrust_error: F64, degrees: F64) -> List<Thruster> {
@@ -27,6 +27,22 @@ test "one wild reading of thrust neither drives a thruster nor drops it" {
     if tick == 20 { rig.readings[wild].thrust = 1000e3 }
     _ = rig.tick(Effort {})
     expect rig.commands.all(command => command.status == :working and command.thrust <= 1.0)
+  }
+}
+
+test "the first reading after an unreadable one is believed, however wild it is" {
+  var rig = Rig.new([Thruster { ..pod(0.0, 0.0), rated_power: 600e3 }])
+  _ = rig.hold(Effort {}, seconds: 10)
+
+  // The bench takes every reading to be readable, so this tick goes round it.
+  rig.readings[0].thrust = F64.nan()
+  _ = rig.propulsion.tick(Effort {}, rig.readings, edit rig.commands)
+  expect rig.commands[0].status == :unreadable and rig.commands[0].thrust == 0.0
+
+  rig.readings[0].thrust = 1e6
+  for thrust in [100_000.0, 97_500.0] {
+    _ = rig.tick(Effort {})
+    expect rig.commands[0].thrust == thrust
   }
 }
 

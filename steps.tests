@@ -11,7 +11,9 @@ fn ferry_in_steps(thrust_step: F64 = 500.0) -> List<Thruster> {
   electric_ferry().map(pod => Thruster { ..pod, thrust_step })
 }
 
-fn lone_rig(thrust_step: F64) -> Rig { Rig.new([Thruster { ..pod(0.0, 0.0), thrust_step }]) }
+fn lone_rig(thrust_step: F64) -> Rig {
+  Rig.new([Thruster { ..pod(0.0, 0.0), rated_power: 600e3, thrust_step }])
+}
 
 fn thrusts(rig: Rig) -> List<F64> { rig.commands.map(command => command.thrust) }
 
@@ -98,6 +100,17 @@ test "a thruster whose weakened limit is between steps is cut back to the step b
   }
 }
 
+test "a thruster that's weakened to less than a step is still working, and gives nothing" {
+  var rig = lone_rig(500.0)
+  request = Effort { surge: 100e3 }
+  _ = rig.hold(request, seconds: 10)
+
+  rig.readings[0].health = :weakened(0.004)
+  report = rig.tick(request)
+  expect rig.commands[0].status == :working and thrusts(rig) == [0.0]
+  expect report.push == :given_up and not report.is_short_of_power
+}
+
 test "a limit that falls faster than the ramp is followed in whole steps" {
   var rig = lone_rig(500.0)
   request = Effort { surge: 100e3 }
@@ -116,6 +129,17 @@ test "a first reading that's between steps is ramped from, to a whole step" {
   (surge, thrust) = each((1e6, 12_500.0), (0.0, 8_000.0))
   _ = rig.tick(Effort { surge })
   expect thrusts(rig) == [thrust]
+}
+
+test "a garbled request ramps a thrust down in whole steps, and a good one ramps it back up" {
+  var rig = lone_rig(500.0)
+  _ = rig.hold(Effort { surge: 50e3 }, seconds: 10)
+
+  for (surge, thrust) in [(F64.nan(), 47_500.0), (F64.nan(), 45_000.0), (50e3, 47_500.0)] {
+    report = rig.tick(Effort { surge })
+    expect thrusts(rig) == [thrust] and report.push == :catching_up
+    expect report.is_request_unreadable == surge.is_nan()
+  }
 }
 
 test "two steps that make a tick's ramp are taken on every tick, however their sums round" {
@@ -182,6 +206,19 @@ test "a cut is obeyed at once in whole steps, and then the thrusts hold still" {
   settled = thrusts(rig)
   for _ in 0..10 {
     expect rig.tick(request).delivered.sway >= best - 8e3 and thrusts(rig) == settled
+  }
+}
+
+test "a budget gets nothing until it covers a whole step" {
+  var rig = lone_rig(500.0)
+  request = Effort { surge: 100e3 }
+  _ = rig.hold(request, seconds: 10)
+
+  for (watts, thrust, draw) in [(200.0, 0.0, 0.0), (220.0, 500.0, 212.1)] {
+    rig.set_budget(0, watts)
+    report = rig.tick(request)
+    expect thrusts(rig) == [thrust] and report.draws[0].is_near(draw, 0.05)
+    expect report.push == :given_up and report.is_short_of_power
   }
 }
 

@@ -191,6 +191,17 @@ test "a thruster with no lever comes back after its share has faded to next to n
   expect rig.hold(request).push == :met
 }
 
+test "a thruster that's weakened to nothing is still working, so it ramps up from nothing" {
+  var rig = Rig.new([Thruster { ..pod(0.0, 0.0), rated_power: 600e3 }])
+  request = Effort { surge: 100e3 }
+  rig.readings[0] = Reading { angle: 0.0, thrust: 50e3, health: :weakened(0.0) }
+  expect rig.tick(request).push == :given_up
+  expect rig.commands[0].status == :working and rig.commands[0].thrust == 0.0
+
+  rig.readings[0] = Reading { angle: 0.0, thrust: 50e3, health: :healthy }
+  expect rig.tick(request).push == :catching_up and rig.commands[0].thrust == 2_500.0
+}
+
 test "with every thruster failed, everything is given up" {
   var rig = Rig.new(ferry())
   for edit reading in rig.readings { reading.health = each(Health.failed, Health.weakened(0.0)) }
