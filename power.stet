@@ -22,7 +22,7 @@ const planned_share = 1.0 - 1e-9
 pub fn supply(edit parts: [Part], thrusters: [Thruster], envelopes: [Envelope], budgets: Watts) {
   require thrusters.size == parts.size, envelopes.size == parts.size
 
-  full_draws = draws_at(thrusters, envelopes, envelope => envelope.capacity)
+  full_draws = draws_at(thrusters, i => envelopes[i].capacity)
   for i, edit part in parts {
     (thruster, capacity) = (thrusters[i], envelopes[i].capacity)
     switchboard = thruster.switchboard
@@ -47,11 +47,11 @@ pub fn is_short(
 ) -> Bool {
   require thrusters.size == parts.size, envelopes.size == parts.size
 
-  if covers(budgets, draws_at(thrusters, envelopes, envelope => envelope.capacity)) { return false }
+  if covers(budgets, draws_at(thrusters, i => envelopes[i].capacity)) { return false }
 
   supply(edit parts, thrusters, envelopes, unlimited)
   ideal = goal.pursue(edit parts, request, scale).effort
-  if covers(budgets, draws_at(thrusters, parts, part => part.thrust())) { return false }
+  if covers(budgets, draws_at(thrusters, i => parts[i].thrust())) { return false }
 
   supply(edit parts, thrusters, envelopes, budgets)
   report.is_worse(goal.pursue(edit parts, request, scale).effort, ideal, request, scale)
@@ -85,7 +85,7 @@ pub fn allow_cuts(edit envelopes: [Envelope], thrusters: [Thruster], budgets: Wa
     rules.covers(budgets, thrusters, lows(envelopes), board)
   }
 
-  least_draws = draws_at(thrusters, envelopes, envelope => envelope.low_thrust)
+  least_draws = draws_at(thrusters, i => envelopes[i].low_thrust)
   for i, edit envelope in envelopes {
     board = thrusters[i].switchboard
     envelope = envelope.allowing_cut(not least_draws[board] <= budgets[board])
@@ -131,7 +131,7 @@ pub fn keep_within(
       and draw <= budgets[board]
   }
 
-  proposed = draws_at(thrusters, commands, command => command.thrust)
+  proposed = draws_at(thrusters, i => commands[i].thrust)
   for i, edit command in commands {
     board = thrusters[i].switchboard
     if not proposed[board] <= budgets[board] { command.thrust = envelopes[i].low_thrust }
@@ -143,14 +143,12 @@ pub fn keep_within(
     same_draw(thrusters, thrusts, kept, board, thrusters.size)
   }
 
-  draws_at(thrusters, commands, command => command.thrust)
+  draws_at(thrusters, i => commands[i].thrust)
 }
 
-// There's one item for each thruster.
-fn draws_at<T>(thrusters: [Thruster], items: [T], thrust_of: pure fn(T) -> F64) -> Watts {
-  require items.size == thrusters.size
-
-  spec thrusts = items.map(thrust_of)
+// What each switchboard would draw, given each thruster's thrust by its index.
+pub fn draws_at(thrusters: [Thruster], thrust_of: pure fn(Size) -> F64) -> Watts {
+  spec thrusts = range_list(0, thrusters.size).map(i => thrust_of(i))
   claim every board, draw in result { identical(draw, rules.draw_of(thrusters, thrusts, board)) }
 
   var draws: Watts = [0.0; switchboard_count]
@@ -159,7 +157,7 @@ fn draws_at<T>(thrusters: [Thruster], items: [T], thrust_of: pure fn(T) -> F64) 
       identical(draw, rules.draw_of_first(thrusters, thrusts, board, i))
     }
 
-    draws[thruster.switchboard] += thruster.draw(thrust_of(items[i]))
+    draws[thruster.switchboard] += thruster.draw(thrust_of(i))
   }
 
   draws

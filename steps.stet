@@ -96,17 +96,11 @@ fn rounded_draws(
   thrusters: [Thruster],
   envelopes: [Envelope],
   rounding: Rounding,
-  thrust_of: fn(Size) -> F64,
+  thrust_of: pure fn(Size) -> F64,
 ) -> Watts {
   require envelopes.size == thrusters.size
 
-  var draws: Watts = [0.0; switchboard_count]
-  for i, thruster in thrusters {
-    thrust = stepped(thrust_of(i), thruster, envelopes[i], rounding)
-    draws[thruster.switchboard] += thruster.draw(thrust)
-  }
-
-  draws
+  power.draws_at(thrusters, i => stepped(thrust_of(i), thrusters[i], envelopes[i], rounding))
 }
 
 fn stepped(thrust: F64, thruster: Thruster, envelope: Envelope, rounding: Rounding) -> F64 {
@@ -203,16 +197,7 @@ fn narrow(edit envelopes: [Envelope], thrusters: [Thruster], budgets: Watts) {
     rules.covers(budgets, thrusters, power.lows(envelopes), board)
   }
 
-  var at_lowest: Watts = [0.0; switchboard_count]
-  for i, thruster in thrusters {
-    invariant every board, draw in at_lowest {
-      identical(draw, rules.draw_of_first(thrusters, lowest, board, i))
-    }
-
-    step = envelopes[i].in_steps(thruster, false).low_thrust
-    at_lowest[thruster.switchboard] += thruster.draw(step)
-  }
-
+  at_lowest = power.draws_at(thrusters, i => envelopes[i].in_steps(thrusters[i], false).low_thrust)
   for i, edit envelope in envelopes {
     board = thrusters[i].switchboard
     envelope = envelope.in_steps(thrusters[i], not at_lowest[board] <= budgets[board])
