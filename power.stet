@@ -8,7 +8,7 @@ import ./goal
 import ./report
 import ./rules
 import ./solver { Part }
-import ./thruster { Command, Envelope, Thruster, switchboard_count }
+import ./thruster { Command, Cutback, Envelope, Thruster, narrowed_a_little, switchboard_count }
 
 // Watts, for each switchboard.
 pub type Watts = [F64; switchboard_count]
@@ -65,47 +65,67 @@ pub fn covers(budgets: Watts, draws: Watts) -> Bool {
   true
 }
 
-// Where one tick's ramp down can't bring a switchboard within its budget, this lets its thrusters
-// be cut back as far as they need to be.
-pub fn allow_cuts(edit envelopes: [Envelope], thrusters: [Thruster], budgets: Watts) {
+// Decides how far each switchboard's thrusts may fall, and tells their envelopes. It's always far
+// enough for the budget to cover their fallbacks.
+pub fn decide_cutbacks(edit envelopes: [Envelope], thrusters: [Thruster], budgets: Watts) {
   require thrusters.size == envelopes.size
   proved require every thruster in thrusters { rules.is_valid(thruster) }
+  proved require every i, envelope in envelopes { envelope.is_in_range(thrusters[i]) }
   proved require every budget in budgets { budget >= 0.0 }
 
-  claim every i, envelope in envelopes {
-    identical(
-      envelope,
-      (old envelopes)[i].allowing_cut(
-        not rules.covers(budgets, thrusters, lows(old envelopes), thrusters[i].switchboard)
-      ),
-    )
-  }
-
+  claim are_cut_back(envelopes, old envelopes, thrusters, budgets)
   claim every board in 0..switchboard_count {
-    rules.covers(budgets, thrusters, lows(envelopes), board)
+    rules.covers(budgets, thrusters, fallbacks_of(envelopes, thrusters), board)
+  } by {
+    fallbacks_are_covered(envelopes, old envelopes, thrusters, budgets, board)
   }
 
-  least_draws = draws_at(thrusters, i => envelopes[i].low_thrust)
+  at_ramp_ends = draws_at(thrusters, i => envelopes[i].low_thrust)
+  at_lowest_steps = draws_at(thrusters, i => envelopes[i].lowest_step(thrusters[i]))
   for i, edit envelope in envelopes {
     board = thrusters[i].switchboard
-    envelope = envelope.allowing_cut(not least_draws[board] <= budgets[board])
-  }
-
-  prove every board in 0..switchboard_count {
-    rules.covers(budgets, thrusters, lows(envelopes), board)
-  } by {
-    if rules.covers(budgets, thrusters, lows(old envelopes), board) {
-      same_draw(thrusters, lows(envelopes), lows(old envelopes), board, thrusters.size)
+    cutback: Cutback = if not at_ramp_ends[board] <= budgets[board] {
+      :any_distance
+    } else if not at_lowest_steps[board] <= budgets[board] {
+      :to_step_below
     } else {
-      no_draw(thrusters, lows(envelopes), board, thrusters.size)
+      :within_ramp
     }
+
+    envelope = envelope.with_cutback(cutback)
   }
 }
 
-pub spec fn lows(envelopes: [Envelope]) -> [F64] { envelopes.map(envelope => envelope.low_thrust) }
+// Whether the envelopes are those from `before`, with the cutbacks that the rules call for.
+pub spec fn are_cut_back(
+  envelopes: [Envelope],
+  before: [Envelope],
+  thrusters: [Thruster],
+  budgets: Watts,
+) -> Bool {
+  (ramp_ends, lowest_steps) = (ramp_ends_of(before), lowest_steps_of(before, thrusters))
+  envelopes.size == thrusters.size
+    and before.size == thrusters.size
+    and every i, each in thrusters {
+      cutback = rules.cutback_on(each.switchboard, budgets, thrusters, ramp_ends, lowest_steps)
+      identical(envelopes[i], before[i].with_cutback(cutback))
+    }
+}
 
-// Gives the least thrust that they may have to the thrusters of any switchboard that's over its
-// budget. Returns the draws.
+pub spec fn ramp_ends_of(envelopes: [Envelope]) -> [F64] { envelopes.map(each => each.low_thrust) }
+
+pub spec fn lowest_steps_of(envelopes: [Envelope], thrusters: [Thruster]) -> [F64] {
+  if envelopes.size != thrusters.size { return [] }
+  range_list(0, thrusters.size).map(i => envelopes[i].lowest_step(thrusters[i]))
+}
+
+// A thruster's fallback is the least thrust that it may be commanded.
+pub spec fn fallbacks_of(envelopes: [Envelope], thrusters: [Thruster]) -> [F64] {
+  if envelopes.size != thrusters.size { return [] }
+  range_list(0, thrusters.size).map(i => envelopes[i].in_steps(thrusters[i]).low_thrust)
+}
+
+// Gives the thrusters their fallbacks on any switchboard that's over its budget. Returns the draws.
 pub fn keep_within(
   edit commands: [Command],
   thrusters: [Thruster],
@@ -115,15 +135,17 @@ pub fn keep_within(
   require thrusters.size == commands.size, envelopes.size == commands.size
   proved require every thruster in thrusters { rules.is_valid(thruster) }
   proved require every board in 0..switchboard_count {
-    rules.covers(budgets, thrusters, lows(envelopes), board)
+    rules.covers(budgets, thrusters, fallbacks_of(envelopes, thrusters), board)
   }
 
-  proved require every i, command in commands { envelopes[i].allows(command) }
+  proved require every i, command in commands {
+    envelopes[i].in_steps(thrusters[i]).allows(command)
+  }
 
-  claim every i, command in commands { envelopes[i].allows(command) }
+  claim every i, command in commands { envelopes[i].in_steps(thrusters[i]).allows(command) }
   claim every i, command in commands {
     identical(command.thrust, (old commands)[i].thrust)
-      or identical(command.thrust, envelopes[i].low_thrust)
+      or identical(command.thrust, envelopes[i].in_steps(thrusters[i]).low_thrust)
   }
 
   claim every board, draw in result {
@@ -134,12 +156,19 @@ pub fn keep_within(
   proposed = draws_at(thrusters, i => commands[i].thrust)
   for i, edit command in commands {
     board = thrusters[i].switchboard
-    if not proposed[board] <= budgets[board] { command.thrust = envelopes[i].low_thrust }
+    if not proposed[board] <= budgets[board] {
+      command.thrust = envelopes[i].in_steps(thrusters[i]).low_thrust
+    }
   }
 
   spec thrusts = rules.thrusts_of(commands)
   prove every board, budget in budgets { rules.draw_of(thrusters, thrusts, board) <= budget } by {
-    kept = if proposed[board] <= budget { rules.thrusts_of(old commands) } else { lows(envelopes) }
+    kept = if proposed[board] <= budget {
+      rules.thrusts_of(old commands)
+    } else {
+      fallbacks_of(envelopes, thrusters)
+    }
+
     same_draw(thrusters, thrusts, kept, board, thrusters.size)
   }
 

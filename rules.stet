@@ -4,7 +4,7 @@
 import math { pi, tau }
 import ./effort { Effort }
 import ./report { Report }
-import ./thruster { Command, Memory, Reading, Thruster }
+import ./thruster { Command, Cutback, Memory, Reading, Thruster }
 
 pub spec fn is_valid(thruster: Thruster) -> Bool {
   -1e4 <= thruster.x <= 1e4
@@ -60,21 +60,18 @@ pub spec fn is_whole_steps(thruster: Thruster, thrust: F64) -> Bool {
   }
 }
 
-// `may_cut` is whether one tick's ramp down would leave its switchboard over its budget, and
-// `is_tight` is whether it would if it had to stop at whole steps.
 pub spec fn is_safe(
   thruster: Thruster,
   reading: Reading,
   last: Memory,
   command: Command,
   seconds: F64,
-  may_cut: Bool,
-  is_tight: Bool,
+  cutback: Cutback,
 ) -> Bool {
   command.angle.is_finite()
     and never_pushes_too_hard(thruster, reading, command)
     and never_swings_too_fast(thruster, reading, last.command, command, seconds)
-    and never_ramps_too_fast(thruster, reading, last, command, seconds, may_cut, is_tight)
+    and never_ramps_too_fast(thruster, reading, last, command, seconds, cutback)
     and never_jumps_up(thruster, last.command, command, seconds)
     and never_outruns_its_sensors(thruster, reading, command, seconds)
     and is_dropped_only_if_faulty(reading, command)
@@ -114,18 +111,20 @@ spec fn never_ramps_too_fast(
   last: Memory,
   command: Command,
   seconds: F64,
-  may_cut: Bool,
-  is_tight: Bool,
+  cutback: Cutback,
 ) -> Bool {
   (start, most) = (starting_thrust(thruster, reading, last.command), thruster.ramp_speed * seconds)
   limit = thrust_limit(thruster, reading)
-  least = ramped_down(thruster, reading, last, seconds)
-  is_step_below = thruster.thrust_step > 0.0
-    and (is_tight or rounded_up(thruster, least) > ramped_up(thruster, reading, last, seconds))
-    and command.thrust > least - thruster.thrust_step
+  ramp_end = ramped_down(thruster, reading, last, seconds)
+  no_step_fits = cutback is :to_step_below
+    or rounded_up(thruster, ramp_end) > ramped_up(thruster, reading, last, seconds)
+  is_step_below = thruster.thrust_step > 0.0 and command.thrust > ramp_end - thruster.thrust_step
   if command.status is :working {
     command.thrust <= start + most
-      and (command.thrust >= start - most or command.thrust == limit or may_cut or is_step_below)
+      and (command.thrust >= start - most
+        or command.thrust == limit
+        or cutback is :any_distance
+        or (no_step_fits and is_step_below))
   }
 }
 
@@ -222,7 +221,32 @@ pub spec fn covers(budgets: [F64], thrusters: [Thruster], thrusts: [F64], board:
   0 <= board < budgets.size and draw_of(thrusters, thrusts, board) <= budgets[board]
 }
 
-pub spec fn all_ramped_down(
+// How far each thruster's budget lets it fall on this tick.
+pub spec fn all_cutbacks(
+  thrusters: [Thruster],
+  readings: [Reading],
+  memories: [Memory],
+  seconds: F64,
+  budgets: [F64],
+) -> [Cutback] {
+  ramp_ends = all_ramp_ends(thrusters, readings, memories, seconds)
+  lowest_steps = all_lowest_steps(thrusters, readings, memories, seconds)
+  thrusters.map(each => cutback_on(each.switchboard, budgets, thrusters, ramp_ends, lowest_steps))
+}
+
+// A budget overrides its thrusters' ramps no further than it has to.
+pub spec fn cutback_on(
+  board: Int,
+  budgets: [F64],
+  thrusters: [Thruster],
+  ramp_ends: [F64],
+  lowest_steps: [F64],
+) -> Cutback {
+  if not covers(budgets, thrusters, ramp_ends, board) { return :any_distance }
+  if covers(budgets, thrusters, lowest_steps, board) { :within_ramp } else { :to_step_below }
+}
+
+pub spec fn all_ramp_ends(
   thrusters: [Thruster],
   readings: [Reading],
   memories: [Memory],

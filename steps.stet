@@ -6,8 +6,7 @@ import ./power { Watts }
 import ./rules
 import ./solver { Part, Ray }
 import ./thruster {
-  Command, Envelope, Thruster, narrowed_a_little, steps_are_beside, switchboard_count,
-  whole_within_envelope,
+  Command, Envelope, Thruster, steps_are_beside, switchboard_count, whole_within_envelope,
 }
 
 // Each draws no more than the one before. `down` goes up if the step below is past the ramp, and
@@ -25,8 +24,9 @@ pub fn greatest_cost(thrusters: [Thruster], envelopes: [Envelope]) -> F64 {
   cost
 }
 
-// Rounds each switchboard's thrusts in the first way that its budget allows. Where that's past the
-// ramps, it spares each thruster that it can.
+// Rounds each switchboard's thrusts to their nearest steps if its budget covers those, and
+// otherwise down. Where its cutback takes them past their ramps, it spares each thruster that it
+// can.
 pub fn round_thrusts(
   edit commands: [Command],
   thrusters: [Thruster],
@@ -43,22 +43,15 @@ pub fn round_thrusts(
   }
 
   at_nearest = rounded_draws(thrusters, envelopes, :nearest, i => commands[i].thrust)
-  rounded_down = rounded_draws(thrusters, envelopes, :down, i => commands[i].thrust)
   var past_ramps = rounded_draws(thrusters, envelopes, :past_ramp, i => commands[i].thrust)
   for i, edit command in commands {
     (thruster, board) = (thrusters[i], thrusters[i].switchboard)
-    sparing = thruster.draw(stepped(command.thrust, thruster, envelopes[i], :down))
-      - thruster.draw(stepped(command.thrust, thruster, envelopes[i], :past_ramp))
-
-    rounding: Rounding = if at_nearest[board] <= budgets[board] {
-      :nearest
-    } else if rounded_down[board] <= budgets[board] {
-      :down
-    } else if past_ramps[board] + sparing <= budgets[board] {
-      past_ramps[board] += sparing
-      :down
-    } else {
-      :past_ramp
+    var rounding: Rounding = if at_nearest[board] <= budgets[board] { :nearest } else { :down }
+    if envelopes[i].cutback is :to_step_below {
+      sparing = thruster.draw(stepped(command.thrust, thruster, envelopes[i], :down))
+        - thruster.draw(stepped(command.thrust, thruster, envelopes[i], :past_ramp))
+      is_spared = past_ramps[board] + sparing <= budgets[board]
+      if is_spared { past_ramps[board] += sparing } else { rounding = :past_ramp }
     }
 
     command.thrust = stepped(command.thrust, thruster, envelopes[i], rounding)
@@ -80,10 +73,8 @@ pub fn make_room(
   rounded_down = rounded_draws(thrusters, envelopes, :down, i => commands[i].thrust)
   if power.covers(budgets, rounded_down) { return false }
 
-  at_lowest = rounded_draws(thrusters, envelopes, :down, i => envelopes[i].low_thrust)
   for i, edit part in parts {
-    board = thrusters[i].switchboard
-    if at_lowest[board] <= budgets[board] and part.reach is :along(ray) {
+    if envelopes[i].cutback is not :to_step_below and part.reach is :along(ray) {
       lowest = stepped(envelopes[i].low_thrust, thrusters[i], envelopes[i], :down)
       part.reach = :along(Ray { ..ray, low: min(lowest / part.capacity, ray.high) })
     }
@@ -130,14 +121,16 @@ fn stepped(thrust: F64, thruster: Thruster, envelope: Envelope, rounding: Roundi
   way: Rounding = if thruster.rated_power > 0.0 { rounding } else { :nearest }
   (below, above) = (thruster.step_below(thrust), thruster.step_above(thrust))
   step = if way is :nearest and above - thrust < thrust - below { above } else { below }
-  envelope.in_steps(thruster, way is :past_ramp).nearest_thrust(step)
+  envelope.in_steps(thruster).nearest_thrust(
+    if way is :past_ramp { step } else { max(step, envelope.lowest_step(thruster)) }
+  )
 }
 
 // Holds the commands to whole steps within their envelopes and their budgets, and returns the
-// draws. It narrows the envelopes.
+// draws.
 pub fn keep_whole(
   edit commands: [Command],
-  edit envelopes: [Envelope],
+  envelopes: [Envelope],
   thrusters: [Thruster],
   swings: [F64],
   budgets: Watts,
@@ -147,18 +140,12 @@ pub fn keep_whole(
   proved require every thruster in thrusters { rules.is_valid(thruster) }
   proved require every i, envelope in envelopes { envelope.is_in_range(thrusters[i]) }
   proved require every board in 0..switchboard_count {
-    rules.covers(budgets, thrusters, power.lows(envelopes), board)
+    rules.covers(budgets, thrusters, power.fallbacks_of(envelopes, thrusters), board)
   }
 
-  spec lowest = lowest_steps(old envelopes, thrusters)
-  claim every i, command in commands {
-    is_tight = not rules.covers(budgets, thrusters, lowest, thrusters[i].switchboard)
-    (old envelopes)[i].in_steps(thrusters[i], is_tight).allows(command)
-  }
-
+  claim every i, command in commands { envelopes[i].in_steps(thrusters[i]).allows(command) }
   claim every i, command in commands { rules.is_whole_steps(thrusters[i], command.thrust) } by {
-    is_tight = not rules.covers(budgets, thrusters, lowest, thrusters[i].switchboard)
-    whole_within_envelope((old envelopes)[i], thrusters[i], is_tight, (old commands)[i].thrust)
+    whole_within_envelope(envelopes[i], thrusters[i], (old commands)[i].thrust)
   }
 
   claim every board, draw in result {
@@ -166,65 +153,11 @@ pub fn keep_whole(
       and draw <= budgets[board]
   }
 
-  narrow(edit envelopes, thrusters, budgets)
   for i, edit command in commands {
-    command = envelopes[i].command(
-      swings[i],
-      thrusters[i].step_below(envelopes[i].nearest_thrust(command.thrust)),
-    )
+    whole = envelopes[i].in_steps(thrusters[i])
+    command =
+      whole.command(swings[i], thrusters[i].step_below(whole.nearest_thrust(command.thrust)))
   }
 
   power.keep_within(edit commands, thrusters, envelopes, budgets)
-}
-
-// Narrows the envelopes so that they end on whole steps, and the budgets still cover their low
-// ends.
-fn narrow(edit envelopes: [Envelope], thrusters: [Thruster], budgets: Watts) {
-  require thrusters.size == envelopes.size
-  proved require every thruster in thrusters { rules.is_valid(thruster) }
-  proved require every i, envelope in envelopes { envelope.is_in_range(thrusters[i]) }
-  proved require every board in 0..switchboard_count {
-    rules.covers(budgets, thrusters, power.lows(envelopes), board)
-  }
-
-  spec lowest = lowest_steps(old envelopes, thrusters)
-  claim every i, envelope in envelopes {
-    is_tight = not rules.covers(budgets, thrusters, lowest, thrusters[i].switchboard)
-    identical(envelope, (old envelopes)[i].in_steps(thrusters[i], is_tight))
-  }
-
-  claim every board in 0..switchboard_count {
-    rules.covers(budgets, thrusters, power.lows(envelopes), board)
-  }
-
-  at_lowest = power.draws_at(thrusters, i => envelopes[i].in_steps(thrusters[i], false).low_thrust)
-  for i, edit envelope in envelopes {
-    board = thrusters[i].switchboard
-    envelope = envelope.in_steps(thrusters[i], not at_lowest[board] <= budgets[board])
-  }
-
-  prove every i, envelope in envelopes {
-    is_tight = not rules.covers(budgets, thrusters, lowest, thrusters[i].switchboard)
-    identical(envelope, (old envelopes)[i].in_steps(thrusters[i], is_tight))
-  }
-
-  spec (before, after) = (power.lows(old envelopes), power.lows(envelopes))
-  prove every board in 0..switchboard_count { rules.covers(budgets, thrusters, after, board) } by {
-    if rules.covers(budgets, thrusters, lowest, board) {
-      power.same_draw(thrusters, after, lowest, board, thrusters.size)
-    } else {
-      prove every i, thruster in thrusters {
-        if thruster.switchboard == board { power.is_same_or_less(thruster, after[i], before[i]) }
-      } by {
-        narrowed_a_little((old envelopes)[i], thruster, true)
-      }
-
-      power.less_draw(thrusters, after, before, board, thrusters.size)
-    }
-  }
-}
-
-pub spec fn lowest_steps(envelopes: [Envelope], thrusters: [Thruster]) -> [F64] {
-  if envelopes.size != thrusters.size { return [] }
-  range_list(0, thrusters.size).map(i => envelopes[i].in_steps(thrusters[i], false).low_thrust)
 }

@@ -149,21 +149,12 @@ export fn Propulsion.tick(
     }
   }
 
-  spec least = rules.all_ramped_down(old @thrusters, readings, old @memories, old @tick_seconds)
-  spec lowest = rules.all_lowest_steps(old @thrusters, readings, old @memories, old @tick_seconds)
+  spec cutbacks =
+    rules.all_cutbacks(old @thrusters, readings, old @memories, old @tick_seconds, old @budgets)
   claim if succeeds {
     every i, command in commands {
-      may_cut = not rules.covers(@budgets, @thrusters, least, @thrusters[i].switchboard)
-      is_tight = not rules.covers(@budgets, @thrusters, lowest, @thrusters[i].switchboard)
-      rules.is_safe(
-        @thrusters[i],
-        readings[i],
-        (old @memories)[i],
-        command,
-        @tick_seconds,
-        may_cut,
-        is_tight,
-      )
+      last = (old @memories)[i]
+      rules.is_safe(@thrusters[i], readings[i], last, command, @tick_seconds, cutbacks[i])
     }
   }
 
@@ -197,15 +188,7 @@ export fn Propulsion.tick(
   is_request_unreadable = not is_in_range(request)
   wanted = if is_request_unreadable { Effort {} } else { request }
 
-  find_envelopes(edit @envelopes, @thrusters, readings, @memories, @tick_seconds)
-  spec lows = power.lows(@envelopes)
-  prove every i in 0..lows.size { identical(lows[i], least[i]) } by {
-    ends_are_ramped(@thrusters[i], readings[i], @memories[i], @tick_seconds)
-  }
-
-  prove identical(lows, least)
-
-  power.allow_cuts(edit @envelopes, @thrusters, @budgets)
+  find_envelopes(edit @envelopes, @thrusters, readings, @memories, @tick_seconds, @budgets)
   scale = scale_of(@thrusters, readings)
   is_short_of_power = power.is_short(edit @parts, @thrusters, @envelopes, @budgets, wanted, scale)
 
@@ -224,15 +207,19 @@ export fn Propulsion.tick(
     is_near,
     scale,
   )
-  spec wide = @envelopes
-  prove every i, envelope in wide { envelope.is_in_range(@thrusters[i]) } by {
-    envelope_is_in_range(@thrusters[i], readings[i], @memories[i], @tick_seconds)
+  draws = steps.keep_whole(edit commands, @envelopes, @thrusters, @swings, @budgets)
+  prove every i, command in commands {
+    rules.is_safe(@thrusters[i], readings[i], @memories[i], command, @tick_seconds, cutbacks[i])
+  } by {
+    safe_within_envelope(
+      @thrusters[i],
+      readings[i],
+      @memories[i],
+      command,
+      @tick_seconds,
+      cutbacks[i],
+    )
   }
-
-  draws = steps.keep_whole(edit commands, edit @envelopes, @thrusters, @swings, @budgets)
-  proof safe_within_envelopes(
-    @thrusters, readings, @memories, @tick_seconds, @budgets, wide, commands,
-  )
 
   remember(edit @memories, readings, commands)
   delivered = produced_by(@thrusters, commands)
@@ -321,16 +308,31 @@ fn find_envelopes(
   readings: [Reading],
   memories: [Memory],
   seconds: F64,
+  budgets: Watts,
 ) {
   require thrusters.size == envelopes.size, readings.size == envelopes.size
   require memories.size == envelopes.size
+  proved require every thruster in thrusters { rules.is_valid(thruster) }
+  proved require every memory in memories { rules.is_in_range(memory) }
+  proved require 0.0 < seconds <= 3600.0 and every budget in budgets { budget >= 0.0 }
+
+  spec cutbacks = rules.all_cutbacks(thrusters, readings, memories, seconds, budgets)
   claim every i, envelope in envelopes {
-    identical(envelope, thrusters[i].envelope(readings[i], memories[i], seconds))
+    uncut = thrusters[i].envelope(readings[i], memories[i], seconds)
+    identical(envelope, uncut.with_cutback(cutbacks[i]))
+  }
+
+  claim every i, envelope in envelopes { envelope.is_in_range(thrusters[i]) }
+  claim every board in 0..switchboard_count {
+    rules.covers(budgets, thrusters, power.fallbacks_of(envelopes, thrusters), board)
   }
 
   for i, edit envelope in envelopes {
     envelope = thrusters[i].envelope(readings[i], memories[i], seconds)
   }
+
+  proof envelopes_match_the_rules(envelopes, thrusters, readings, memories, seconds)
+  power.decide_cutbacks(edit envelopes, thrusters, budgets)
 }
 
 const max_tie_breaks = 20

@@ -130,6 +130,12 @@ pub fn Memory.angle_after(self, reading: Reading) -> F64 {
   if reading.has_angle() { reading.angle } else { @read_angle }
 }
 
+// How far a switchboard's budget lets its thrusts fall in one tick. It's `within_ramp` if the
+// budget covers the lowest steps that their ramps can reach, and `to_step_below` if it covers only
+// the ends of those ramps, which are between steps. If it doesn't even cover those, it's
+// `any_distance`.
+pub type Cutback = within_ramp | to_step_below | any_distance
+
 // The commands that a thruster can carry out within one tick.
 pub data Envelope {
   status: Status,
@@ -139,6 +145,7 @@ pub data Envelope {
   low_thrust: F64 = 0.0,
   high_thrust: F64 = 0.0,
   capacity: F64 = 0.0,
+  cutback: Cutback = :within_ramp,
 }
 
 pub fn Thruster.envelope(self, reading: Reading, last: Memory, seconds: F64) -> Envelope {
@@ -172,25 +179,42 @@ fn Thruster.starting_point(self, reading: Reading, last: Command) -> (F64, F64) 
   (angle, min(last.thrust, thrust + @thrust_error))
 }
 
-// With `may_cut`, the thrust may fall any distance.
-pub fn Envelope.allowing_cut(self, may_cut: Bool) -> Envelope {
-  Envelope { ..self, low_thrust: if may_cut { 0.0 } else { @low_thrust } }
+pub fn Envelope.with_cutback(self, cutback: Cutback) -> Envelope {
+  Envelope { ..self, cutback, low_thrust: if cutback is :any_distance { 0.0 } else { @low_thrust } }
 }
 
-// Moves its ends in to whole steps. If it holds none, or its switchboard `is_tight`, the low end
-// goes out to the step below.
-pub fn Envelope.in_steps(self, thruster: Thruster, is_tight: Bool) -> Envelope {
+// The least whole step that it holds, or if it holds none, the step below.
+pub fn Envelope.lowest_step(self, thruster: Thruster) -> F64 {
   inside = at_least(thruster.step_above(@low_thrust), @low_thrust)
+  if inside <= @high_thrust { inside } else { @step_below_ramp(thruster) }
+}
+
+fn Envelope.step_below_ramp(self, thruster: Thruster) -> F64 {
   below = thruster.step_below(@low_thrust)
-  outside = if @low_thrust - below > slack * thruster.max_thrust { below } else { @low_thrust }
-  low_thrust = if inside <= @high_thrust and not is_tight { inside } else { outside }
+  if @low_thrust - below > slack * thruster.max_thrust { below } else { @low_thrust }
+}
+
+// Moves its ends to the least and the greatest whole steps that may be commanded.
+pub fn Envelope.in_steps(self, thruster: Thruster) -> Envelope {
+  low_thrust = if @cutback is :to_step_below {
+    @step_below_ramp(thruster)
+  } else {
+    @lowest_step(thruster)
+  }
+
   high_thrust = at_least(at_most(thruster.step_below(@high_thrust), @high_thrust), low_thrust)
   Envelope { ..self, low_thrust, high_thrust }
 }
 
 // The commands that it could carry out if it had as long as it needed.
 pub fn Envelope.given_time(self) -> Envelope {
-  Envelope { ..self, max_swing: F64.infinity(), low_thrust: 0.0, high_thrust: @capacity }
+  Envelope {
+    status: @status,
+    angle: @angle,
+    max_swing: F64.infinity(),
+    high_thrust: @capacity,
+    capacity: @capacity,
+  }
 }
 
 // Returns the command that's nearest to a proposed swing and thrust.

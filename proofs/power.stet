@@ -2,6 +2,45 @@
 
 part of power
 
+proof fn fallbacks_are_covered(
+  envelopes: [Envelope],
+  before: [Envelope],
+  thrusters: [Thruster],
+  budgets: Watts,
+  board: Int,
+) {
+  require are_cut_back(envelopes, before, thrusters, budgets), 0 <= board < switchboard_count
+  require every thruster in thrusters { rules.is_valid(thruster) }
+  require every i, envelope in before { envelope.is_in_range(thrusters[i]) }
+  require budgets[board] >= 0.0
+
+  spec fallbacks = fallbacks_of(envelopes, thrusters)
+  claim rules.covers(budgets, thrusters, fallbacks, board)
+
+  (ramp_ends, lowest_steps) = (ramp_ends_of(before), lowest_steps_of(before, thrusters))
+  match rules.cutback_on(board, budgets, thrusters, ramp_ends, lowest_steps) {
+    :within_ramp => same_draw(thrusters, fallbacks, lowest_steps, board, thrusters.size)
+    :to_step_below => {
+      prove every i, thruster in thrusters {
+        if thruster.switchboard == board { is_same_or_less(thruster, fallbacks[i], ramp_ends[i]) }
+      } by {
+        narrowed_a_little(envelopes[i], thruster)
+      }
+
+      less_draw(thrusters, fallbacks, ramp_ends, board, thrusters.size)
+    }
+    :any_distance => {
+      prove every i, thruster in thrusters {
+        if thruster.switchboard == board { fallbacks[i] == 0.0 }
+      } by {
+        narrowed_a_little(envelopes[i], thruster)
+      }
+
+      no_draw(thrusters, fallbacks, board, thrusters.size)
+    }
+  }
+}
+
 // A switchboard's draw depends only on its own thrusters' thrusts.
 pub proof fn same_draw(thrusters: [Thruster], a: [F64], b: [F64], board: Int, count: Int) {
   require a.size == thrusters.size, b.size == thrusters.size, 0 <= count <= thrusters.size
@@ -75,13 +114,15 @@ proof fn no_draw(thrusters: [Thruster], thrusts: [F64], board: Int, count: Int) 
   require thrusts.size == thrusters.size, 0 <= count <= thrusters.size
   require every thruster in thrusters { rules.is_valid(thruster) }
   require every i, thruster in thrusters {
-    if thruster.switchboard == board { identical(thrusts[i], 0.0) }
+    if thruster.switchboard == board { thrusts[i] == 0.0 }
   }
 
   claim rules.draw_of_first(thrusters, thrusts, board, count) == 0.0
 
   if count > 0 {
     no_draw(thrusters, thrusts, board, count - 1)
-    prove rules.watts(thrusters[count - 1], 0.0) == 0.0
+    prove if thrusts[count - 1] == 0.0 {
+      rules.watts(thrusters[count - 1], thrusts[count - 1]) == 0.0
+    }
   }
 }

@@ -56,14 +56,17 @@ proof fn steps_are_whole(thruster: Thruster, thrust: F64, near: F64) {
   }
 }
 
-pub proof fn narrowed_a_little(envelope: Envelope, thruster: Thruster, is_tight: Bool) {
+pub proof fn narrowed_a_little(envelope: Envelope, thruster: Thruster) {
   require rules.is_valid(thruster), envelope.is_in_range(thruster)
 
-  spec narrowed = envelope.in_steps(thruster, is_tight)
+  spec narrowed = envelope.in_steps(thruster)
   spec (low, high, step) = (envelope.low_thrust, envelope.high_thrust, thruster.thrust_step)
   claim 0.0 <= narrowed.low_thrust <= narrowed.high_thrust <= high
   claim if step == 0.0 { narrowed.low_thrust == low } else { narrowed.low_thrust > low - step }
-  claim if is_tight { power.is_same_or_less(thruster, narrowed.low_thrust, low) }
+  claim if low == 0.0 { narrowed.low_thrust == 0.0 }
+  claim if envelope.cutback is :to_step_below {
+    power.is_same_or_less(thruster, narrowed.low_thrust, low)
+  }
 
   if step != 0.0 {
     steps_are_beside(thruster, low)
@@ -71,15 +74,10 @@ pub proof fn narrowed_a_little(envelope: Envelope, thruster: Thruster, is_tight:
   }
 }
 
-pub proof fn whole_within_envelope(
-  envelope: Envelope,
-  thruster: Thruster,
-  is_tight: Bool,
-  thrust: F64,
-) {
+pub proof fn whole_within_envelope(envelope: Envelope, thruster: Thruster, thrust: F64) {
   require rules.is_valid(thruster), envelope.is_in_range(thruster)
 
-  spec narrowed = envelope.in_steps(thruster, is_tight)
+  spec narrowed = envelope.in_steps(thruster)
   claim rules.is_whole_steps(thruster, narrowed.low_thrust)
   claim rules.is_whole_steps(
     thruster,
@@ -88,7 +86,7 @@ pub proof fn whole_within_envelope(
 
   if thruster.thrust_step != 0.0 {
     (low, high) = (envelope.low_thrust, envelope.high_thrust)
-    narrowed_a_little(envelope, thruster, is_tight)
+    narrowed_a_little(envelope, thruster)
     steps_are_beside(thruster, low)
     steps_are_beside(thruster, high)
     steps_are_whole(thruster, low, narrowed.low_thrust)
@@ -130,28 +128,28 @@ pub proof fn safe_within_envelope(
   last: Memory,
   command: Command,
   seconds: F64,
-  may_cut: Bool,
-  is_tight: Bool,
+  cutback: Cutback,
 ) {
   require rules.is_valid(thruster), rules.is_in_range(last), 0.0 < seconds <= 3600.0
   require thruster.envelope(reading, last, seconds)
-    .allowing_cut(may_cut)
-    .in_steps(thruster, is_tight)
+    .with_cutback(cutback)
+    .in_steps(thruster)
     .allows(command)
-  claim rules.is_safe(thruster, reading, last, command, seconds, may_cut, is_tight)
+  claim rules.is_safe(thruster, reading, last, command, seconds, cutback)
 
   envelope = thruster.envelope(reading, last, seconds)
   envelope_is_in_range(thruster, reading, last, seconds)
   ends_are_ramped(thruster, reading, last, seconds)
-  narrowed_a_little(envelope.allowing_cut(may_cut), thruster, is_tight)
+  narrowed_a_little(envelope.with_cutback(cutback), thruster)
 
   prove 0.0 <= thruster.ramp_speed * seconds <= 1e16
   prove 0.0 <= thruster.swivel_speed * seconds <= 1e16
   prove 0.0 <= command.thrust <= envelope.high_thrust
-  prove may_cut
+  prove cutback is :any_distance
     or envelope.low_thrust <= command.thrust
     or (thruster.thrust_step > 0.0
-      and (is_tight or rules.rounded_up(thruster, envelope.low_thrust) > envelope.high_thrust)
+      and (cutback is :to_step_below
+        or rules.rounded_up(thruster, envelope.low_thrust) > envelope.high_thrust)
       and command.thrust > envelope.low_thrust - thruster.thrust_step)
 
   if command.status is :working {
@@ -186,7 +184,7 @@ pub proof fn ends_are_ramped(thruster: Thruster, reading: Reading, last: Memory,
   )
 
   claim identical(
-    thruster.envelope(reading, last, seconds).in_steps(thruster, false).low_thrust,
+    thruster.envelope(reading, last, seconds).lowest_step(thruster),
     rules.lowest_step(
       thruster,
       rules.ramped_down(thruster, reading, last, seconds),
