@@ -7,7 +7,8 @@
 // - It waits for no more than the solver would give if it didn't swing. The solver won't spoil the
 //   push to ramp up a thruster that has next to no leverage.
 
-import ./effort { Effort, Scale, Vector, direction_of }
+import ./effort { Scale, Vector, direction_of }
+import ./goal { Plan }
 import ./solver { Part, Ray }
 import ./thruster { Envelope }
 
@@ -20,8 +21,7 @@ pub fn pace_swings(
   edit swings: [F64],
   edit parts: [Part],
   envelopes: [Envelope],
-  request: Effort,
-  planned: Effort,
+  plan: Plan,
   scale: Scale,
 ) {
   require swings.size == parts.size, envelopes.size == parts.size
@@ -32,11 +32,11 @@ pub fn pace_swings(
 
   for side in [1.0, -1.0] {
     at_full_pace = moment_at_pace(swings, edit parts, envelopes, side, 1.0)
-    if at_full_pace >= side * planned.moment { continue }
+    if at_full_pace >= side * plan.effort.moment { continue }
 
     swing_at_pace(swings, edit parts, envelopes, side, 0.0)
-    if_stopped = solver.solve(edit parts, request, scale.lever())
-    needed = min(side * planned.moment, side * if_stopped.moment)
+    if_stopped = solver.solve(edit parts, plan.goal, scale.lever())
+    needed = min(side * plan.effort.moment, side * if_stopped.moment)
     if at_full_pace >= needed { return }
 
     var slow = 0.0, fast = 1.0

@@ -9,7 +9,7 @@ import ./effort { Effort, Scale }
 import ./goal { Plan }
 import ./solver { Part }
 import ./steering { Aim, nudge, nudge_degrees }
-import ./thruster { Command, Envelope }
+import ./thruster { Envelope, Memory }
 
 // A nudge may begin a little way from the last plan, and stray further before it's taken up.
 const near_enough = 4.0 * nudge
@@ -25,11 +25,11 @@ pub fn is_near(present: Effort, plan: Plan, scale: Scale) -> Bool {
   scale.capacity > 0.0 and scale.share_of(plan.effort.minus(present)) <= near_enough
 }
 
-// Slows the swings so that each thruster's push is the same share of the way from its `present` one
+// Slows the swings so that each thruster's push is the same share of the way from its present one
 // to its aim. Any such mix of two plans gives a mix of their efforts. The slowest keeps its full
 // speed, and none waits for a swing that's longer than a nudge calls for.
-pub fn swing_in_step(edit swings: [F64], envelopes: [Envelope], present: [Command], aims: [Aim]) {
-  require envelopes.size == swings.size, present.size == swings.size, aims.size == swings.size
+pub fn swing_in_step(edit swings: [F64], envelopes: [Envelope], memories: [Memory], aims: [Aim]) {
+  require envelopes.size == swings.size, memories.size == swings.size, aims.size == swings.size
 
   if swings.any(swing => swing.abs() > nudge_degrees.to_radians()) { return }
 
@@ -37,18 +37,20 @@ pub fn swing_in_step(edit swings: [F64], envelopes: [Envelope], present: [Comman
   for i, swing in swings {
     if swing.abs() <= envelopes[i].max_swing { continue }
 
-    gain = gain_of(envelopes[i], present[i], aims[i])
+    gain = gain_of(envelopes[i], memories[i], aims[i])
     share = min(share, weighted(envelopes[i].max_swing / swing.abs(), 1.0 / gain))
   }
 
   for i, edit swing in swings {
-    swing *= weighted(share, gain_of(envelopes[i], present[i], aims[i]))
+    swing *= weighted(share, gain_of(envelopes[i], memories[i], aims[i]))
   }
 }
 
 // How many times harder a thruster is going to push.
-fn gain_of(envelope: Envelope, present: Command, aim: Aim) -> F64 {
+fn gain_of(envelope: Envelope, last: Memory, aim: Aim) -> F64 {
   if envelope.capacity == 0.0 { return 1.0 }
+
+  present = envelope.holding(last)
   (aim.thrust / envelope.capacity + idle_load) / (present.thrust / envelope.capacity + idle_load)
 }
 
@@ -56,9 +58,9 @@ fn gain_of(envelope: Envelope, present: Command, aim: Aim) -> F64 {
 fn weighted(share: F64, gain: F64) -> F64 { share * gain / (1.0 - share + share * gain) }
 
 // Gives the parts their loads for this tick.
-pub fn share_out(edit parts: [Part], plan: Plan, is_plan_near: Bool, scale: Scale) {
+pub fn share_out(edit parts: [Part], plan: Plan, is_taking_up_nudge: Bool, scale: Scale) {
   loss = plan.effort.minus(solver.solve(edit parts, plan.goal, scale.lever()))
-  if is_plan_near and loss.push_along(plan.goal) > scale.push_share(least_loss) {
+  if is_taking_up_nudge and loss.push_along(plan.goal) > scale.push_share(least_loss) {
     _ = solver.solve(edit parts, plan.effort, scale.lever(), :nearest)
   }
 }

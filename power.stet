@@ -8,7 +8,7 @@ import ./goal
 import ./report
 import ./rules
 import ./solver { Part }
-import ./thruster { Command, Cutback, Envelope, Thruster, narrowed_a_little, switchboard_count }
+import ./thruster { Cutback, Envelope, Thruster, narrowed_a_little, switchboard_count }
 
 // Watts, for each switchboard.
 pub type Watts = [F64; switchboard_count]
@@ -127,52 +127,40 @@ pub spec fn fallbacks_of(envelopes: [Envelope], thrusters: [Thruster]) -> [F64] 
 
 // Gives the thrusters their fallbacks on any switchboard that's over its budget. Returns the draws.
 pub fn keep_within(
-  edit commands: [Command],
+  edit thrusts: [F64],
   thrusters: [Thruster],
   envelopes: [Envelope],
   budgets: Watts,
 ) -> Watts {
-  require thrusters.size == commands.size, envelopes.size == commands.size
-  proved require every thruster in thrusters { rules.is_valid(thruster) }
+  require thrusters.size == thrusts.size, envelopes.size == thrusts.size
+
+  spec fallbacks = fallbacks_of(envelopes, thrusters)
   proved require every board in 0..switchboard_count {
-    rules.covers(budgets, thrusters, fallbacks_of(envelopes, thrusters), board)
+    rules.covers(budgets, thrusters, fallbacks, board)
   }
 
-  proved require every i, command in commands {
-    envelopes[i].in_steps(thrusters[i]).allows(command)
-  }
-
-  claim every i, command in commands { envelopes[i].in_steps(thrusters[i]).allows(command) }
-  claim every i, command in commands {
-    identical(command.thrust, (old commands)[i].thrust)
-      or identical(command.thrust, envelopes[i].in_steps(thrusters[i]).low_thrust)
+  claim every i, thrust in thrusts {
+    identical(thrust, (old thrusts)[i]) or identical(thrust, fallbacks[i])
   }
 
   claim every board, draw in result {
-    identical(draw, rules.draw_of(thrusters, rules.thrusts_of(commands), board))
-      and draw <= budgets[board]
+    identical(draw, rules.draw_of(thrusters, thrusts, board)) and draw <= budgets[board]
   }
 
-  proposed = draws_at(thrusters, i => commands[i].thrust)
-  for i, edit command in commands {
+  proposed = draws_at(thrusters, i => thrusts[i])
+  for i, edit thrust in thrusts {
     board = thrusters[i].switchboard
     if not proposed[board] <= budgets[board] {
-      command.thrust = envelopes[i].in_steps(thrusters[i]).low_thrust
+      thrust = envelopes[i].in_steps(thrusters[i]).low_thrust
     }
   }
 
-  spec thrusts = rules.thrusts_of(commands)
   prove every board, budget in budgets { rules.draw_of(thrusters, thrusts, board) <= budget } by {
-    kept = if proposed[board] <= budget {
-      rules.thrusts_of(old commands)
-    } else {
-      fallbacks_of(envelopes, thrusters)
-    }
-
+    kept = if proposed[board] <= budget { old thrusts } else { fallbacks }
     same_draw(thrusters, thrusts, kept, board, thrusters.size)
   }
 
-  draws_at(thrusters, i => commands[i].thrust)
+  draws_at(thrusters, i => thrusts[i])
 }
 
 // What each switchboard would draw, given each thruster's thrust by its index.

@@ -5,9 +5,7 @@
 import ./power { Watts }
 import ./rules
 import ./solver { Part, Ray }
-import ./thruster {
-  Command, Envelope, Thruster, steps_are_beside, switchboard_count, whole_within_envelope,
-}
+import ./thruster { Envelope, Thruster, steps_are_beside, whole_within_envelope }
 
 // Each draws no more than the one before. `down` goes up if the step below is past the ramp, and
 // `past_ramp` takes it anyway.
@@ -28,50 +26,52 @@ pub fn greatest_cost(thrusters: [Thruster], envelopes: [Envelope]) -> F64 {
 // otherwise down. Where its cutback takes them past their ramps, it spares each thruster that it
 // can.
 pub fn round_thrusts(
-  edit commands: [Command],
+  edit thrusts: [F64],
   thrusters: [Thruster],
   envelopes: [Envelope],
   budgets: Watts,
 ) {
-  require thrusters.size == commands.size, envelopes.size == commands.size
+  require thrusters.size == thrusts.size, envelopes.size == thrusts.size
 
-  // No angle is stepped, and nor is the thrust of a drive that takes any.
-  claim every i, command in commands {
-    before = (old commands)[i]
-    identical(command.angle, before.angle)
-      and (if thrusters[i].thrust_step == 0.0 { identical(command, before) })
+  // A drive that takes any thrust keeps the one that it has.
+  claim every i, thrust in thrusts {
+    if thrusters[i].thrust_step == 0.0 { identical(thrust, (old thrusts)[i]) }
   }
 
-  at_nearest = rounded_draws(thrusters, envelopes, :nearest, i => commands[i].thrust)
-  var past_ramps = rounded_draws(thrusters, envelopes, :past_ramp, i => commands[i].thrust)
-  for i, edit command in commands {
-    (thruster, board) = (thrusters[i], thrusters[i].switchboard)
+  at_nearest = rounded_draws(thrusts, thrusters, envelopes, :nearest)
+  var past_ramps = rounded_draws(thrusts, thrusters, envelopes, :past_ramp)
+  for i, edit thrust in thrusts {
+    (thruster, envelope, board) = (thrusters[i], envelopes[i], thrusters[i].switchboard)
     var rounding: Rounding = if at_nearest[board] <= budgets[board] { :nearest } else { :down }
-    if envelopes[i].cutback is :to_step_below {
-      sparing = thruster.draw(stepped(command.thrust, thruster, envelopes[i], :down))
-        - thruster.draw(stepped(command.thrust, thruster, envelopes[i], :past_ramp))
+    if envelope.cutback is :to_step_below {
+      sparing = thruster.draw(stepped(thrust, thruster, envelope, :down))
+        - thruster.draw(stepped(thrust, thruster, envelope, :past_ramp))
       is_spared = past_ramps[board] + sparing <= budgets[board]
       if is_spared { past_ramps[board] += sparing } else { rounding = :past_ramp }
     }
 
-    command.thrust = stepped(command.thrust, thruster, envelopes[i], rounding)
+    thrust = stepped(thrust, thruster, envelope, rounding)
   }
 }
 
 // A thruster that's ramping down may have to be rounded up, and the others may have spent the power
-// that this takes. If so, this holds the parts to their lowest steps, wherever the budget covers
-// those, and returns true. The request then has to be shared out again.
-pub fn make_room(
-  edit parts: [Part],
-  commands: [Command],
+// that this takes. This returns whether they have.
+pub fn lack_room(
+  thrusts: [F64],
   thrusters: [Thruster],
   envelopes: [Envelope],
   budgets: Watts,
 ) -> Bool {
-  require thrusters.size == parts.size, envelopes.size == parts.size, commands.size == parts.size
+  require thrusters.size == thrusts.size, envelopes.size == thrusts.size
 
-  rounded_down = rounded_draws(thrusters, envelopes, :down, i => commands[i].thrust)
-  if power.covers(budgets, rounded_down) { return false }
+  are_used(thrusters)
+    and not power.covers(budgets, rounded_draws(thrusts, thrusters, envelopes, :down))
+}
+
+// Holds the parts to their lowest steps, wherever the budget covers those, so that sharing the
+// request out again leaves the power for them.
+pub fn make_room(edit parts: [Part], thrusters: [Thruster], envelopes: [Envelope]) {
+  require thrusters.size == parts.size, envelopes.size == parts.size
 
   for i, edit part in parts {
     if envelopes[i].cutback is not :to_step_below and part.reach is :along(ray) {
@@ -79,19 +79,17 @@ pub fn make_room(
       part.reach = :along(Ray { ..ray, low: min(lowest / part.capacity, ray.high) })
     }
   }
-
-  true
 }
 
 fn rounded_draws(
+  thrusts: [F64],
   thrusters: [Thruster],
   envelopes: [Envelope],
   rounding: Rounding,
-  thrust_of: pure fn(Size) -> F64,
 ) -> Watts {
-  require envelopes.size == thrusters.size
+  require thrusters.size == thrusts.size, envelopes.size == thrusts.size
 
-  power.draws_at(thrusters, i => stepped(thrust_of(i), thrusters[i], envelopes[i], rounding))
+  power.draws_at(thrusters, i => stepped(thrusts[i], thrusters[i], envelopes[i], rounding))
 }
 
 fn stepped(thrust: F64, thruster: Thruster, envelope: Envelope, rounding: Rounding) -> F64 {
@@ -126,38 +124,21 @@ fn stepped(thrust: F64, thruster: Thruster, envelope: Envelope, rounding: Roundi
   )
 }
 
-// Holds the commands to whole steps within their envelopes and their budgets, and returns the
-// draws.
-pub fn keep_whole(
-  edit commands: [Command],
-  envelopes: [Envelope],
-  thrusters: [Thruster],
-  swings: [F64],
-  budgets: Watts,
-) -> Watts {
-  require thrusters.size == commands.size, envelopes.size == commands.size
-  require swings.size == commands.size
+// Holds the thrusts to whole steps within their envelopes.
+pub fn keep_whole(edit thrusts: [F64], thrusters: [Thruster], envelopes: [Envelope]) {
+  require thrusters.size == thrusts.size, envelopes.size == thrusts.size
   proved require every thruster in thrusters { rules.is_valid(thruster) }
   proved require every i, envelope in envelopes { envelope.is_in_range(thrusters[i]) }
-  proved require every board in 0..switchboard_count {
-    rules.covers(budgets, thrusters, power.fallbacks_of(envelopes, thrusters), board)
+
+  claim every i, thrust in thrusts {
+    envelopes[i].in_steps(thrusters[i]).allows_thrust(thrust)
+      and rules.is_whole_steps(thrusters[i], thrust)
+  } by {
+    whole_within_envelope(envelopes[i], thrusters[i], (old thrusts)[i])
   }
 
-  claim every i, command in commands { envelopes[i].in_steps(thrusters[i]).allows(command) }
-  claim every i, command in commands { rules.is_whole_steps(thrusters[i], command.thrust) } by {
-    whole_within_envelope(envelopes[i], thrusters[i], (old commands)[i].thrust)
-  }
-
-  claim every board, draw in result {
-    identical(draw, rules.draw_of(thrusters, rules.thrusts_of(commands), board))
-      and draw <= budgets[board]
-  }
-
-  for i, edit command in commands {
+  for i, edit thrust in thrusts {
     whole = envelopes[i].in_steps(thrusters[i])
-    command =
-      whole.command(swings[i], thrusters[i].step_below(whole.nearest_thrust(command.thrust)))
+    thrust = whole.nearest_thrust(thrusters[i].step_below(whole.nearest_thrust(thrust)))
   }
-
-  power.keep_within(edit commands, thrusters, envelopes, budgets)
 }

@@ -6,7 +6,8 @@
 part proofs/thrust
 
 import vectors { vec2 }
-import ./effort { Effort, Scale, direction_of, least_lever }
+import ./draft { Draft }
+import ./effort { Effort, Scale, least_lever }
 import ./goal { Plan }
 import ./heading
 import ./nudges
@@ -17,8 +18,8 @@ import ./solver { Part }
 import ./steering { Steering }
 import ./steps
 import ./thruster {
-  Command, Envelope, Memory, Reading, Thruster, ends_are_ramped, envelope_is_in_range,
-  safe_within_envelope, switchboard_count,
+  Command, Cutback, Envelope, Memory, Reading, Thruster, ends_are_ramped, envelope_is_in_range,
+  produced_by, safe_within_envelope, switchboard_count,
 }
 
 // `bad_thruster` has the index of the first one that's out of range.
@@ -37,16 +38,15 @@ pub type Propulsion {
   steering: Steering,
   memories: List<Memory>,
 
-  // A tick works in these, so that it never allocates.
-  envelopes: List<Envelope>,
-  settled_envelopes: List<Envelope>,
-  swings: List<F64>,
+  // A tick works in these, so that it never allocates. It drafts its commands in `next`, and in
+  // `settled` it drafts what they'll be once the thrusters have swung and ramped.
+  next: Draft,
+  settled: Draft,
   parts: List<Part>,
 }
   where memories.size == thrusters.size
-    and envelopes.size == thrusters.size
-    and settled_envelopes.size == thrusters.size
-    and swings.size == thrusters.size
+    and next.envelopes.size == thrusters.size
+    and settled.envelopes.size == thrusters.size
     and parts.size == thrusters.size
     and steering.aims.size == thrusters.size
   claim every thruster in @thrusters { rules.is_valid(thruster) }
@@ -88,16 +88,14 @@ export fn Propulsion.new(thrusters: [Thruster], tick_seconds: F64) -> Propulsion
   if first_bad is some(i) { fail :bad_thruster(i) }
   if is_bad_tick { fail :bad_tick_length }
 
-  envelopes = List.filled(thrusters.size, Envelope { status: :unreadable, angle: 0.0 })
   Propulsion {
     thrusters,
     tick_seconds,
     budgets: power.unlimited,
     steering: Steering.new(thrusters.size),
     memories: List.filled(thrusters.size, Memory {}),
-    envelopes,
-    settled_envelopes: envelopes,
-    swings: List.filled(thrusters.size, 0.0),
+    next: Draft.new(thrusters.size),
+    settled: Draft.new(thrusters.size),
     parts: thrusters.map(each => Part { position: vec2(each.x, each.y) }),
   }
 }
@@ -156,6 +154,8 @@ export fn Propulsion.tick(
       last = (old @memories)[i]
       rules.is_safe(@thrusters[i], readings[i], last, command, @tick_seconds, cutbacks[i])
     }
+  } by {
+    safe_within_envelopes(@thrusters, readings, old @memories, @tick_seconds, cutbacks, commands)
   }
 
   claim if succeeds {
@@ -187,122 +187,79 @@ export fn Propulsion.tick(
 
   is_request_unreadable = not is_in_range(request)
   wanted = if is_request_unreadable { Effort {} } else { request }
-
-  find_envelopes(edit @envelopes, @thrusters, readings, @memories, @tick_seconds, @budgets)
   scale = scale_of(@thrusters, readings)
-  is_short_of_power = power.is_short(edit @parts, @thrusters, @envelopes, @budgets, wanted, scale)
 
-  (plan, forecast) = @plan(edit commands, wanted, scale)
-  is_near = @ease_toward(edit commands, plan, scale)
-  heading.pace_swings(edit @swings, edit @parts, @envelopes, plan.goal, plan.effort, scale)
+  // These are the stages that README.md describes.
+  find_limits(edit @next.envelopes, @thrusters, readings, @memories, @tick_seconds, @budgets)
+  (plan, forecast) = @plan(wanted, scale)
+  @swing(plan, scale)
+  @next.share_out(edit @parts, @thrusters, @budgets, plan, scale)
+  @next.round(@thrusters, @budgets, plan.goal, scale)
+  steps.keep_whole(edit @next.thrusts, @thrusters, @next.envelopes)
+  draws = power.keep_within(edit @next.thrusts, @thrusters, @next.envelopes, @budgets)
 
-  push(
-    edit commands,
-    edit @parts,
-    @thrusters,
-    @envelopes,
-    edit @swings,
-    @budgets,
-    plan,
-    is_near,
-    scale,
-  )
-  draws = steps.keep_whole(edit commands, @envelopes, @thrusters, @swings, @budgets)
-  prove every i, command in commands {
-    rules.is_safe(@thrusters[i], readings[i], @memories[i], command, @tick_seconds, cutbacks[i])
-  } by {
-    safe_within_envelope(
-      @thrusters[i],
-      readings[i],
-      @memories[i],
-      command,
-      @tick_seconds,
-      cutbacks[i],
-    )
-  }
-
+  @next.write(edit commands, @thrusters)
   remember(edit @memories, readings, commands)
-  delivered = produced_by(@thrusters, commands)
-  Report.new(wanted, delivered, forecast, scale, is_request_unreadable, draws, is_short_of_power)
+  delivered = produced_by(@thrusters, i => commands[i])
+  is_short = power.is_short(edit @parts, @thrusters, @next.envelopes, @budgets, wanted, scale)
+  Report.new(wanted, delivered, forecast, scale, is_request_unreadable, draws, is_short)
 }
 
-// Aims the thrusters. Returns the plan, and what they'll give in whole steps once they've swung and
-// ramped. It works in `commands`.
-fn Propulsion.plan(
-  edit self,
-  edit commands: [Command],
-  request: Effort,
-  scale: Scale,
-) -> (Plan, Effort) {
-  require commands.size == @thrusters.size
-
+// Decides where the thrusters should settle. Returns the plan, and a forecast of what they'll give
+// there.
+fn Propulsion.plan(edit self, request: Effort, scale: Scale) -> (Plan, Effort) {
   plan = @aim(request, scale, 0.0)
   if not steps.are_used(@thrusters) { return (plan, plan.effort) }
 
-  settled = @settled_effort(edit commands, plan, scale)
+  forecast = @forecast_in_steps(plan, scale)
   is_lost_to_rounding = steering.is_within_a_nudge(plan.effort, plan.goal, scale)
-    and not steering.is_within_a_nudge(settled, plan.goal, scale)
-  if not is_lost_to_rounding { return (plan, settled) }
+    and not steering.is_within_a_nudge(forecast, plan.goal, scale)
+  if not is_lost_to_rounding { return (plan, forecast) }
 
   // Up to a nudge may have been given up for calm, and that has to leave room for the rounding.
-  closer = @aim(request, scale, steps.greatest_cost(@thrusters, @envelopes))
-  (closer, @settled_effort(edit commands, closer, scale))
+  closer = @aim(request, scale, steps.greatest_cost(@thrusters, @next.envelopes))
+  (closer, @forecast_in_steps(closer, scale))
 }
 
-// Sets each swing to the whole way to its thruster's aim.
+// Sets each settled swing to the whole way to its thruster's aim.
 fn Propulsion.aim(edit self, request: Effort, scale: Scale, reserve: F64) -> Plan {
-  power.supply(edit @parts, @thrusters, @envelopes, @budgets)
-  plan = @steering.aim(edit @parts, @envelopes, request, scale, reserve)
-  for i, edit swing in @swings { swing = @steering.aims[i].swing_from(@envelopes[i].angle) }
+  power.supply(edit @parts, @thrusters, @next.envelopes, @budgets)
+  plan = @steering.aim(edit @parts, @next.envelopes, request, scale, reserve)
+  for i, edit swing in @settled.swings {
+    swing = @steering.aims[i].swing_from(@next.envelopes[i].angle)
+  }
+
   plan
 }
 
-// Returns what they'll give in whole steps, once they've swung and ramped. The plan's own loads
-// can't just be rounded, since the thrusts are shared out afresh at their angles. It works in
-// `commands`.
-fn Propulsion.settled_effort(
-  edit self,
-  edit commands: [Command],
-  plan: Plan,
-  scale: Scale,
-) -> Effort {
-  require commands.size == @thrusters.size
-
-  for i, edit envelope in @settled_envelopes { envelope = @envelopes[i].given_time() }
-  push(
-    edit commands,
-    edit @parts,
-    @thrusters,
-    @settled_envelopes,
-    edit @swings,
-    @budgets,
-    plan,
-    false,
-    scale,
-  )
-  produced_by(@thrusters, commands)
+// Finishes the settled draft, and returns what it gives. The plan's own loads can't just be
+// rounded, since the thrusts are shared out afresh at their angles.
+fn Propulsion.forecast_in_steps(edit self, plan: Plan, scale: Scale) -> Effort {
+  for i, edit envelope in @settled.envelopes { envelope = @next.envelopes[i].given_time() }
+  @settled.share_out(edit @parts, @thrusters, @budgets, plan, scale)
+  @settled.round(@thrusters, @budgets, plan.goal, scale)
+  @settled.effort(@thrusters)
 }
 
-// If the plan is near to what the thrusters give now, this has them swing in step, and returns
-// true. It works in `commands`.
-fn Propulsion.ease_toward(edit self, edit commands: [Command], plan: Plan, scale: Scale) -> Bool {
-  require commands.size == @thrusters.size
+// Decides how much of its settled swing each thruster makes on this tick.
+fn Propulsion.swing(edit self, plan: Plan, scale: Scale) {
+  for i, edit swing in @next.swings { swing = @settled.swings[i] }
 
-  for i, edit command in commands {
-    command = @envelopes[i].command(0.0, @memories[i].command.thrust)
+  present = produced_by(@thrusters, i => @next.envelopes[i].holding(@memories[i]))
+  @next.is_taking_up_nudge = nudges.is_near(present, plan, scale)
+  if @next.is_taking_up_nudge {
+    nudges.swing_in_step(edit @next.swings, @next.envelopes, @memories, @steering.aims)
   }
 
-  if not nudges.is_near(produced_by(@thrusters, commands), plan, scale) { return false }
-
-  nudges.swing_in_step(edit @swings, @envelopes, commands, @steering.aims)
-  true
+  heading.pace_swings(edit @next.swings, edit @parts, @next.envelopes, plan, scale)
 }
 
 fn is_in_range(request: Effort) -> Bool {
   request.surge.abs() <= 1e18 and request.sway.abs() <= 1e18 and request.moment.abs() <= 1e18
 }
 
-fn find_envelopes(
+// Finds what each thruster may be commanded on this tick.
+fn find_limits(
   edit envelopes: [Envelope],
   thrusters: [Thruster],
   readings: [Reading],
@@ -335,53 +292,6 @@ fn find_envelopes(
   power.decide_cutbacks(edit envelopes, thrusters, budgets)
 }
 
-const max_tie_breaks = 20
-
-// Fills `commands` with these swings, and with the thrusts that then come nearest to the request.
-fn push(
-  edit commands: [Command],
-  edit parts: [Part],
-  thrusters: [Thruster],
-  envelopes: [Envelope],
-  edit swings: [F64],
-  budgets: Watts,
-  plan: Plan,
-  is_plan_near: Bool,
-  scale: Scale,
-) {
-  require parts.size == commands.size, thrusters.size == commands.size
-  require envelopes.size == commands.size, swings.size == commands.size
-
-  for i, edit part in parts { part = heading.after_swing(part, envelopes[i], swings[i]) }
-  nudges.share_out(edit parts, plan, is_plan_near, scale)
-  write_commands(edit commands, envelopes, swings, parts)
-  if not steps.are_used(thrusters) { return }
-
-  if steps.make_room(edit parts, commands, thrusters, envelopes, budgets) {
-    nudges.share_out(edit parts, plan, is_plan_near, scale)
-    write_commands(edit commands, envelopes, swings, parts)
-  }
-
-  steps.round_thrusts(edit commands, thrusters, envelopes, budgets)
-
-  // Whole steps can miss by exactly what `met` allows, and then a sine's last digit would raise the
-  // alarm on some ticks and not others. A trillionth of a radian more gives it another digit.
-  for _ in 0..max_tie_breaks {
-    if not report.is_barely_unmet(plan.goal, produced_by(thrusters, commands), scale) { break }
-
-    for i, edit command in commands {
-      if command.thrust > 0.0 { swings[i] += 1e-12 }
-      command.angle = envelopes[i].command(swings[i], 0.0).angle
-    }
-  }
-}
-
-fn write_commands(edit commands: [Command], envelopes: [Envelope], swings: [F64], parts: [Part]) {
-  require envelopes.size == commands.size, swings.size == commands.size, parts.size == commands.size
-
-  for i, edit command in commands { command = envelopes[i].command(swings[i], parts[i].thrust()) }
-}
-
 fn remember(edit memories: [Memory], readings: [Reading], commands: [Command]) {
   require readings.size == memories.size, commands.size == memories.size
   claim every i, memory in memories {
@@ -406,17 +316,4 @@ fn scale_of(thrusters: [Thruster], readings: [Reading]) -> Scale {
   }
 
   Scale { capacity, moment: max(moment, least_lever * capacity) }
-}
-
-fn produced_by(thrusters: [Thruster], commands: [Command]) -> Effort {
-  require commands.size == thrusters.size
-  claim identical(result, rules.effort_of(thrusters, commands, commands.size))
-
-  var total = Effort {}
-  for i, command in commands {
-    force = direction_of(command.angle) * command.thrust
-    total = total.plus(Effort.of_force(vec2(thrusters[i].x, thrusters[i].y), force))
-  }
-
-  total
 }

@@ -3,7 +3,8 @@
 
 part proofs/thruster
 
-import ./effort { shorter_way }
+import vectors { vec2 }
+import ./effort { Effort, direction_of, shorter_way }
 import ./power
 import ./rules
 
@@ -59,6 +60,21 @@ pub data Command {
   // Newtons.
   thrust: F64,
   status: Status,
+}
+
+// What the thrusters give together, given each one's command by its index.
+pub fn produced_by(thrusters: [Thruster], command_of: pure fn(Size) -> Command) -> Effort {
+  spec commands = range_list(0, thrusters.size).map(i => command_of(i))
+  claim identical(result, rules.effort_of(thrusters, commands, thrusters.size))
+
+  var total = Effort {}
+  for i, thruster in thrusters {
+    command = command_of(i)
+    force = direction_of(command.angle) * command.thrust
+    total = total.plus(Effort.of_force(vec2(thruster.x, thruster.y), force))
+  }
+
+  total
 }
 
 // These ranges are far wider than any vessel needs, and keep the arithmetic from overflowing.
@@ -228,6 +244,9 @@ pub fn Envelope.command(self, swing: F64, thrust: F64) -> Command {
   }
 }
 
+// Returns the command that would leave a thruster as it is, as far as it can be.
+pub fn Envelope.holding(self, last: Memory) -> Command { @command(0.0, last.command.thrust) }
+
 pub fn Envelope.nearest_thrust(self, thrust: F64) -> F64 {
   limited(thrust, @low_thrust, @high_thrust)
 }
@@ -236,7 +255,11 @@ pub spec fn Envelope.allows(self, command: Command) -> Bool {
   (least_angle, most_angle) = (@angle - @max_swing, @angle + @max_swing)
   command.status == @status
     and (if least_angle <= most_angle { least_angle <= command.angle <= most_angle })
-    and (if @low_thrust <= @high_thrust { @low_thrust <= command.thrust <= @high_thrust })
+    and (if @low_thrust <= @high_thrust { @allows_thrust(command.thrust) })
+}
+
+pub spec fn Envelope.allows_thrust(self, thrust: F64) -> Bool {
+  @low_thrust <= thrust <= @high_thrust
 }
 
 pub spec fn Envelope.is_in_range(self, thruster: Thruster) -> Bool {

@@ -33,3 +33,29 @@ proof fn envelopes_match_the_rules(
     ends_are_ramped(thrusters[i], readings[i], memories[i], seconds)
   }
 }
+
+proof fn safe_within_envelopes(
+  thrusters: [Thruster],
+  readings: [Reading],
+  memories: [Memory],
+  seconds: F64,
+  cutbacks: [Cutback],
+  commands: [Command],
+) {
+  require readings.size == thrusters.size, memories.size == thrusters.size
+  require cutbacks.size == thrusters.size, commands.size == thrusters.size, 0.0 < seconds <= 3600.0
+  require every thruster in thrusters { rules.is_valid(thruster) }
+  require every memory in memories { rules.is_in_range(memory) }
+  require every i, thruster in thrusters {
+    thruster.envelope(readings[i], memories[i], seconds)
+      .with_cutback(cutbacks[i])
+      .in_steps(thruster)
+      .allows(commands[i])
+  }
+
+  claim every i, thruster in thrusters {
+    rules.is_safe(thruster, readings[i], memories[i], commands[i], seconds, cutbacks[i])
+  } by {
+    safe_within_envelope(thruster, readings[i], memories[i], commands[i], seconds, cutbacks[i])
+  }
+}
