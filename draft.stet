@@ -8,6 +8,7 @@ import ./heading
 import ./nudges
 import ./power { Watts }
 import ./report
+import ./rules
 import ./solver { Part }
 import ./steps
 import ./thruster { Command, Envelope, Thruster, produced_by }
@@ -39,6 +40,8 @@ pub fn Draft.share_out(
   scale: Scale,
 ) {
   require parts.size == @envelopes.size, thrusters.size == @envelopes.size
+  proved require @suits(thrusters)
+  claim identical(@envelopes, old @envelopes) and @holds_its_thrusts()
 
   for i, edit part in parts { part = heading.after_swing(part, @envelopes[i], @swings[i]) }
   @solve(edit parts, plan, scale)
@@ -58,6 +61,12 @@ fn Draft.solve(edit self, edit parts: [Part], plan: Plan, scale: Scale) {
 // Takes the thrusts to whole steps.
 pub fn Draft.round(edit self, thrusters: [Thruster], budgets: Watts, goal: Effort, scale: Scale) {
   require thrusters.size == @envelopes.size
+  proved require @suits(thrusters) and @holds_its_thrusts()
+
+  claim identical(@envelopes, old @envelopes)
+  claim every i, thrust in @thrusts {
+    steps.is_rounded(thrust, (old @thrusts)[i], thrusters[i], @envelopes[i])
+  }
 
   if not steps.are_used(thrusters) { return }
 
@@ -90,6 +99,9 @@ pub fn Draft.effort(self, thrusters: [Thruster]) -> Effort {
 
 pub fn Draft.write(self, edit commands: [Command], thrusters: [Thruster]) {
   require commands.size == @envelopes.size, thrusters.size == @envelopes.size
+  proved require every i, thrust in @thrusts { @envelopes[i].allows_step(thrusters[i], thrust) }
+  claim every i, command in commands { @envelopes[i].in_steps(thrusters[i]).allows(command) }
+  claim identical(rules.thrusts_of(commands), @thrusts)
 
   for i, edit command in commands { command = @command(i, thrusters[i]) }
 }
@@ -98,4 +110,14 @@ fn Draft.command(self, i: Size, thruster: Thruster) -> Command {
   require i < @envelopes.size
 
   @envelopes[i].in_steps(thruster).command(@swings[i], @thrusts[i])
+}
+
+spec fn Draft.suits(self, thrusters: [Thruster]) -> Bool {
+  thrusters.size == @envelopes.size and every i, thruster in thrusters {
+    rules.is_valid(thruster) and @envelopes[i].is_in_range(thruster)
+  }
+}
+
+spec fn Draft.holds_its_thrusts(self) -> Bool {
+  every i, thrust in @thrusts { @envelopes[i].allows_thrust(thrust) }
 }

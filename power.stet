@@ -1,5 +1,5 @@
-// Keeps what the thrusters draw within their switchboards' budgets. The solver proposes how to
-// share a budget, and whatever it proposes, `keep_within` has the last word.
+// Keeps what the thrusters draw within their switchboards' budgets. The solver shares each budget
+// out, and the rounding keeps to it. Neither is proved to, so `keep_within` guards their answer.
 
 part proofs/power
 
@@ -8,7 +8,9 @@ import ./goal
 import ./report
 import ./rules
 import ./solver { Part }
-import ./thruster { Cutback, Envelope, Thruster, narrowed_a_little, switchboard_count }
+import ./thruster {
+  Cutback, Envelope, Thruster, ends_are_whole, narrowed_a_little, switchboard_count,
+}
 
 // Watts, for each switchboard.
 pub type Watts = [F64; switchboard_count]
@@ -46,6 +48,7 @@ pub fn is_short(
   scale: Scale,
 ) -> Bool {
   require thrusters.size == parts.size, envelopes.size == parts.size
+  proved require every thruster in thrusters { rules.is_valid(thruster) }
 
   if covers(budgets, draws_at(thrusters, i => envelopes[i].capacity)) { return false }
 
@@ -125,7 +128,8 @@ pub spec fn fallbacks_of(envelopes: [Envelope], thrusters: [Thruster]) -> [F64] 
   range_list(0, thrusters.size).map(i => envelopes[i].in_steps(thrusters[i]).low_thrust)
 }
 
-// Gives the thrusters their fallbacks on any switchboard that's over its budget. Returns the draws.
+// Returns the draws. It changes no thrust unless a switchboard would be over its budget, and that
+// one's thrusters then get their fallbacks.
 pub fn keep_within(
   edit thrusts: [F64],
   thrusters: [Thruster],
@@ -133,6 +137,10 @@ pub fn keep_within(
   budgets: Watts,
 ) -> Watts {
   require thrusters.size == thrusts.size, envelopes.size == thrusts.size
+  proved require every thruster in thrusters { rules.is_valid(thruster) }
+  proved require every i, envelope in envelopes {
+    envelope.is_in_range(thrusters[i]) and envelope.allows_step(thrusters[i], thrusts[i])
+  }
 
   spec fallbacks = fallbacks_of(envelopes, thrusters)
   proved require every board in 0..switchboard_count {
@@ -141,6 +149,10 @@ pub fn keep_within(
 
   claim every i, thrust in thrusts {
     identical(thrust, (old thrusts)[i]) or identical(thrust, fallbacks[i])
+  }
+
+  claim every i, thrust in thrusts { envelopes[i].allows_step(thrusters[i], thrust) } by {
+    ends_are_whole(envelopes[i], thrusters[i])
   }
 
   claim every board, draw in result {
@@ -164,7 +176,7 @@ pub fn keep_within(
 }
 
 // What each switchboard would draw, given each thruster's thrust by its index.
-pub fn draws_at(thrusters: [Thruster], thrust_of: pure fn(Size) -> F64) -> Watts {
+pub inline fn draws_at(thrusters: [Thruster], thrust_of: pure fn(Size) -> F64) -> Watts {
   spec thrusts = range_list(0, thrusters.size).map(i => thrust_of(i))
   claim every board, draw in result { identical(draw, rules.draw_of(thrusters, thrusts, board)) }
 

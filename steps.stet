@@ -1,11 +1,11 @@
 // Takes each thrust to a whole number of its drive's steps. A thruster's limit, its ramp and its
 // budget come first, so the step isn't always the nearest. If none fits all three, the ramp gives
-// way. Whatever the rounding proposes, `keep_whole` has the last word.
+// way. `round_thrusts` gives the answer, and nothing after it rounds again.
 
 import ./power { Watts }
 import ./rules
 import ./solver { Part, Ray }
-import ./thruster { Envelope, Thruster, steps_are_beside, whole_within_envelope }
+import ./thruster { Envelope, Thruster, any_step_beside_will_do }
 
 // Each draws no more than the one before. `down` goes up if the step below is past the ramp, and
 // `past_ramp` takes it anyway.
@@ -32,10 +32,13 @@ pub fn round_thrusts(
   budgets: Watts,
 ) {
   require thrusters.size == thrusts.size, envelopes.size == thrusts.size
+  proved require every thruster in thrusters { rules.is_valid(thruster) }
+  proved require every i, envelope in envelopes {
+    envelope.is_in_range(thrusters[i]) and envelope.allows_thrust(thrusts[i])
+  }
 
-  // A drive that takes any thrust keeps the one that it has.
   claim every i, thrust in thrusts {
-    if thrusters[i].thrust_step == 0.0 { identical(thrust, (old thrusts)[i]) }
+    is_rounded(thrust, (old thrusts)[i], thrusters[i], envelopes[i])
   }
 
   at_nearest = rounded_draws(thrusts, thrusters, envelopes, :nearest)
@@ -63,6 +66,7 @@ pub fn lack_room(
   budgets: Watts,
 ) -> Bool {
   require thrusters.size == thrusts.size, envelopes.size == thrusts.size
+  proved require every thruster in thrusters { rules.is_valid(thruster) }
 
   are_used(thrusters)
     and not power.covers(budgets, rounded_draws(thrusts, thrusters, envelopes, :down))
@@ -88,57 +92,36 @@ fn rounded_draws(
   rounding: Rounding,
 ) -> Watts {
   require thrusters.size == thrusts.size, envelopes.size == thrusts.size
+  proved require every thruster in thrusters { rules.is_valid(thruster) }
 
   power.draws_at(thrusters, i => stepped(thrusts[i], thrusters[i], envelopes[i], rounding))
 }
 
 fn stepped(thrust: F64, thruster: Thruster, envelope: Envelope, rounding: Rounding) -> F64 {
-  // Rounding never moves a thrust by more than a step, apart from the slack.
   claim if rules.is_valid(thruster)
-      and 0.0 <= envelope.low_thrust <= thrust <= envelope.high_thrust <= thruster.max_thrust {
-    (result - thrust).abs() <= 1.00001 * thruster.thrust_step
+      and envelope.is_in_range(thruster)
+      and envelope.allows_thrust(thrust) {
+    is_rounded(result, thrust, thruster, envelope)
+  } by {
+    any_step_beside_will_do(envelope, thruster, thrust)
   }
-
-  claim if thruster.thrust_step == 0.0 { identical(result, thrust) }
 
   if thruster.thrust_step == 0.0 { return thrust }
-
-  prove if rules.is_valid(thruster)
-      and 0.0 <= envelope.low_thrust <= thrust <= envelope.high_thrust <= thruster.max_thrust {
-    (thruster.step_below(thrust) - thrust).abs() <= 1.00001 * thruster.thrust_step
-      and (thruster.step_above(thrust) - thrust).abs() <= 1.00001 * thruster.thrust_step
-      and thruster.step_above(envelope.low_thrust) - thrust <= 1.00001 * thruster.thrust_step
-      and thrust - thruster.step_below(envelope.high_thrust) <= 1.00001 * thruster.thrust_step
-  } by {
-    steps_are_beside(thruster, thrust)
-    steps_are_beside(thruster, envelope.low_thrust)
-    steps_are_beside(thruster, envelope.high_thrust)
-  }
 
   // There's no power to be saved on a thruster that draws none.
   way: Rounding = if thruster.rated_power > 0.0 { rounding } else { :nearest }
   (below, above) = (thruster.step_below(thrust), thruster.step_above(thrust))
-  step = if way is :nearest and above - thrust < thrust - below { above } else { below }
-  envelope.in_steps(thruster).nearest_thrust(
-    if way is :past_ramp { step } else { max(step, envelope.lowest_step(thruster)) }
-  )
+  is_above_nearer = (above - thrust).abs() < (thrust - below).abs()
+  step = if way is :nearest and is_above_nearer { above } else { below }
+  is_held_up = way is not :past_ramp and step < envelope.lowest_step(thruster)
+  envelope.in_steps(thruster)
+    .nearest_thrust(if is_held_up { envelope.lowest_step(thruster) } else { step })
 }
 
-// Holds the thrusts to whole steps within their envelopes.
-pub fn keep_whole(edit thrusts: [F64], thrusters: [Thruster], envelopes: [Envelope]) {
-  require thrusters.size == thrusts.size, envelopes.size == thrusts.size
-  proved require every thruster in thrusters { rules.is_valid(thruster) }
-  proved require every i, envelope in envelopes { envelope.is_in_range(thrusters[i]) }
-
-  claim every i, thrust in thrusts {
-    envelopes[i].in_steps(thrusters[i]).allows_thrust(thrust)
-      and rules.is_whole_steps(thrusters[i], thrust)
-  } by {
-    whole_within_envelope(envelopes[i], thrusters[i], (old thrusts)[i])
-  }
-
-  for i, edit thrust in thrusts {
-    whole = envelopes[i].in_steps(thrusters[i])
-    thrust = whole.nearest_thrust(thrusters[i].step_below(whole.nearest_thrust(thrust)))
-  }
+// Rounding gives a whole step that may be commanded. It never moves a thrust by more than a step,
+// apart from the slack, and a drive that takes any thrust keeps the one that it has.
+pub spec fn is_rounded(thrust: F64, before: F64, thruster: Thruster, envelope: Envelope) -> Bool {
+  envelope.allows_step(thruster, thrust)
+    and (thrust - before).abs() <= 1.00001 * thruster.thrust_step
+    and (if thruster.thrust_step == 0.0 { identical(thrust, before) })
 }

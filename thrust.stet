@@ -53,6 +53,7 @@ pub type Propulsion {
   claim 0.0 < @tick_seconds <= 3600.0
   claim every memory in @memories { rules.is_in_range(memory) }
   claim every budget in @budgets { budget >= 0.0 }
+  claim every i, envelope in @next.envelopes { envelope.is_in_range(@thrusters[i]) }
 
 // `tick_seconds` is the time from one call of `tick` to the next.
 export fn Propulsion.new(thrusters: [Thruster], tick_seconds: F64) -> Propulsion
@@ -195,7 +196,6 @@ export fn Propulsion.tick(
   @swing(plan, scale)
   @next.share_out(edit @parts, @thrusters, @budgets, plan, scale)
   @next.round(@thrusters, @budgets, plan.goal, scale)
-  steps.keep_whole(edit @next.thrusts, @thrusters, @next.envelopes)
   draws = power.keep_within(edit @next.thrusts, @thrusters, @next.envelopes, @budgets)
 
   @next.write(edit commands, @thrusters)

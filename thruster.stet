@@ -63,12 +63,14 @@ pub data Command {
 }
 
 // What the thrusters give together, given each one's command by its index.
-pub fn produced_by(thrusters: [Thruster], command_of: pure fn(Size) -> Command) -> Effort {
+pub inline fn produced_by(thrusters: [Thruster], command_of: pure fn(Size) -> Command) -> Effort {
   spec commands = range_list(0, thrusters.size).map(i => command_of(i))
   claim identical(result, rules.effort_of(thrusters, commands, thrusters.size))
 
   var total = Effort {}
   for i, thruster in thrusters {
+    invariant identical(total, rules.effort_of(thrusters, commands, i))
+
     command = command_of(i)
     force = direction_of(command.angle) * command.thrust
     total = total.plus(Effort.of_force(vec2(thruster.x, thruster.y), force))
@@ -262,8 +264,12 @@ pub spec fn Envelope.allows_thrust(self, thrust: F64) -> Bool {
   @low_thrust <= thrust <= @high_thrust
 }
 
+pub spec fn Envelope.allows_step(self, thruster: Thruster, thrust: F64) -> Bool {
+  @in_steps(thruster).allows_thrust(thrust) and rules.is_whole_steps(thruster, thrust)
+}
+
 pub spec fn Envelope.is_in_range(self, thruster: Thruster) -> Bool {
-  0.0 <= @low_thrust <= @high_thrust <= thruster.max_thrust
+  0.0 <= @low_thrust <= @high_thrust <= @capacity <= thruster.max_thrust
 }
 
 // Unlike `clamp`, this keeps even a NaN within the limits.

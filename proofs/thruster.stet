@@ -2,7 +2,7 @@
 
 part of thruster
 
-pub proof fn steps_are_beside(thruster: Thruster, thrust: F64) {
+proof fn steps_are_beside(thruster: Thruster, thrust: F64) {
   require rules.is_valid(thruster), thruster.thrust_step != 0.0
   require 0.0 <= thrust <= thruster.max_thrust
 
@@ -74,29 +74,114 @@ pub proof fn narrowed_a_little(envelope: Envelope, thruster: Thruster) {
   }
 }
 
-pub proof fn whole_within_envelope(envelope: Envelope, thruster: Thruster, thrust: F64) {
+proof fn neighbors_are_whole(thruster: Thruster, thrust: F64) {
+  require rules.is_valid(thruster), thruster.thrust_step != 0.0
+  require 0.0 <= thrust <= thruster.max_thrust
+
+  spec (below, above) = (thruster.step_below(thrust), thruster.step_above(thrust))
+  claim rules.is_whole_steps(thruster, below) and rules.is_whole_steps(thruster, above)
+  claim (below - thrust).abs() <= 1.00001 * thruster.thrust_step
+  claim (above - thrust).abs() <= 1.00001 * thruster.thrust_step
+
+  steps_are_beside(thruster, thrust)
+  steps_are_whole(thruster, thrust, below)
+  steps_are_whole(thruster, thrust, above)
+}
+
+pub proof fn ends_are_whole(envelope: Envelope, thruster: Thruster) {
   require rules.is_valid(thruster), envelope.is_in_range(thruster)
 
   spec narrowed = envelope.in_steps(thruster)
+  claim narrowed.low_thrust <= narrowed.high_thrust
+  claim rules.is_whole_steps(thruster, envelope.lowest_step(thruster))
   claim rules.is_whole_steps(thruster, narrowed.low_thrust)
-  claim rules.is_whole_steps(
-    thruster,
-    narrowed.nearest_thrust(thruster.step_below(narrowed.nearest_thrust(thrust))),
-  )
+  claim rules.is_whole_steps(thruster, narrowed.high_thrust)
 
+  narrowed_a_little(envelope, thruster)
   if thruster.thrust_step != 0.0 {
     (low, high) = (envelope.low_thrust, envelope.high_thrust)
-    narrowed_a_little(envelope, thruster)
     steps_are_beside(thruster, low)
     steps_are_beside(thruster, high)
-    steps_are_whole(thruster, low, narrowed.low_thrust)
-    if narrowed.high_thrust != narrowed.low_thrust {
-      steps_are_whole(thruster, high, narrowed.high_thrust)
-    }
-
-    inside = narrowed.nearest_thrust(thrust)
-    steps_are_whole(thruster, inside, thruster.step_below(inside))
+    steps_are_whole(thruster, low, at_least(thruster.step_above(low), low))
+    steps_are_whole(thruster, low, envelope.step_below_ramp(thruster))
+    steps_are_whole(thruster, high, at_most(thruster.step_below(high), high))
   }
+}
+
+// Neither end pulls a thrust by more than a step.
+proof fn ends_are_near(envelope: Envelope, thruster: Thruster, thrust: F64) {
+  require rules.is_valid(thruster), thruster.thrust_step != 0.0
+  require envelope.is_in_range(thruster), envelope.allows_thrust(thrust)
+
+  spec (narrowed, most) = (envelope.in_steps(thruster), 1.00001 * thruster.thrust_step)
+  claim envelope.lowest_step(thruster) - thrust <= most
+  claim narrowed.low_thrust - thrust <= most
+  claim narrowed.high_thrust - thrust >= -most
+
+  (low, high) = (envelope.low_thrust, envelope.high_thrust)
+  steps_are_beside(thruster, low)
+  steps_are_beside(thruster, high)
+  prove at_least(thruster.step_above(low), low) - thrust <= most
+  prove envelope.step_below_ramp(thruster) - thrust <= most
+  prove at_most(thruster.step_below(high), high) - thrust >= -most
+}
+
+// Whichever of these steps a rounding picks, the envelope leaves it whole and near the thrust.
+pub proof fn any_step_beside_will_do(envelope: Envelope, thruster: Thruster, thrust: F64) {
+  require rules.is_valid(thruster), envelope.is_in_range(thruster), envelope.allows_thrust(thrust)
+
+  spec (below, above) = (thruster.step_below(thrust), thruster.step_above(thrust))
+  spec lowest = envelope.lowest_step(thruster)
+  claim will_do(envelope, thruster, thrust, below)
+  claim will_do(envelope, thruster, thrust, above)
+  claim if below < lowest or above < lowest { will_do(envelope, thruster, thrust, lowest) }
+
+  ends_are_whole(envelope, thruster)
+  if thruster.thrust_step != 0.0 {
+    neighbors_are_whole(thruster, thrust)
+    ends_are_near(envelope, thruster, thrust)
+    near_step_will_do(envelope, thruster, thrust, below)
+    near_step_will_do(envelope, thruster, thrust, above)
+    if below < lowest or above < lowest {
+      less_difference(if below < lowest { below } else { above }, lowest, thrust)
+      near_step_will_do(envelope, thruster, thrust, lowest)
+    }
+  }
+}
+
+proof fn near_step_will_do(envelope: Envelope, thruster: Thruster, thrust: F64, step: F64) {
+  spec (narrowed, most) = (envelope.in_steps(thruster), 1.00001 * thruster.thrust_step)
+
+  require narrowed.low_thrust <= narrowed.high_thrust
+  require rules.is_whole_steps(thruster, narrowed.low_thrust)
+  require rules.is_whole_steps(thruster, narrowed.high_thrust)
+  require rules.is_whole_steps(thruster, step)
+  require narrowed.low_thrust - thrust <= most, narrowed.high_thrust - thrust >= -most
+  require 0.0 <= thrust <= 1e9, 0.0 <= most <= 1e9, (step - thrust).abs() <= most
+
+  claim will_do(envelope, thruster, thrust, step)
+
+  limited_stays_near(step, narrowed.low_thrust, narrowed.high_thrust, thrust, most)
+}
+
+proof fn limited_stays_near(value: F64, low: F64, high: F64, thrust: F64, most: F64) {
+  require low <= high, 0.0 <= thrust <= 1e9, 0.0 <= most <= 1e9, (value - thrust).abs() <= most
+  require low - thrust <= most, high - thrust >= -most
+  claim (limited(value, low, high) - thrust).abs() <= most
+
+  if value > high { less_difference(high, value, thrust) }
+  if value < low { less_difference(value, low, thrust) }
+}
+
+proof fn less_difference(a: F64, b: F64, thrust: F64) {
+  require a <= b, 0.0 <= thrust <= 1e9
+  claim a - thrust <= b - thrust
+}
+
+pub spec fn will_do(envelope: Envelope, thruster: Thruster, thrust: F64, step: F64) -> Bool {
+  nearest = envelope.in_steps(thruster).nearest_thrust(step)
+  envelope.allows_step(thruster, nearest)
+    and (nearest - thrust).abs() <= 1.00001 * thruster.thrust_step
 }
 
 pub proof fn envelope_is_in_range(
@@ -145,6 +230,9 @@ pub proof fn safe_within_envelope(
   prove 0.0 <= thruster.ramp_speed * seconds <= 1e16
   prove 0.0 <= thruster.swivel_speed * seconds <= 1e16
   prove 0.0 <= command.thrust <= envelope.high_thrust
+  prove envelope.angle.abs() <= 2e9
+  prove 0.0 <= envelope.max_swing <= 1e16
+  prove envelope.angle - envelope.max_swing <= envelope.angle + envelope.max_swing
   prove cutback is :any_distance
     or envelope.low_thrust <= command.thrust
     or (thruster.thrust_step > 0.0
