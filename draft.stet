@@ -74,10 +74,12 @@ pub fn Draft.round(edit self, thrusters: [Thruster], budgets: Watts, goal: Effor
   @break_tie(thrusters, goal, scale)
 }
 
+// This many radians are enough to change a sine's last digits, and too few for a drive to notice.
+const tie_swing = 1e-12
 const max_tie_breaks = 20
 
 // Whole steps can miss by exactly what `met` allows, and then a sine's last digit would raise the
-// alarm on some ticks and not others. A trillionth of a radian more gives it another digit.
+// alarm on some ticks and not others. A little more swing gives it another digit.
 fn Draft.break_tie(edit self, thrusters: [Thruster], goal: Effort, scale: Scale) {
   require thrusters.size == @envelopes.size
 
@@ -85,7 +87,7 @@ fn Draft.break_tie(edit self, thrusters: [Thruster], goal: Effort, scale: Scale)
     if not report.is_barely_unmet(goal, @effort(thrusters), scale) { return }
 
     for i, edit swing in @swings {
-      if @thrusts[i] > 0.0 { swing += 1e-12 }
+      if @thrusts[i] > 0.0 { swing += tie_swing }
     }
   }
 }
@@ -113,9 +115,8 @@ fn Draft.command(self, i: Size, thruster: Thruster) -> Command {
 }
 
 spec fn Draft.suits(self, thrusters: [Thruster]) -> Bool {
-  thrusters.size == @envelopes.size and every i, thruster in thrusters {
-    rules.is_valid(thruster) and @envelopes[i].is_in_range(thruster)
-  }
+  thrusters.size == @envelopes.size
+    and every i, thruster in thrusters { rules.is_valid(thruster) and @envelopes[i].fits(thruster) }
 }
 
 spec fn Draft.holds_its_thrusts(self) -> Bool {

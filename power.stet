@@ -9,7 +9,7 @@ import ./report
 import ./rules
 import ./solver { Part }
 import ./thruster {
-  Cutback, Envelope, Thruster, ends_are_whole, narrowed_a_little, switchboard_count,
+  Cutback, Envelope, Thruster, ends_are_whole, least_slack, narrowed_a_little, switchboard_count,
 }
 
 // Watts, for each switchboard.
@@ -73,7 +73,7 @@ pub fn covers(budgets: Watts, draws: Watts) -> Bool {
 pub fn decide_cutbacks(edit envelopes: [Envelope], thrusters: [Thruster], budgets: Watts) {
   require thrusters.size == envelopes.size
   proved require every thruster in thrusters { rules.is_valid(thruster) }
-  proved require every i, envelope in envelopes { envelope.is_in_range(thrusters[i]) }
+  proved require every i, envelope in envelopes { envelope.fits(thrusters[i]) }
   proved require every budget in budgets { budget >= 0.0 }
 
   claim are_cut_back(envelopes, old envelopes, thrusters, budgets)
@@ -83,11 +83,11 @@ pub fn decide_cutbacks(edit envelopes: [Envelope], thrusters: [Thruster], budget
     fallbacks_are_covered(envelopes, old envelopes, thrusters, budgets, board)
   }
 
-  at_ramp_ends = draws_at(thrusters, i => envelopes[i].low_thrust)
+  at_ramp_floors = draws_at(thrusters, i => envelopes[i].low_thrust)
   at_lowest_steps = draws_at(thrusters, i => envelopes[i].lowest_step(thrusters[i]))
   for i, edit envelope in envelopes {
     board = thrusters[i].switchboard
-    cutback: Cutback = if not at_ramp_ends[board] <= budgets[board] {
+    cutback: Cutback = if not at_ramp_floors[board] <= budgets[board] {
       :any_distance
     } else if not at_lowest_steps[board] <= budgets[board] {
       :to_step_below
@@ -106,16 +106,18 @@ pub spec fn are_cut_back(
   thrusters: [Thruster],
   budgets: Watts,
 ) -> Bool {
-  (ramp_ends, lowest_steps) = (ramp_ends_of(before), lowest_steps_of(before, thrusters))
+  (ramp_floors, lowest_steps) = (ramp_floors_of(before), lowest_steps_of(before, thrusters))
   envelopes.size == thrusters.size
     and before.size == thrusters.size
     and every i, each in thrusters {
-      cutback = rules.cutback_on(each.switchboard, budgets, thrusters, ramp_ends, lowest_steps)
+      cutback = rules.cutback_on(each.switchboard, budgets, thrusters, ramp_floors, lowest_steps)
       identical(envelopes[i], before[i].with_cutback(cutback))
     }
 }
 
-pub spec fn ramp_ends_of(envelopes: [Envelope]) -> [F64] { envelopes.map(each => each.low_thrust) }
+pub spec fn ramp_floors_of(envelopes: [Envelope]) -> [F64] {
+  envelopes.map(each => each.low_thrust)
+}
 
 pub spec fn lowest_steps_of(envelopes: [Envelope], thrusters: [Thruster]) -> [F64] {
   if envelopes.size != thrusters.size { return [] }
@@ -139,7 +141,7 @@ pub fn keep_within(
   require thrusters.size == thrusts.size, envelopes.size == thrusts.size
   proved require every thruster in thrusters { rules.is_valid(thruster) }
   proved require every i, envelope in envelopes {
-    envelope.is_in_range(thrusters[i]) and envelope.allows_step(thrusters[i], thrusts[i])
+    envelope.fits(thrusters[i]) and envelope.allows_step(thrusters[i], thrusts[i])
   }
 
   spec fallbacks = fallbacks_of(envelopes, thrusters)

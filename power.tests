@@ -1,5 +1,5 @@
 import ./effort { Effort }
-import ./rig { Rig, electric_ferry, ferry, pod }
+import ./rig { Rig, electric_ferry, ferry, just_over, pod }
 import ./thrust { Propulsion }
 
 test "a thruster whose rated power or switchboard is out of range is named" {
@@ -90,7 +90,7 @@ test "a cut that one tick's ramp can meet keeps to the ramp" {
 
   // The bench would allow a faster cut only below the second of these.
   ramped_down = rig.draw_at(0, i => rig.commands[i].thrust - 2.5e3)
-  rig.set_budget(0, each(1650e3, ramped_down * (1.0 + 1e-14)))
+  rig.set_budget(0, each(1650e3, ramped_down * just_over))
   for _ in 0..100 {
     before = copy rig.commands
     _ = rig.tick(request)

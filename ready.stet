@@ -11,6 +11,9 @@ import ./solver { Part }
 // A higher load makes the thrusters steadier, and wastes more thrust on a moderate push.
 const ready_load = 0.3
 
+// Thrusters whose spread is under this many square meters are all in one place.
+const negligible_spread = 1e-12
+
 // Sets each part's preferred load to its place in the pattern.
 pub fn prefer_pattern(edit parts: [Part]) {
   capacity = parts.sum(part => part.capacity)
@@ -23,7 +26,7 @@ pub fn prefer_pattern(edit parts: [Part]) {
   for part in parts { spread.add(part.position - center, part.capacity / capacity) }
 
   // Thrusters that are all in one place have nothing to lean against.
-  if spread.xx + spread.yy < 1e-12 { return }
+  if spread.xx + spread.yy < negligible_spread { return }
 
   var mean_square = 0.0
   for edit part in parts {

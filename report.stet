@@ -57,10 +57,13 @@ fn outcome(miss: F64, lasting_miss: F64, allowed: F64) -> Outcome {
   if miss <= allowed { :met } else if lasting_miss <= allowed { :catching_up } else { :given_up }
 }
 
+// A miss that's over what `met` allows by no more than this share of that is only rounding.
+const tie_width = 1e-14
+
 // Returns whether a push misses being `met` only in the last digits of its sum.
 pub fn is_barely_unmet(request: Effort, delivered: Effort, scale: Scale) -> Bool {
   allowed = scale.push_share(tolerance)
-  allowed < request.minus(delivered).push() <= allowed * (1.0 + 1e-14)
+  allowed < request.minus(delivered).push() <= allowed * (1.0 + tie_width)
 }
 
 // Returns whether one answer to a request falls further short than the best does, in push or in

@@ -47,6 +47,10 @@ pub fn random_drive(edit rng: random.Rng) -> Drive {
   }
 }
 
+// A budget that's meant to just cover some thrusts is multiplied by this. At an exact tie, the
+// bench's sums and the library's could disagree on whether it does.
+pub const just_over = 1.0 + 1e-14
+
 data SensorError { angle: F64 = 0.0, thrust: F64 = 0.0 }
 
 pub type Rig {

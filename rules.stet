@@ -6,6 +6,15 @@ import ./effort { Effort }
 import ./report { Report }
 import ./thruster { Command, Cutback, Memory, Reading, Thruster }
 
+// Half a ramp, and a trillionth of that for rounding. It has to equal thruster.stet's.
+const half_a_ramp = 0.5000000000005
+
+// These two are shares of a thruster's greatest thrust. A thrust within the `slack` of a step
+// already counts as on it, and that has to equal thruster.stet's. A command may be that far from
+// its step before floating point rounds it, so `whole_step_error` has to be more.
+const slack = 5e-13
+const whole_step_error = 1e-12
+
 pub spec fn is_valid(thruster: Thruster) -> Bool {
   -1e4 <= thruster.x <= 1e4
     and -1e4 <= thruster.y <= 1e4
@@ -21,10 +30,9 @@ pub spec fn is_valid(thruster: Thruster) -> Bool {
     })
 }
 
-// A trillionth is allowed for rounding, so that exactly half a ramp always passes.
 pub spec fn has_step_within_half_a_ramp(thruster: Thruster, seconds: F64) -> Bool {
   if thruster.thrust_step != 0.0 {
-    thruster.thrust_step <= thruster.ramp_speed * seconds * 0.5000000000005
+    thruster.thrust_step <= thruster.ramp_speed * seconds * half_a_ramp
   }
 }
 
@@ -48,15 +56,14 @@ spec fn last_read_angle(reading: Reading, last: Memory) -> F64 {
   if reading.angle.abs() <= 1e9 { reading.angle } else { last.read_angle }
 }
 
-pub spec fn is_in_range(memory: Memory) -> Bool {
+pub spec fn is_valid_memory(memory: Memory) -> Bool {
   memory.read_angle.abs() <= 1e9 and 0.0 <= memory.command.thrust <= 1e9
 }
 
-// A trillionth of its greatest thrust is allowed for floating point.
 pub spec fn is_whole_steps(thruster: Thruster, thrust: F64) -> Bool {
   step = thruster.thrust_step
   if step != 0.0 {
-    (thrust - (thrust / step).round() * step).abs() <= 1e-12 * thruster.max_thrust
+    (thrust - (thrust / step).round() * step).abs() <= whole_step_error * thruster.max_thrust
   }
 }
 
@@ -115,10 +122,10 @@ spec fn never_ramps_too_fast(
 ) -> Bool {
   (start, most) = (starting_thrust(thruster, reading, last.command), thruster.ramp_speed * seconds)
   limit = thrust_limit(thruster, reading)
-  ramp_end = ramped_down(thruster, reading, last, seconds)
-  no_step_fits = cutback is :to_step_below
-    or rounded_up(thruster, ramp_end) > ramped_up(thruster, reading, last, seconds)
-  is_step_below = thruster.thrust_step > 0.0 and command.thrust > ramp_end - thruster.thrust_step
+  floor = ramp_floor(thruster, reading, last, seconds)
+  ceiling = ramp_ceiling(thruster, reading, last, seconds)
+  no_step_fits = cutback is :to_step_below or rounded_up(thruster, floor) > ceiling
+  is_step_below = thruster.thrust_step > 0.0 and command.thrust > floor - thruster.thrust_step
   if command.status is :working {
     command.thrust <= start + most
       and (command.thrust >= start - most
@@ -229,9 +236,9 @@ pub spec fn all_cutbacks(
   seconds: F64,
   budgets: [F64],
 ) -> [Cutback] {
-  ramp_ends = all_ramp_ends(thrusters, readings, memories, seconds)
+  ramp_floors = all_ramp_floors(thrusters, readings, memories, seconds)
   lowest_steps = all_lowest_steps(thrusters, readings, memories, seconds)
-  thrusters.map(each => cutback_on(each.switchboard, budgets, thrusters, ramp_ends, lowest_steps))
+  thrusters.map(each => cutback_on(each.switchboard, budgets, thrusters, ramp_floors, lowest_steps))
 }
 
 // A budget overrides its thrusters' ramps no further than it has to.
@@ -239,14 +246,14 @@ pub spec fn cutback_on(
   board: Int,
   budgets: [F64],
   thrusters: [Thruster],
-  ramp_ends: [F64],
+  ramp_floors: [F64],
   lowest_steps: [F64],
 ) -> Cutback {
-  if not covers(budgets, thrusters, ramp_ends, board) { return :any_distance }
+  if not covers(budgets, thrusters, ramp_floors, board) { return :any_distance }
   if covers(budgets, thrusters, lowest_steps, board) { :within_ramp } else { :to_step_below }
 }
 
-pub spec fn all_ramp_ends(
+pub spec fn all_ramp_floors(
   thrusters: [Thruster],
   readings: [Reading],
   memories: [Memory],
@@ -254,11 +261,11 @@ pub spec fn all_ramp_ends(
 ) -> [F64] {
   if readings.size != thrusters.size or memories.size != thrusters.size { return [] }
   range_list(0, thrusters.size)
-    .map(i => ramped_down(thrusters[i], readings[i], memories[i], seconds))
+    .map(i => ramp_floor(thrusters[i], readings[i], memories[i], seconds))
 }
 
 // The least thrust that one tick's ramp down can reach.
-pub spec fn ramped_down(thruster: Thruster, reading: Reading, last: Memory, seconds: F64) -> F64 {
+pub spec fn ramp_floor(thruster: Thruster, reading: Reading, last: Memory, seconds: F64) -> F64 {
   if reading.health is :failed or not is_readable(reading) { return 0.0 }
 
   least = starting_thrust(thruster, reading, last.command) - thruster.ramp_speed * seconds
@@ -267,7 +274,7 @@ pub spec fn ramped_down(thruster: Thruster, reading: Reading, last: Memory, seco
 }
 
 // The most thrust that its ramp and its limit allow.
-pub spec fn ramped_up(thruster: Thruster, reading: Reading, last: Memory, seconds: F64) -> F64 {
+pub spec fn ramp_ceiling(thruster: Thruster, reading: Reading, last: Memory, seconds: F64) -> F64 {
   if reading.health is :failed or not is_readable(reading) { return 0.0 }
 
   most = starting_thrust(thruster, reading, last.command) + thruster.ramp_speed * seconds
@@ -285,28 +292,24 @@ pub spec fn all_lowest_steps(
   range_list(0, thrusters.size).map(
     i => lowest_step(
       thrusters[i],
-      ramped_down(thrusters[i], readings[i], memories[i], seconds),
-      ramped_up(thrusters[i], readings[i], memories[i], seconds),
+      ramp_floor(thrusters[i], readings[i], memories[i], seconds),
+      ramp_ceiling(thrusters[i], readings[i], memories[i], seconds),
     )
   )
 }
 
-// The least whole step between two thrusts, or if there's none, the step below.
-pub spec fn lowest_step(thruster: Thruster, least: F64, most: F64) -> F64 {
-  if rounded_up(thruster, least) <= most {
-    rounded_up(thruster, least)
-  } else {
-    rounded_down(thruster, least)
-  }
+// The least whole step between a ramp's floor and its ceiling, or if there's none, the step below.
+pub spec fn lowest_step(thruster: Thruster, floor: F64, ceiling: F64) -> F64 {
+  above = rounded_up(thruster, floor)
+  if above <= ceiling { above } else { rounded_down(thruster, floor) }
 }
 
-// These two leave a thrust as it is if it's within half a trillionth of the greatest thrust of a
-// step, as it may be after rounding.
+// These two leave a thrust as it is if it's within the slack of a step.
 pub spec fn rounded_up(thruster: Thruster, thrust: F64) -> F64 {
   step = thruster.thrust_step
   if step == 0.0 { return thrust }
 
-  whole = ((thrust - 5e-13 * thruster.max_thrust) / step).ceil() * step
+  whole = ((thrust - slack * thruster.max_thrust) / step).ceil() * step
   if whole > thrust { whole } else { thrust }
 }
 
@@ -314,8 +317,8 @@ spec fn rounded_down(thruster: Thruster, thrust: F64) -> F64 {
   step = thruster.thrust_step
   if step == 0.0 { return thrust }
 
-  whole = ((thrust + 5e-13 * thruster.max_thrust) / step).floor() * step
-  if thrust - whole > 5e-13 * thruster.max_thrust { whole } else { thrust }
+  whole = ((thrust + slack * thruster.max_thrust) / step).floor() * step
+  if thrust - whole > slack * thruster.max_thrust { whole } else { thrust }
 }
 
 // A share to the power of 1.5 is the share times its square root.

@@ -19,6 +19,10 @@ import ./thruster { Envelope }
 // given up for the sake of the leashes.
 pub const nudge = 0.02
 
+// Whole steps, or a round request, can come to exactly a nudge. This has that count as within one,
+// however its sum rounds.
+const nudge_with_margin = nudge + 1e-12
+
 // The ready pattern spends power too, and the best plan may already have lost this much push to it.
 const pattern_cost = 0.0005
 
@@ -135,8 +139,7 @@ fn spare_push(parts: [Part], reserve: F64) -> F64 {
 }
 
 pub fn is_within_a_nudge(answer: Effort, request: Effort, scale: Scale) -> Bool {
-  // Whole steps can come to exactly a nudge, and the margin has that judged alike on every tick.
-  request.minus(answer).push() <= scale.push_share(nudge + 1e-12)
+  request.minus(answer).push() <= scale.push_share(nudge_with_margin)
 }
 
 fn can_spare(loss: Effort, push: F64, scale: Scale) -> Bool {
@@ -161,8 +164,7 @@ fn Steering.note_health(edit self, envelopes: [Envelope]) -> Bool {
 // Returns whether the stick is more than a nudge from its center for the first time. Until then the
 // thrusters point wherever they were left, which may be any distance from the ready pattern.
 fn Steering.note_first_move(edit self, request: Effort, scale: Scale) -> Bool {
-  // The margin keeps rounding from making a first move out of exactly one nudge.
-  if @is_under_way or scale.share_of(request) <= nudge + 1e-12 { return false }
+  if @is_under_way or scale.share_of(request) <= nudge_with_margin { return false }
 
   @is_under_way = true
   true

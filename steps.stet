@@ -5,7 +5,7 @@
 import ./power { Watts }
 import ./rules
 import ./solver { Part, Ray }
-import ./thruster { Envelope, Thruster, any_step_beside_will_do }
+import ./thruster { Envelope, Thruster, any_step_beside_will_do, step_with_slack }
 
 // Each draws no more than the one before. `down` goes up if the step below is past the ramp, and
 // `past_ramp` takes it anyway.
@@ -34,7 +34,7 @@ pub fn round_thrusts(
   require thrusters.size == thrusts.size, envelopes.size == thrusts.size
   proved require every thruster in thrusters { rules.is_valid(thruster) }
   proved require every i, envelope in envelopes {
-    envelope.is_in_range(thrusters[i]) and envelope.allows_thrust(thrusts[i])
+    envelope.fits(thrusters[i]) and envelope.allows_thrust(thrusts[i])
   }
 
   claim every i, thrust in thrusts {
@@ -98,9 +98,7 @@ fn rounded_draws(
 }
 
 fn stepped(thrust: F64, thruster: Thruster, envelope: Envelope, rounding: Rounding) -> F64 {
-  claim if rules.is_valid(thruster)
-      and envelope.is_in_range(thruster)
-      and envelope.allows_thrust(thrust) {
+  claim if rules.is_valid(thruster) and envelope.fits(thruster) and envelope.allows_thrust(thrust) {
     is_rounded(result, thrust, thruster, envelope)
   } by {
     any_step_beside_will_do(envelope, thruster, thrust)
@@ -122,6 +120,6 @@ fn stepped(thrust: F64, thruster: Thruster, envelope: Envelope, rounding: Roundi
 // apart from the slack, and a drive that takes any thrust keeps the one that it has.
 pub spec fn is_rounded(thrust: F64, before: F64, thruster: Thruster, envelope: Envelope) -> Bool {
   envelope.allows_step(thruster, thrust)
-    and (thrust - before).abs() <= 1.00001 * thruster.thrust_step
+    and (thrust - before).abs() <= step_with_slack * thruster.thrust_step
     and (if thruster.thrust_step == 0.0 { identical(thrust, before) })
 }

@@ -2,8 +2,8 @@ import random
 import ./effort { Effort }
 import ./report { Outcome }
 import ./rig {
-  Drive, Rig, electric_ferry, electrified, expect_true_forecasts, pod, random_possible_request,
-  random_request, random_working_rig, with_steps,
+  Drive, Rig, electric_ferry, electrified, expect_true_forecasts, just_over, pod,
+  random_possible_request, random_request, random_working_rig, with_steps,
 }
 
 // The bench checks the limits, the ramps, the budgets and the report on every tick.
@@ -359,9 +359,8 @@ test "on any vessel, commands are whole steps while limits and budgets fall at a
       if is_weakened {
         rig.readings[i].health = :weakened(min(edges[i] / rig.thrusters[i].max_thrust, 1.0))
       } else {
-        // At an exact tie, the bench's sums and the library's could disagree on whether it's a cut.
         for board in 0..8 {
-          rig.set_budget(board, rig.draw_at(board, j => edges[j]) * (1.0 + 1e-14))
+          rig.set_budget(board, rig.draw_at(board, j => edges[j]) * just_over)
         }
       }
 

@@ -18,7 +18,7 @@ import ./solver { Part }
 import ./steering { Steering }
 import ./steps
 import ./thruster {
-  Command, Cutback, Envelope, Memory, Reading, Thruster, ends_are_ramped, envelope_is_in_range,
+  Command, Cutback, Envelope, Memory, Reading, Thruster, envelope_matches_the_rules, envelope_fits,
   produced_by, safe_within_envelope, switchboard_count,
 }
 
@@ -51,9 +51,9 @@ pub type Propulsion {
     and steering.aims.size == thrusters.size
   claim every thruster in @thrusters { rules.is_valid(thruster) }
   claim 0.0 < @tick_seconds <= 3600.0
-  claim every memory in @memories { rules.is_in_range(memory) }
+  claim every memory in @memories { rules.is_valid_memory(memory) }
   claim every budget in @budgets { budget >= 0.0 }
-  claim every i, envelope in @next.envelopes { envelope.is_in_range(@thrusters[i]) }
+  claim every i, envelope in @next.envelopes { envelope.fits(@thrusters[i]) }
 
 // `tick_seconds` is the time from one call of `tick` to the next.
 export fn Propulsion.new(thrusters: [Thruster], tick_seconds: F64) -> Propulsion
@@ -186,7 +186,7 @@ export fn Propulsion.tick(
 
   if readings.size != @thrusters.size or commands.size != @thrusters.size { fail :wrong_count }
 
-  is_request_unreadable = not is_in_range(request)
+  is_request_unreadable = not is_readable(request)
   wanted = if is_request_unreadable { Effort {} } else { request }
   scale = scale_of(@thrusters, readings)
 
@@ -254,7 +254,7 @@ fn Propulsion.swing(edit self, plan: Plan, scale: Scale) {
   heading.pace_swings(edit @next.swings, edit @parts, @next.envelopes, plan, scale)
 }
 
-fn is_in_range(request: Effort) -> Bool {
+fn is_readable(request: Effort) -> Bool {
   request.surge.abs() <= 1e18 and request.sway.abs() <= 1e18 and request.moment.abs() <= 1e18
 }
 
@@ -270,7 +270,7 @@ fn find_limits(
   require thrusters.size == envelopes.size, readings.size == envelopes.size
   require memories.size == envelopes.size
   proved require every thruster in thrusters { rules.is_valid(thruster) }
-  proved require every memory in memories { rules.is_in_range(memory) }
+  proved require every memory in memories { rules.is_valid_memory(memory) }
   proved require 0.0 < seconds <= 3600.0 and every budget in budgets { budget >= 0.0 }
 
   spec cutbacks = rules.all_cutbacks(thrusters, readings, memories, seconds, budgets)
@@ -279,7 +279,7 @@ fn find_limits(
     identical(envelope, uncut.with_cutback(cutbacks[i]))
   }
 
-  claim every i, envelope in envelopes { envelope.is_in_range(thrusters[i]) }
+  claim every i, envelope in envelopes { envelope.fits(thrusters[i]) }
   claim every board in 0..switchboard_count {
     rules.covers(budgets, thrusters, power.fallbacks_of(envelopes, thrusters), board)
   }

@@ -1,5 +1,5 @@
-// What one thruster can do in one tick. Every command is made here, so whatever the rest of the
-// library proposes, a thruster's limits are kept.
+// What one thruster can do in one tick. Every command is made here, by `Envelope.command`, so
+// whatever the rest of the library proposes, a thruster's limits are kept.
 
 part proofs/thruster
 
@@ -93,10 +93,13 @@ pub fn Thruster.is_valid(self) -> Bool {
     and (@thrust_step == 0.0 or @max_thrust / 1e6 <= @thrust_step <= @max_thrust / 200.0)
 }
 
+// The odd digits let exactly half a ramp pass, however the product rounds.
+const half_a_ramp = 0.5000000000005
+
 // Rounding can take back almost a step of each tick's ramp, so it takes a ramp of two steps to be
-// sure of getting anywhere. The odd digits let exactly two pass, however the product rounds.
+// sure of getting anywhere.
 pub fn Thruster.can_step_in(self, seconds: F64) -> Bool {
-  @thrust_step == 0.0 or @thrust_step <= @ramp_speed * seconds * 0.5000000000005
+  @thrust_step == 0.0 or @thrust_step <= @ramp_speed * seconds * half_a_ramp
 }
 
 // The watts that it draws at a thrust.
@@ -107,7 +110,13 @@ pub fn Thruster.draw(self, thrust: F64) -> F64 {
 
 // A thrust counts as on a step that it misses by this share of the greatest thrust. Otherwise
 // floating point could keep a step out of reach, when a ramp or a limit is a whole number of them.
+// rules.stet states it again, and its `whole_step_error` has to be more. The only other allowances
+// that depend on it are the next one, and the two in proofs/thruster.stet.
 const slack = 5e-13
+
+// A step with the slack added is at most this many steps, since setup refuses any that's under a
+// millionth of the greatest thrust.
+pub const step_with_slack = 1.00001
 
 pub fn Thruster.step_below(self, thrust: F64) -> F64 {
   if @thrust_step == 0.0 { return thrust }
@@ -148,10 +157,11 @@ pub fn Memory.angle_after(self, reading: Reading) -> F64 {
   if reading.has_angle() { reading.angle } else { @read_angle }
 }
 
-// How far a switchboard's budget lets its thrusts fall in one tick. It's `within_ramp` if the
-// budget covers the lowest steps that their ramps can reach, and `to_step_below` if it covers only
-// the ends of those ramps, which are between steps. If it doesn't even cover those, it's
-// `any_distance`.
+// How far a switchboard's budget lets its thrusts fall in one tick. A thruster's ramp floor is the
+// least thrust that one tick's ramp down can reach, and its lowest step is the first from there up.
+// - `within_ramp`: the budget covers its thrusters' lowest steps.
+// - `to_step_below`: it covers their ramp floors, but not their lowest steps.
+// - `any_distance`: it doesn't even cover their ramp floors.
 pub type Cutback = within_ramp | to_step_below | any_distance
 
 // The commands that a thruster can carry out within one tick.
@@ -268,7 +278,8 @@ pub spec fn Envelope.allows_step(self, thruster: Thruster, thrust: F64) -> Bool 
   @in_steps(thruster).allows_thrust(thrust) and rules.is_whole_steps(thruster, thrust)
 }
 
-pub spec fn Envelope.is_in_range(self, thruster: Thruster) -> Bool {
+// Whether its thrusts are in order, and are ones that the thruster has.
+pub spec fn Envelope.fits(self, thruster: Thruster) -> Bool {
   0.0 <= @low_thrust <= @high_thrust <= @capacity <= thruster.max_thrust
 }
 

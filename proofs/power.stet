@@ -11,23 +11,23 @@ proof fn fallbacks_are_covered(
 ) {
   require are_cut_back(envelopes, before, thrusters, budgets), 0 <= board < switchboard_count
   require every thruster in thrusters { rules.is_valid(thruster) }
-  require every i, envelope in before { envelope.is_in_range(thrusters[i]) }
+  require every i, envelope in before { envelope.fits(thrusters[i]) }
   require budgets[board] >= 0.0
 
   spec fallbacks = fallbacks_of(envelopes, thrusters)
   claim rules.covers(budgets, thrusters, fallbacks, board)
 
-  (ramp_ends, lowest_steps) = (ramp_ends_of(before), lowest_steps_of(before, thrusters))
-  match rules.cutback_on(board, budgets, thrusters, ramp_ends, lowest_steps) {
+  (ramp_floors, lowest_steps) = (ramp_floors_of(before), lowest_steps_of(before, thrusters))
+  match rules.cutback_on(board, budgets, thrusters, ramp_floors, lowest_steps) {
     :within_ramp => same_draw(thrusters, fallbacks, lowest_steps, board, thrusters.size)
     :to_step_below => {
       prove every i, thruster in thrusters {
-        if thruster.switchboard == board { is_same_or_less(thruster, fallbacks[i], ramp_ends[i]) }
+        if thruster.switchboard == board { is_same_or_less(thruster, fallbacks[i], ramp_floors[i]) }
       } by {
         narrowed_a_little(envelopes[i], thruster)
       }
 
-      less_draw(thrusters, fallbacks, ramp_ends, board, thrusters.size)
+      less_draw(thrusters, fallbacks, ramp_floors, board, thrusters.size)
     }
     :any_distance => {
       prove every i, thruster in thrusters {
@@ -83,9 +83,11 @@ pub proof fn less_draw(thrusters: [Thruster], a: [F64], b: [F64], board: Int, co
   }
 }
 
-// The prover can't compare two square roots that are only a rounding apart.
+// The prover can't compare two square roots that are only a rounding apart. It needn't, since a
+// thrust is only moved to the step below if that's more than the slack away.
 pub spec fn is_same_or_less(thruster: Thruster, a: F64, b: F64) -> Bool {
-  0.0 <= a <= b <= thruster.max_thrust and (identical(a, b) or b - a > 4e-13 * thruster.max_thrust)
+  0.0 <= a <= b <= thruster.max_thrust
+    and (identical(a, b) or b - a > least_slack * thruster.max_thrust)
 }
 
 proof fn less_watts(thruster: Thruster, a: F64, b: F64) {

@@ -2,6 +2,11 @@
 
 part of thruster
 
+// Floating point can stretch or shrink the slack a little, and these bound it either way. The
+// greater has to stay under the `whole_step_error` of rules.stet.
+const most_slack = 1.2 * slack
+pub const least_slack = 0.8 * slack
+
 proof fn steps_are_beside(thruster: Thruster, thrust: F64) {
   require rules.is_valid(thruster), thruster.thrust_step != 0.0
   require 0.0 <= thrust <= thruster.max_thrust
@@ -10,9 +15,9 @@ proof fn steps_are_beside(thruster: Thruster, thrust: F64) {
   spec (step, most) = (thruster.thrust_step, thruster.max_thrust)
   claim below >= 0.0
   claim thrust - step < below
-  claim below - thrust <= 6e-13 * most
-  claim thrust - above <= 6e-13 * most
-  claim above - thrust <= 1.00001 * step
+  claim below - thrust <= most_slack * most
+  claim thrust - above <= most_slack * most
+  claim above - thrust <= step_with_slack * step
 }
 
 // A thrust that's next to a multiple of the step counts as whole steps.
@@ -21,7 +26,7 @@ proof fn multiple_is_whole(thruster: Thruster, steps: F64, is_up: Bool, thrust: 
 
   spec count = if is_up { steps.ceil() } else { steps.floor() }
 
-  require (thrust - count * thruster.thrust_step).abs() <= 6e-13 * thruster.max_thrust
+  require (thrust - count * thruster.thrust_step).abs() <= most_slack * thruster.max_thrust
 
   claim rules.is_whole_steps(thruster, thrust)
 
@@ -44,12 +49,12 @@ proof fn rounds_back(steps: F64, is_up: Bool, near: F64) {
 proof fn steps_are_whole(thruster: Thruster, thrust: F64, near: F64) {
   require rules.is_valid(thruster), thruster.thrust_step != 0.0
   require 0.0 <= thrust <= thruster.max_thrust
-  require (near - thruster.step_below(thrust)).abs() <= 6e-13 * thruster.max_thrust
-    or (near - thruster.step_above(thrust)).abs() <= 6e-13 * thruster.max_thrust
+  require (near - thruster.step_below(thrust)).abs() <= most_slack * thruster.max_thrust
+    or (near - thruster.step_above(thrust)).abs() <= most_slack * thruster.max_thrust
   claim rules.is_whole_steps(thruster, near)
 
   (step, most) = (thruster.thrust_step, thruster.max_thrust)
-  if (near - thruster.step_below(thrust)).abs() <= 6e-13 * most {
+  if (near - thruster.step_below(thrust)).abs() <= most_slack * most {
     multiple_is_whole(thruster, (thrust + slack * most) / step, false, near)
   } else {
     multiple_is_whole(thruster, (thrust - slack * most) / step, true, near)
@@ -57,7 +62,7 @@ proof fn steps_are_whole(thruster: Thruster, thrust: F64, near: F64) {
 }
 
 pub proof fn narrowed_a_little(envelope: Envelope, thruster: Thruster) {
-  require rules.is_valid(thruster), envelope.is_in_range(thruster)
+  require rules.is_valid(thruster), envelope.fits(thruster)
 
   spec narrowed = envelope.in_steps(thruster)
   spec (low, high, step) = (envelope.low_thrust, envelope.high_thrust, thruster.thrust_step)
@@ -80,8 +85,8 @@ proof fn neighbors_are_whole(thruster: Thruster, thrust: F64) {
 
   spec (below, above) = (thruster.step_below(thrust), thruster.step_above(thrust))
   claim rules.is_whole_steps(thruster, below) and rules.is_whole_steps(thruster, above)
-  claim (below - thrust).abs() <= 1.00001 * thruster.thrust_step
-  claim (above - thrust).abs() <= 1.00001 * thruster.thrust_step
+  claim (below - thrust).abs() <= step_with_slack * thruster.thrust_step
+  claim (above - thrust).abs() <= step_with_slack * thruster.thrust_step
 
   steps_are_beside(thruster, thrust)
   steps_are_whole(thruster, thrust, below)
@@ -89,7 +94,7 @@ proof fn neighbors_are_whole(thruster: Thruster, thrust: F64) {
 }
 
 pub proof fn ends_are_whole(envelope: Envelope, thruster: Thruster) {
-  require rules.is_valid(thruster), envelope.is_in_range(thruster)
+  require rules.is_valid(thruster), envelope.fits(thruster)
 
   spec narrowed = envelope.in_steps(thruster)
   claim narrowed.low_thrust <= narrowed.high_thrust
@@ -111,9 +116,9 @@ pub proof fn ends_are_whole(envelope: Envelope, thruster: Thruster) {
 // Neither end pulls a thrust by more than a step.
 proof fn ends_are_near(envelope: Envelope, thruster: Thruster, thrust: F64) {
   require rules.is_valid(thruster), thruster.thrust_step != 0.0
-  require envelope.is_in_range(thruster), envelope.allows_thrust(thrust)
+  require envelope.fits(thruster), envelope.allows_thrust(thrust)
 
-  spec (narrowed, most) = (envelope.in_steps(thruster), 1.00001 * thruster.thrust_step)
+  spec (narrowed, most) = (envelope.in_steps(thruster), step_with_slack * thruster.thrust_step)
   claim envelope.lowest_step(thruster) - thrust <= most
   claim narrowed.low_thrust - thrust <= most
   claim narrowed.high_thrust - thrust >= -most
@@ -128,7 +133,7 @@ proof fn ends_are_near(envelope: Envelope, thruster: Thruster, thrust: F64) {
 
 // Whichever of these steps a rounding picks, the envelope leaves it whole and near the thrust.
 pub proof fn any_step_beside_will_do(envelope: Envelope, thruster: Thruster, thrust: F64) {
-  require rules.is_valid(thruster), envelope.is_in_range(thruster), envelope.allows_thrust(thrust)
+  require rules.is_valid(thruster), envelope.fits(thruster), envelope.allows_thrust(thrust)
 
   spec (below, above) = (thruster.step_below(thrust), thruster.step_above(thrust))
   spec lowest = envelope.lowest_step(thruster)
@@ -150,7 +155,7 @@ pub proof fn any_step_beside_will_do(envelope: Envelope, thruster: Thruster, thr
 }
 
 proof fn near_step_will_do(envelope: Envelope, thruster: Thruster, thrust: F64, step: F64) {
-  spec (narrowed, most) = (envelope.in_steps(thruster), 1.00001 * thruster.thrust_step)
+  spec (narrowed, most) = (envelope.in_steps(thruster), step_with_slack * thruster.thrust_step)
 
   require narrowed.low_thrust <= narrowed.high_thrust
   require rules.is_whole_steps(thruster, narrowed.low_thrust)
@@ -181,16 +186,11 @@ proof fn less_difference(a: F64, b: F64, thrust: F64) {
 pub spec fn will_do(envelope: Envelope, thruster: Thruster, thrust: F64, step: F64) -> Bool {
   nearest = envelope.in_steps(thruster).nearest_thrust(step)
   envelope.allows_step(thruster, nearest)
-    and (nearest - thrust).abs() <= 1.00001 * thruster.thrust_step
+    and (nearest - thrust).abs() <= step_with_slack * thruster.thrust_step
 }
 
-pub proof fn envelope_is_in_range(
-  thruster: Thruster,
-  reading: Reading,
-  last: Memory,
-  seconds: F64,
-) {
-  require rules.is_valid(thruster), rules.is_in_range(last), 0.0 < seconds <= 3600.0
+pub proof fn envelope_fits(thruster: Thruster, reading: Reading, last: Memory, seconds: F64) {
+  require rules.is_valid(thruster), rules.is_valid_memory(last), 0.0 < seconds <= 3600.0
 
   spec envelope = thruster.envelope(reading, last, seconds)
   claim 0.0
@@ -215,7 +215,7 @@ pub proof fn safe_within_envelope(
   seconds: F64,
   cutback: Cutback,
 ) {
-  require rules.is_valid(thruster), rules.is_in_range(last), 0.0 < seconds <= 3600.0
+  require rules.is_valid(thruster), rules.is_valid_memory(last), 0.0 < seconds <= 3600.0
   require thruster.envelope(reading, last, seconds)
     .with_cutback(cutback)
     .in_steps(thruster)
@@ -223,8 +223,8 @@ pub proof fn safe_within_envelope(
   claim rules.is_safe(thruster, reading, last, command, seconds, cutback)
 
   envelope = thruster.envelope(reading, last, seconds)
-  envelope_is_in_range(thruster, reading, last, seconds)
-  ends_are_ramped(thruster, reading, last, seconds)
+  envelope_fits(thruster, reading, last, seconds)
+  envelope_matches_the_rules(thruster, reading, last, seconds)
   narrowed_a_little(envelope.with_cutback(cutback), thruster)
 
   prove 0.0 <= thruster.ramp_speed * seconds <= 1e16
@@ -260,23 +260,28 @@ pub proof fn safe_within_envelope(
   }
 }
 
-pub proof fn ends_are_ramped(thruster: Thruster, reading: Reading, last: Memory, seconds: F64) {
+pub proof fn envelope_matches_the_rules(
+  thruster: Thruster,
+  reading: Reading,
+  last: Memory,
+  seconds: F64,
+) {
   claim identical(
     thruster.envelope(reading, last, seconds).low_thrust,
-    rules.ramped_down(thruster, reading, last, seconds),
+    rules.ramp_floor(thruster, reading, last, seconds),
   )
 
   claim identical(
     thruster.envelope(reading, last, seconds).high_thrust,
-    rules.ramped_up(thruster, reading, last, seconds),
+    rules.ramp_ceiling(thruster, reading, last, seconds),
   )
 
   claim identical(
     thruster.envelope(reading, last, seconds).lowest_step(thruster),
     rules.lowest_step(
       thruster,
-      rules.ramped_down(thruster, reading, last, seconds),
-      rules.ramped_up(thruster, reading, last, seconds),
+      rules.ramp_floor(thruster, reading, last, seconds),
+      rules.ramp_ceiling(thruster, reading, last, seconds),
     ),
   )
 }
