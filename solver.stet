@@ -6,8 +6,9 @@
 // given prices, each thruster's best load has a closed form, and Newton's method finds the prices.
 // Where a switchboard's budget binds, its power has a price too, which follows from those three.
 
-import vectors { Vec3, vec2, vec3 }
+import vectors { vec2, vec3 }
 import ./effort { Effort, Vector, direction_of }
+import ./matrix { Matrix, Triple }
 import ./ration { Bid, PowerPrices }
 import ./thruster { Switchboard }
 
@@ -145,9 +146,8 @@ fn Part.load_for(self, ideal: Vector, power: PowerPrices) -> Vector {
   @reach.nearest(if pull > 0.0 { ideal * (root * root / pull) } else { ideal })
 }
 
-// Surge, sway and moment, in units in which the greatest thrust and the lever are both 1.
-type Triple = Vec3<F64>
-
+// Its triples are surge, sway and moment, in units in which the greatest thrust and the lever are
+// both 1.
 type Problem { capacity: F64, lever: F64, target: Triple, softness: Matrix, is_rationed: Bool }
 
 fn Problem.new(parts: [Part], wanted: Effort, lever: F64, fit: Fit = :in_line) -> Problem {
@@ -325,38 +325,4 @@ fn Problem.step_share(self, parts: [Part], prices: Triple, step: Triple, first_s
 
   if short_slope >= 0.0 { return short }
   short + (long - short) * short_slope / (short_slope - long_slope)
-}
-
-// A symmetric, positive definite matrix, by its rows.
-type Matrix { x: Triple, y: Triple, z: Triple }
-
-fn Matrix.diagonal(d: Triple) -> Matrix {
-  Matrix { x: vec3(d.x, 0.0, 0.0), y: vec3(0.0, d.y, 0.0), z: vec3(0.0, 0.0, d.z) }
-}
-
-fn Matrix.plus_diagonal(self, d: F64) -> Matrix {
-  Matrix { x: @x + vec3(d, 0.0, 0.0), y: @y + vec3(0.0, d, 0.0), z: @z + vec3(0.0, 0.0, d) }
-}
-
-fn Matrix.plus_outer(self, v: Triple, weight: F64) -> Matrix {
-  scaled = v * weight
-  Matrix { x: @x + v * scaled.x, y: @y + v * scaled.y, z: @z + v * scaled.z }
-}
-
-fn Matrix.mean_with(self, other: Matrix) -> Matrix {
-  Matrix { x: (@x + other.x) * 0.5, y: (@y + other.y) * 0.5, z: (@z + other.z) * 0.5 }
-}
-
-fn Matrix.times(self, v: Triple) -> Triple { vec3(@x.dot(v), @y.dot(v), @z.dot(v)) }
-
-// Solves by elimination, which needs no pivoting for such a matrix.
-fn Matrix.solve(self, right: Triple) -> Triple {
-  (y_by_x, z_by_x) = (@y.x / @x.x, @z.x / @x.x)
-  (row_y, right_y) = (@y - @x * y_by_x, right.y - right.x * y_by_x)
-  (row_z, right_z) = (@z - @x * z_by_x, right.z - right.x * z_by_x)
-
-  z_by_y = row_z.y / row_y.y
-  z = (right_z - right_y * z_by_y) / (row_z.z - row_y.z * z_by_y)
-  y = (right_y - row_y.z * z) / row_y.y
-  vec3((right.x - @x.y * y - @x.z * z) / @x.x, y, z)
 }
