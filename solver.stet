@@ -66,29 +66,21 @@ const max_halvings = 100
 // `lever` is a typical distance to a thruster, by which a moment is compared with a force. Returns
 // the effort that the loads add up to.
 pub fn solve(edit parts: [Part], wanted: Effort, lever: F64, fit: Fit = :in_line) -> Effort {
-  problem = Problem.new(parts, wanted, lever, fit)
-  prices = problem.find_prices(parts)
-  power = problem.power_prices(parts, prices)
-
-  var total = Effort {}
-  for edit part in parts {
-    part.load = part.load_for(problem.ideal_load(part, prices), power)
-    total = total.plus(Effort.of_force(part.position, part.load * part.capacity))
-  }
-
-  total
+  solution = Problem.new(parts, wanted, lever, fit).solution(parts)
+  for edit part in parts { part.load = solution.load_of(part) }
+  total_of(parts, part => part.load)
 }
 
 // Returns what `solve` would, and leaves the loads as they are.
 pub fn would_give(parts: [Part], wanted: Effort, lever: F64) -> Effort {
-  problem = Problem.new(parts, wanted, lever)
-  prices = problem.find_prices(parts)
-  power = problem.power_prices(parts, prices)
+  solution = Problem.new(parts, wanted, lever).solution(parts)
+  total_of(parts, part => solution.load_of(part))
+}
 
+fn total_of(parts: [Part], load_of: fn(Part) -> Vector) -> Effort {
   var total = Effort {}
   for part in parts {
-    load = part.load_for(problem.ideal_load(part, prices), power)
-    total = total.plus(Effort.of_force(part.position, load * part.capacity))
+    total = total.plus(Effort.of_force(part.position, load_of(part) * part.capacity))
   }
 
   total
@@ -166,6 +158,18 @@ fn Problem.new(parts: [Part], wanted: Effort, lever: F64, fit: Fit = :in_line) -
 
   target = vec3(force.x, force.y, moment)
   Problem { capacity, lever, target, softness, is_rationed: ration.is_rationed(parts) }
+}
+
+// A problem with the prices that solve it.
+type Solution { problem: Problem, prices: Triple, power: PowerPrices }
+
+fn Problem.solution(self, parts: [Part]) -> Solution {
+  prices = @find_prices(parts)
+  Solution { problem: self, prices, power: @power_prices(parts, prices) }
+}
+
+fn Solution.load_of(self, part: Part) -> Vector {
+  part.load_for(@problem.ideal_load(part, @prices), @power)
 }
 
 // Returns the load that a part would take at these prices if it had no limits.
