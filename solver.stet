@@ -51,14 +51,6 @@ const size_softness = 1e-4
 
 const tolerance = 1e-9
 
-// Rationing makes each trial of the prices several times slower, so a rationed problem makes fewer.
-// Its softer versions, which only lead up to it, are solved to this.
-const rough_tolerance = 1e-3
-
-// And a step may end once the dual's slope is down to this share of what it was. It mustn't end
-// past the lowest point, where the dual could be higher than before, or steps could go in circles.
-const flat_enough = 0.1
-
 // These bound the time that a tick takes.
 const max_newton_steps = 40
 const max_halvings = 100
@@ -267,48 +259,95 @@ fn Problem.plus_rationed(
   matrix.plus_outer(together * (1.0 / together_weight.sqrt()), -1.0)
 }
 
-// Newton's method can stall among the sharp corners of a stiff problem, so this begins with softer
-// ones, and starts each from the answer to the last.
-fn Problem.find_prices(self, parts: [Part]) -> Triple {
-  var prices = Triple.zero()
-  if not @capacity > 0.0 { return prices }
+// How the prices are searched for.
+type Search {
+  // The softer problems only lead up to the real one, and are solved to this.
+  lead_up_tolerance: F64 = tolerance,
+  // An excess under this share of the highest price is put down to rounding.
+  rounding_share: F64 = 0.0,
+  // A step may end once the dual's slope is down to this share of what it was. It mustn't end past
+  // the lowest point, where the dual could be higher than before, or steps could go in circles.
+  flat_enough: F64? = none,
+  // Whether steps can circle a corner, seeing only one side of it at a time.
+  may_circle: Bool = false,
+}
 
+const plain_search = Search {}
+
+// Budgets make each trial of the prices several times slower, so this makes fewer, and doesn't
+// chase a tolerance that high prices have too few digits left to meet. It may circle, since there's
+// a corner wherever a budget meets two thrusters' limits.
+const rationed_search = Search {
+  lead_up_tolerance: 1e-3,
+  rounding_share: F64.epsilon(),
+  flat_enough: 0.1,
+  may_circle: true,
+}
+
+fn Problem.find_prices(self, parts: [Part]) -> Triple {
+  if not @capacity > 0.0 { return Triple.zero() }
+  if @is_rationed { @run(rationed_search, parts) } else { @run(plain_search, parts) }
+}
+
+// Newton's method can stall among the sharp corners of a stiff problem, so this begins with softer
+// ones, and starts each from the answer to the last. It's inlined, like the two functions below it
+// that take a Search, so that a plain search doesn't pay for what a rationed one needs.
+inline fn Problem.run(self, search: Search, parts: [Part]) -> Triple {
+  var prices = Triple.zero()
   for extra in [1e-3, 1e-6, 1e-9, 0.0] {
     softer = Problem { ..self, softness: @softness.plus_diagonal(extra) }
-    allowed = if @is_rationed and extra > 0.0 { rough_tolerance } else { tolerance }
-    prices = softer.improve_prices(parts, prices, allowed)
+    allowed = if extra > 0.0 { search.lead_up_tolerance } else { tolerance }
+    prices = softer.improve_prices(parts, prices, allowed, search)
   }
 
   prices
 }
 
-fn Problem.improve_prices(self, parts: [Part], start: Triple, allowed: F64) -> Triple {
+inline fn Problem.improve_prices(
+  self,
+  parts: [Part],
+  start: Triple,
+  allowed: F64,
+  search: Search,
+) -> Triple {
   var prices = start, recent = @softness
   for count in 0..max_newton_steps {
-    // High prices have too few digits left to meet the tolerance, and trying would be slow.
-    rounding = if @is_rationed { F64.epsilon() * prices.max_abs_component() } else { 0.0 }
     excess = @excess(parts, prices)
+    rounding = search.rounding_share * prices.max_abs_component()
     if excess.max_abs_component() <= max(allowed, rounding) { break }
 
-    // Steps can circle a corner where a budget meets two thrusters' limits, seeing one side of it
-    // at a time. The recent curvatures together show all its sides.
     var curvature = @curvature(parts, prices)
-    if @is_rationed {
+    if search.may_circle {
       recent = recent.mean_with(curvature)
-      if count >= 6 and count % 2 == 0 { curvature = recent }
+      if is_time_to_look_back(count) { curvature = recent }
     }
 
     step = curvature.solve(-excess)
-    prices += step * @step_share(parts, prices, step, excess.dot(step))
+    prices += step * @step_share(parts, prices, step, excess.dot(step), search)
   }
 
   prices
 }
+
+// A search that's still going after this many steps may be circling.
+const usual_steps = 6
+
+// The recent curvatures together show all the sides of a corner, and so lead out of it. But only
+// the true curvature closes in quickly, and using their mean on every step nearly doubles the work
+// of a tick. So it's kept for searches that run long, and even those take every other step without.
+fn is_time_to_look_back(count: Int) -> Bool { count >= usual_steps and count % 2 == 0 }
 
 // Returns how much of a step to take. Where a thruster meets a limit, a whole step overshoots, so
 // this finds where the dual begins to rise again. A rough answer won't do: it can keep landing on
 // either side of a thruster's narrow range, where the curvature doesn't show that thruster at all.
-fn Problem.step_share(self, parts: [Part], prices: Triple, step: Triple, first_slope: F64) -> F64 {
+inline fn Problem.step_share(
+  self,
+  parts: [Part],
+  prices: Triple,
+  step: Triple,
+  first_slope: F64,
+  search: Search,
+) -> F64 {
   at_end = @excess(parts, prices + step)
   var short = 0.0, short_slope = first_slope, long = 1.0, long_slope = at_end.dot(step)
   if long_slope <= 0.0 or at_end.max_abs_component() <= tolerance { return 1.0 }
@@ -316,7 +355,7 @@ fn Problem.step_share(self, parts: [Part], prices: Triple, step: Triple, first_s
   for _ in 0..max_halvings {
     middle = (short + long) / 2.0
     slope = @excess(parts, prices + step * middle).dot(step)
-    if @is_rationed and flat_enough * first_slope <= slope <= 0.0 { return middle }
+    if search.flat_enough is some(share) and share * first_slope <= slope <= 0.0 { return middle }
 
     if slope > 0.0 {
       (long, long_slope) = (middle, slope)
