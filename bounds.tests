@@ -7,7 +7,8 @@
 import math { pi }
 import vectors { vec2 }
 import ./effort { Effort, Vector }
-import ./rig { Rig, electric_ferry, pod, wrapped }
+import ./rig { Rig, wrapped }
+import ./vessels { electric_ferry, pod }
 
 // Finds the least value of a function that falls and then rises, as a convex one does.
 pub fn least_of(limit: F64, f: fn(F64) -> F64) -> F64 { f(where_least(limit, f)) }

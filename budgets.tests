@@ -5,19 +5,20 @@ import random
 import ./bounds { greatest_sway, greatest_turn, least_of }
 import ./effort { Effort }
 import ./report { Report }
-import ./rig {
-  Drive, Rig, electric_ferry, electrified, expect_true_forecasts, random_possible_request,
-  random_request, random_working_rig, spread,
-}
+import ./requests { random_possible_request, random_request }
+import ./rig { Drive, Rig, expect_true_forecasts, spread }
 import ./thrust { Propulsion }
 import ./thruster { Reading, Thruster }
+import ./vessels {
+  damage_at_random, electric_ferry, electrified, pod, random_working_rig, ration_at_random,
+}
 
 // A vessel that has been under way for a while, on other budgets than it has now.
 fn rationed_rig(edit rng: random.Rng) -> Rig {
   var rig = electrified(random_working_rig(edit rng), edit rng)
-  if rng.chance(0.5) { rig.ration(edit rng) }
+  if rng.chance(0.5) { ration_at_random(edit rig, edit rng) }
   _ = rig.hold(rig.fitted(random_request(edit rng, rng.float() * rig.capacity())), seconds: 9)
-  rig.ration(edit rng)
+  ration_at_random(edit rig, edit rng)
   rig
 }
 
@@ -174,8 +175,8 @@ test "on no tick, even of a cut, is the moment worse than it could be with or wi
         request = random_request(edit rng, rng.float().powi(2) * rig.capacity())
       }
 
-      if rng.chance(0.01) { rig.damage(edit rng) }
-      if rng.chance(0.05) { rig.ration(edit rng) }
+      if rng.chance(0.01) { damage_at_random(edit rig, edit rng) }
+      if rng.chance(0.05) { ration_at_random(edit rig, edit rng) }
 
       before = copy rig
       miss = rig.tick(request).shortfall.moment
@@ -203,7 +204,7 @@ test "budgets that cover the rated powers change no command" {
       }
 
       if rng.chance(0.02) {
-        rig.damage(edit rng)
+        damage_at_random(edit rig, edit rng)
         plain.readings = rig.readings
       }
 

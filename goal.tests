@@ -1,10 +1,9 @@
 import random
 import ./bounds { greatest_turn, least_push }
 import ./effort { Effort }
-import ./rig {
-  Rig, electric_ferry, electrified, expect_true_forecasts, push_toward, random_request,
-  random_working_rig, spread, with_steps,
-}
+import ./requests { random_request }
+import ./rig { Rig, expect_true_forecasts, push_toward, spread }
+import ./vessels { electric_ferry, electrified, random_working_rig, ration_at_random, with_steps }
 
 fn ferry_without(failed: [Int]) -> Rig {
   var rig = Rig.new(electric_ferry())
@@ -55,7 +54,7 @@ test "on any vessel, no push leaves her over a nudge worse off than the least th
   for _ in 0..100 {
     var rig = electrified(random_working_rig(edit rng), edit rng)
     if has_steps { rig = with_steps(rig, edit rng) }
-    if is_rationed { rig.ration(edit rng) }
+    if is_rationed { ration_at_random(edit rig, edit rng) }
 
     moment = spread(edit rng, 1.1 * greatest_turn(rig))
     (least, nudge) = (least_push(rig, moment), 0.02 * rig.capacity())

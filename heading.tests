@@ -1,7 +1,9 @@
 import math { pi, tau }
 import random
 import ./effort { Effort }
-import ./rig { Drive, Rig, expect_true_forecasts, ferry, pod, random_request, spread }
+import ./requests { random_request }
+import ./rig { Drive, Rig, expect_true_forecasts, spread }
+import ./vessels { ferry, pod }
 
 test "the moment is held on every tick while the push changes" {
   set_time_limit(120s)

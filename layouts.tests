@@ -4,11 +4,10 @@ import random
 import ./bounds { greatest_sway }
 import ./effort { Effort }
 import ./report { Report }
-import ./rig {
-  Drive, Rig, blank_commands, random_drive, random_possible_request, random_request, random_rig,
-  spread,
-}
+import ./requests { random_possible_request, random_request }
+import ./rig { Drive, Rig, blank_commands, spread }
 import ./thruster { Reading, Thruster }
+import ./vessels { damage_at_random, random_drive, random_rig }
 
 // Each of these tests runs with drives that do as they're told ten times a second, and again with
 // other ticks, sluggish drives and noisy sensors.
@@ -53,7 +52,7 @@ test "whatever the push, the moment settles as near as the thrusters allow" {
     var rig = drives.rig(edit rng)
     request = random_request(edit rng, 1.5 * rng.float() * rig.capacity())
     _ = rig.hold(request, seconds: 5)
-    rig.damage(edit rng)
+    damage_at_random(edit rig, edit rng)
     report = settle(edit rig, request)
 
     most = rig.greatest_moment()
@@ -100,7 +99,7 @@ test "on no tick is the moment worse than it could be without swinging" {
         request = random_request(edit rng, rng.float() * rig.capacity())
       }
 
-      if rng.chance(0.01) { rig.damage(edit rng) }
+      if rng.chance(0.01) { damage_at_random(edit rig, edit rng) }
 
       (low, high) = moments_without_swinging(rig)
       least_miss = (request.moment - request.moment.clamp(low, high)).abs()
@@ -166,7 +165,7 @@ test "on any vessel, a garbled request does what a centered stick does, then and
       }
 
       if rng.chance(0.05) {
-        rig.damage(edit rng)
+        damage_at_random(edit rig, edit rng)
         twin.readings = rig.readings
       }
 

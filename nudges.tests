@@ -2,8 +2,9 @@ import math { tau }
 import random
 import ./bounds { greatest_push, greatest_turn }
 import ./effort { Effort, direction_of }
-import ./rig { Drive, Rig, electric_ferry, ferry, push_toward, spread }
+import ./rig { Drive, Rig, push_toward, spread }
 import ./thruster { Thruster }
+import ./vessels { electric_ferry, ferry, pod }
 
 test "near her limit, a nudge for more push doesn't take some away" {
   (failed_count, from, sway, least) = each(

@@ -1,6 +1,7 @@
 import ./effort { Effort }
-import ./rig { Rig, electric_ferry, ferry, just_over, pod }
+import ./rig { Rig, just_over }
 import ./thrust { Propulsion }
+import ./vessels { electric_ferry, ferry, pod }
 
 test "a thruster whose rated power or switchboard is out of range is named" {
   var thrusters = electric_ferry()

@@ -1,7 +1,9 @@
 import math { tau }
 import random
 import ./effort { Effort }
-import ./rig { Rig, ferry, is_close, random_request, random_working_rig, spread }
+import ./requests { random_request }
+import ./rig { Rig, is_close, spread }
+import ./vessels { ferry, random_working_rig }
 
 test "the pattern adds up to nothing, in any layout" {
   var rng = random.new(1)

@@ -1,5 +1,7 @@
 import random
-import ./rig { Rig, expect_true_forecasts, ferry, random_request, random_working_rig }
+import ./requests { random_request }
+import ./rig { Rig, expect_true_forecasts }
+import ./vessels { ferry, random_working_rig }
 
 test "what's given up is never met by waiting, and what's catching up always is" {
   set_time_limit(120s)

@@ -1,31 +1,11 @@
 // A test bench. It checks the rules about limits, failures and the report on every tick of every
 // test, with arithmetic of its own.
 
-import math { tau }
 import random
 import ./effort { Effort }
 import ./report { Outcome, Report }
 import ./thrust { Propulsion }
 import ./thruster { Command, Reading, Thruster }
-
-// It takes 4 seconds to reach full thrust, and 12 to turn round.
-pub fn pod(x: F64, y: F64) -> Thruster {
-  Thruster { x, y, max_thrust: 100e3, ramp_speed: 25e3, swivel_speed: tau / 24.0 }
-}
-
-// Two thrusters at the bow, and then two at the stern.
-pub fn ferry() -> List<Thruster> {
-  [pod(30.0, -5.0), pod(30.0, 5.0), pod(-30.0, -5.0), pod(-30.0, 5.0)]
-}
-
-// The ferry with each thruster rated at 600 kW. The bow's are on switchboard 0.
-pub fn electric_ferry(stern_switchboard: Int = 0) -> List<Thruster> {
-  ferry().map(pod => Thruster {
-    ..pod,
-    rated_power: 600e3,
-    switchboard: if pod.x < 0.0 { stern_switchboard } else { 0 },
-  })
-}
 
 // How the thrusters are driven and read. By default they do just what they're told.
 pub data Drive {
@@ -36,15 +16,6 @@ pub data Drive {
   noise: F64 = 0.0,
   // Whether an angle is read as between -pi and pi, however many turns it has made.
   wraps: Bool = false,
-}
-
-// A tick of 0.03 to 3 seconds, and drives that may be sluggish.
-pub fn random_drive(edit rng: random.Rng) -> Drive {
-  Drive {
-    tick_seconds: 0.03 * 100.0.pow(rng.float()),
-    response: if rng.chance(0.5) { 1.0 } else { 0.5 + 0.5 * rng.float() },
-    wraps: rng.chance(0.5),
-  }
 }
 
 // A budget that's meant to just cover some thrusts is multiplied by this. At an exact tie, the
@@ -75,108 +46,6 @@ pub fn Rig.new(thrusters: [Thruster], drive: Drive = Drive {}) -> Rig {
     commands: blank_commands(thrusters.size),
     errors: thrusters.map(_ => SensorError {}),
     rng: random.new(0),
-  }
-}
-
-// Up to eight unequal thrusters, which are sometimes all on the centerline. Some are unhealthy.
-pub fn random_rig(edit rng: random.Rng, drive: Drive = Drive {}) -> Rig {
-  width = if rng.chance(0.25) { 0.0 } else { 10.0 }
-  thrusters = List.filled_by(rng.between(1, 8), _ => {
-    max_thrust = 20e3 + 180e3 * rng.float()
-    Thruster {
-      x: spread(edit rng, 50.0),
-      y: spread(edit rng, width),
-      max_thrust,
-      ramp_speed: max_thrust * (0.15 + rng.float()),
-      swivel_speed: 0.2 + rng.float(),
-    }
-  })
-
-  var rig = Rig.new(thrusters, drive)
-  for edit reading in rig.readings { reading.angle = spread(edit rng, tau) }
-  rig.damage(edit rng)
-  rig
-}
-
-// The ferry with up to three thrusters out, or a random vessel. Either has some thrust left.
-pub fn random_working_rig(edit rng: random.Rng) -> Rig {
-  drive = random_drive(edit rng)
-  if rng.chance(0.5) {
-    var rig = Rig.new(ferry(), drive)
-    for _ in 0..rng.below(4) { rig.readings[rng.below(4)].health = :failed }
-    return rig
-  }
-
-  loop {
-    rig = random_rig(edit rng, drive)
-    if rig.capacity() > 0.0 { return rig }
-  }
-}
-
-// The same vessel just after setup, with its thrusters rated and on up to three switchboards. Some
-// need several times the power of others for their thrust, and a few need none.
-pub fn electrified(plain: Rig, edit rng: random.Rng) -> Rig {
-  (first, count, is_even) = (rng.below(6), rng.between(1, 3), rng.chance(0.3))
-  thrusters = plain.thrusters.map(thruster => {
-    watts_a_newton = if is_even {
-      6.0
-    } else if rng.chance(0.1) {
-      0.0
-    } else {
-      2.0 + 10.0 * rng.float()
-    }
-
-    Thruster {
-      ..thruster,
-      rated_power: watts_a_newton * thruster.max_thrust,
-      switchboard: first + rng.below(count),
-    }
-  })
-
-  var rig = Rig.new(thrusters, plain.drive)
-  rig.readings = plain.readings
-  rig
-}
-
-// The same vessel just after setup, with steps that are often as coarse as setup allows. A few
-// thrusters have none.
-pub fn with_steps(plain: Rig, edit rng: random.Rng) -> Rig {
-  thrusters = plain.thrusters.map(thruster => {
-    most = min(thruster.max_thrust / 200.0, thruster.ramp_speed * plain.drive.tick_seconds / 2.0)
-    Thruster {
-      ..thruster,
-      thrust_step: match rng.below(10) {
-        0 => 0.0
-        1 => thruster.max_thrust / 1e6
-        2..=5 => most
-        else => most * (0.2 + 0.8 * rng.float())
-      },
-    }
-  })
-
-  var rig = Rig.new(thrusters, plain.drive)
-  rig.readings = plain.readings
-  rig
-}
-
-// Most budgets are well below what their thrusters could draw, and some are zero or infinite.
-pub fn Rig.ration(edit self, edit rng: random.Rng) {
-  for board in 0..8 {
-    @set_budget(board, match rng.below(10) {
-      0 => 0.0
-      1 => F64.infinity()
-      else => rng.float().powi(2) * @draw_at(board, i => @capacity_of(i))
-    })
-  }
-}
-
-pub fn Rig.damage(edit self, edit rng: random.Rng) {
-  for edit reading in @readings {
-    reading.health = match rng.below(6) {
-      0 => :failed
-      1 => :weakened(rng.float())
-      else => :healthy
-    }
   }
 }
 
@@ -398,25 +267,3 @@ pub fn push_toward(request: Effort, given: Effort) -> F64 {
 }
 
 pub fn spread(edit rng: random.Rng, size: F64) -> F64 { (2.0 * rng.float() - 1.0) * size }
-
-// `size` is the most that's asked along each axis, in newtons.
-pub fn random_request(edit rng: random.Rng, size: F64) -> Effort {
-  Effort {
-    surge: spread(edit rng, size),
-    sway: spread(edit rng, size),
-    moment: spread(edit rng, 30.0 * size),
-  }
-}
-
-pub fn random_possible_request(rig: Rig, edit rng: random.Rng) -> Effort {
-  var total = Effort {}
-  (main_angle, scatter) = (rng.float() * tau, rng.float() * tau / 2.0)
-  for i, thruster in rig.thrusters {
-    angle = main_angle + spread(edit rng, scatter)
-    thrust = rig.capacity_of(i) * min(1.5 * rng.float(), 1.0)
-    (surge, sway) = (thrust * angle.cos(), thrust * angle.sin())
-    total = total.plus(Effort { surge, sway, moment: thruster.x * sway - thruster.y * surge })
-  }
-
-  total
-}

@@ -3,8 +3,10 @@
 import math { tau }
 import random
 import ./effort { Effort }
-import ./rig { Drive, Rig, ferry, pod, random_drive, random_request, random_rig, spread, wrapped }
+import ./requests { random_request }
+import ./rig { Drive, Rig, spread, wrapped }
 import ./thruster { Command, Reading, Thruster }
+import ./vessels { damage_at_random, ferry, pod, random_drive, random_rig }
 
 fn ferry_with_errors(thrust_error: F64, degrees: F64) -> List<Thruster> {
   ferry().map(pod => Thruster { ..pod, thrust_error, angle_error: degrees.to_radians() })
@@ -138,7 +140,7 @@ test "on any vessel, sensors within their errors, or reading high, get the comma
         request = random_request(edit rng, rng.float() * rig.capacity())
       }
 
-      if rng.chance(0.01) { rig.damage(edit rng) }
+      if rng.chance(0.01) { damage_at_random(edit rig, edit rng) }
 
       // A first reading is believed, so that one is left exact.
       var exact = copy rig

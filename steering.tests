@@ -2,11 +2,10 @@ import math { tau }
 import random
 import ./bounds { could_give, greatest_sway }
 import ./effort { direction_of }
-import ./rig {
-  Rig, electric_ferry, electrified, ferry, is_close, pod, random_possible_request, random_request,
-  random_working_rig, wrapped,
-}
+import ./requests { random_possible_request, random_request }
+import ./rig { Rig, is_close, wrapped }
 import ./thruster { Thruster }
+import ./vessels { electric_ferry, electrified, ferry, pod, random_working_rig, ration_at_random }
 
 const nudge_newtons = 0.02 * 400e3
 
@@ -327,7 +326,7 @@ test "a budget that wobbles by a few percent doesn't swing the ferry's thrusters
 
 fn rationed_trial(edit rng: random.Rng) -> Trial {
   var rig = electrified(random_working_rig(edit rng), edit rng)
-  rig.ration(edit rng)
+  ration_at_random(edit rig, edit rng)
   from = rig.fitted(random_request(edit rng, 0.7 * rng.float().powi(2) * rig.capacity()))
   to = from.plus(rig.fitted(random_nudge(edit rng, 0.02 * rig.capacity())))
   if nudges_in(from, rig) <= 1.0 < nudges_in(to, rig) { _ = rig.tick(to) }

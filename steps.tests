@@ -1,9 +1,10 @@
 import random
 import ./effort { Effort }
 import ./report { Outcome }
-import ./rig {
-  Drive, Rig, electric_ferry, electrified, expect_true_forecasts, just_over, pod,
-  random_possible_request, random_request, random_working_rig, with_steps,
+import ./requests { random_possible_request, random_request }
+import ./rig { Drive, Rig, expect_true_forecasts, just_over }
+import ./vessels {
+  electric_ferry, electrified, pod, random_working_rig, ration_at_random, with_steps,
 }
 
 // The bench checks the limits, the ramps, the budgets and the report on every tick.
@@ -267,7 +268,7 @@ test "with steps, what's given up is never met by waiting, and what's catching u
   for _ in 0..200 {
     var rig = with_steps(electrified(random_working_rig(edit rng), edit rng), edit rng)
     for _ in 0..3 {
-      if is_rationed { rig.ration(edit rng) }
+      if is_rationed { ration_at_random(edit rig, edit rng) }
 
       size = rng.float().powi(3) * rig.capacity()
       reports = rig.settle(rig.fitted(random_request(edit rng, size)))

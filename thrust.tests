@@ -1,10 +1,11 @@
 import math { pi }
 import random
-import ./rig {
-  Rig, blank_commands, electrified, ferry, is_close, pod, random_request, random_working_rig,
-  with_steps,
-}
+import ./requests { random_request }
+import ./rig { Rig, blank_commands, is_close }
 import ./thruster { Health }
+import ./vessels {
+  damage_at_random, electrified, ferry, pod, random_working_rig, ration_at_random, with_steps,
+}
 
 test "a setup that makes no sense is refused" {
   expect Propulsion.new([], 0.1) fails :no_thrusters
@@ -279,8 +280,8 @@ test "on any vessel, each thrust is the step nearest to the plain one, unless a 
         request = random_request(edit rng, rng.float().powi(2) * rig.capacity())
       }
 
-      if rng.chance(0.01) { rig.damage(edit rng) }
-      if rng.chance(0.03) { rig.ration(edit rng) }
+      if rng.chance(0.01) { damage_at_random(edit rig, edit rng) }
+      if rng.chance(0.03) { ration_at_random(edit rig, edit rng) }
 
       var plain = without_steps(rig)
       plain_miss = plain.tick(request).shortfall.moment.abs()

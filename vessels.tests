@@ -1,0 +1,136 @@
+// The vessels that tests put on the bench: the ferry, and random ones with random troubles.
+
+import math { tau }
+import random
+import ./rig { Drive, Rig, spread }
+import ./thruster { Thruster }
+
+// It takes 4 seconds to reach full thrust, and 12 to turn round.
+pub fn pod(x: F64, y: F64) -> Thruster {
+  Thruster { x, y, max_thrust: 100e3, ramp_speed: 25e3, swivel_speed: tau / 24.0 }
+}
+
+// Two thrusters at the bow, and then two at the stern.
+pub fn ferry() -> List<Thruster> {
+  [pod(30.0, -5.0), pod(30.0, 5.0), pod(-30.0, -5.0), pod(-30.0, 5.0)]
+}
+
+// The ferry with each thruster rated at 600 kW. The bow's are on switchboard 0.
+pub fn electric_ferry(stern_switchboard: Int = 0) -> List<Thruster> {
+  ferry().map(pod => Thruster {
+    ..pod,
+    rated_power: 600e3,
+    switchboard: if pod.x < 0.0 { stern_switchboard } else { 0 },
+  })
+}
+
+// A tick of 0.03 to 3 seconds, and drives that may be sluggish.
+pub fn random_drive(edit rng: random.Rng) -> Drive {
+  Drive {
+    tick_seconds: 0.03 * 100.0.pow(rng.float()),
+    response: if rng.chance(0.5) { 1.0 } else { 0.5 + 0.5 * rng.float() },
+    wraps: rng.chance(0.5),
+  }
+}
+
+// Up to eight unequal thrusters, which are sometimes all on the centerline. Some are unhealthy.
+pub fn random_rig(edit rng: random.Rng, drive: Drive = Drive {}) -> Rig {
+  width = if rng.chance(0.25) { 0.0 } else { 10.0 }
+  thrusters = List.filled_by(rng.between(1, 8), _ => {
+    max_thrust = 20e3 + 180e3 * rng.float()
+    Thruster {
+      x: spread(edit rng, 50.0),
+      y: spread(edit rng, width),
+      max_thrust,
+      ramp_speed: max_thrust * (0.15 + rng.float()),
+      swivel_speed: 0.2 + rng.float(),
+    }
+  })
+
+  var rig = Rig.new(thrusters, drive)
+  for edit reading in rig.readings { reading.angle = spread(edit rng, tau) }
+  damage_at_random(edit rig, edit rng)
+  rig
+}
+
+// The ferry with up to three thrusters out, or a random vessel. Either has some thrust left.
+pub fn random_working_rig(edit rng: random.Rng) -> Rig {
+  drive = random_drive(edit rng)
+  if rng.chance(0.5) {
+    var rig = Rig.new(ferry(), drive)
+    for _ in 0..rng.below(4) { rig.readings[rng.below(4)].health = :failed }
+    return rig
+  }
+
+  loop {
+    rig = random_rig(edit rng, drive)
+    if rig.capacity() > 0.0 { return rig }
+  }
+}
+
+// The same vessel just after setup, with its thrusters rated and on up to three switchboards. Some
+// need several times the power of others for their thrust, and a few need none.
+pub fn electrified(plain: Rig, edit rng: random.Rng) -> Rig {
+  (first, count, is_even) = (rng.below(6), rng.between(1, 3), rng.chance(0.3))
+  thrusters = plain.thrusters.map(thruster => {
+    watts_a_newton = if is_even {
+      6.0
+    } else if rng.chance(0.1) {
+      0.0
+    } else {
+      2.0 + 10.0 * rng.float()
+    }
+
+    Thruster {
+      ..thruster,
+      rated_power: watts_a_newton * thruster.max_thrust,
+      switchboard: first + rng.below(count),
+    }
+  })
+
+  var rig = Rig.new(thrusters, plain.drive)
+  rig.readings = plain.readings
+  rig
+}
+
+// The same vessel just after setup, with steps that are often as coarse as setup allows. A few
+// thrusters have none.
+pub fn with_steps(plain: Rig, edit rng: random.Rng) -> Rig {
+  thrusters = plain.thrusters.map(thruster => {
+    most = min(thruster.max_thrust / 200.0, thruster.ramp_speed * plain.drive.tick_seconds / 2.0)
+    Thruster {
+      ..thruster,
+      thrust_step: match rng.below(10) {
+        0 => 0.0
+        1 => thruster.max_thrust / 1e6
+        2..=5 => most
+        else => most * (0.2 + 0.8 * rng.float())
+      },
+    }
+  })
+
+  var rig = Rig.new(thrusters, plain.drive)
+  rig.readings = plain.readings
+  rig
+}
+
+// Most budgets are well below what their thrusters could draw, and some are zero or infinite.
+pub fn ration_at_random(edit rig: Rig, edit rng: random.Rng) {
+  for board in 0..8 {
+    rig.set_budget(board, match rng.below(10) {
+      0 => 0.0
+      1 => F64.infinity()
+      else => rng.float().powi(2) * rig.draw_at(board, i => rig.capacity_of(i))
+    })
+  }
+}
+
+pub fn damage_at_random(edit rig: Rig, edit rng: random.Rng) {
+  for edit reading in rig.readings {
+    reading.health = match rng.below(6) {
+      0 => :failed
+      1 => :weakened(rng.float())
+      else => :healthy
+    }
+  }
+}
