@@ -8,7 +8,7 @@ import math { pi }
 import vectors { vec2 }
 import ./effort { Effort, Vector }
 import ./rig { Rig, wrapped }
-import ./vessels { electric_ferry, pod }
+import ./vessels { Ferry, electric_ferry, pod }
 
 // Finds the least value of a function that falls and then rises, as a convex one does.
 pub fn least_of(limit: F64, f: fn(F64) -> F64) -> F64 { f(where_least(limit, f)) }
@@ -168,15 +168,14 @@ test "the bound knows what one thruster can reach" {
 }
 
 test "the bound agrees with the figures that the owner worked out for the ferry's budgets" {
-  var rig = Rig.new(electric_ferry())
-  rig.set_budget(0, 300e3)
+  var rig = Ferry { ..electric_ferry, budget: 300e3 }.rig()
   expect greatest_sway(rig).is_near(100e3, 50.0) and greatest_turn(rig).is_near(3041.4e3, 50.0)
 
   rig.set_budget(0, 1228.8e3)
   rig.readings[3].health = :failed
   expect greatest_sway(rig).is_near(211.7e3, 50.0)
 
-  var split = Rig.new(electric_ferry(stern_switchboard: 1))
+  var split = Ferry { ..electric_ferry, stern_switchboard: 1 }.rig()
   for (watts, sway) in [(150e3, 130.8e3), (0.0, 32.9e3)] {
     split.set_budget(1, watts)
     expect greatest_sway(split).is_near(sway, 50.0)
@@ -188,7 +187,7 @@ test "the bound knows the least push that a turn forces" {
   lone = least_push(Rig.new([pod(4.0, 3.0)]), 50e3)
   expect lone.surge.is_near(-6e3, 1.0) and lone.sway.is_near(8e3, 1.0)
 
-  var rig = Rig.new(electric_ferry())
+  var rig = electric_ferry.rig()
   expect least_push(rig, 3000e3).push() == 0.0
 
   for edit reading in rig.readings[..2] { reading.health = :failed }

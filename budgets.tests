@@ -7,10 +7,10 @@ import ./effort { Effort }
 import ./report { Report }
 import ./requests { random_possible_request, random_request }
 import ./rig { Drive, Rig, expect_true_forecasts, spread }
-import ./thrust { Propulsion }
 import ./thruster { Reading, Thruster }
 import ./vessels {
-  damage_at_random, electric_ferry, electrified, pod, random_working_rig, ration_at_random,
+  Ferry, damage_at_random, electric_ferry, electrified, random_failures, random_working_rig,
+  ration_at_random, stepped_ferry,
 }
 
 // A vessel that has been under way for a while, on other budgets than it has now.
@@ -57,26 +57,16 @@ test "a request that the budgets can just cover is met to within a nudge, with n
   expect exact_count >= 290
 }
 
-// The ferry just after setup, with the shortest tick at which setup accepts steps of 500 N.
-fn coarsely_stepped_ferry(stern_switchboard: Int, response: F64) -> Rig {
-  thrusters = electric_ferry(stern_switchboard).map(pod => Thruster { ..pod, thrust_step: 500.0 })
-  for milliseconds in 1..1000 {
-    tick_seconds = F64(milliseconds) / 1e3
-    _ = Propulsion.new(thrusters, tick_seconds) catch _ { continue }
-    return Rig.new(thrusters, Drive { tick_seconds, response })
-  }
-
-  panic("setup refuses these steps at any tick")
-}
-
 test "with the coarsest steps that setup accepts, a push that the budgets can cover is reached" {
   set_time_limit(120s)
   (response, count) = each((1.0, 200), (0.5, 20), (0.1, 5))
+
+  // A step of 500 N is half of this tick's ramp.
+  drive = Drive { tick_seconds: 0.04, response }
   var rng = random.new(7)
   for _ in 0..count {
-    var rig = coarsely_stepped_ferry(rng.below(2), response)
-    for _ in 0..rng.below(3) { rig.readings[rng.below(4)].health = :failed }
-
+    (stern_switchboard, failed) = (rng.below(2), random_failures(edit rng, 2))
+    var rig = Ferry { ..stepped_ferry, stern_switchboard, failed, drive }.rig()
     request = just_possible_request(edit rig, edit rng)
     reports = rig.settle(request)
     expect_true_forecasts(reports.map(each => each.push))
@@ -160,8 +150,7 @@ fn greatest_moment_at(rig: Rig, angles: [F64], side: F64) -> F64 {
 }
 
 test "the bound on a tick's moment gives none to thrusters that have all failed" {
-  var rig = Rig.new(electric_ferry())
-  for edit reading in rig.readings { reading.health = :failed }
+  rig = Ferry { ..electric_ferry, failed: [0, 1, 2, 3] }.rig()
   expect greatest_moment_at(rig, [0.0; 4], 1.0) == 0.0
 }
 

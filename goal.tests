@@ -2,24 +2,18 @@ import random
 import ./bounds { greatest_turn, least_push }
 import ./effort { Effort }
 import ./requests { random_request }
-import ./rig { Rig, expect_true_forecasts, push_toward, spread }
-import ./vessels { electric_ferry, electrified, random_working_rig, ration_at_random, with_steps }
-
-fn ferry_without(failed: [Int]) -> Rig {
-  var rig = Rig.new(electric_ferry())
-  for i in failed { rig.readings[i].health = :failed }
-  rig
-}
-
-fn ferry_with_dead_bow() -> Rig {
-  var rig = Rig.new(electric_ferry(stern_switchboard: 1))
-  rig.set_budget(0, 0.0)
-  rig
+import ./rig { expect_true_forecasts, push_toward, spread }
+import ./vessels {
+  Ferry, electric_ferry, electrified, random_working_rig, ration_at_random, with_steps,
 }
 
 test "with no thrust at the bow, asking to go ahead in a turn doesn't drive her astern" {
-  (start, most_short) = each((ferry_without([0, 1]), 159.3e3), (ferry_with_dead_bow(), 163.3e3))
-  var rig = copy start, other = copy start
+  (vessel, most_short) = each(
+    (Ferry { ..electric_ferry, failed: [0, 1] }, 159.3e3),
+    (Ferry { ..electric_ferry, stern_switchboard: 1, budget: 0.0 }, 163.3e3),
+  )
+
+  var rig = vessel.rig(), other = vessel.rig()
   report = rig.hold(Effort { surge: 100e3, sway: 50e3, moment: 3000e3 }, seconds: 60)
   expect report.turn == :met and report.push == :given_up
   expect report.delivered.surge >= -5e3 and report.shortfall.push() <= most_short
@@ -29,21 +23,20 @@ test "with no thrust at the bow, asking to go ahead in a turn doesn't drive her 
 }
 
 test "with a stern thruster out, asking to go astern in a hard turn doesn't drive her ahead" {
-  var rig = ferry_without([3])
+  var rig = Ferry { ..electric_ferry, failed: [3] }.rig()
   report = rig.hold(Effort { surge: -100e3, sway: -50e3, moment: 8000e3 }, seconds: 60)
   expect report.turn == :met and report.shortfall.push() <= 143e3
 }
 
 test "with one thruster left, asking to go ahead in a turn doesn't drive her astern" {
-  var rig = ferry_without([1, 2, 3])
+  var rig = Ferry { ..electric_ferry, failed: [1, 2, 3] }.rig()
   report = rig.hold(Effort { surge: 100e3, moment: -300e3 }, seconds: 60)
   expect report.turn == :met and report.delivered.surge >= -3.7e3
 }
 
 test "a budget that makes her turn force more push is a shortage of power" {
-  var rig = ferry_without([0, 1])
-  (watts, is_short) = each((600e3, true), (1199e3, false))
-  rig.set_budget(0, watts)
+  (budget, is_short) = each((600e3, true), (1199e3, false))
+  var rig = Ferry { ..electric_ferry, failed: [0, 1], budget }.rig()
   expect rig.tick(Effort { surge: 100e3, sway: 50e3, moment: 3000e3 }).is_short_of_power == is_short
 }
 

@@ -3,14 +3,13 @@ import random
 import ./effort { Effort }
 import ./requests { random_request }
 import ./rig { Drive, Rig, expect_true_forecasts, spread }
-import ./vessels { ferry, pod }
+import ./vessels { Ferry, pod, random_failures }
 
 test "the moment is held on every tick while the push changes" {
   set_time_limit(120s)
   var rng = random.new(1)
   for _ in 0..100 {
-    var rig = Rig.new(ferry())
-    for _ in 0..rng.below(3) { rig.readings[rng.below(4)].health = :failed }
+    var rig = Ferry { failed: random_failures(edit rng, 2) }.rig()
     first = random_request(edit rng, 150e3)
     expect rig.hold(first).turn == :met
 
@@ -23,8 +22,7 @@ test "the moment is held on every tick while the push changes" {
 }
 
 test "a swing doesn't wait for a moment that the plan has given up" {
-  var rig = Rig.new(ferry())
-  for i in [1, 3] { rig.readings[i].health = :failed }
+  var rig = Ferry { failed: [1, 3] }.rig()
   _ = rig.tick(Effort { surge: 3e3, sway: 3e3, moment: -138e3 })
 
   report = rig.hold(Effort { moment: 7.7e3 })

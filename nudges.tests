@@ -3,8 +3,7 @@ import random
 import ./bounds { greatest_push, greatest_turn }
 import ./effort { Effort, direction_of }
 import ./rig { Drive, Rig, push_toward, spread }
-import ./thruster { Thruster }
-import ./vessels { electric_ferry, ferry, pod }
+import ./vessels { Ferry, at_the_stern, electric_ferry, stepped_ferry }
 
 test "near her limit, a nudge for more push doesn't take some away" {
   (failed_count, from, sway, least) = each(
@@ -13,8 +12,7 @@ test "near her limit, a nudge for more push doesn't take some away" {
     (1, Effort { sway: -197e3 }, -203e3, 191e3),
   )
 
-  var rig = Rig.new(ferry())
-  for i in 0..failed_count { rig.readings[3 - i].health = :failed }
+  var rig = Ferry { failed: at_the_stern(failed_count) }.rig()
   expect rig.hold(from, seconds: 60).push == :met
 
   to = Effort { ..from, sway }
@@ -69,23 +67,20 @@ fn try_a_nudge(edit rig: Rig, edit rng: random.Rng) -> Upset? {
   upset
 }
 
-type Ferry = plain | sluggish | stepped | rationed
-
-fn Ferry.rig(self) -> Rig {
-  thrust_step = if self == :stepped { 500.0 } else { 0.0 }
-  drive = Drive { response: if self == :sluggish { 0.5 } else { 1.0 } }
-  var rig = Rig.new(electric_ferry().map(pod => Thruster { ..pod, thrust_step }), drive)
-  if self == :rationed { rig.set_budget(0, 1500e3) }
-  rig
-}
+// Each kind of ferry, and how many nudges she's tried with.
+const ferries: List<(Ferry, Int)> = [
+  (electric_ferry, 2000),
+  (Ferry { ..electric_ferry, drive: Drive { response: 0.5 } }, 400),
+  (stepped_ferry, 400),
+  (Ferry { ..electric_ferry, budget: 1500e3 }, 400),
+]
 
 test "near her limit, fewer than 1 nudge in 200 takes away more than a nudge of push" {
   set_time_limit(120s)
-  (kind, is_one_out) = (each(Ferry.all), each(false, true))
+  ((vessel, count), is_one_out) = (each(ferries), each(false, true))
   var rng = random.new(1), upsets = List<Upset>()
-  while upsets.size < (if kind == :plain { 2000 } else { 400 }) {
-    var rig = kind.rig()
-    if is_one_out { rig.readings[rng.below(4)].health = :failed }
+  while upsets.size < count {
+    var rig = Ferry { ..vessel, failed: if is_one_out { [rng.below(4)] } else { [] } }.rig()
     if try_a_nudge(edit rig, edit rng) is some(upset) { upsets.push(upset) }
   }
 

@@ -1,10 +1,10 @@
 import ./effort { Effort }
 import ./rig { Rig, just_over }
 import ./thrust { Propulsion }
-import ./vessels { electric_ferry, ferry, pod }
+import ./vessels { Ferry, electric_ferry, ferry, lone_pod }
 
 test "a thruster whose rated power or switchboard is out of range is named" {
-  var thrusters = electric_ferry()
+  var thrusters = electric_ferry.thrusters()
   thrusters[2] = each(
     Thruster { ..thrusters[2], rated_power: each(-1.0, 2e12, F64.nan()) },
     Thruster { ..thrusters[2], switchboard: each(-1, 8, 256) },
@@ -14,18 +14,20 @@ test "a thruster whose rated power or switchboard is out of range is named" {
 }
 
 test "the greatest rated power and the last switchboard are accepted" {
-  var rig = Rig.new([Thruster { ..electric_ferry()[0], y: 0.0, rated_power: 1e12, switchboard: 7 }])
+  var rig = Rig.new([
+    Thruster { ..electric_ferry.thrusters()[0], y: 0.0, rated_power: 1e12, switchboard: 7 },
+  ])
   expect rig.hold(Effort { surge: 1e6 }).draws == [0.0, 0.0, 0.0, 0.0, 0.0, 0.0, 0.0, 1e12]
 }
 
 test "with no budget set, the ferry draws 747 kW for 145 kN, and 1,675 kW for 300" {
-  var rig = Rig.new(electric_ferry())
+  var rig = electric_ferry.rig()
   (sway, watts) = each((145e3, 747e3), (300e3, 1675e3))
   expect rig.hold(Effort { sway }).draws[0].is_near(watts, 1e3)
 }
 
 test "a weakened thruster keeps its curve, and a dropped one draws nothing" {
-  var rig = Rig.new(electric_ferry(stern_switchboard: 1))
+  var rig = Ferry { ..electric_ferry, stern_switchboard: 1 }.rig()
   for edit reading in rig.readings[..2] { reading.health = :weakened(0.25) }
   expect rig.hold(Effort { surge: 1e6 }).draws[0].is_near(2.0 * 75e3, 1.0)
 
@@ -33,22 +35,15 @@ test "a weakened thruster keeps its curve, and a dropped one draws nothing" {
   expect rig.tick(Effort { surge: 1e6 }).draws[1] == 0.0
 }
 
-// The bench checks the draws, the ramps and the statuses on every tick.
-fn ferry_on(watts: F64) -> Rig {
-  var rig = Rig.new(electric_ferry())
-  rig.set_budget(0, watts)
-  rig
-}
-
 test "a budget that makes no sense is refused, and the last one still holds" {
-  var rig = ferry_on(300e3)
+  var rig = Ferry { ..electric_ferry, budget: 300e3 }.rig()
   expect rig.propulsion.set_budget(0, each(F64.nan(), -1.0, -F64.infinity())) fails :bad_budget
   expect rig.propulsion.set_budget(each(8, -1), 1e6) fails :bad_switchboard
   expect rig.hold(Effort { sway: 300e3 }).draws[0].is_near(300e3, 1.0)
 }
 
 test "with a stern thruster out, the others share the budget unevenly" {
-  var rig = ferry_on(1228.8e3)
+  var rig = Ferry { ..electric_ferry, budget: 1228.8e3 }.rig()
   request = Effort { sway: 400e3 }
   before = rig.hold(request)
   expect 248e3 <= before.delivered.sway <= 256e3
@@ -60,7 +55,7 @@ test "with a stern thruster out, the others share the budget unevenly" {
 }
 
 test "staying ready gives way to a push that the budget can just cover" {
-  var rig = ferry_on(600e3)
+  var rig = Ferry { ..electric_ferry, budget: 600e3 }.rig()
   request = Effort { sway: 145e3 }
   for _ in 1..rig.ticks_in(30) { expect not rig.tick(request).is_short_of_power }
   report = rig.tick(request)
@@ -68,7 +63,7 @@ test "staying ready gives way to a push that the budget can just cover" {
 }
 
 test "a cut is obeyed at once with the heading held, and thrust ramps up when power returns" {
-  var rig = Rig.new(electric_ferry())
+  var rig = electric_ferry.rig()
   request = Effort { sway: 300e3 }
   _ = rig.hold(request)
 
@@ -85,7 +80,7 @@ test "a cut is obeyed at once with the heading held, and thrust ramps up when po
 }
 
 test "a cut that one tick's ramp can meet keeps to the ramp" {
-  var rig = Rig.new(electric_ferry())
+  var rig = electric_ferry.rig()
   request = Effort { sway: 300e3 }
   _ = rig.hold(request)
 
@@ -100,7 +95,7 @@ test "a cut that one tick's ramp can meet keeps to the ramp" {
 }
 
 test "on a small budget, the turn comes before the push" {
-  var rig = ferry_on(300e3)
+  var rig = Ferry { ..electric_ferry, budget: 300e3 }.rig()
   possible = rig.hold(Effort { sway: 200e3, moment: 2400e3 })
   expect possible.turn == :met and 71e3 <= possible.delivered.sway <= 79.4e3
 
@@ -109,7 +104,7 @@ test "on a small budget, the turn comes before the push" {
 }
 
 test "a cut on one switchboard leaves the other's thrusters to their ramps" {
-  var rig = Rig.new(electric_ferry(stern_switchboard: 1))
+  var rig = Ferry { ..electric_ferry, stern_switchboard: 1 }.rig()
   rig.set_budget(0, 1200e3)
   request = Effort { sway: 300e3 }
   _ = rig.hold(request)
@@ -134,8 +129,7 @@ test "a cut on one switchboard leaves the other's thrusters to their ramps" {
 }
 
 test "each of the eight switchboards keeps to its own budget" {
-  thruster = Thruster { ..pod(0.0, 0.0), rated_power: 600e3 }
-  var rig = Rig.new(List.filled_by(8, switchboard => Thruster { ..thruster, switchboard }))
+  var rig = Rig.new(List.filled_by(8, switchboard => Thruster { ..lone_pod, switchboard }))
   for board in 0..8 {
     rig.set_budget(board, 600e3 * (F64(board + 1) / 10.0).pow(1.5))
   }
@@ -146,7 +140,7 @@ test "each of the eight switchboards keeps to its own budget" {
 }
 
 test "thrusters that are rated at zero take no notice of a budget of zero" {
-  var rig = Rig.new(ferry()), plain = Rig.new(ferry())
+  var rig = ferry.rig(), plain = ferry.rig()
   rig.set_budget(0, 0.0)
   for _ in 0..300 {
     report = rig.tick(Effort { sway: 145e3 })
@@ -156,7 +150,7 @@ test "thrusters that are rated at zero take no notice of a budget of zero" {
 }
 
 test "a push that more power couldn't give isn't a shortage of power" {
-  var rig = ferry_on(each(2400e3, 2399e3))
+  var rig = Ferry { ..electric_ferry, budget: each(2400e3, 2399e3) }.rig()
   request = Effort { sway: 500e3 }
   for _ in 0..rig.ticks_in(30) {
     report = rig.tick(request)
@@ -169,12 +163,12 @@ test "power is short from the first tick, just when it costs more than `met` all
   share = each(0.0, 0.95, 1.05)
   request =
     each(Effort { sway: 100e3 + share * 2e3 }, Effort { moment: -3041.4e3 - share * 60.8e3 })
-  var rig = ferry_on(300e3)
+  var rig = Ferry { ..electric_ferry, budget: 300e3 }.rig()
   expect rig.tick(request).is_short_of_power == (share > 1.0)
 }
 
 test "a shortage is seen however much is asked, and not for a stick that's centered or garbled" {
-  var rig = Rig.new([Thruster { ..electric_ferry()[0], y: 0.0, max_thrust: 1.0 }])
+  var rig = Rig.new([Thruster { ..electric_ferry.thrusters()[0], y: 0.0, max_thrust: 1.0 }])
   rig.set_budget(0, each(0.0, 500e3))
   expect rig.tick(each(Effort { surge: 1e18 }, Effort { moment: 1e18 })).is_short_of_power
   expect not rig.tick(Effort { surge: each(0.0, F64.nan()) }).is_short_of_power

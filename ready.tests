@@ -3,7 +3,7 @@ import random
 import ./effort { Effort }
 import ./requests { random_request }
 import ./rig { Rig, is_close, spread }
-import ./vessels { ferry, random_working_rig }
+import ./vessels { Ferry, at_the_stern, ferry, random_working_rig }
 
 test "the pattern adds up to nothing, in any layout" {
   var rng = random.new(1)
@@ -25,7 +25,7 @@ test "the pattern adds up to nothing, in any layout" {
 }
 
 test "with the stick centered, the ferry's thrusters stand in an X and give no thrust" {
-  var rig = Rig.new(ferry())
+  var rig = ferry.rig()
   _ = rig.hold(Effort { sway: 200e3 })
   _ = rig.hold(Effort {})
   for i, degrees in [135.0, 225.0, 45.0, 315.0] {
@@ -35,7 +35,7 @@ test "with the stick centered, the ferry's thrusters stand in an X and give no t
 }
 
 test "from the ready pattern, a nudge any way is met within a second, with hardly a swing" {
-  var rig = Rig.new(ferry()), rng = random.new(2)
+  var rig = ferry.rig(), rng = random.new(2)
   _ = rig.hold(Effort { sway: 200e3 })
   _ = rig.hold(Effort {})
   ready = copy rig.readings
@@ -54,15 +54,14 @@ fn thrust_spent(edit rig: Rig, request: Effort) -> F64 {
   rig.readings.sum(reading => reading.thrust)
 }
 
-fn ready_ferry(stern_failures: Int) -> Rig {
-  var rig = Rig.new(ferry())
-  for i in 0..stern_failures { rig.readings[3 - i].health = :failed }
+fn ready_ferry(stern_failures: Size) -> Rig {
+  var rig = Ferry { failed: at_the_stern(stern_failures) }.rig()
   _ = rig.settle(Effort { sway: 200e3 })
   _ = rig.settle(Effort {})
   rig
 }
 
-fn kilonewtons_spent(stern_failures: Int, sway: F64) -> Int {
+fn kilonewtons_spent(stern_failures: Size, sway: F64) -> Int {
   var rig = ready_ferry(stern_failures)
   (thrust_spent(edit rig, Effort { sway }) / 1e3).round().to_int() else panic("thrust is finite")
 }

@@ -1,6 +1,6 @@
 import random
 import ./requests { random_request }
-import ./rig { Rig, expect_true_forecasts }
+import ./rig { expect_true_forecasts }
 import ./vessels { ferry, random_working_rig }
 
 test "what's given up is never met by waiting, and what's catching up always is" {
@@ -27,7 +27,7 @@ test "a request that's only just too much is forecast from the first tick" {
   share = each(0.0, 0.6, 0.98, 1.02, 1.4)
   expected: Outcome = if share < 1.0 { :catching_up } else { :given_up }
 
-  var rig = Rig.new(ferry())
+  var rig = ferry.rig()
   pushes = rig.settle(Effort { surge: -400e3 - share * 2e3 }).map(each => each.push)
   turns = rig.settle(Effort { moment: 12_165.5e3 + share * 60.8e3 }).map(each => each.turn)
   for outcomes in [pushes, turns] {

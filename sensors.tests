@@ -6,14 +6,10 @@ import ./effort { Effort }
 import ./requests { random_request }
 import ./rig { Drive, Rig, spread, wrapped }
 import ./thruster { Command, Reading, Thruster }
-import ./vessels { damage_at_random, ferry, pod, random_drive, random_rig }
-
-fn ferry_with_errors(thrust_error: F64, degrees: F64) -> List<Thruster> {
-  ferry().map(pod => Thruster { ..pod, thrust_error, angle_error: degrees.to_radians() })
-}
+import ./vessels { Ferry, damage_at_random, ferry, lone_pod, random_drive, random_rig }
 
 test "with the stick centered, thrust sensors that read high leave her lying still" {
-  var rig = Rig.new(ferry())
+  var rig = ferry.rig()
   for tick in 1..=rig.ticks_in(60) {
     for edit reading in rig.readings { reading.thrust += 3e3 }
     _ = rig.tick(Effort {})
@@ -23,7 +19,7 @@ test "with the stick centered, thrust sensors that read high leave her lying sti
 }
 
 test "one wild reading of thrust neither drives a thruster nor drops it" {
-  var rig = Rig.new(ferry())
+  var rig = ferry.rig()
   wild = each(0..4)
   for tick in 1..=rig.ticks_in(60) {
     if tick == 20 { rig.readings[wild].thrust = 1000e3 }
@@ -33,7 +29,7 @@ test "one wild reading of thrust neither drives a thruster nor drops it" {
 }
 
 test "the first reading after an unreadable one is believed, however wild it is" {
-  var rig = Rig.new([Thruster { ..pod(0.0, 0.0), rated_power: 600e3 }])
+  var rig = Rig.new([lone_pod])
   _ = rig.hold(Effort {}, seconds: 10)
 
   // The bench takes every reading to be readable, so this tick goes round it.
@@ -49,7 +45,7 @@ test "the first reading after an unreadable one is believed, however wild it is"
 }
 
 test "thrust sensors that read 5% low don't hold the thrusters back" {
-  var rig = Rig.new(ferry_with_errors(5e3, 0.0))
+  var rig = Ferry { thrust_error: 5e3 }.rig()
   for tick in 1..=rig.ticks_in(60) {
     for edit reading in rig.readings { reading.thrust *= 0.95 }
     report = rig.tick(Effort { surge: 360e3 })
@@ -58,7 +54,7 @@ test "thrust sensors that read 5% low don't hold the thrusters back" {
 }
 
 test "thrusters swing when their angles are read in whole degrees, 40 times a second" {
-  var rig = Rig.new(ferry_with_errors(0.0, 1.0), Drive { tick_seconds: 0.025 })
+  var rig = Ferry { angle_error: 1.0.to_radians(), drive: Drive { tick_seconds: 0.025 } }.rig()
   for tick in 1..=rig.ticks_in(60) {
     for edit reading in rig.readings {
       reading.angle = reading.angle.to_degrees().round().floor_mod(360.0).to_radians()
@@ -74,7 +70,8 @@ test "thrusters swing when their angles are read in whole degrees, 40 times a se
 }
 
 test "commands don't run away from drives that do nothing" {
-  var rig = Rig.new(ferry_with_errors(5e3, 1.0), Drive { response: 0.0 })
+  drive = Drive { response: 0.0 }
+  var rig = Ferry { thrust_error: 5e3, angle_error: 1.0.to_radians(), drive }.rig()
   for _ in 0..rig.ticks_in(60) {
     _ = rig.tick(Effort { sway: 400e3 })
     expect rig.readings.all(reading => reading.angle == 0.0 and reading.thrust == 0.0)

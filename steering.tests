@@ -5,7 +5,10 @@ import ./effort { direction_of }
 import ./requests { random_possible_request, random_request }
 import ./rig { Rig, is_close, wrapped }
 import ./thruster { Thruster }
-import ./vessels { electric_ferry, electrified, ferry, pod, random_working_rig, ration_at_random }
+import ./vessels {
+  Ferry, at_the_stern, electric_ferry, electrified, ferry, pod, random_working_rig,
+  ration_at_random,
+}
 
 const nudge_newtons = 0.02 * 400e3
 
@@ -45,7 +48,7 @@ fn random_nudge(edit rng: random.Rng, newtons: F64) -> Effort {
 const idling_push = Effort { surge: 85e3, sway: 85e3 }
 
 test "circling the stick where a thruster is idle doesn't spin it, and every request is met" {
-  var rig = Rig.new(ferry())
+  var rig = ferry.rig()
   _ = rig.hold(idling_push)
   circle = List.filled_by(36, i => {
     offset = direction_of(F64(i) / 12.0 * tau) * (0.9 * nudge_newtons)
@@ -61,10 +64,8 @@ test "circling the stick where a thruster is idle doesn't spin it, and every req
 }
 
 // Returns how far each of 400 nudges swung the thrusters, from requests of up to `size` each way.
-fn nudge_swings(failed_count: Int, size: F64) -> List<F64> {
-  var rng = random.new(1), rig = Rig.new(ferry())
-  for i in 0..failed_count { rig.readings[3 - i].health = :failed }
-
+fn nudge_swings(failed_count: Size, size: F64) -> List<F64> {
+  var rng = random.new(1), rig = Ferry { failed: at_the_stern(failed_count) }.rig()
   List.filled_by(400, _ => {
     request = random_request(edit rng, size * rig.capacity())
     _ = rig.hold(request, seconds: 20)
@@ -83,14 +84,14 @@ test "near and beyond the limits, 99 nudges in 100 still don't" {
 }
 
 test "just after setup, a nudge leaves the thrusters near where they were" {
-  var rig = Rig.new(ferry())
+  var rig = ferry.rig()
   size = each(0.9, -0.9) * nudge_newtons
   request = each(Effort {}, Effort { surge: size }, Effort { sway: size })
   expect degrees_swept(edit rig, [request], 30) <= 10.001
 }
 
 test "just after setup, a small turn is met without a large swing" {
-  var rig = Rig.new(ferry())
+  var rig = ferry.rig()
   request = Effort { moment: each(100e3, -100e3) }
   expect degrees_swept(edit rig, [request], 30) <= 40.001
 
@@ -99,7 +100,7 @@ test "just after setup, a small turn is met without a large swing" {
 }
 
 test "just after setup, a sideways push that creeps up isn't given up from 10 kN on" {
-  var rig = Rig.new(ferry())
+  var rig = ferry.rig()
   (step, side) = (each(50, 1000), each(1.0, -1.0))
   for newtons in 0..=60_000 by step {
     report = rig.tick(Effort { sway: side * F64(newtons) })
@@ -108,8 +109,7 @@ test "just after setup, a sideways push that creeps up isn't given up from 10 kN
 }
 
 test "a move of the stick before any thruster is working doesn't count as its first" {
-  var rig = Rig.new(ferry())
-  for edit reading in rig.readings { reading.health = :failed }
+  var rig = Ferry { failed: [0, 1, 2, 3] }.rig()
   _ = rig.tick(Effort { sway: 60e3 })
 
   for edit reading in rig.readings { reading.health = :healthy }
@@ -239,7 +239,7 @@ test "a slow nudge doesn't walk one thruster round when a swing of the others wo
 }
 
 test "a nudge that would take a half turn is reported, and a firmer request gets the turn" {
-  var rig = Rig.new(ferry())
+  var rig = ferry.rig()
   expect rig.hold(Effort { surge: -0.9 * nudge_newtons }).push == :given_up
 
   request = Effort { surge: -1.1 * nudge_newtons }
@@ -248,7 +248,7 @@ test "a nudge that would take a half turn is reported, and a firmer request gets
 
 // Her thrusters are idle and point ahead, as at setup, but the stick has made its first move.
 fn restarted_ferry() -> Rig {
-  var rig = Rig.new(ferry())
+  var rig = ferry.rig()
   at_setup = copy rig.readings
   _ = rig.tick(Effort { surge: nudge_newtons + 1.0 })
   for edit reading in rig.readings { reading.health = :failed }
@@ -258,7 +258,7 @@ fn restarted_ferry() -> Rig {
 }
 
 test "once the leashes have been let out, the stick has its whole play again" {
-  var rig = each(Rig.new(ferry()), restarted_ferry())
+  var rig = each(ferry.rig(), restarted_ferry())
   request = Effort { surge: 7e3, moment: -200e3 }
   expect degrees_swept(edit rig, [request], 30) > 10.001
 
@@ -267,19 +267,18 @@ test "once the leashes have been let out, the stick has its whole play again" {
 }
 
 test "a firm move of the stick isn't given up in part, to save less swing than it's allowed" {
-  var rig = each(Rig.new(ferry()), restarted_ferry())
+  var rig = each(ferry.rig(), restarted_ferry())
   rig.readings[3].health = :failed
   expect rig.hold(Effort { sway: 30e3 }).push == :met
 }
 
 test "the heading isn't given up to save a swing" {
-  var rig = Rig.new(ferry())
-  for i in 1..4 { rig.readings[i].health = :failed }
+  var rig = Ferry { failed: [1, 2, 3] }.rig()
   for side in [1.0, -1.0] { expect rig.hold(Effort { moment: side * 30e3 }).turn == :met }
 }
 
 test "a failure frees the others to take up the best plan" {
-  var rig = Rig.new(ferry()), fresh = Rig.new(ferry())
+  var rig = ferry.rig(), fresh = ferry.rig()
   request = Effort { sway: 80e3 }
   _ = rig.hold(request)
   rig.readings[3].health = :failed
@@ -311,7 +310,7 @@ test "with the stick held, noisy sensors don't move the thrusters or raise an al
 }
 
 test "a budget that wobbles by a few percent doesn't swing the ferry's thrusters past 40 degrees" {
-  var rig = Rig.new(electric_ferry())
+  var rig = electric_ferry.rig()
   request = Effort { sway: 400e3 }
   rig.set_budget(0, 1200e3)
   _ = rig.hold(request)
@@ -371,7 +370,7 @@ test "on any vessel, budgets that wobble by 3% either way keep the thrusters on 
 }
 
 test "as a budget creeps down, staying ready and calm never cost more than a nudge" {
-  var rig = Rig.new(electric_ferry(stern_switchboard: 1))
+  var rig = Ferry { ..electric_ferry, stern_switchboard: 1 }.rig()
   request = Effort { sway: 200e3 }
   _ = rig.hold(request)
   for step in reverse 0..100 {
@@ -382,8 +381,7 @@ test "as a budget creeps down, staying ready and calm never cost more than a nud
 }
 
 test "with no power at all the thrusters stay put, and a move of the stick isn't its first" {
-  var rig = Rig.new(electric_ferry())
-  rig.set_budget(0, 0.0)
+  var rig = Ferry { ..electric_ferry, budget: 0.0 }.rig()
   expect degrees_swept(edit rig, [Effort { sway: 60e3 }], 5) == 0.0
 
   rig.set_budget(0, 300e3)

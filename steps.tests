@@ -4,17 +4,12 @@ import ./report { Outcome }
 import ./requests { random_possible_request, random_request }
 import ./rig { Drive, Rig, expect_true_forecasts, just_over }
 import ./vessels {
-  electric_ferry, electrified, pod, random_working_rig, ration_at_random, with_steps,
+  Ferry, at_the_stern, electric_ferry, electrified, lone_pod, pod, random_working_rig,
+  ration_at_random, stepped_ferry, with_steps,
 }
 
 // The bench checks the limits, the ramps, the budgets and the report on every tick.
-fn ferry_in_steps(thrust_step: F64 = 500.0) -> List<Thruster> {
-  electric_ferry().map(pod => Thruster { ..pod, thrust_step })
-}
-
-fn lone_rig(thrust_step: F64) -> Rig {
-  Rig.new([Thruster { ..pod(0.0, 0.0), rated_power: 600e3, thrust_step }])
-}
+fn lone_rig(thrust_step: F64) -> Rig { Rig.new([Thruster { ..lone_pod, thrust_step }]) }
 
 fn thrusts(rig: Rig) -> List<F64> { rig.commands.map(command => command.thrust) }
 
@@ -34,7 +29,7 @@ test "a thrust goes to the nearest step, and the shortfall is measured from ther
 }
 
 test "a sideways push is in whole steps on every tick, and the report describes those" {
-  var rig = Rig.new(ferry_in_steps())
+  var rig = stepped_ferry.rig()
   for _ in 1..rig.ticks_in(30) {
     _ = rig.tick(sideways)
     expect is_on_steps(rig, 500.0)
@@ -47,7 +42,7 @@ test "a sideways push is in whole steps on every tick, and the report describes 
 }
 
 test "the others take over in whole steps from a thruster that fails, and then come to rest" {
-  var rig = Rig.new(ferry_in_steps())
+  var rig = stepped_ferry.rig()
   _ = rig.hold(sideways)
   rig.readings[3].health = :failed
   report = rig.hold(sideways)
@@ -61,7 +56,7 @@ test "the others take over in whole steps from a thruster that fails, and then c
 }
 
 test "each thruster has its own step, or none" {
-  var thrusters = electric_ferry()
+  var thrusters = electric_ferry.thrusters()
   for i, step in [500.0, 250.0, 100.0, 0.0] { thrusters[i].thrust_step = step }
 
   var rig = Rig.new(thrusters)
@@ -71,7 +66,7 @@ test "each thruster has its own step, or none" {
 }
 
 test "steps that divide the ramp don't slow it" {
-  var rig = Rig.new(ferry_in_steps())
+  var rig = stepped_ferry.rig()
   for tick in 1..=100 {
     _ = rig.tick(Effort { surge: 500e3 })
     expect thrusts(rig) == List.filled(4, 2_500.0 * F64(min(tick, 40)))
@@ -171,9 +166,8 @@ test "a lagging drive whose step is half a ramp keeps its pace, if its error cov
 
 test "thrusts are rounded down just when the nearest steps would be over their budget" {
   // 10,300 N each would draw 79.3 kW, and 10,500 N would draw 81.7 kW.
-  (watts, thrust) = each((80e3, 10_000.0), (82e3, 10_500.0))
-  var rig = Rig.new(ferry_in_steps())
-  rig.set_budget(0, watts)
+  (budget, thrust) = each((80e3, 10_000.0), (82e3, 10_500.0))
+  var rig = Ferry { ..stepped_ferry, budget }.rig()
   _ = rig.hold(Effort { surge: 41_200.0 })
   for _ in 0..10 {
     report = rig.tick(Effort { surge: 41_200.0 })
@@ -182,7 +176,7 @@ test "thrusts are rounded down just when the nearest steps would be over their b
 }
 
 test "a thruster that draws nothing, or is on another switchboard, keeps its nearest step" {
-  thruster = Thruster { ..pod(0.0, 0.0), rated_power: 600e3, thrust_step: 500.0 }
+  thruster = Thruster { ..lone_pod, thrust_step: 500.0 }
   other = each(Thruster { ..thruster, rated_power: 0.0 }, Thruster { ..thruster, switchboard: 1 })
   var rig = Rig.new([thruster, other])
 
@@ -193,7 +187,7 @@ test "a thruster that draws nothing, or is on another switchboard, keeps its nea
 }
 
 test "a cut is obeyed at once in whole steps, and then the thrusts hold still" {
-  var rig = Rig.new(ferry_in_steps())
+  var rig = stepped_ferry.rig()
   request = Effort { sway: 300e3 }
   _ = rig.hold(request)
 
@@ -224,8 +218,7 @@ test "a budget gets nothing until it covers a whole step" {
 }
 
 test "a budget that a ramp down can meet only between steps gets the step below" {
-  thruster = Thruster { ..pod(0.0, 0.0), rated_power: 600e3, thrust_step: 400.0 }
-  var rig = Rig.new([thruster])
+  var rig = lone_rig(400.0)
   request = Effort { surge: 100e3 }
   _ = rig.hold(request)
 
@@ -238,7 +231,7 @@ test "a budget that a ramp down can meet only between steps gets the step below"
 }
 
 test "no more thrusters fall past their ramps than their budget calls for" {
-  var rig = Rig.new(ferry_in_steps(400.0))
+  var rig = Ferry { ..stepped_ferry, thrust_step: 400.0 }.rig()
   request = Effort { surge: 400e3 }
   _ = rig.hold(request)
 
@@ -287,8 +280,8 @@ test "calm and rounding together never leave a possible push more than a nudge s
   set_time_limit(120s)
   var rng = random.new(2), calm_count = 0
   for _ in 0..1500 {
-    var rig = Rig.new(ferry_in_steps(), Drive { tick_seconds: 3.0 })
-    rig.readings[rng.below(4)].health = :failed
+    var rig =
+      Ferry { ..stepped_ferry, failed: [rng.below(4)], drive: Drive { tick_seconds: 3.0 } }.rig()
 
     // Just after setup is when the most is given up for calm.
     report = rig.hold(random_request(edit rng, 0.02 * rig.capacity()))
@@ -300,7 +293,7 @@ test "calm and rounding together never leave a possible push more than a nudge s
 }
 
 test "steps don't swing the thrusters for a push that's still within a nudge" {
-  var rig = Rig.new(ferry_in_steps())
+  var rig = stepped_ferry.rig()
   expect rig.hold(Effort { surge: -7_900.0 }).push == :given_up
   expect rig.commands.all(command => command.angle.abs() <= 10.001.to_radians())
 }
@@ -321,22 +314,16 @@ test "with steps, a request that's possible is met to within a nudge" {
   }
 }
 
-// The bow starboard thruster is failed, and all four share 1,100 kW.
-fn hard_pressed_rig(tick_seconds: F64) -> Rig {
-  var rig = Rig.new(ferry_in_steps(), Drive { tick_seconds })
-  rig.readings[1].health = :failed
-  rig.set_budget(0, 1100e3)
-  rig
-}
-
 test "a step of a whole tick's ramp is refused, and one of half a ramp doesn't stall her" {
-  expect hard_pressed_rig(0.02) fails :bad_thruster(0)
+  hard_pressed = Ferry { ..stepped_ferry, failed: [1], budget: 1100e3 }
+  expect Ferry { ..hard_pressed, drive: Drive { tick_seconds: 0.02 } }.rig() fails :bad_thruster(0)
 
-  var rig = hard_pressed_rig(0.04)
+  var rig = Ferry { ..hard_pressed, drive: Drive { tick_seconds: 0.04 } }.rig()
   report = rig.hold(Effort { surge: -160e3, moment: -4200e3 }, seconds: 60)
   expect report.push == :met and report.turn == :met
 
-  var lagging = Rig.new(ferry_in_steps(), Drive { tick_seconds: 0.04, response: 0.1 })
+  drive = Drive { tick_seconds: 0.04, response: 0.1 }
+  var lagging = Ferry { ..stepped_ferry, drive }.rig()
   expect lagging.hold(Effort { surge: 200e3 }, seconds: 60).push == :met
 }
 
@@ -380,9 +367,7 @@ test "a miss that's a whole number of steps, and exactly a nudge or just `met`, 
   // One thruster gives the turn. With both stern ones out that takes 4 kN, which is a nudge. With
   // one out it takes 1.5 kN, which is what `met` allows.
   (failed_count, moment) = each((2, 100e3), (1, each(14e3, 15e3, 16e3, 17e3)))
-  var rig = Rig.new(ferry_in_steps())
-  for i in 0..failed_count { rig.readings[3 - i].health = :failed }
-
+  var rig = Ferry { ..stepped_ferry, failed: at_the_stern(failed_count) }.rig()
   reports = List.filled_by(rig.ticks_in(60), _ => rig.tick(Effort { moment }))
   expect_true_forecasts(reports.map(each => each.push))
   expect reports[reports.size - 1].turn == :met
@@ -391,15 +376,13 @@ test "a miss that's a whole number of steps, and exactly a nudge or just `met`, 
 // Round numbers put a miss exactly on a limit, where the last digit of a sum could decide it.
 test "in round steps, what's said of a round request comes true, and never changes" {
   set_time_limit(120s)
-  (step, failed) = (each(500.0, 250.0), each(List<Int>(), [3], [2, 3], [1, 2], [1, 2, 3]))
-  var start = Rig.new(ferry_in_steps(step), Drive { tick_seconds: 0.25 })
-  for i in failed { start.readings[i].health = :failed }
-
+  (thrust_step, failed) = (each(500.0, 250.0), each(List<Int>(), [3], [2, 3], [1, 2], [1, 2, 3]))
+  vessel = Ferry { ..stepped_ferry, thrust_step, failed, drive: Drive { tick_seconds: 0.25 } }
   for count in -60..=60 {
     size = F64(count)
     turns = [1e3, 5e3].map(unit => Effort { moment: unit * size })
     for request in turns + [Effort { surge: 250.0 * size }, Effort { sway: 250.0 * size }] {
-      var rig = copy start
+      var rig = vessel.rig()
       reports = rig.settle(request) + List.filled_by(5, _ => rig.tick(request))
       expect_true_forecasts(reports.map(each => each.push))
       expect_true_forecasts(reports.map(each => each.turn))

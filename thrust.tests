@@ -4,12 +4,14 @@ import ./requests { random_request }
 import ./rig { Rig, blank_commands, is_close }
 import ./thruster { Health }
 import ./vessels {
-  damage_at_random, electrified, ferry, pod, random_working_rig, ration_at_random, with_steps,
+  Ferry, damage_at_random, electrified, ferry, lone_pod, pod, random_working_rig, ration_at_random,
+  with_steps,
 }
 
 test "a setup that makes no sense is refused" {
   expect Propulsion.new([], 0.1) fails :no_thrusters
-  expect Propulsion.new(ferry(), each(0.0, -0.1, F64.nan(), F64.infinity())) fails :bad_tick_length
+  seconds = each(0.0, -0.1, F64.nan(), F64.infinity())
+  expect Propulsion.new(ferry.thrusters(), seconds) fails :bad_tick_length
 }
 
 test "a thruster that makes no sense is named" {
@@ -27,7 +29,7 @@ test "a thruster that makes no sense is named" {
 }
 
 test "a thruster whose sensor error is out of range is named" {
-  var thrusters = ferry()
+  var thrusters = ferry.thrusters()
   thrusters[2] = each(
     Thruster { ..thrusters[2], thrust_error: each(-1.0, 100_001.0, F64.nan()) },
     Thruster { ..thrusters[2], angle_error: each(-0.01, 0.51, F64.nan()) },
@@ -37,13 +39,13 @@ test "a thruster whose sensor error is out of range is named" {
 }
 
 test "the greatest sensor errors are accepted" {
-  var thrusters = ferry()
+  var thrusters = ferry.thrusters()
   thrusters[2] = Thruster { ..thrusters[2], thrust_error: 100e3, angle_error: 0.5 }
   expect Propulsion.new(thrusters, 0.1).thrusters == thrusters
 }
 
 fn ferry_with_third_step(thrust_step: F64) -> List<Thruster> {
-  var thrusters = ferry()
+  var thrusters = ferry.thrusters()
   thrusters[2].thrust_step = thrust_step
   thrusters
 }
@@ -81,21 +83,21 @@ test "a step isn't blamed for a tick that makes no sense" {
 }
 
 test "a tick with arrays of the wrong size is refused, and gives no commands" {
-  var rig = Rig.new(ferry()), commands = blank_commands(4)
+  var rig = ferry.rig(), commands = blank_commands(4)
   expect rig.propulsion.tick(Effort {}, rig.readings[..3], edit commands) fails :wrong_count
   expect rig.propulsion.tick(Effort {}, rig.readings, edit commands[..3]) fails :wrong_count
   expect commands == blank_commands(4)
 }
 
 test "a request is unreadable just when a part of it is NaN or beyond 1e18" {
-  var rig = Rig.new(ferry())
+  var rig = ferry.rig()
   number = each(F64.nan(), -F64.infinity(), 1.000001e18, 1e18, -1e18)
   request = each(Effort { surge: number }, Effort { sway: number }, Effort { moment: number })
   expect rig.tick(request).is_request_unreadable == (number.abs() != 1e18)
 }
 
 test "a request is caught up with, and then met" {
-  var rig = Rig.new(ferry())
+  var rig = ferry.rig()
   request = Effort { surge: -50e3, sway: 200e3, moment: 1e6 }
   first = rig.tick(request)
   expect first.push == :catching_up and first.turn == :catching_up
@@ -105,7 +107,7 @@ test "a request is caught up with, and then met" {
 }
 
 test "full ahead and full astern use all the thrust" {
-  var rig = Rig.new(ferry())
+  var rig = ferry.rig()
   way = each(1.0, -1.0)
   report = rig.hold(Effort { surge: way * 1e9 })
   expect is_close(report.delivered, Effort { surge: way * 400e3 }, 50.0)
@@ -113,7 +115,7 @@ test "full ahead and full astern use all the thrust" {
 }
 
 test "a thruster swings the shorter way, however many turns its reading has" {
-  var rig = Rig.new(ferry())
+  var rig = ferry.rig()
   start = each(-4.0, 0.0, 6.0) * pi + 0.9 * pi
   for edit reading in rig.readings { reading.angle = start }
   _ = rig.hold(Effort { sway: -1e6 })
@@ -121,7 +123,7 @@ test "a thruster swings the shorter way, however many turns its reading has" {
 }
 
 test "the others take over from a stern thruster that fails" {
-  var rig = Rig.new(ferry())
+  var rig = ferry.rig()
   request = Effort { sway: 160e3 }
   _ = rig.hold(request)
 
@@ -135,7 +137,7 @@ test "the others take over from a stern thruster that fails" {
 }
 
 test "a thruster that fails on a tick with a garbled request is dropped, and the others carry on" {
-  var rig = Rig.new(ferry())
+  var rig = ferry.rig()
   request = Effort { sway: 145e3 }
   _ = rig.hold(request)
   rig.readings[3].health = :failed
@@ -153,8 +155,7 @@ test "a thruster that fails on a tick with a garbled request is dropped, and the
 }
 
 test "with too little thrust, the heading is held and the push is given up" {
-  var rig = Rig.new(ferry())
-  rig.readings[3].health = :failed
+  var rig = Ferry { failed: [3] }.rig()
   report = rig.hold(Effort { sway: 300e3 })
   expect report.turn == :met and report.delivered.moment.abs() < 100.0
   expect report.push == :given_up and 200e3 < report.delivered.sway < 230e3
@@ -162,7 +163,7 @@ test "with too little thrust, the heading is held and the push is given up" {
 }
 
 test "a turn that's out of reach gets all the thrust, and is reported" {
-  var rig = Rig.new(ferry())
+  var rig = ferry.rig()
   report = rig.hold(Effort { sway: 100e3, moment: 20e6 })
   expect report.turn == :given_up and report.push == :given_up
   expect report.delivered.moment.is_near(400e3 * 30.0.hypot(5.0), 1e3)
@@ -193,7 +194,7 @@ test "a thruster with no lever comes back after its share has faded to next to n
 }
 
 test "a thruster that's weakened to nothing is still working, so it ramps up from nothing" {
-  var rig = Rig.new([Thruster { ..pod(0.0, 0.0), rated_power: 600e3 }])
+  var rig = Rig.new([lone_pod])
   request = Effort { surge: 100e3 }
   rig.readings[0] = Reading { angle: 0.0, thrust: 50e3, health: :weakened(0.0) }
   expect rig.tick(request).push == :given_up
@@ -204,7 +205,7 @@ test "a thruster that's weakened to nothing is still working, so it ramps up fro
 }
 
 test "with every thruster failed, everything is given up" {
-  var rig = Rig.new(ferry())
+  var rig = ferry.rig()
   for edit reading in rig.readings { reading.health = each(Health.failed, Health.weakened(0.0)) }
   report = rig.tick(Effort { sway: 1.0, moment: 1.0 })
   expect report.delivered == Effort {} and report.push == :given_up and report.turn == :given_up
@@ -212,7 +213,7 @@ test "with every thruster failed, everything is given up" {
 }
 
 test "a thruster with a broken sensor is dropped, and the others carry on" {
-  var rig = Rig.new(ferry()), commands = blank_commands(4)
+  var rig = ferry.rig(), commands = blank_commands(4)
   _ = rig.hold(Effort { sway: 100e3 })
   last_angle = rig.readings[0].angle
 
@@ -229,7 +230,7 @@ test "a thruster with a broken sensor is dropped, and the others carry on" {
 
 // This holds even for a setup that gives no errors.
 test "a thrust sensor that's always off by less than a tick's ramp does no harm" {
-  var rig = Rig.new(ferry())
+  var rig = ferry.rig()
   error = each(2e3, -2e3)
   for request in [Effort { sway: 200e3 }, Effort {}] {
     for _ in 0..rig.ticks_in(60) {

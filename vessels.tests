@@ -10,18 +10,52 @@ pub fn pod(x: F64, y: F64) -> Thruster {
   Thruster { x, y, max_thrust: 100e3, ramp_speed: 25e3, swivel_speed: tau / 24.0 }
 }
 
-// Two thrusters at the bow, and then two at the stern.
-pub fn ferry() -> List<Thruster> {
-  [pod(30.0, -5.0), pod(30.0, 5.0), pod(-30.0, -5.0), pod(-30.0, 5.0)]
+// One thruster at the center, which is rated as the electric ferry's are.
+pub const lone_pod = Thruster { ..pod(0.0, 0.0), rated_power: 600e3 }
+
+// The ferry has two thrusters at the bow and then two at the stern, with the port one first. This
+// is all that tests vary about her.
+pub data Ferry {
+  rated_power: F64 = 0.0,
+  thrust_step: F64 = 0.0,
+  thrust_error: F64 = 0.0,
+  angle_error: F64 = 0.0,
+  // The bow's thrusters are on switchboard 0, and `budget` is that one's.
+  stern_switchboard: Int = 0,
+  budget: F64? = none,
+  failed: List<Int> = [],
+  drive: Drive = Drive {},
 }
 
-// The ferry with each thruster rated at 600 kW. The bow's are on switchboard 0.
-pub fn electric_ferry(stern_switchboard: Int = 0) -> List<Thruster> {
-  ferry().map(pod => Thruster {
-    ..pod,
-    rated_power: 600e3,
-    switchboard: if pod.x < 0.0 { stern_switchboard } else { 0 },
+pub const ferry = Ferry {}
+pub const electric_ferry = Ferry { rated_power: 600e3 }
+pub const stepped_ferry = Ferry { ..electric_ferry, thrust_step: 500.0 }
+
+// None, one or both of the stern's thrusters, beginning with the starboard one.
+pub fn at_the_stern(count: Size) -> List<Int> { List.filled_by(count, i => 3 - i) }
+
+pub fn Ferry.thrusters(self) -> List<Thruster> {
+  [(30.0, -5.0), (30.0, 5.0), (-30.0, -5.0), (-30.0, 5.0)].map(((x, y)) => Thruster {
+    ..pod(x, y),
+    rated_power: @rated_power,
+    thrust_step: @thrust_step,
+    thrust_error: @thrust_error,
+    angle_error: @angle_error,
+    switchboard: if x < 0.0 { @stern_switchboard } else { 0 },
   })
+}
+
+// Puts her on the bench, just after setup.
+pub fn Ferry.rig(self) -> Rig {
+  var rig = Rig.new(@thrusters(), @drive)
+  if @budget is some(watts) { rig.set_budget(0, watts) }
+  for i in @failed { rig.readings[i].health = :failed }
+  rig
+}
+
+// Up to `most` of the ferry's thrusters.
+pub fn random_failures(edit rng: random.Rng, most: Int) -> List<Int> {
+  List.filled_by(rng.below(most + 1), _ => rng.below(4))
 }
 
 // A tick of 0.03 to 3 seconds, and drives that may be sluggish.
@@ -57,9 +91,7 @@ pub fn random_rig(edit rng: random.Rng, drive: Drive = Drive {}) -> Rig {
 pub fn random_working_rig(edit rng: random.Rng) -> Rig {
   drive = random_drive(edit rng)
   if rng.chance(0.5) {
-    var rig = Rig.new(ferry(), drive)
-    for _ in 0..rng.below(4) { rig.readings[rng.below(4)].health = :failed }
-    return rig
+    return Ferry { drive, failed: random_failures(edit rng, 3) }.rig()
   }
 
   loop {
