@@ -1,25 +1,49 @@
 import random
 import ./requests { random_request }
-import ./rig { expect_true_forecasts }
-import ./vessels { ferry, random_working_rig }
+import ./rig { Rig, expect_true_forecasts }
+import ./vessels { electrified, ferry, random_working_rig, ration_at_random, with_steps }
 
-test "what's given up is never met by waiting, and what's catching up always is" {
-  set_time_limit(120s)
-  var rng = random.new(each(0..2)), met_count = 0, given_up_count = 0
-  for _ in 0..300 {
-    var rig = random_working_rig(edit rng)
-    for _ in 0..3 {
-      size = rng.float().powi(3) * rig.capacity()
-      reports = rig.settle(rig.fitted(random_request(edit rng, size)))
-      for outcomes in [reports.map(each => each.push), reports.map(each => each.turn)] {
-        expect_true_forecasts(outcomes)
-        if outcomes.has(:catching_up) { met_count += 1 }
-        if outcomes.has(:given_up) { given_up_count += 1 }
-      }
+// Holds three random requests in turn, and expects true forecasts of each one's push and turn.
+// Returns the first thing that was said of each, other than `met`.
+fn try_forecasts(edit rig: Rig, edit rng: random.Rng, is_rationed: Bool = false) -> List<Outcome> {
+  var forecasts = List<Outcome>()
+  for _ in 0..3 {
+    if is_rationed { ration_at_random(edit rig, edit rng) }
+
+    size = rng.float().powi(3) * rig.capacity()
+    reports = rig.settle(rig.fitted(random_request(edit rng, size)))
+    for outcomes in [reports.map(each => each.push), reports.map(each => each.turn)] {
+      expect_true_forecasts(outcomes)
+      if outcomes.first_where(each => each != :met) is some(forecast) { forecasts.push(forecast) }
     }
   }
 
-  expect met_count >= 300 and given_up_count >= 150
+  forecasts
+}
+
+test "what's given up is never met by waiting, and what's catching up always is" {
+  set_time_limit(120s)
+  var rng = random.new(each(0..2)), forecasts = List<Outcome>()
+  for _ in 0..300 {
+    var rig = random_working_rig(edit rng)
+    forecasts += try_forecasts(edit rig, edit rng)
+  }
+
+  expect forecasts.count(each => each == :catching_up) >= 300
+  expect forecasts.count(each => each == :given_up) >= 150
+}
+
+test "with steps, what's given up is never met by waiting, and what's catching up always is" {
+  set_time_limit(120s)
+  is_rationed = each(false, true)
+  var rng = random.new(1), forecasts = List<Outcome>()
+  for _ in 0..200 {
+    var rig = with_steps(electrified(random_working_rig(edit rng), edit rng), edit rng)
+    forecasts += try_forecasts(edit rig, edit rng, is_rationed)
+  }
+
+  expect forecasts.count(each => each == :catching_up) >= 200
+  expect forecasts.count(each => each == :given_up) >= 100
 }
 
 test "a request that's only just too much is forecast from the first tick" {

@@ -6,7 +6,7 @@ import ./effort { Effort }
 import ./requests { random_request }
 import ./rig { Drive, Rig, spread, wrapped }
 import ./thruster { Command, Reading, Thruster }
-import ./vessels { Ferry, damage_at_random, ferry, lone_pod, random_drive, random_rig }
+import ./vessels { Ferry, damage_at_random, ferry, lone_pod, random_drive, random_rig, refitted }
 
 test "with the stick centered, thrust sensors that read high leave her lying still" {
   var rig = ferry.rig()
@@ -85,15 +85,11 @@ test "commands don't run away from drives that do nothing" {
 fn random_rig_with_errors(edit rng: random.Rng) -> Rig {
   drive = Drive { ..random_drive(edit rng), response: 1.0 }
   plain = random_rig(edit rng, drive)
-  thrusters = plain.thrusters.map(thruster => Thruster {
+  refitted(plain, thruster => Thruster {
     ..thruster,
     thrust_error: thruster.max_thrust * random_share(edit rng),
     angle_error: 0.5 * random_share(edit rng),
   })
-
-  var rig = Rig.new(thrusters, drive)
-  rig.readings = plain.readings
-  rig
 }
 
 // From 0 to 1. It's mostly small, and often at either end.

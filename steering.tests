@@ -153,10 +153,16 @@ test "on any vessel, the first possible request past a nudge is met, however the
 // A nudge that's about to be given to thrusters that have settled.
 type Trial { rig: Rig, from: Effort, to: Effort }
 
-// The stick begins at any load up to well past the limits, or hasn't been touched since setup.
-fn random_trial(edit rng: random.Rng) -> Trial {
+// The stick begins at any load up to well past the limits. With no budgets, it may instead be
+// untouched since setup.
+fn random_trial(edit rng: random.Rng, is_rationed: Bool = false) -> Trial {
   var rig = random_working_rig(edit rng), from = Effort {}
-  is_touched = rng.chance(0.8)
+  if is_rationed {
+    rig = electrified(rig, edit rng)
+    ration_at_random(edit rig, edit rng)
+  }
+
+  is_touched = is_rationed or rng.chance(0.8)
   if is_touched {
     from = rig.fitted(random_request(edit rng, 0.7 * rng.float().powi(2) * rig.capacity()))
   }
@@ -323,21 +329,11 @@ test "a budget that wobbles by a few percent doesn't swing the ferry's thrusters
   expect degrees <= 40.0
 }
 
-fn rationed_trial(edit rng: random.Rng) -> Trial {
-  var rig = electrified(random_working_rig(edit rng), edit rng)
-  ration_at_random(edit rig, edit rng)
-  from = rig.fitted(random_request(edit rng, 0.7 * rng.float().powi(2) * rig.capacity()))
-  to = from.plus(rig.fitted(random_nudge(edit rng, 0.02 * rig.capacity())))
-  if nudges_in(from, rig) <= 1.0 < nudges_in(to, rig) { _ = rig.tick(to) }
-  _ = rig.settle(from)
-  Trial { rig, from, to }
-}
-
 test "within any budgets, a nudge swings past 40 degrees only if it has to" {
   set_time_limit(120s)
   var rng = random.new(6), excused_count = 0
   for _ in 0..300 {
-    trial = rationed_trial(edit rng)
+    trial = random_trial(edit rng, is_rationed: true)
     degrees = trial.degrees(1)
     if degrees <= 40.001 { continue }
 
@@ -353,7 +349,7 @@ test "on any vessel, budgets that wobble by 3% either way keep the thrusters on 
   set_time_limit(120s)
   var rng = random.new(7)
   for _ in 0..200 {
-    trial = rationed_trial(edit rng)
+    trial = random_trial(edit rng, is_rationed: true)
     var rig = copy trial.rig
     degrees = degrees_swept_while(edit rig, rig.ticks_in(20), (edit swept, tick) => {
       if tick % 5 == 0 {

@@ -5,7 +5,7 @@ import ./requests { random_possible_request, random_request }
 import ./rig { Drive, Rig, expect_true_forecasts, just_over }
 import ./vessels {
   Ferry, at_the_stern, electric_ferry, electrified, lone_pod, pod, random_working_rig,
-  ration_at_random, stepped_ferry, with_steps,
+  stepped_ferry, with_steps,
 }
 
 // The bench checks the limits, the ramps, the budgets and the report on every tick.
@@ -252,28 +252,6 @@ test "a miss that comes of the steps is given up from the first tick, and isn't 
   reports = rig.settle(Effort { surge })
   expect reports[0].push == first and rig.tick(Effort { surge }).push == last
   expect thrusts(rig) == [10_000.0] and not reports.any(each => each.is_short_of_power)
-}
-
-test "with steps, what's given up is never met by waiting, and what's catching up always is" {
-  set_time_limit(120s)
-  is_rationed = each(false, true)
-  var rng = random.new(1), met_count = 0, given_up_count = 0
-  for _ in 0..200 {
-    var rig = with_steps(electrified(random_working_rig(edit rng), edit rng), edit rng)
-    for _ in 0..3 {
-      if is_rationed { ration_at_random(edit rig, edit rng) }
-
-      size = rng.float().powi(3) * rig.capacity()
-      reports = rig.settle(rig.fitted(random_request(edit rng, size)))
-      for outcomes in [reports.map(each => each.push), reports.map(each => each.turn)] {
-        expect_true_forecasts(outcomes)
-        if outcomes.has(:catching_up) { met_count += 1 }
-        if outcomes.has(:given_up) { given_up_count += 1 }
-      }
-    }
-  }
-
-  expect met_count >= 200 and given_up_count >= 100
 }
 
 test "calm and rounding together never leave a possible push more than a nudge short" {

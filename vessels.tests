@@ -100,11 +100,18 @@ pub fn random_working_rig(edit rng: random.Rng) -> Rig {
   }
 }
 
-// The same vessel just after setup, with its thrusters rated and on up to three switchboards. Some
-// need several times the power of others for their thrust, and a few need none.
+// The same vessel just after setup, with the same readings, and with each thruster changed.
+pub fn refitted(plain: Rig, change: fn(Thruster) -> Thruster) -> Rig {
+  var rig = Rig.new(plain.thrusters.map(change), plain.drive)
+  rig.readings = plain.readings
+  rig
+}
+
+// Refits a vessel with thrusters that are rated, and on up to three switchboards. Some need several
+// times the power of others for their thrust, and a few need none.
 pub fn electrified(plain: Rig, edit rng: random.Rng) -> Rig {
   (first, count, is_even) = (rng.below(6), rng.between(1, 3), rng.chance(0.3))
-  thrusters = plain.thrusters.map(thruster => {
+  refitted(plain, thruster => {
     watts_a_newton = if is_even {
       6.0
     } else if rng.chance(0.1) {
@@ -119,16 +126,11 @@ pub fn electrified(plain: Rig, edit rng: random.Rng) -> Rig {
       switchboard: first + rng.below(count),
     }
   })
-
-  var rig = Rig.new(thrusters, plain.drive)
-  rig.readings = plain.readings
-  rig
 }
 
-// The same vessel just after setup, with steps that are often as coarse as setup allows. A few
-// thrusters have none.
+// Refits a vessel with steps that are often as coarse as setup allows. A few thrusters have none.
 pub fn with_steps(plain: Rig, edit rng: random.Rng) -> Rig {
-  thrusters = plain.thrusters.map(thruster => {
+  refitted(plain, thruster => {
     most = min(thruster.max_thrust / 200.0, thruster.ramp_speed * plain.drive.tick_seconds / 2.0)
     Thruster {
       ..thruster,
@@ -140,10 +142,6 @@ pub fn with_steps(plain: Rig, edit rng: random.Rng) -> Rig {
       },
     }
   })
-
-  var rig = Rig.new(thrusters, plain.drive)
-  rig.readings = plain.readings
-  rig
 }
 
 // Most budgets are well below what their thrusters could draw, and some are zero or infinite.
