@@ -305,6 +305,25 @@ test "a step of a whole tick's ramp is refused, and one of half a ramp doesn't s
   expect lagging.hold(Effort { surge: 200e3 }, seconds: 60).push == :met
 }
 
+// README.md gives this as a known limit.
+test "on a budget that only just covers it, a thrust in the coarsest steps may never come to rest" {
+  (tick_seconds, most_steps) = each((0.04, 2.0), (0.1, 0.0))
+  drive = Drive { tick_seconds }
+  var rig = Ferry { ..stepped_ferry, failed: [0, 3], budget: 1025e3, drive }.rig()
+  request = Effort { surge: 141e3, sway: -106e3, moment: -1198e3 }
+  _ = rig.hold(request, seconds: 60)
+
+  var pushes = List<Outcome>()
+  for _ in 0..100 {
+    before = thrusts(rig)
+    pushes.push(rig.tick(request).push)
+    for i, thrust in thrusts(rig) { expect thrust.is_near(before[i], most_steps * 500.0) }
+  }
+
+  expect pushes.has(:met) and not pushes.has(:given_up)
+  expect pushes.has(:catching_up) == (most_steps > 0.0)
+}
+
 test "on any vessel, commands are whole steps while limits and budgets fall at about a ramp's pace" {
   set_time_limit(120s)
   var rng = random.new(4), past_ramp_count = 0

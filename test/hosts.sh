@@ -27,3 +27,9 @@ dist/docking_test
 
 compile hosts/c/interface_test.c hosts/c/ferry.c -o dist/interface_test
 dist/interface_test
+
+# README.md's examples run as shown. The library is built already.
+blocks() { sed -n "/^\`\`\`$1\$/,/^\`\`\`\$/p" README.md | grep -v '^```'; }
+blocks c > dist/first.c
+blocks sh | grep -v '^stet build' | sh -e > dist/readme.txt
+blocks text | diff - dist/readme.txt
