@@ -241,7 +241,8 @@ fn Propulsion.forecast_in_steps(edit self, plan: Plan, scale: Scale) -> Effort {
   @settled.effort(@thrusters)
 }
 
-// Decides how much of its settled swing each thruster makes on this tick.
+// Decides how much of its settled swing each thruster makes on this tick. That swing includes any
+// tie-break, so that the thrusters end at the very angles that the forecast was made for.
 fn Propulsion.swing(edit self, plan: Plan, scale: Scale) {
   for i, edit swing in @next.swings { swing = @settled.swings[i] }
 
