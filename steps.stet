@@ -104,6 +104,8 @@ fn stepped(thrust: F64, thruster: Thruster, envelope: Envelope, rounding: Roundi
     any_step_beside_will_do(envelope, thruster, thrust)
   }
 
+  claim if thruster.thrust_step == 0.0 { identical(result, thrust) }
+
   if thruster.thrust_step == 0.0 { return thrust }
 
   // There's no power to be saved on a thruster that draws none.
