@@ -40,8 +40,8 @@ The owner has settled these.
   below the smaller request. Above 60% of the ferry's greatest push, with all four or one out, fewer
   than 1 in 200 may fail that.
 - Thrusters that start or recover after the stick's first move stay calm where they point.
-- A thrust that's midway between two steps may go either way, and the other thrusters needn't make up
-  for its rounding. Angles aren't stepped.
+- A thrust is chosen as if there were no steps, and then rounded. A tie may go either way, the other
+  thrusters needn't make up for the difference, and angles aren't stepped.
 
 The rest are the library's own choices.
 - Where rules 6 and 7 conflict, up to a nudge of push is given up, and reported, to keep a nudge's
